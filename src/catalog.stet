@@ -1,0 +1,32 @@
+// What the survey knows about the files that it found. The rules work on this alone.
+import system
+
+// A file's position in the list of all the files.
+pub type FileId = Int
+
+pub data File {
+  root: Int = 0,    // which of the folders on the command line it's in
+  path: Text,       // its path below that folder
+  folder: Int = 0,  // the same for all the files that are directly in one folder
+  disk: Int = 0,
+  kind: Text,
+  size: Size,
+  modified: system.FileTime,
+}
+
+// Returns the kind of a file with this name, which is its extension in lower case, or "" if it has
+// none.
+pub fn kind_of(name: Str) -> Text {
+  (_, some(extension)) = name.cut_last('.') else return ""
+  lower = extension.lower_ascii()
+  match lower {
+    "jpeg" => "jpg"
+    "tiff" => "tif"
+    else => lower
+  }
+}
+
+expect kind_of("Flight 2.rev3.DWG") == "dwg"
+expect kind_of("site.JPEG") == kind_of("site.jpg")
+expect kind_of("README") == ""
+expect kind_of(".gitkeep") == "gitkeep"

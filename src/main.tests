@@ -1,0 +1,62 @@
+// These tests run the real main on a simulated machine.
+import file_details
+import server/scenarios { CommandResult, main_host, run_command, write_file }
+
+fn with_tool(scene: fn()) { scenarios.run(main, autostart: false, scene) }
+
+test "a file is counted once, however many names lead to it" with scenarios {
+  with_tool(() => {
+    write_file("jobs/oak/plan.dwg", "plan")
+    write_file("jobs/oak/site.JPG", "site")
+    write_file("jobs/ash.jpg", "ash")
+    write_file("elsewhere/other.pdf", "other")
+    main_host().run_function(() => {
+      file_details.make_hard_link("jobs/ash.jpg", "jobs/hard.jpg")
+      file_details.make_symlink("ash.jpg", "jobs/soft.jpg")
+      file_details.make_symlink("../elsewhere", "jobs/outside")
+    })
+
+    folders = each("jobs", "jobs jobs", "jobs jobs/oak", "jobs/oak jobs")
+    expect run_command(folders) == CommandResult { stdout: "Surveyed 3 files of 2 kinds.\n" }
+  })
+}
+
+test "another disk is only entered if it's named" with scenarios {
+  with_tool(() => {
+    write_file("jobs/plan.dwg", "plan")
+    write_file("jobs/stick/site.jpg", "site")
+    main_host().edit_disk(disk => {
+      disk.folders["jobs/stick"] = true
+      disk.mount("jobs/stick")
+    })
+
+    expect run_command("jobs").stdout
+      == "Not entered, since it's another disk: jobs/stick\nSurveyed 1 file of 1 kind.\n"
+    expect run_command("jobs jobs/stick").stdout == "Surveyed 2 files of 2 kinds.\n"
+  })
+}
+
+test "a folder that can't be read is named, and the rest is surveyed" with scenarios {
+  with_tool(() => {
+    write_file("jobs/locked/plan.dwg", "plan")
+    write_file("jobs/site.jpg", "site")
+    main_host().run_function(() => file_details.chmod("jobs/locked", 0))
+    expect run_command("jobs") == CommandResult {
+      exit_code: 2,
+      stdout: "Surveyed 1 file of 1 kind.\nThe survey is incomplete: 1 couldn't be read.\n",
+      stderr: "ceiling: \"jobs/locked\": access is denied\n",
+    }
+  })
+}
+
+test "a wrong command line is refused" with scenarios {
+  with_tool(() => {
+    write_file("plan.dwg", "plan")
+    expect run_command("").exit_code == 2
+    expect run_command("plan.dwg")
+      == CommandResult { exit_code: 2, stderr: "ceiling: \"plan.dwg\": it isn't a folder\n" }
+    expect run_command("jobs")
+      == CommandResult { exit_code: 2, stderr: "ceiling: \"jobs\": no such file or folder\n" }
+    expect run_command("--help").stdout.contains("usage")
+  })
+}

@@ -1,0 +1,96 @@
+// Finds the regular files below the folders that the user named.
+import file_details
+import file_trees
+import io
+import system
+import ./catalog { File }
+
+pub data Inventory {
+  files: List<File> = [],
+  problems: List<io.Error> = [],
+  other_disks: List<Text> = [],  // the mount points that weren't walked
+}
+
+// One of the folders on the command line.
+type Tree { number: Int, top: io.Folder, disk: Int }
+
+type Walk {
+  inventory: Inventory = Inventory {},
+  // Folders and hard-linked files, by disk and inode. A file that was counted once for each of its
+  // names would look like a pileup.
+  seen: Set<(Int, Int)> = Set(),
+  mount_points: Map<(Int, Int), Text> = Map(),
+  folder_numbers: List<Int> = [],  // the folders above the current entry, from the top down
+}
+
+// Fails if one of `roots` can't be opened. Anything below them that can't be read is a problem in
+// the result.
+pub fn take_inventory(roots: [Path]) -> Inventory {
+  var walk = Walk {}
+  for number, root in roots {
+    top = io.Folder.open_to_read(root)
+    details = file_details.metadata_of(top)
+    if walk.enter_folder((details.device, details.inode), depth: 0) {
+      walk.add_tree(Tree { number, top: take top, disk: details.device })
+    }
+  }
+
+  for identity, name in walk.mount_points {
+    if not walk.seen.has(identity) { walk.inventory.other_disks.push(name) }
+  }
+
+  take walk.inventory
+}
+
+// Returns false if the folder has been walked already.
+fn Walk.enter_folder(edit self, identity: (Int, Int), depth: Int) -> Bool {
+  if not @seen.add(identity) { return false }
+  @folder_numbers.truncate(depth)
+  @folder_numbers.push(@seen.size)
+  true
+}
+
+fn Walk.add_tree(edit self, tree: Tree) {
+  file_trees.walk_in(tree.top, entry => {
+    path = system.decode_file_name(entry.relative_path)
+    @visit(tree, entry, path) catch e {
+      @inventory.problems.push(tree.top.error(path, e.reason))
+      :skip
+    }
+  })
+}
+
+fn Walk.visit(
+  edit self,
+  tree: Tree,
+  entry: file_trees.WalkEntry,
+  path: Str,
+) -> file_trees.WalkAction {
+  match entry.event {
+    :found(_) => {}
+    :leaving(_) => return :skip
+    :failed(reason) => fail tree.top.error(path, reason)
+  }
+
+  details = file_trees.metadata_of(entry) else return :skip  // It has just been removed.
+  identity = (details.device, details.inode)
+  if details.kind is :folder {
+    if details.device != tree.disk {
+      @mount_points[identity] = tree.top.name_of(path)
+    } else if @enter_folder(identity, entry.depth) {
+      return :enter
+    }
+  } else if details.kind is :file and (details.links == 1 or @seen.add(identity)) {
+    @inventory.files.push(File {
+      root: tree.number,
+      path,
+      folder: @folder_numbers[entry.depth - 1],
+      disk: tree.disk,
+      kind: catalog.kind_of(system.decode_file_name(entry.name)),
+      size: Size.of(details.size) else fail tree.top.error(path, :too_large),
+      modified: details.modified,
+    })
+  }
+
+  :skip
+}
