@@ -2,6 +2,7 @@
 import cli
 import io
 import ./report
+import ./suspects
 import ./walk
 
 // The survey never changes a file.
@@ -16,16 +17,19 @@ data Options {
 
 Options is cli.Cli { folders as "FOLDER" }
 
+const found_some: u8 = 1
 const incomplete: u8 = 2
 
 fn main() -> u8 {
   options = cli.read<Options>("ceiling") catch e { return cli.report(e) }
   roots = options.folders.map(folder => folder.path())
   inventory = walk.take_inventory(roots) catch e { return io.report(incomplete, "ceiling: {e}") }
+  listed = suspects.find(inventory.files).filter(suspect => suspect.suspicion.strength is :strong)
   for problem in inventory.problems { Log.line("ceiling: {problem}") }
-  io.write_stdout(report.describe(inventory)) catch e {
+  io.write_stdout(report.describe(inventory, listed)) catch e {
     return io.report(incomplete, "ceiling: the report was lost: {e}")
   }
 
-  if inventory.problems.is_empty() { 0 } else { incomplete }
+  if not inventory.problems.is_empty() { return incomplete }
+  if listed.is_empty() { 0 } else { found_some }
 }

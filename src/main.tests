@@ -1,8 +1,36 @@
 // These tests run the real main on a simulated machine.
 import file_details
+import random
 import server/scenarios { CommandResult, main_host, run_command, write_file }
 
 fn with_tool(scene: fn()) { scenarios.run(main, autostart: false, scene) }
+
+// Returns bytes with no pattern. With the same seed, a shorter result begins a longer one.
+fn noise(seed: u64, size: Int) -> List<u8> {
+  var rng = random.new(seed)
+  List.filled_by(size, _ => u8(rng.below(256)))
+}
+
+test "files at a ceiling are listed, with names that can't forge a line" with scenarios {
+  with_tool(() => {
+    write_file("mail/small.dwg", noise(1, 3001))
+    write_file("mail/a.dwg", noise(2, 9000))
+    write_file("mail/b.dwg", noise(3, 9000))
+    write_file("mail/c\n.dwg", noise(4, 9000))
+    expect run_command(each("mail", "mail/")) == CommandResult {
+      exit_code: 1,
+      stdout: """
+        Upload limit: cut at 9,000 bytes
+          suspect  mail/a.dwg  (9,000 bytes)
+          suspect  mail/b.dwg  (9,000 bytes)
+          suspect  mail/c\u{fffd}.dwg  (9,000 bytes)
+
+        Surveyed 4 files of 1 kind.
+
+        """,
+    }
+  })
+}
 
 test "a file is counted once, however many names lead to it" with scenarios {
   with_tool(() => {

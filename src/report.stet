@@ -1,9 +1,21 @@
 // Words the survey's results for a person.
 import printf
+import ./suspects { Suspect }
+import ./suspicion { Cause }
 import ./walk { Inventory }
 
-pub fn describe(inventory: Inventory) -> Text {
+pub fn describe(inventory: Inventory, listed: [Suspect]) -> Text {
   var text = ""
+  for cause, section in listed.group_by(suspect => suspect.suspicion.cause) {
+    text.add("{heading(cause)}\n")
+    for suspect in section {
+      file = inventory.files[suspect.file]
+      text.add("  suspect  {shown(inventory.name_of(file))}  ({bytes(file.size)})\n")
+    }
+
+    text.add("\n")
+  }
+
   for name in inventory.other_disks {
     text.add("Not entered, since it's another disk: {shown(name)}\n")
   }
@@ -18,6 +30,30 @@ pub fn describe(inventory: Inventory) -> Text {
 
   text
 }
+
+fn heading(cause: Cause) -> Text {
+  match cause {
+    :upload_limit(limit) => "Upload limit: cut at {round_size(limit)}"
+  }
+}
+
+fn bytes(size: Size) -> Text { counted(size, "byte") }
+
+// Uses the largest unit that gives the size exactly.
+fn round_size(size: Size) -> Text {
+  units = [
+    (1 << 30, "GiB"),
+    (1_000_000_000, "GB"),
+    (1 << 20, "MiB"),
+    (1_000_000, "MB"),
+    (1024, "KiB"),
+  ]
+  (unit, name) = units.first_where(((each, _)) => size % each == 0) else return bytes(size)
+  "{(size / unit).with_commas()} {name}"
+}
+
+expect round_size(25 << 20) == "25 MiB" and round_size(10_000_000) == "10 MB"
+expect round_size(70_007) == "70,007 bytes"
 
 fn counted(count: Int, noun: Str) -> Text {
   "{count.with_commas()} {noun}{if count == 1 { "" } else { "s" }}"

@@ -6,9 +6,14 @@ import system
 import ./catalog { File }
 
 pub data Inventory {
+  roots: List<Text> = [],  // the folders on the command line, as the user named them
   files: List<File> = [],
   problems: List<io.Error> = [],
   other_disks: List<Text> = [],  // the mount points that weren't walked
+}
+
+pub fn Inventory.name_of(self, file: File) -> Text {
+  "{@roots[file.root].trim_suffix("/")}/{file.path}"
 }
 
 // One of the folders on the command line.
@@ -30,6 +35,7 @@ pub fn take_inventory(roots: [Path]) -> Inventory {
   for number, root in roots {
     top = io.Folder.open_to_read(root)
     details = file_details.metadata_of(top)
+    walk.inventory.roots.push(top.name)
     if walk.enter_folder((details.device, details.inode), depth: 0) {
       walk.add_tree(Tree { number, top: take top, disk: details.device })
     }
