@@ -1,5 +1,6 @@
 // What the survey knows about the files that it found. The rules work on this alone.
 import system
+import ./samples { Sample }
 
 // A file's position in the list of all the files.
 pub type FileId = Int
@@ -12,6 +13,12 @@ pub data File {
   kind: Text,
   size: Size,
   modified: system.FileTime,
+  sample: Sample? = none,  // none if the file is empty or couldn't be read
+}
+
+// Copies of one file have the same key. So do unreadable files of one size, which may be copies.
+pub fn File.content_key(self) -> (Size, u64) {
+  (@size, if @sample is some(sample) { sample.fingerprint() } else { 0 })
 }
 
 // Returns the kind of a file with this name, which is its extension in lower case, or "" if it has

@@ -32,6 +32,14 @@ test "files at a ceiling are listed, with names that can't forge a line" with sc
   })
 }
 
+test "an attachment that was saved three times isn't a pileup" with scenarios {
+  with_tool(() => {
+    write_file("mail/small.dwg", noise(1, 3001))
+    for name in ["a", "b", "c"] { write_file("mail/{name}.dwg", noise(2, 9000)) }
+    expect run_command("mail") == CommandResult { stdout: "Surveyed 4 files of 1 kind.\n" }
+  })
+}
+
 test "a file is counted once, however many names lead to it" with scenarios {
   with_tool(() => {
     write_file("jobs/oak/plan.dwg", "plan")
@@ -73,6 +81,18 @@ test "a folder that can't be read is named, and the rest is surveyed" with scena
       exit_code: 2,
       stdout: "Surveyed 1 file of 1 kind.\nThe survey is incomplete: 1 couldn't be read.\n",
       stderr: "ceiling: \"jobs/locked\": access is denied\n",
+    }
+  })
+}
+
+test "a file that can't be read is named, and still counted" with scenarios {
+  with_tool(() => {
+    write_file("jobs/plan.dwg", "plan")
+    main_host().run_function(() => file_details.chmod("jobs/plan.dwg", 0))
+    expect run_command("jobs") == CommandResult {
+      exit_code: 2,
+      stdout: "Surveyed 1 file of 1 kind.\nThe survey is incomplete: 1 couldn't be read.\n",
+      stderr: "ceiling: \"jobs/plan.dwg\": access is denied\n",
     }
   })
 }

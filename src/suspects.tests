@@ -1,11 +1,17 @@
 import system
+import ./samples { Sample }
 import ./suspicion { Cause, Strength }
 
 const mib = 1 << 20
 
+// Returns files that all have different contents.
 fn sized(kind: Str, sizes: [Size], folder: Int = 0) -> List<File> {
   modified = system.FileTime.from_seconds(0)
-  sizes.map(size => File { path: "{size}.{kind}", folder, kind, size, modified })
+  List.filled_by(sizes.size, at => {
+    path = "{folder}/{at}.{kind}"
+    sample = Sample { head_hash: 0, middle: [], tail: copy path.bytes }
+    File { path, folder, kind, size: sizes[at], modified, sample }
+  })
 }
 
 // Returns the size and the cause of each file that's suspected with this strength.
@@ -61,6 +67,12 @@ test "a kind that's always one size isn't suspected, even beside files cut at th
   size: Size = each(25 * mib, 70_007)
   files = sized("cal", [size].repeat(each(1, 5))) + sized("dwg", [20_001, size, size, size])
   expect find(files).map(suspect => files[suspect.file].kind) == ["dwg", "dwg", "dwg"]
+}
+
+test "copies of one file aren't a pileup, but are suspected with one" {
+  files = sized("dwg", [20_001, 70_007, 70_007, 70_007])
+  expect find(files[..2] + files[1..2].repeat(4)).is_empty()
+  expect suspected(files + files[1..2]).size == 4
 }
 
 test "no files, no suspects" { expect find([]).is_empty() }

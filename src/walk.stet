@@ -4,6 +4,7 @@ import file_trees
 import io
 import system
 import ./catalog { File }
+import ./samples { Sample }
 
 pub data Inventory {
   roots: List<Text> = [],  // the folders on the command line, as the user named them
@@ -87,16 +88,31 @@ fn Walk.visit(
       return :enter
     }
   } else if details.kind is :file and (details.links == 1 or @seen.add(identity)) {
+    size = Size.of(details.size) else fail tree.top.error(path, :too_large)
+
+    // The size of a file that can't be read still counts.
+    sample = sample_of(entry, size) catch e {
+      @inventory.problems.push(tree.top.error(path, e.reason))
+      none
+    }
+
     @inventory.files.push(File {
       root: tree.number,
       path,
       folder: @folder_numbers[entry.depth - 1],
       disk: tree.disk,
       kind: catalog.kind_of(system.decode_file_name(entry.name)),
-      size: Size.of(details.size) else fail tree.top.error(path, :too_large),
+      size,
       modified: details.modified,
+      sample,
     })
   }
 
   :skip
+}
+
+fn sample_of(entry: file_trees.WalkEntry, size: Size) -> Sample? {
+  if size == 0 { return none }
+  file = try file_trees.open_entry(entry)
+  samples.read_sample(file, size)
 }

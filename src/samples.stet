@@ -1,0 +1,37 @@
+// A few bytes of a file, which stand in for its contents.
+import io
+import xxh
+
+const head_size = 4096
+const middle_size = 64
+const tail_size = 32
+
+// Each part is shorter if the file doesn't have that many bytes.
+pub data Sample {
+  head_hash: u64,
+  middle: List<u8>,  // what the file would end with if it were cut in half
+  tail: List<u8>,
+}
+
+// Fails with `changed` if the file is shorter than `size` by now.
+pub fn read_sample(file: io.File, size: Size) -> Sample {
+  Sample {
+    head_hash: xxh.xxh64(read_part(file, 0, min(size, head_size))),
+    middle: read_before(file, size / 2, middle_size),
+    tail: read_before(file, size, tail_size),
+  }
+}
+
+fn read_before(file: io.File, end: Int, most: Int) -> List<u8> {
+  size = min(end, most)
+  read_part(file, end - size, size)
+}
+
+fn read_part(file: io.File, at: Int, size: Int) -> List<u8> {
+  file.read_exact(at, size) else fail file.error(:changed)
+}
+
+// Copies of one file have the same fingerprint, and other files seldom do.
+pub fn Sample.fingerprint(self) -> u64 {
+  xxh.xxh64(@tail, seed: xxh.xxh64(@middle, seed: @head_hash))
+}
