@@ -1,6 +1,9 @@
 // What sizes are normal for each kind of file.
 import ./catalog { File, FileId }
 
+// The least that a disk or a transfer writes at a time.
+pub const smallest_block = 4096
+
 // Returns the files whose kind comes in more than one size. Only these may be suspected.
 pub fn of_varied_kinds(files: [File]) -> List<FileId> {
   var first_sizes = Map<Text, Size>(), varied = Set<Text>()
@@ -14,4 +17,56 @@ pub fn of_varied_kinds(files: [File]) -> List<FileId> {
   }
 
   ids
+}
+
+pub type Profile {
+  // The size that nearly all of the kind's files have, if there is one.
+  pub readonly usual_size: Size?,
+  // How many different sizes there are with each number of trailing zero bits.
+  alignments: List<Int>,
+}
+
+pub fn profiles(files: [File]) -> Map<Text, Profile> {
+  var counts = Map<Text, Map<Size, Int>>()
+  for file in files {
+    edit sizes = counts.get_or_insert(file.kind, Map())
+    if file.size > 0 { sizes.increment(file.size) }
+  }
+
+  Map.of_pairs(counts.map((kind, sizes) => (copy kind, Profile.new(sizes))))
+}
+
+// `counts` says how many files have each size, apart from the empty ones.
+fn Profile.new(counts: Map<Size, Int>) -> Profile {
+  var alignments = List.filled(65, 0)
+  for size, _ in counts { alignments[size.trailing_zeros()] += 1 }
+  Profile { usual_size: find_usual_size(counts), alignments }
+}
+
+fn find_usual_size(counts: Map<Size, Int>) -> Size? {
+  entries = counts.entry_list()
+  commonest = try entries.max_by(entry => (entry.value, entry.key))
+
+  // Shorter files that end at a block may be the cut ones, so they don't count against it.
+  total = entries
+    .filter(entry => entry.key >= commonest.key or entry.key % smallest_block != 0)
+    .sum(entry => entry.value)
+  if commonest.value >= 2 and commonest.value * 10 > total * 9 { commonest.key } else { none }
+}
+
+// Estimates the chance that a whole file of this kind is a multiple of `block`, a power of two.
+// Many formats are made of pages: a quarter of all E57 scans are multiples of 4 KiB, and every
+// SQLite database is.
+pub fn Profile.chance_of_multiple(self, block: Size) -> F64 {
+  bits = block.trailing_zeros()
+  total = @alignments.sum()
+  if @alignments[bits..].sum() * 10 >= total * 9 { return 1.0 }
+
+  // If some of the files are made of pages, half of those have an odd number of pages.
+  var page_size = 1.0
+  for page_bits, odd_count in @alignments[..bits] {
+    page_size = max(page_size, 2.0 * F64(odd_count) / F64(total) * F64(1 << page_bits))
+  }
+
+  page_size / F64(block)
 }

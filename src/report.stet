@@ -34,6 +34,8 @@ pub fn describe(inventory: Inventory, listed: [Suspect]) -> Text {
 fn heading(cause: Cause) -> Text {
   match cause {
     :upload_limit(limit) => "Upload limit: cut at {round_size(limit)}"
+    :interrupted(block) => "Interrupted transfer: cut at a multiple of {round_size(block)}"
+    :never_started => "Interrupted transfer: nothing arrived"
   }
 }
 

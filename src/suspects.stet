@@ -1,4 +1,5 @@
 // Decides, from sizes and times, which files are under suspicion and why.
+import ./blocks
 import ./catalog { File, FileId }
 import ./ceilings
 import ./groups
@@ -9,12 +10,27 @@ pub data Suspect { file: FileId, suspicion: Suspicion }
 
 pub fn find(files: [File]) -> List<Suspect> {
   candidates = kinds.of_varied_kinds(files)
-  at_ceiling = ceilings.find(files, groups.by_kind_and_folder(files, candidates))
+  profiles = kinds.profiles(files)
+  all_groups = groups.by_kind_and_folder(files, candidates)
+  at_ceiling = ceilings.find(files, all_groups)
+  at_block = blocks.find(files, all_groups, profiles)
 
   var suspects = List<Suspect>()
   for id in candidates {
-    if at_ceiling.get(id) is some(suspicion) { suspects.push(Suspect { file: id, suspicion }) }
+    file = files[id]
+    var suspicion =
+      choose([at_ceiling.get(id), at_block.get(id), blocks.hint(file.size)]) else continue
+
+    // One cut file mustn't make suspects of all the whole ones of a kind with a fixed size.
+    if profiles[file.kind].usual_size == file.size { suspicion.strength = :weak }
+    suspects.push(Suspect { file: id, suspicion })
   }
 
   suspects
+}
+
+// Returns the first strong suspicion, or else the first weak one.
+fn choose(options: [Suspicion?]) -> Suspicion? {
+  raised = options.filter_map(option => option)
+  raised.first_where(suspicion => suspicion.strength is :strong) else raised.first()
 }
