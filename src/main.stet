@@ -1,6 +1,8 @@
 // ceiling FOLDER...
 import cli
 import io
+import system
+import zone
 import ./report
 import ./suspects
 import ./walk
@@ -22,11 +24,14 @@ const incomplete: u8 = 2
 
 fn main() -> u8 {
   options = cli.read<Options>("ceiling") catch e { return cli.report(e) }
+
+  // The report names the zone of each time, so UTC will do on a machine that doesn't know its own.
+  local = zone.local(system.time_zone()) catch _ { zone.Zone.new_utc() }
   roots = options.folders.map(folder => folder.path())
   inventory = walk.take_inventory(roots) catch e { return io.report(incomplete, "ceiling: {e}") }
   listed = suspects.find(inventory.files).filter(suspect => suspect.suspicion.strength is :strong)
   for problem in inventory.problems { Log.line("ceiling: {problem}") }
-  io.write_stdout(report.describe(inventory, listed)) catch e {
+  io.write_stdout(report.describe(inventory, listed, local)) catch e {
     return io.report(incomplete, "ceiling: the report was lost: {e}")
   }
 

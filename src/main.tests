@@ -1,6 +1,7 @@
 // These tests run the real main on a simulated machine.
 import file_details
 import random
+import system
 import server/scenarios { CommandResult, main_host, run_command, write_file }
 
 fn with_tool(scene: fn()) { scenarios.run(main, autostart: false, scene) }
@@ -37,6 +38,25 @@ test "an attachment that was saved three times isn't a pileup" with scenarios {
     write_file("mail/small.dwg", noise(1, 3001))
     for name in ["a", "b", "c"] { write_file("mail/{name}.dwg", noise(2, 9000)) }
     expect run_command("mail") == CommandResult { stdout: "Surveyed 4 files of 1 kind.\n" }
+  })
+}
+
+fn write_at(minute: Int, path: Path, contents: [u8]) {
+  write_file(path.display(), contents)
+  time = system.FileTime.from_seconds(1_790_000_000 + minute * 60)
+  main_host().run_function(() => file_details.set_times(path, time, time))
+}
+
+test "a full disk's period is given in the user's time zone" with scenarios {
+  scenarios.run(main, autostart: false, settings: ["TZ=CET-1"], () => {
+    write_at(0, "jobs/before.dwg", noise(1, 3001))
+    write_at(10, "jobs/a.dwg", "")
+    write_at(20, "jobs/b.dwg", "")
+    write_at(30, "jobs/c.dwg", "")
+    expect run_command("jobs").stdout.lines()[..2] == [
+      "Full disk: every new file came out empty from 2026-09-21 15:23 CET to 2026-09-21 15:43 CET",
+      "  suspect  jobs/a.dwg  (0 bytes)",
+    ]
   })
 }
 

@@ -1,13 +1,16 @@
 // Words the survey's results for a person.
 import printf
+import zone { Zone }
 import ./suspects { Suspect }
 import ./suspicion { Cause }
 import ./walk { Inventory }
 
-pub fn describe(inventory: Inventory, listed: [Suspect]) -> Text {
+const time_pattern = "%Y-%m-%d %H:%M %Z"
+
+pub fn describe(inventory: Inventory, listed: [Suspect], local: Zone) -> Text {
   var text = ""
   for cause, section in listed.group_by(suspect => suspect.suspicion.cause) {
-    text.add("{heading(cause)}\n")
+    text.add("{heading(cause, local)}\n")
     for suspect in section {
       file = inventory.files[suspect.file]
       text.add("  suspect  {shown(inventory.name_of(file))}  ({bytes(file.size)})\n")
@@ -31,11 +34,16 @@ pub fn describe(inventory: Inventory, listed: [Suspect]) -> Text {
   text
 }
 
-fn heading(cause: Cause) -> Text {
+fn heading(cause: Cause, local: Zone) -> Text {
   match cause {
     :upload_limit(limit) => "Upload limit: cut at {round_size(limit)}"
     :interrupted(block) => "Interrupted transfer: cut at a multiple of {round_size(block)}"
     :never_started => "Interrupted transfer: nothing arrived"
+    :disk_full(period) => {
+      from = local.format(time_pattern, period.from.moment())
+      to = local.format(time_pattern, period.to.moment())
+      "Full disk: every new file came out empty from {from} to {to}"
+    }
   }
 }
 

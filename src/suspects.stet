@@ -2,6 +2,7 @@
 import ./blocks
 import ./catalog { File, FileId }
 import ./ceilings
+import ./full_disks
 import ./groups
 import ./kinds
 import ./suspicion { Suspicion }
@@ -13,13 +14,18 @@ pub fn find(files: [File]) -> List<Suspect> {
   profiles = kinds.profiles(files)
   all_groups = groups.by_kind_and_folder(files, candidates)
   at_ceiling = ceilings.find(files, all_groups)
+  on_full_disk = full_disks.find(files, candidates)
   at_block = blocks.find(files, all_groups, profiles)
 
   var suspects = List<Suspect>()
   for id in candidates {
     file = files[id]
-    var suspicion =
-      choose([at_ceiling.get(id), at_block.get(id), blocks.hint(file.size)]) else continue
+    var suspicion = choose([
+      at_ceiling.get(id),
+      on_full_disk.get(id),
+      at_block.get(id),
+      blocks.hint(file.size),
+    ]) else continue
 
     // One cut file mustn't make suspects of all the whole ones of a kind with a fixed size.
     if profiles[file.kind].usual_size == file.size { suspicion.strength = :weak }

@@ -1,7 +1,7 @@
 import random
 import system
 import ./samples { Sample }
-import ./suspicion { Cause, Strength }
+import ./suspicion { Cause, Period, Strength }
 
 const mib = 1 << 20
 
@@ -131,6 +131,84 @@ test "a format with small pages can still be cut at large blocks" {
   whole = sized("e57", in_steps(1024, List.filled_by(30, at => 9001 + at * 7)))
   cut = sized("e57", in_steps(mib, [3, 6, 7]))
   expect suspected(whole + cut) == cut.map(file => (file.size, Cause.interrupted(mib)))
+}
+
+fn written(minute: Int, size: Size, kind: Str = "pdf", disk: Int = 0) -> File {
+  File { path: "", disk, kind, size, modified: system.FileTime.from_seconds(minute * 60) }
+}
+
+fn full(from: Int, to: Int) -> Cause {
+  :disk_full(Period { from: written(from, 0).modified, to: written(to, 0).modified })
+}
+
+fn three_empty_files() -> List<File> {
+  [written(30, 0), written(0, 501), written(10, 0), written(90, 502), written(20, 0)]
+}
+
+test "three empty files in a row are a full disk" {
+  expect suspected(three_empty_files()) == [(Size(0), full(10, 30))].repeat(3)
+  expect suspected(three_empty_files()[1..]).is_empty()
+}
+
+test "a file with data ends the period, even in the same tick, unless it's on another disk" {
+  minute = each(10, 15, 20, 30)
+  kind = each("pdf", "cal")
+  expect suspected(three_empty_files() + [written(minute, 503, kind)]).is_empty()
+  expect suspected(three_empty_files() + [written(minute, 503, kind, disk: 1)]).size == 3
+}
+
+test "files that are always empty neither make a period nor are listed in one" {
+  locks = [11, 12, 13].map(minute => written(minute, 0, "lock"))
+  expect suspected(three_empty_files()[1..] + locks).is_empty()
+  expect find(three_empty_files() + locks).size == 3
+}
+
+test "empty files that are weeks apart aren't a period" {
+  files = [written(0, 501), written(10, 0), written(20, 0), written(30_000, 0)]
+  expect suspected(files, :weak) == [(Size(0), Cause.never_started)].repeat(3)
+}
+
+test "the file that filled the disk is blamed on it too" {
+  last_tick = [written(9, 8192), written(9, 0), written(9, 503)]
+  expect suspected(last_tick + three_empty_files())[..2]
+    == [(8192, full(10, 30)), (0, full(10, 30))]
+  expect suspected(last_tick + three_empty_files()).size == 5
+}
+
+test "the earliest and latest times that a disk can store are just times" {
+  var files = three_empty_files() + [written(0, 0), written(0, 0)]
+  files[5].modified = system.FileTime.from_seconds(Int.min_value())
+  files[6].modified = system.FileTime.from_seconds(Int.max_value())
+  expect suspected(files).size == 3
+}
+
+type Minute = Int where 0 <= it <= 12
+data Write { minute: Minute, has_data: Bool, is_on_stick: Bool }
+
+test "a full disk is blamed for just the periods with only empty files" (writes: List<Write>) {
+  files = [written(-99, 501)] + writes.map(write => {
+    written(write.minute, if write.has_data { 501 } else { 0 }, disk: Int(write.is_on_stick))
+  })
+
+  suspects = find(files)
+  for id, file in files {
+    on_disk = files.filter(other => other.disk == file.disk)
+    is_clear = on_disk.filter(other => {
+      (from, to) = (min(file.modified, other.modified), max(file.modified, other.modified))
+      on_disk.all(between => between.size == 0 or not from <= between.modified <= to)
+    })
+
+    cause = suspects.first_where(suspect => suspect.file == id)?.suspicion.cause
+    if is_clear.size >= 3 {
+      times = is_clear.map(other => other.modified).sorted()
+      expect cause == :disk_full(Period { from: times[0], to: times[times.size - 1] })
+    } else if cause is some(:disk_full(period)) {
+      // It shares its tick with the last file that had data.
+      expect file.size == 0 and file.modified < period.from
+      expect on_disk.any(other => other.size > 0 and other.modified == file.modified)
+      expect not on_disk.any(other => file.modified < other.modified < period.from)
+    }
+  }
 }
 
 test "no files, no suspects" { expect find([]).is_empty() }
