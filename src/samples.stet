@@ -3,20 +3,24 @@ import io
 import xxh
 
 const head_size = 4096
+const opening_size = 2
 const middle_size = 64
 const tail_size = 32
 
 // Each part is shorter if the file doesn't have that many bytes.
 pub data Sample {
   head_hash: u64,
+  opening: List<u8>,
   middle: List<u8>,  // what the file would end with if it were cut in half
   tail: List<u8>,
 }
 
 // Fails with `changed` if the file is shorter than `size` by now.
 pub fn read_sample(file: io.File, size: Size) -> Sample {
+  head = read_part(file, 0, min(size, head_size))
   Sample {
-    head_hash: xxh.xxh64(read_part(file, 0, min(size, head_size))),
+    head_hash: xxh.xxh64(head),
+    opening: copy head.first_items(opening_size),
     middle: read_before(file, size / 2, middle_size),
     tail: read_before(file, size, tail_size),
   }

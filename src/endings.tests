@@ -1,0 +1,80 @@
+import random
+
+fn noise(seed: Int, size: Int) -> List<u8> {
+  var rng = random.new(u64(seed))
+  List.filled_by(size, _ => u8(rng.below(256)))
+}
+
+fn sample_of(contents: [u8]) -> Sample {
+  Sample {
+    head_hash: 0,
+    opening: copy contents.first_items(2),
+    middle: copy contents[..contents.size / 2].last_items(64),
+    tail: copy contents.last_items(32),
+  }
+}
+
+type Format = jpeg | pdf | zip | dxf
+
+fn Format.file(self, seed: Int) -> List<u8> {
+  body = noise(seed, 600)
+  match self {
+    :jpeg => concat([[0xff, 0xd8], body, [0xff, 0xd9]])
+    :pdf => concat(["%PDF", body, "startxref\n{seed * 431}\n%%EOF", ["", "\n", "\r\n"][seed % 3]])
+    :zip => concat(["PK", body, "PK", [5, 6, 0, 0, 0, 0], noise(seed + 99, 12), [0, 0]])
+    :dxf =>
+      concat(["  0\n", body.map(byte => " 10\n{byte}.5\n").join(""), "  0\nENDSEC\n  0\nEOF\n"])
+  }
+}
+
+fn learned(files: [List<u8>]) -> Ending? { learn(files.map(file => sample_of(file))) }
+
+fn outcome(neighbors: [List<u8>], file: [u8]) -> Outcome? {
+  learned(neighbors).map(ending => ending.check(sample_of(file)))
+}
+
+test "three neighbors teach a format's ending" {
+  format = each(Format.all)
+  neighbors = [1, 2, 3].map(seed => format.file(seed))
+  file = format.file(each(4..10))
+  expect outcome(neighbors, file) == :has_ending
+  expect outcome(neighbors, file[..512]) == :lacks_ending(3)
+  expect outcome(neighbors, file[..512] + List.filled(512, u8(0))) == :lacks_ending(3)
+  expect learned(neighbors)?.check_empty_file() == :lacks_ending(3)
+}
+
+test "two neighbors teach nothing, however often they were copied" {
+  expect learned([1, 2, 1, 2, 1].map(seed => Format.jpeg.file(seed))) is none
+}
+
+test "one damaged neighbor in four doesn't spoil the ending" {
+  neighbors = [1, 2, 3].map(seed => Format.jpeg.file(seed)) + [copy Format.jpeg.file(4)[..301]]
+  expect outcome(neighbors, Format.jpeg.file(5)[..512]) == :lacks_ending(4)
+}
+
+test "files that don't end alike teach nothing, and nor does padding" {
+  padding = List.filled(each(0, 100), each(u8(0), u8(0xff)))
+  expect learned([1, 2, 3, 4].map(seed => noise(seed, 600) + padding)) is none
+}
+
+test "a whole file isn't accused for lacking what its neighbors happen to share" {
+  neighbors =
+    [1, 2, 3].map(seed => concat([[0xff, 0xd8], noise(seed, 600), "white sky", [0xff, 0xd9]]))
+  expect outcome(neighbors, Format.jpeg.file(4)) == :unclear
+}
+
+test "a file in another format isn't accused" {
+  expect outcome([1, 2, 3].map(seed => Format.jpeg.file(seed)), Format.pdf.file(4)) == :unclear
+}
+
+fn points(seed: Int) -> List<u8> {
+  concat([noise(seed, 50).map(byte => "{byte}.25 {Int(byte) * 7}.5 255 128 64\n").join("")])
+}
+
+test "a table that stops inside a row is accused, but a whole row doesn't clear it" {
+  neighbors = [1, 2, 3].map(seed => points(seed))
+  file = points(4)
+  expect outcome(neighbors, file[..file.size - 5]) == :lacks_ending(3)
+  expect outcome(neighbors, file) == :unclear
+  expect learned(neighbors)?.check_empty_file() == :unclear
+}
