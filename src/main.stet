@@ -4,7 +4,7 @@ import io
 import system
 import zone
 import ./report
-import ./suspects
+import ./survey
 import ./walk
 
 // The survey never changes a file.
@@ -29,12 +29,12 @@ fn main() -> u8 {
   local = zone.local(system.time_zone()) catch _ { zone.Zone.new_utc() }
   roots = options.folders.map(folder => folder.path())
   inventory = walk.take_inventory(roots) catch e { return io.report(incomplete, "ceiling: {e}") }
-  listed = suspects.find(inventory.files).filter(suspect => suspect.suspicion.strength is :strong)
-  for problem in inventory.problems { Log.line("ceiling: {problem}") }
-  io.write_stdout(report.describe(inventory, listed, local)) catch e {
+  found = survey.run(inventory)
+  for problem in found.inventory.problems { Log.line("ceiling: {problem}") }
+  io.write_stdout(report.describe(found, local)) catch e {
     return io.report(incomplete, "ceiling: the report was lost: {e}")
   }
 
-  if not inventory.problems.is_empty() { return incomplete }
-  if listed.is_empty() { 0 } else { found_some }
+  if not found.inventory.problems.is_empty() { return incomplete }
+  if found.findings.is_empty() { 0 } else { found_some }
 }

@@ -27,6 +27,7 @@ test "files at a ceiling are listed, with names that can't forge a line" with sc
           suspect  mail/c\u{fffd}.dwg  (9,000 bytes)
 
         Surveyed 4 files of 1 kind.
+        Likely truncated: 0. Suspect by size alone: 3.
 
         """,
     }
@@ -37,7 +38,8 @@ test "an attachment that was saved three times isn't a pileup" with scenarios {
   with_tool(() => {
     write_file("mail/small.dwg", noise(1, 3001))
     for name in ["a", "b", "c"] { write_file("mail/{name}.dwg", noise(2, 9000)) }
-    expect run_command("mail") == CommandResult { stdout: "Surveyed 4 files of 1 kind.\n" }
+    expect run_command("mail")
+      == CommandResult { stdout: "Surveyed 4 files of 1 kind.\nNone looks truncated.\n" }
   })
 }
 
@@ -60,6 +62,72 @@ test "a full disk's period is given in the user's time zone" with scenarios {
   })
 }
 
+fn photo(seed: u64, size: Int, ending: [u8] = [0xff, 0xd9]) -> List<u8> {
+  concat([[0xff, 0xd8], noise(seed, size - 2 - ending.size), ending])
+}
+
+fn write_photos(folder: Str, ending: [u8] = [0xff, 0xd9]) {
+  for n in 1..=3 {
+    write_file("{folder}/whole{n}.jpg", photo(u64(n), 3000 + n, ending))
+  }
+}
+
+test "an ending confirms or clears a suspicion" with scenarios {
+  with_tool(() => {
+    write_photos("jobs/oak")
+    write_file("jobs/mail/a.jpg", photo(4, 12_001)[..9000])
+    write_file("jobs/mail/b.jpg", photo(5, 12_001)[..9000])
+    write_file("jobs/mail/just fits.jpg", photo(6, 9000))
+    write_file("jobs/oak/stopped.jpg", photo(7, 12_001)[..4096])
+    write_file("jobs/oak/by chance.jpg", photo(8, 4096))
+    write_file("jobs/oak/empty.jpg", "")
+    expect run_command("jobs") == CommandResult {
+      exit_code: 1,
+      stdout: """
+        Upload limit: cut at 9,000 bytes
+          likely   jobs/mail/a.jpg  (9,000 bytes)
+                   lacks the usual ending, learned from 3 neighbors
+          likely   jobs/mail/b.jpg  (9,000 bytes)
+                   lacks the usual ending, learned from 3 neighbors
+
+        Interrupted transfer: cut at a multiple of 4 KiB
+          likely   jobs/oak/stopped.jpg  (4,096 bytes)
+                   lacks the usual ending, learned from 3 neighbors
+
+        Interrupted transfer: nothing arrived
+          likely   jobs/oak/empty.jpg  (0 bytes)
+                   lacks the usual ending, learned from 3 neighbors
+
+        Surveyed 9 files of 1 kind.
+        Likely truncated: 4. Suspect by size alone: 0.
+        Cleared: 1 with a suspicious size but the usual ending.
+
+        """,
+    }
+  })
+}
+
+fn listed_lines(result: CommandResult) -> List<Text> {
+  result.stdout.lines().filter(line => line.ends_with(" bytes)")).map(line => copy line.trim())
+}
+
+test "a file is compared with its own folder first" with scenarios {
+  with_tool(() => {
+    for n in 10..30 { write_file("jobs/camera/{n}.jpg", photo(u64(n), 1000 + n)) }
+    write_photos("jobs/phone", ending: "SEFT")
+    write_file("jobs/phone/by chance.jpg", photo(4, 4096, ending: "SEFT"))
+    expect run_command("jobs").exit_code == 0
+  })
+}
+
+test "the whole files of a kind with a usual size expose the cut one" with scenarios {
+  with_tool(() => {
+    for n in 1..=5 { write_file("jobs/{n}.raw", photo(u64(n), 16_384)) }
+    write_file("jobs/cut.raw", photo(6, 16_384)[..8192])
+    expect listed_lines(run_command("jobs")) == ["likely   jobs/cut.raw  (8,192 bytes)"]
+  })
+}
+
 test "a file is counted once, however many names lead to it" with scenarios {
   with_tool(() => {
     write_file("jobs/oak/plan.dwg", "plan")
@@ -73,7 +141,8 @@ test "a file is counted once, however many names lead to it" with scenarios {
     })
 
     folders = each("jobs", "jobs jobs", "jobs jobs/oak", "jobs/oak jobs")
-    expect run_command(folders) == CommandResult { stdout: "Surveyed 3 files of 2 kinds.\n" }
+    expect run_command(folders)
+      == CommandResult { stdout: "Surveyed 3 files of 2 kinds.\nNone looks truncated.\n" }
   })
 }
 
@@ -87,8 +156,9 @@ test "another disk is only entered if it's named" with scenarios {
     })
 
     expect run_command("jobs").stdout
-      == "Not entered, since it's another disk: jobs/stick\nSurveyed 1 file of 1 kind.\n"
-    expect run_command("jobs jobs/stick").stdout == "Surveyed 2 files of 2 kinds.\n"
+      == "Not entered, since it's another disk: jobs/stick\nSurveyed 1 file of 1 kind.\nNone looks truncated.\n"
+    expect run_command("jobs jobs/stick").stdout
+      == "Surveyed 2 files of 2 kinds.\nNone looks truncated.\n"
   })
 }
 
@@ -99,7 +169,7 @@ test "a folder that can't be read is named, and the rest is surveyed" with scena
     main_host().run_function(() => file_details.chmod("jobs/locked", 0))
     expect run_command("jobs") == CommandResult {
       exit_code: 2,
-      stdout: "Surveyed 1 file of 1 kind.\nThe survey is incomplete: 1 couldn't be read.\n",
+      stdout: "Surveyed 1 file of 1 kind.\nNone looks truncated.\nThe survey is incomplete: 1 couldn't be read.\n",
       stderr: "ceiling: \"jobs/locked\": access is denied\n",
     }
   })
@@ -111,7 +181,7 @@ test "a file that can't be read is named, and still counted" with scenarios {
     main_host().run_function(() => file_details.chmod("jobs/plan.dwg", 0))
     expect run_command("jobs") == CommandResult {
       exit_code: 2,
-      stdout: "Surveyed 1 file of 1 kind.\nThe survey is incomplete: 1 couldn't be read.\n",
+      stdout: "Surveyed 1 file of 1 kind.\nNone looks truncated.\nThe survey is incomplete: 1 couldn't be read.\n",
       stderr: "ceiling: \"jobs/plan.dwg\": access is denied\n",
     }
   })

@@ -1,30 +1,73 @@
 // Words the survey's results for a person.
 import printf
 import zone { Zone }
-import ./suspects { Suspect }
+import ./findings { Finding }
+import ./survey { Survey }
 import ./suspicion { Cause }
 import ./walk { Inventory }
 
 const time_pattern = "%Y-%m-%d %H:%M %Z"
+const indent = "           "
 
-pub fn describe(inventory: Inventory, listed: [Suspect], local: Zone) -> Text {
+pub fn describe(survey: Survey, local: Zone) -> Text {
+  in_order = survey.findings.sorted_by(finding => {
+    (position(finding.cause), Int(finding.verdict), finding.file)
+  })
+
   var text = ""
-  for cause, section in listed.group_by(suspect => suspect.suspicion.cause) {
+  for cause, section in in_order.group_by(finding => finding.cause) {
     text.add("{heading(cause, local)}\n")
-    for suspect in section {
-      file = inventory.files[suspect.file]
-      text.add("  suspect  {shown(inventory.name_of(file))}  ({bytes(file.size)})\n")
-    }
-
+    for finding in section { text.add(entry(finding, survey.inventory)) }
     text.add("\n")
   }
 
+  text + summary(survey)
+}
+
+fn position(cause: Cause) -> (Int, Int) {
+  match cause {
+    :upload_limit(limit) => (0, limit)
+    :interrupted(block) => (1, block)
+    :never_started => (2, 0)
+    :disk_full(period) => (3, period.from.seconds)
+  }
+}
+
+fn entry(finding: Finding, inventory: Inventory) -> Text {
+  file = inventory.files[finding.file]
+  name = shown(inventory.name_of(file))
+  var text = "  {finding.verdict.name.pad_end(7)}  {name}  ({bytes(file.size)})\n"
+  if finding.ending is :lacks_ending(neighbors) {
+    text.add("{indent}lacks the usual ending, learned from {counted(neighbors, "neighbor")}\n")
+  }
+
+  text
+}
+
+fn summary(survey: Survey) -> Text {
+  inventory = survey.inventory
+  var text = ""
   for name in inventory.other_disks {
     text.add("Not entered, since it's another disk: {shown(name)}\n")
   }
 
   kinds = Set.of(inventory.files.map(file => file.kind))
   text.add("Surveyed {counted(inventory.files.size, "file")} of {counted(kinds.size, "kind")}.\n")
+
+  likely = survey.findings.count(finding => finding.verdict is :likely)
+  if survey.findings.is_empty() {
+    text.add("None looks truncated.\n")
+  } else {
+    by_size = (survey.findings.size - likely).with_commas()
+    text.add("Likely truncated: {likely.with_commas()}. Suspect by size alone: {by_size}.\n")
+  }
+
+  if survey.cleared > 0 {
+    text.add(
+      "Cleared: {survey.cleared.with_commas()} with a suspicious size but the usual ending.\n"
+    )
+  }
+
   if not inventory.problems.is_empty() {
     text.add(
       "The survey is incomplete: {inventory.problems.size.with_commas()} couldn't be read.\n"

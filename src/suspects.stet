@@ -7,7 +7,7 @@ import ./groups
 import ./kinds
 import ./suspicion { Suspicion }
 
-pub data Suspect { file: FileId, suspicion: Suspicion }
+pub data Suspect { file: FileId, suspicion: Suspicion, has_usual_size: Bool }
 
 pub fn find(files: [File]) -> List<Suspect> {
   candidates = kinds.of_varied_kinds(files)
@@ -28,8 +28,9 @@ pub fn find(files: [File]) -> List<Suspect> {
     ]) else continue
 
     // One cut file mustn't make suspects of all the whole ones of a kind with a fixed size.
-    if profiles[file.kind].usual_size == file.size { suspicion.strength = :weak }
-    suspects.push(Suspect { file: id, suspicion })
+    has_usual_size = profiles[file.kind].usual_size == file.size
+    if has_usual_size { suspicion.strength = :weak }
+    suspects.push(Suspect { file: id, suspicion, has_usual_size })
   }
 
   suspects

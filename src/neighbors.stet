@@ -1,0 +1,57 @@
+// Chooses the healthy files that a suspect's ending is compared with.
+import ./catalog { File }
+import ./endings { Ending, Outcome }
+import ./samples { Sample }
+import ./suspects { Suspect }
+
+type Circle =
+  | folder(number: Int, kind: Text)
+  | kind(Text)
+  // If a kind nearly always has one size, and that's a suspicious one, it has no other teachers.
+  | usual_size(kind: Text)
+
+pub type Neighbors { endings: Map<Circle, Ending> }
+
+fn circles_around(file: File) -> [Circle; 3] {
+  [:folder(file.folder, file.kind), :kind(file.kind), :usual_size(file.kind)]
+}
+
+// Learns the endings that it takes to test these suspects.
+pub fn Neighbors.new(files: [File], suspects: [Suspect]) -> Neighbors {
+  var teachers = Map<Circle, List<Sample>>()
+  for suspect in suspects {
+    for circle in circles_around(files[suspect.file]) { teachers[circle] = [] }
+  }
+
+  by_file = Map.of(suspects, suspect => (suspect.file, suspect))
+  for id, file in files {
+    sample = file.sample else continue
+    [folder, kind, usual_size] = circles_around(file)
+    circles: List<Circle> = match by_file.get(id) {
+      none => [folder, kind]
+      some(suspect) => if suspect.has_usual_size { [usual_size] } else { [] }
+    }
+
+    for circle in circles {
+      if edit teachers.get(circle) is some(samples) { samples.push(sample) }
+    }
+  }
+
+  var learned = Map<Circle, Ending>()
+  for circle, samples in teachers {
+    if endings.learn(samples) is some(ending) { learned[circle] = ending }
+  }
+
+  Neighbors { endings: learned }
+}
+
+// Tests the file against the nearest of its neighbors that share an ending.
+pub fn Neighbors.check(self, file: File) -> Outcome {
+  for circle in circles_around(file) {
+    ending = @endings.get(circle) else continue
+    if file.size == 0 { return ending.check_empty_file() }
+    return ending.check(file.sample else return :unclear)
+  }
+
+  :unclear
+}
