@@ -2,7 +2,7 @@
 import io
 import xxh
 
-const head_size = 4096
+pub const head_size = 4096
 const opening_size = 2
 const middle_size = 64
 const tail_size = 32
@@ -22,9 +22,12 @@ pub fn read_sample(file: io.File, size: Size) -> Sample {
     head_hash: xxh.xxh64(head),
     opening: copy head.first_items(opening_size),
     middle: read_before(file, size / 2, middle_size),
-    tail: read_before(file, size, tail_size),
+    tail: read_tail(file, size),
   }
 }
+
+// Returns the tail that the file would have if it were cut at `end`.
+pub fn read_tail(file: io.File, end: Size) -> List<u8> { read_before(file, end, tail_size) }
 
 fn read_before(file: io.File, end: Int, most: Int) -> List<u8> {
   size = min(end, most)

@@ -7,14 +7,19 @@ import ./catalog { File }
 import ./samples { Sample }
 
 pub data Inventory {
-  roots: List<Text> = [],  // the folders on the command line, as the user named them
+  roots: List<Path> = [],  // the folders on the command line
   files: List<File> = [],
   problems: List<io.Error> = [],
   other_disks: List<Text> = [],  // the mount points that weren't walked
 }
 
 pub fn Inventory.name_of(self, file: File) -> Text {
-  "{@roots[file.root].trim_suffix("/")}/{file.path}"
+  "{@roots[file.root].display().trim_suffix("/")}/{file.path}"
+}
+
+// Follows no link below the root, even one that has been swapped in since the walk.
+pub fn Inventory.open(self, file: File) -> io.File {
+  io.Folder.open_to_read(@roots[file.root]).open(file.path)
 }
 
 // One of the folders on the command line.
@@ -36,7 +41,7 @@ pub fn take_inventory(roots: [Path]) -> Inventory {
   for number, root in roots {
     top = io.Folder.open_to_read(root)
     details = file_details.metadata_of(top)
-    walk.inventory.roots.push(top.name)
+    walk.inventory.roots.push(root)
     if walk.enter_folder((details.device, details.inode), depth: 0) {
       walk.add_tree(Tree { number, top: take top, disk: details.device })
     }
