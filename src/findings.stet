@@ -1,5 +1,6 @@
 // Weighs the evidence against a suspect.
 import ./catalog { FileId }
+import ./copies { Offer }
 import ./endings { Outcome }
 import ./suspects { Suspect }
 import ./suspicion { Cause, Strength }
@@ -12,21 +13,29 @@ pub type Finding {
   pub readonly cause: Cause,
   pub readonly verdict: Verdict,
   pub readonly ending: Outcome,
+  pub readonly copies: List<Offer>,
 }
   // Size alone makes a file only a suspect.
-  claim if @verdict is :likely { @ending is :lacks_ending(_) }
+  claim if @verdict is :likely { @ending is :lacks_ending(_) or not @copies.is_empty() }
   // A file that ends as whole ones do is never listed.
   claim @ending is not :has_ending
 
-table verdict_for(ending: Outcome, strength: Strength) -> Verdict? {
-  :has_ending      | _       => none
-  :lacks_ending(_) | _       => :likely
-  :unclear         | :strong => :suspect
-  :unclear         | :weak   => none
+table verdict_for(ending: Outcome, has_copy: Bool, strength: Strength) -> Verdict? {
+  :has_ending      | _     | _       => none
+  :lacks_ending(_) | _     | _       => :likely
+  :unclear         | true  | _       => :likely
+  :unclear         | false | :strong => :suspect
+  :unclear         | false | :weak   => none
 }
 
 // Returns none if the file isn't to be listed.
-pub fn judge(suspect: Suspect, ending: Outcome) -> Finding? {
-  verdict = try verdict_for(ending, suspect.suspicion.strength)
-  Finding { file: suspect.file, cause: suspect.suspicion.cause, verdict, ending }
+pub fn judge(suspect: Suspect, ending: Outcome, copies: [Offer]) -> Finding? {
+  verdict = try verdict_for(ending, not copies.is_empty(), suspect.suspicion.strength)
+  Finding {
+    file: suspect.file,
+    cause: suspect.suspicion.cause,
+    verdict,
+    ending,
+    copies: copy copies,
+  }
 }

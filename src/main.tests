@@ -128,6 +128,51 @@ test "the whole files of a kind with a usual size expose the cut one" with scena
   })
 }
 
+test "only a copy that matches every byte is offered, whatever its name" with scenarios {
+  with_tool(() => {
+    whole = noise(1, 30_001)
+    var revised = copy whole
+    revised[6000] ^= 1
+    write_file("jobs/plan.dwg", whole[..8192])
+    write_file("jobs/other.dwg", noise(2, 5003))
+    write_file("backup/plan.dwg", revised)
+    write_file("backup/ATT0001.bin", whole)
+    write_file("backup/second try.dwg", whole[..20_480])
+    expect run_command("jobs backup") == CommandResult {
+      exit_code: 1,
+      stdout: """
+        Interrupted transfer: cut at a multiple of 4 KiB
+          likely   jobs/plan.dwg  (8,192 bytes)
+                   longer copy: backup/ATT0001.bin  (30,001 bytes)
+                   longer copy: backup/second try.dwg  (20,480 bytes, but may be cut too)
+          likely   backup/second try.dwg  (20,480 bytes)
+                   longer copy: backup/ATT0001.bin  (30,001 bytes)
+
+        Surveyed 5 files of 2 kinds.
+        Likely truncated: 2. Suspect by size alone: 0.
+
+        """,
+    }
+  })
+}
+
+test "a whole file isn't listed for being the beginning of its next version" with scenarios {
+  with_tool(() => {
+    write_photos("jobs")
+    write_file("jobs/first.jpg", photo(4, 8192))
+    write_file("jobs/second.jpg", photo(4, 8192) + photo(5, 1001))
+    expect run_command("jobs").exit_code == 0
+  })
+}
+
+test "a kind that's always one size isn't listed, even if it begins a longer file" with scenarios {
+  with_tool(() => {
+    for n in 1..=4 { write_file("jobs/{n}.header", noise(u64(n), 8192)) }
+    write_file("jobs/1.scan", noise(1, 30_001))
+    expect run_command("jobs").exit_code == 0
+  })
+}
+
 test "a file is counted once, however many names lead to it" with scenarios {
   with_tool(() => {
     write_file("jobs/oak/plan.dwg", "plan")

@@ -4,7 +4,6 @@ import zone { Zone }
 import ./findings { Finding }
 import ./survey { Survey }
 import ./suspicion { Cause }
-import ./walk { Inventory }
 
 const time_pattern = "%Y-%m-%d %H:%M %Z"
 const indent = "           "
@@ -17,7 +16,7 @@ pub fn describe(survey: Survey, local: Zone) -> Text {
   var text = ""
   for cause, section in in_order.group_by(finding => finding.cause) {
     text.add("{heading(cause, local)}\n")
-    for finding in section { text.add(entry(finding, survey.inventory)) }
+    for finding in section { text.add(entry(finding, survey)) }
     text.add("\n")
   }
 
@@ -33,12 +32,18 @@ fn position(cause: Cause) -> (Int, Int) {
   }
 }
 
-fn entry(finding: Finding, inventory: Inventory) -> Text {
-  file = inventory.files[finding.file]
-  name = shown(inventory.name_of(file))
+fn entry(finding: Finding, survey: Survey) -> Text {
+  file = survey.inventory.files[finding.file]
+  name = shown(survey.inventory.name_of(file))
   var text = "  {finding.verdict.name.pad_end(7)}  {name}  ({bytes(file.size)})\n"
   if finding.ending is :lacks_ending(neighbors) {
     text.add("{indent}lacks the usual ending, learned from {counted(neighbors, "neighbor")}\n")
+  }
+
+  for offer in finding.copies {
+    longer = offer.verified
+    warning = if survey.doubtful_copies.has(offer.file) { ", but may be cut too" } else { "" }
+    text.add("{indent}longer copy: {shown(longer.name)}  ({bytes(longer.size)}{warning})\n")
   }
 
   text

@@ -1,4 +1,6 @@
 // Runs the survey: suspicions from sizes and times, and then evidence from the files' contents.
+import ./catalog { FileId }
+import ./copies
 import ./findings { Finding }
 import ./neighbors { Neighbors }
 import ./suspects
@@ -6,23 +8,38 @@ import ./walk { Inventory }
 
 pub data Survey {
   inventory: Inventory,
-  findings: List<Finding>,
-  cleared: Int,  // how many files would have been listed but for their endings
+  findings: List<Finding> = [],
+  cleared: Int = 0,  // how many files would have been listed but for their endings
+  doubtful_copies: Set<FileId> = Set(),  // longer copies that may have been cut too
 }
 
 pub fn run(take inventory: Inventory) -> Survey {
-  all_suspects = suspects.find(inventory.files)
-  healthy = Neighbors.new(inventory.files, all_suspects)
+  var survey = Survey { inventory }
+  all_suspects = suspects.find(survey.inventory.files)
+  healthy = Neighbors.new(survey.inventory.files, all_suspects)
 
-  var listed = List<Finding>(), cleared = 0
-  for suspect in all_suspects {
-    ending = healthy.check(inventory.files[suspect.file])
-    if findings.judge(suspect, ending) is some(finding) {
-      listed.push(finding)
-    } else if suspect.suspicion.strength is :strong {
-      cleared += 1
+  var tested =
+    all_suspects.map(suspect => (suspect, healthy.check(survey.inventory.files[suspect.file])))
+  survey.cleared = tested.count(((suspect, ending)) => {
+    ending is :has_ending and suspect.suspicion.strength is :strong
+  })
+
+  // A whole file may begin a longer one, as a PDF begins its signed version.
+  tested.retain(((_, ending)) => ending is not :has_ending)
+  search = copies.search(survey.inventory, tested.map(((suspect, _)) => suspect.file))
+  for problem in search.problems { survey.inventory.problems.push_unique(problem) }
+
+  survey.findings = tested.filter_map(((suspect, ending)) => {
+    findings.judge(suspect, ending, search.offers.get(suspect.file) else [])
+  })
+
+  listed = Set.of(survey.findings.map(finding => finding.file))
+  for offer in search.offers.values().flatten() {
+    if listed.has(offer.file)
+        or healthy.check(survey.inventory.files[offer.file]) is :lacks_ending(_) {
+      survey.doubtful_copies.add(offer.file)
     }
   }
 
-  Survey { inventory, findings: listed, cleared }
+  survey
 }
