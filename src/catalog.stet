@@ -16,6 +16,8 @@ pub data File {
   sample: Sample? = none,  // none if the file is empty or couldn't be read
 }
 
+pub fn File.name(self) -> Str { @path.cut_last('/').1 else @path }
+
 // Copies of one file have the same key. So do unreadable files of one size, which may be copies.
 pub fn File.content_key(self) -> (Size, u64) {
   (@size, if @sample is some(sample) { sample.fingerprint() } else { 0 })

@@ -14,7 +14,11 @@ pub type Ending {
   teachers: Int,
 }
 
-pub type Outcome = has_ending | lacks_ending(neighbors: Int) | unclear
+pub type Outcome =
+  | has_ending
+  | lacks_ending(neighbors: Int)
+  | is_empty(neighbors: Int)  // and so lacks an ending that its neighbors have
+  | unclear
 
 // Returns none if there are too few different files, or they don't end alike. An Ending with no
 // marks is a final line break.
@@ -81,5 +85,5 @@ pub fn Ending.check(self, sample: Sample) -> Outcome {
 
 // A text with no lines is still a whole text.
 pub fn Ending.check_empty_file(self) -> Outcome {
-  if @marks.is_empty() { :unclear } else { :lacks_ending(@teachers) }
+  if @marks.is_empty() { :unclear } else { :is_empty(@teachers) }
 }

@@ -40,7 +40,7 @@ test "three neighbors teach a format's ending" {
   expect outcome(neighbors, file) == :has_ending
   expect outcome(neighbors, file[..512]) == :lacks_ending(3)
   expect outcome(neighbors, file[..512] + List.filled(512, u8(0))) == :lacks_ending(3)
-  expect learned(neighbors)?.check_empty_file() == :lacks_ending(3)
+  expect learned(neighbors)?.check_empty_file() == :is_empty(3)
 }
 
 test "two neighbors teach nothing, however often they were copied" {

@@ -3,7 +3,7 @@ import ./catalog { FileId }
 import ./copies { Offer }
 import ./endings { Outcome }
 import ./suspects { Suspect }
-import ./suspicion { Cause, Strength }
+import ./suspicion { Cause, Strength, Suspicion }
 
 pub type Verdict = likely | suspect
 
@@ -16,26 +16,27 @@ pub type Finding {
   pub readonly copies: List<Offer>,
 }
   // Size alone makes a file only a suspect.
-  claim if @verdict is :likely { @ending is :lacks_ending(_) or not @copies.is_empty() }
+  claim if @verdict is :likely {
+    @ending is :lacks_ending(_)
+      or not @copies.is_empty()
+      or (@ending is :is_empty(_) and @cause is :disk_full(_))
+  }
   // A file that ends as whole ones do is never listed.
   claim @ending is not :has_ending
 
-table verdict_for(ending: Outcome, has_copy: Bool, strength: Strength) -> Verdict? {
-  :has_ending      | _     | _       => none
-  :lacks_ending(_) | _     | _       => :likely
-  :unclear         | true  | _       => :likely
-  :unclear         | false | :strong => :suspect
-  :unclear         | false | :weak   => none
+table verdict_for(ending: Outcome, has_copy: Bool, cause: Cause, strength: Strength) -> Verdict? {
+  :has_ending      | _     | _             | _       => none
+  :lacks_ending(_) | _     | _             | _       => :likely
+  _                | true  | _             | _       => :likely
+  :is_empty(_)     | false | :disk_full(_) | _       => :likely
+  :is_empty(_)     | false | _             | _       => :suspect
+  :unclear         | false | _             | :strong => :suspect
+  :unclear         | false | _             | :weak   => none
 }
 
 // Returns none if the file isn't to be listed.
 pub fn judge(suspect: Suspect, ending: Outcome, copies: [Offer]) -> Finding? {
-  verdict = try verdict_for(ending, not copies.is_empty(), suspect.suspicion.strength)
-  Finding {
-    file: suspect.file,
-    cause: suspect.suspicion.cause,
-    verdict,
-    ending,
-    copies: copy copies,
-  }
+  Suspicion { cause, strength } = suspect.suspicion
+  verdict = try verdict_for(ending, not copies.is_empty(), cause, strength)
+  Finding { file: suspect.file, cause, verdict, ending, copies: copy copies }
 }

@@ -70,3 +70,14 @@ pub fn Profile.chance_of_multiple(self, block: Size) -> F64 {
 
   page_size / F64(block)
 }
+
+// Returns the names that are empty in three folders or more. Such a file is meant to be empty, as
+// __init__.py is.
+pub fn marker_names(files: [File]) -> Set<Text> {
+  var counts = Map<Text, Int>()
+  for file in files {
+    if file.size == 0 { counts.increment(file.name()) }
+  }
+
+  Set.of(counts.filter((_, count) => count >= 3).keys())
+}

@@ -95,11 +95,11 @@ test "an ending confirms or clears a suspicion" with scenarios {
                    lacks the usual ending, learned from 3 neighbors
 
         Interrupted transfer: nothing arrived
-          likely   jobs/oak/empty.jpg  (0 bytes)
+          suspect  jobs/oak/empty.jpg  (0 bytes)
                    lacks the usual ending, learned from 3 neighbors
 
         Surveyed 9 files of 1 kind.
-        Likely truncated: 4. Suspect by size alone: 0.
+        Likely truncated: 3. Suspect by size alone: 1.
         Cleared: 1 with a suspicious size but the usual ending.
 
         """,
@@ -169,6 +169,24 @@ test "a kind that's always one size isn't listed, even if it begins a longer fil
   with_tool(() => {
     for n in 1..=4 { write_file("jobs/{n}.header", noise(u64(n), 8192)) }
     write_file("jobs/1.scan", noise(1, 30_001))
+    expect run_command("jobs").exit_code == 0
+  })
+}
+
+test "an empty file is only likely truncated if the disk was full" with scenarios {
+  with_tool(() => {
+    write_photos("jobs")
+    for n in 1..=2 { write_at(n, "jobs/{n}.jpg", "") }
+    expect listed_lines(run_command("jobs")).map(line => line[..7]) == ["suspect", "suspect"]
+    write_at(3, "jobs/3.jpg", "")
+    expect listed_lines(run_command("jobs")).map(line => line[..6]) == ["likely"].repeat(3)
+  })
+}
+
+test "a name that's empty in many folders is meant to be" with scenarios {
+  with_tool(() => {
+    write_photos("jobs")
+    for n in 1..=3 { write_at(n * 10_000, "jobs/{n}/placeholder.jpg", "") }
     expect run_command("jobs").exit_code == 0
   })
 }

@@ -36,7 +36,7 @@ fn entry(finding: Finding, survey: Survey) -> Text {
   file = survey.inventory.files[finding.file]
   name = shown(survey.inventory.name_of(file))
   var text = "  {finding.verdict.name.pad_end(7)}  {name}  ({bytes(file.size)})\n"
-  if finding.ending is :lacks_ending(neighbors) {
+  if finding.ending is :lacks_ending(neighbors) | :is_empty(neighbors) {
     text.add("{indent}lacks the usual ending, learned from {counted(neighbors, "neighbor")}\n")
   }
 

@@ -12,6 +12,7 @@ pub data Suspect { file: FileId, suspicion: Suspicion, has_usual_size: Bool }
 pub fn find(files: [File]) -> List<Suspect> {
   candidates = kinds.of_varied_kinds(files)
   profiles = kinds.profiles(files)
+  markers = kinds.marker_names(files)
   all_groups = groups.by_kind_and_folder(files, candidates)
   at_ceiling = ceilings.find(files, all_groups)
   on_full_disk = full_disks.find(files, candidates)
@@ -20,12 +21,9 @@ pub fn find(files: [File]) -> List<Suspect> {
   var suspects = List<Suspect>()
   for id in candidates {
     file = files[id]
-    var suspicion = choose([
-      at_ceiling.get(id),
-      on_full_disk.get(id),
-      at_block.get(id),
-      blocks.hint(file.size),
-    ]) else continue
+    hint = if file.size == 0 and markers.has(file.name()) { none } else { blocks.hint(file.size) }
+    options = [at_ceiling.get(id), on_full_disk.get(id), at_block.get(id), hint]
+    var suspicion = choose(options) else continue
 
     // One cut file mustn't make suspects of all the whole ones of a kind with a fixed size.
     has_usual_size = profiles[file.kind].usual_size == file.size

@@ -134,7 +134,13 @@ test "a format with small pages can still be cut at large blocks" {
 }
 
 fn written(minute: Int, size: Size, kind: Str = "pdf", disk: Int = 0) -> File {
-  File { path: "", disk, kind, size, modified: system.FileTime.from_seconds(minute * 60) }
+  File {
+    path: "{minute}.{kind}",
+    disk,
+    kind,
+    size,
+    modified: system.FileTime.from_seconds(minute * 60),
+  }
 }
 
 fn full(from: Int, to: Int) -> Cause {
