@@ -56,6 +56,12 @@ fn summary(survey: Survey) -> Text {
     text.add("Not entered, since it's another disk: {shown(name)}\n")
   }
 
+  for id in survey.being_written {
+    text.add(
+      "Not judged, since it's still being written: {shown(inventory.name_of(inventory.files[id]))}\n"
+    )
+  }
+
   kinds = Set.of(inventory.files.map(file => file.kind))
   text.add("Surveyed {counted(inventory.files.size, "file")} of {counted(kinds.size, "kind")}.\n")
 

@@ -10,6 +10,7 @@ pub data Survey {
   inventory: Inventory,
   findings: List<Finding> = [],
   cleared: Int = 0,  // how many files would have been listed but for their endings
+  being_written: List<FileId> = [],  // these would have been listed too
   doubtful_copies: Set<FileId> = Set(),  // longer copies that may have been cut too
 }
 
@@ -41,5 +42,18 @@ pub fn run(take inventory: Inventory) -> Survey {
     }
   }
 
+  survey.set_aside_open_files()
   survey
+}
+
+// A download that's still running looks just like one that was interrupted.
+fn Survey.set_aside_open_files(edit self) {
+  for finding in replace(edit @findings, []) {
+    is_open = @inventory.is_being_written(@inventory.files[finding.file]) catch e {
+      @inventory.problems.push_unique(e)
+      false
+    }
+
+    if is_open { @being_written.push(finding.file) } else { @findings.push(finding) }
+  }
 }

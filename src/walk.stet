@@ -22,6 +22,11 @@ pub fn Inventory.open(self, file: File) -> io.File {
   io.Folder.open_to_read(@roots[file.root]).open(file.path)
 }
 
+// Linux only tells a file's owner, and only on a local disk. Otherwise this returns false.
+pub fn Inventory.is_being_written(self, file: File) -> Bool {
+  io.Folder.open_to_read(@roots[file.root]).is_open_for_writing(file.path) == true
+}
+
 // One of the folders on the command line.
 type Tree { number: Int, top: io.Folder, disk: Int }
 

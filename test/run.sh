@@ -12,3 +12,16 @@ ln -s jobs link
 # A pipe isn't opened, and only a link on the command line is followed.
 timeout 20 "$PROGRAM" link > out
 grep -q '^Surveyed 2 files of 1 kind' out
+
+# A file that ends at a block isn't listed while a program still has it open for writing.
+mkdir downloads
+head -c 300001 /dev/urandom > downloads/whole.e57
+exec 3> downloads/arriving.e57
+head -c 65536 downloads/whole.e57 >&3
+"$PROGRAM" downloads > out 3>&-
+grep -qxF "Not judged, since it's still being written: downloads/arriving.e57" out
+exec 3>&-
+code=0
+"$PROGRAM" downloads > out || code=$?
+test "$code" = 1
+grep -qF 'likely   downloads/arriving.e57' out
