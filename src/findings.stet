@@ -36,6 +36,15 @@ table verdict_for(ending: Outcome, has_copy: Bool, cause: Cause, strength: Stren
 
 // Returns none if the file isn't to be listed.
 pub fn judge(suspect: Suspect, ending: Outcome, copies: [Offer]) -> Finding? {
+  claim if result is some(finding) {
+    finding.file == suspect.file and finding.ending == ending and finding.copies == copies
+  }
+
+  // Evidence against a file always gets it listed as likely, unless it has the usual ending.
+  claim if ending is :lacks_ending(_) or (ending is not :has_ending and not copies.is_empty()) {
+    result is some(finding) and finding.verdict is :likely
+  }
+
   Suspicion { cause, strength } = suspect.suspicion
   verdict = try verdict_for(ending, not copies.is_empty(), cause, strength)
   Finding { file: suspect.file, cause, verdict, ending, copies: copy copies }

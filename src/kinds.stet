@@ -4,10 +4,28 @@ import ./catalog { File, FileId }
 // The least that a disk or a transfer writes at a time.
 pub const smallest_block = 4096
 
+// Whether another file of the same kind has a different size.
+pub spec fn size_varies(files: [File], id: FileId) -> Bool {
+  0 <= id < files.size and any other in files {
+    other.kind == files[id].kind and other.size != files[id].size
+  }
+}
+
 // Returns the files whose kind comes in more than one size. Only these may be suspected.
 pub fn of_varied_kinds(files: [File]) -> List<FileId> {
+  claim every id in result { size_varies(files, id) }
+
   var first_sizes = Map<Text, Size>(), varied = Set<Text>()
   for file in files {
+    invariant every kind, size in first_sizes {
+      any each in files { each.kind == kind and each.size == size }
+    }
+
+    invariant every kind in varied {
+      first_sizes.has(kind)
+        and any each in files { each.kind == kind and each.size != first_sizes[kind] }
+    }
+
     if first_sizes.get_or_insert(file.kind, file.size) != file.size { varied.add(file.kind) }
   }
 

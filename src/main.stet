@@ -30,11 +30,11 @@ fn main() -> u8 {
   roots = options.folders.map(folder => folder.path())
   inventory = walk.take_inventory(roots) catch e { return io.report(incomplete, "ceiling: {e}") }
   found = survey.run(inventory)
-  for problem in found.inventory.problems { Log.line("ceiling: {problem}") }
-  io.write_stdout(report.describe(found, local)) catch e {
+  for problem in found.problems { Log.line("ceiling: {problem}") }
+  io.write_stdout(report.describe(inventory, found, local)) catch e {
     return io.report(incomplete, "ceiling: the report was lost: {e}")
   }
 
-  if not found.inventory.problems.is_empty() { return incomplete }
+  if not found.problems.is_empty() { return incomplete }
   if found.findings.is_empty() { 0 } else { found_some }
 }

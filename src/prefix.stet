@@ -23,6 +23,13 @@ pub fn compare(suspect: io.File, other: io.File) -> LongerCopy? {
 
   var at = 0
   while at < size {
+    invariant 0 <= at <= size
+    invariant every short: List<u8>, long: List<u8> {
+      if io.holds(suspect.name, short) and io.holds(other.name, long) {
+        short.size == size and long.size == other_size and long[..at] == short[..at]
+      }
+    }
+
     count = min(chunk_size, size - at)
     ours = suspect.read_exact(at, count) else fail suspect.error(:changed)
     theirs = other.read_exact(at, count) else fail other.error(:changed)

@@ -4,11 +4,12 @@ import zone { Zone }
 import ./findings { Finding }
 import ./survey { Survey }
 import ./suspicion { Cause }
+import ./walk { Inventory }
 
 const time_pattern = "%Y-%m-%d %H:%M %Z"
 const indent = "           "
 
-pub fn describe(survey: Survey, local: Zone) -> Text {
+pub fn describe(inventory: Inventory, survey: Survey, local: Zone) -> Text {
   in_order = survey.findings.sorted_by(finding => {
     (position(finding.cause), Int(finding.verdict), finding.file)
   })
@@ -16,11 +17,11 @@ pub fn describe(survey: Survey, local: Zone) -> Text {
   var text = ""
   for cause, section in in_order.group_by(finding => finding.cause) {
     text.add("{heading(cause, local)}\n")
-    for finding in section { text.add(entry(finding, survey)) }
+    for finding in section { text.add(entry(finding, inventory, survey)) }
     text.add("\n")
   }
 
-  text + summary(survey)
+  text + summary(inventory, survey)
 }
 
 fn position(cause: Cause) -> (Int, Int) {
@@ -32,9 +33,9 @@ fn position(cause: Cause) -> (Int, Int) {
   }
 }
 
-fn entry(finding: Finding, survey: Survey) -> Text {
-  file = survey.inventory.files[finding.file]
-  name = shown(survey.inventory.name_of(file))
+fn entry(finding: Finding, inventory: Inventory, survey: Survey) -> Text {
+  file = inventory.files[finding.file]
+  name = shown(inventory.name_of(file))
   var text = "  {finding.verdict.name.pad_end(7)}  {name}  ({bytes(file.size)})\n"
   if finding.ending is :lacks_ending(neighbors) | :is_empty(neighbors) {
     text.add("{indent}lacks the usual ending, learned from {counted(neighbors, "neighbor")}\n")
@@ -49,8 +50,7 @@ fn entry(finding: Finding, survey: Survey) -> Text {
   text
 }
 
-fn summary(survey: Survey) -> Text {
-  inventory = survey.inventory
+fn summary(inventory: Inventory, survey: Survey) -> Text {
   var text = ""
   for name in inventory.other_disks {
     text.add("Not entered, since it's another disk: {shown(name)}\n")
@@ -79,10 +79,8 @@ fn summary(survey: Survey) -> Text {
     )
   }
 
-  if not inventory.problems.is_empty() {
-    text.add(
-      "The survey is incomplete: {inventory.problems.size.with_commas()} couldn't be read.\n"
-    )
+  if not survey.problems.is_empty() {
+    text.add("The survey is incomplete: {survey.problems.size.with_commas()} couldn't be read.\n")
   }
 
   text

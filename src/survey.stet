@@ -1,59 +1,61 @@
 // Runs the survey: suspicions from sizes and times, and then evidence from the files' contents.
-import ./catalog { FileId }
+import io
+import ./catalog { File, FileId }
 import ./copies
 import ./findings { Finding }
+import ./kinds
 import ./neighbors { Neighbors }
 import ./suspects
 import ./walk { Inventory }
 
 pub data Survey {
-  inventory: Inventory,
   findings: List<Finding> = [],
-  cleared: Int = 0,  // how many files would have been listed but for their endings
   being_written: List<FileId> = [],  // these would have been listed too
-  doubtful_copies: Set<FileId> = Set(),  // longer copies that may have been cut too
+  cleared: Int,                      // how many would have been listed but for their endings
+  doubtful_copies: Set<FileId>,      // longer copies that may have been cut too
+  problems: List<io.Error>,          // all that couldn't be read, during the walk or since
 }
 
-pub fn run(take inventory: Inventory) -> Survey {
-  var survey = Survey { inventory }
-  all_suspects = suspects.find(survey.inventory.files)
-  healthy = Neighbors.new(survey.inventory.files, all_suspects)
+pub fn run(inventory: Inventory) -> Survey {
+  // A kind of file that's always the same size is never listed.
+  claim every finding in result.findings { kinds.size_varies(inventory.files, finding.file) }
 
-  var tested =
-    all_suspects.map(suspect => (suspect, healthy.check(survey.inventory.files[suspect.file])))
-  survey.cleared = tested.count(((suspect, ending)) => {
-    ending is :has_ending and suspect.suspicion.strength is :strong
+  files = inventory.files
+  all_suspects = suspects.find(files)
+  healthy = Neighbors.new(files, all_suspects)
+
+  // A whole file may begin a longer one, as a PDF begins its signed version, so its ending wins.
+  whole = all_suspects.filter(suspect => healthy.check(files[suspect.file]) is :has_ending)
+  in_doubt = all_suspects.filter(suspect => healthy.check(files[suspect.file]) is not :has_ending)
+  search = copies.search(inventory, in_doubt.map(suspect => suspect.file))
+  judged = in_doubt.filter_map(suspect => {
+    offers = search.offers.get(suspect.file) else []
+    findings.judge(suspect, healthy.check(files[suspect.file]), offers)
   })
 
-  // A whole file may begin a longer one, as a PDF begins its signed version.
-  tested.retain(((_, ending)) => ending is not :has_ending)
-  search = copies.search(survey.inventory, tested.map(((suspect, _)) => suspect.file))
-  for problem in search.problems { survey.inventory.problems.push_unique(problem) }
-
-  survey.findings = tested.filter_map(((suspect, ending)) => {
-    findings.judge(suspect, ending, search.offers.get(suspect.file) else [])
-  })
-
-  listed = Set.of(survey.findings.map(finding => finding.file))
-  for offer in search.offers.values().flatten() {
-    if listed.has(offer.file)
-        or healthy.check(survey.inventory.files[offer.file]) is :lacks_ending(_) {
-      survey.doubtful_copies.add(offer.file)
-    }
+  var survey = Survey {
+    cleared: whole.count(suspect => suspect.suspicion.strength is :strong),
+    doubtful_copies: find_doubtful_copies(files, judged, healthy),
+    problems: inventory.problems,
   }
 
-  survey.set_aside_open_files()
-  survey
-}
+  for problem in search.problems { survey.problems.push_unique(problem) }
 
-// A download that's still running looks just like one that was interrupted.
-fn Survey.set_aside_open_files(edit self) {
-  for finding in replace(edit @findings, []) {
-    is_open = @inventory.is_being_written(@inventory.files[finding.file]) catch e {
-      @inventory.problems.push_unique(e)
+  for finding in judged {
+    // A download that's still running looks just like one that was interrupted.
+    is_open = inventory.is_being_written(files[finding.file]) catch e {
+      survey.problems.push_unique(e)
       false
     }
 
-    if is_open { @being_written.push(finding.file) } else { @findings.push(finding) }
+    if is_open { survey.being_written.push(finding.file) } else { survey.findings.push(finding) }
   }
+
+  survey
+}
+
+fn find_doubtful_copies(files: [File], judged: [Finding], healthy: Neighbors) -> Set<FileId> {
+  listed = Set.of(judged.map(finding => finding.file))
+  offered = judged.flat_map(finding => finding.copies.map(offer => offer.file))
+  Set.of(offered.filter(id => listed.has(id) or healthy.check(files[id]) is :lacks_ending(_)))
 }

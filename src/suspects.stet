@@ -10,6 +10,9 @@ import ./suspicion { Suspicion }
 pub data Suspect { file: FileId, suspicion: Suspicion, has_usual_size: Bool }
 
 pub fn find(files: [File]) -> List<Suspect> {
+  // A kind of file that's always the same size is never suspected.
+  claim every suspect in result { kinds.size_varies(files, suspect.file) }
+
   candidates = kinds.of_varied_kinds(files)
   profiles = kinds.profiles(files)
   markers = kinds.marker_names(files)
