@@ -63,9 +63,15 @@ pub fn find(
     }
   }
 
-  // A file may be in several patterns, and the least likely one names its block.
+  // A file may be in several patterns, and the least likely one names its block. But several cuts
+  // in one folder come first, since a wider group may mix transfers that had different blocks.
+  unlikely.sort_by(((pattern, number)) => {
+    is_one_transfer = pattern.multiples >= 2 and all_groups[number].is_one_folder
+    (not is_one_transfer, pattern.log_chance())
+  })
+
   var found = Map<FileId, Suspicion>()
-  for (pattern, number) in unlikely.sorted_by(((each, _)) => each.log_chance()) {
+  for (pattern, number) in unlikely {
     for id in all_groups[number].members {
       if not found.has(id) and pattern.covers(files[id], profiles[files[id].kind]) {
         found[id] = Suspicion { cause: :interrupted(pattern.block), strength: :strong }

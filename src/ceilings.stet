@@ -1,6 +1,7 @@
 // Finds the sizes at which files pile up, as they do when an upload limit cuts them.
 import ./catalog { File, FileId }
 import ./groups { Group }
+import ./kinds { smallest_block }
 import ./suspicion { Strength, Suspicion }
 
 // Smaller files have the same size by chance too often, and no limit is that low.
@@ -45,10 +46,13 @@ type Pile {
   nearby: Int,   // and close to it on either side
 }
 
-fn Pile.strength(self) -> Strength? {
+// `has_steps` says that most of the group's sizes end at a block.
+fn Pile.strength(self, has_steps: Bool) -> Strength? {
   if @limit < lowest_limit { return none }
   is_customary = customary_limit(@limit) == @limit
-  is_at_top = @larger * 2 <= @count
+
+  // Where transfers stopped at one block or another, some block has to be the highest.
+  is_at_top = @larger * 2 <= @count and not (has_steps and @limit % smallest_block == 0)
   if @count >= smallest_pile and @count > @nearby {
     // With nothing below it, an odd size may just be what this folder's files always have.
     return if is_customary or (is_at_top and @smaller > 0) { :strong } else { :weak }
@@ -82,11 +86,19 @@ fn piles(sizes: [Size]) -> List<Pile> {
   found
 }
 
+fn mostly_ends_at_blocks(sizes: [Size]) -> Bool {
+  different = sizes.filter(size => size > 0).chunks_by(size => size).map(same => same[0])
+  at_block = different.count(size => size % smallest_block == 0)
+  at_block >= 3 and at_block * 2 > different.size
+}
+
 pub fn find(files: [File], all_groups: [Group]) -> Map<FileId, Suspicion> {
   var found = Map<FileId, Suspicion>()
   for group in all_groups {
-    strengths =
-      Map.of_pairs(piles(group.sizes).filter_map(pile => (pile.limit, try pile.strength())))
+    has_steps = mostly_ends_at_blocks(group.sizes)
+    strengths = Map.of_pairs(
+      piles(group.sizes).filter_map(pile => (pile.limit, try pile.strength(has_steps)))
+    )
     if strengths.is_empty() { continue }
     for id in group.members {
       limit = limit_for(files[id].size)

@@ -3,6 +3,7 @@ import ./catalog { File, FileId }
 
 pub data Group {
   members: List<FileId>,
+  is_one_folder: Bool,
   // In rising order. Copies of one file count once, since an attachment that was saved three times
   // isn't a pileup.
   sizes: List<Size>,
@@ -19,6 +20,7 @@ pub fn by_kind_and_folder(files: [File], ids: [FileId]) -> List<Group> {
   members.push(rising)
   members.map(group => Group {
     members: group,
+    is_one_folder: group.all(id => files[id].folder == files[group[0]].folder),
     sizes: group.chunks_by(id => keys[id]).map(copies => files[copies[0]].size),
   })
 }

@@ -83,6 +83,8 @@ pub fn Profile.chance_of_multiple(self, block: Size) -> F64 {
   // If some of the files are made of pages, half of those have an odd number of pages.
   var page_size = 1.0
   for page_bits, odd_count in @alignments[..bits] {
+    // One round size among rough ones isn't a format's pages. It's chance, or another cut.
+    if @alignments[page_bits..bits].sum() < 2 and @alignments[..page_bits].sum() > 0 { continue }
     page_size = max(page_size, 2.0 * F64(odd_count) / F64(total) * F64(1 << page_bits))
   }
 

@@ -110,6 +110,19 @@ test "a stick's folder shows a pattern across kinds" {
   expect suspected(stick + home).map(((size, _)) => size) == in_steps(4096, [3, 5, 9])
 }
 
+test "the highest block that a stick's files stopped at isn't an upload limit" {
+  cut = in_steps(65_536, [2, 3, 3, 5, 7, 7, 7])
+  files = sized("jpg", ordinary(40)) + sized("jpg", cut, folder: 1)
+  expect suspected(files) == cut.map(size => (size, Cause.interrupted(65_536)))
+}
+
+test "one file that was cut at a small block doesn't pass for its format's pages" {
+  home = sized("png", ordinary(4) + [7 * 4096]) + sized("dwg", ordinary(4))
+  stick = sized("png", [5 * 65_536], folder: 1) + sized("dwg", [3 * 65_536], folder: 1)
+  expect suspected(home + stick).last_items(2).map(((_, cause)) => cause)
+    == [Cause.interrupted(65_536)].repeat(2)
+}
+
 test "as many multiples as chance would give are only a weak sign" {
   files = sized("jpg", ordinary(20_000))
   expect suspected(files).is_empty()
