@@ -1,0 +1,104 @@
+#!/usr/bin/env python3
+"""Surveys a workshop's folders, with real PNGs and ZIPs, and checks that nothing was changed."""
+import hashlib
+import io
+import os
+import random
+import struct
+import subprocess
+import zipfile
+import zlib
+
+rng = random.Random(1)
+MIB = 1 << 20
+
+
+def png(rows):
+    def chunk(name, body):
+        return struct.pack(">I", len(body)) + name + body + struct.pack(">I", zlib.crc32(name + body))
+
+    pixels = b"".join(b"\0" + rng.randbytes(1000) for _ in range(rows))
+    header = struct.pack(">IIBBBBB", 1000, rows, 8, 0, 0, 0, 0)
+    chunks = chunk(b"IHDR", header) + chunk(b"IDAT", zlib.compress(pixels, 0)) + chunk(b"IEND", b"")
+    return b"\x89PNG\r\n\x1a\n" + chunks
+
+
+def archive(size):
+    out = io.BytesIO()
+    with zipfile.ZipFile(out, "w") as members:
+        members.writestr(zipfile.ZipInfo(f"tread {size}.dwg"), rng.randbytes(size))
+    return out.getvalue()
+
+
+clock = 1_790_000_000
+
+
+def write(path, contents):
+    global clock
+    clock += 600
+    os.makedirs(os.path.dirname(path), exist_ok=True)
+    with open(path, "wb") as file:
+        file.write(contents)
+    os.utime(path, (clock, clock))
+
+
+def snapshot():
+    found = {}
+    for folder, _, names in os.walk("."):
+        for path in [folder] + [f"{folder}/{name}" for name in names]:
+            digest = os.path.isfile(path) and hashlib.sha256(open(path, "rb").read()).digest()
+            found[path] = (os.stat(path).st_ctime_ns, digest)
+    return found
+
+
+for n in range(4):
+    write(f"jobs/oak/site{n}.png", png(100 + 37 * n))
+    write(f"jobs/oak/set{n}.zip", archive(90_001 + 7919 * n))
+    write(f"jobs/oak/plan{n}.dwg", rng.randbytes(50_001 + 7919 * n))
+    write(f"jobs/scanner/lens{n}.cal", rng.randbytes(MIB))
+
+drawings = archive(3 * MIB)
+write("backup/drawings.zip", drawings)
+write("jobs/uploads/ash.zip", drawings[: 2 * MIB])
+write("jobs/uploads/elm.zip", archive(4 * MIB)[: 2 * MIB])
+write("jobs/uploads/landing.dwg", rng.randbytes(2 * MIB))
+
+write("jobs/stick/hall.png", png(900)[: 5 * 65536])
+write("jobs/stick/newel.dwg", rng.randbytes(3 * 65536))
+
+write("jobs/yew/last.png", png(900)[: 7 * 4096])
+for name in ["a.png", "b.zip", "c.dwg", "plan.lock"]:
+    write(f"jobs/yew/{name}", b"")
+
+before = snapshot()
+result = subprocess.run(
+    [os.environ["PROGRAM"], "jobs", "backup"], capture_output=True, text=True, env={"TZ": "UTC"}
+)
+assert snapshot() == before, "the survey changed something"
+assert (result.returncode, result.stderr) == (1, ""), result
+assert result.stdout == """\
+Upload limit: cut at 2 MiB
+  likely   jobs/uploads/ash.zip  (2,097,152 bytes)
+           lacks the usual ending, learned from 5 neighbors
+           longer copy: backup/drawings.zip  (3,145,860 bytes)
+  likely   jobs/uploads/elm.zip  (2,097,152 bytes)
+           lacks the usual ending, learned from 5 neighbors
+  suspect  jobs/uploads/landing.dwg  (2,097,152 bytes)
+
+Interrupted transfer: cut at a multiple of 64 KiB
+  likely   jobs/stick/hall.png  (327,680 bytes)
+           lacks the usual ending, learned from 4 neighbors
+  suspect  jobs/stick/newel.dwg  (196,608 bytes)
+
+Full disk: every new file came out empty from 2026-09-21 18:13 UTC to 2026-09-21 18:33 UTC
+  likely   jobs/yew/a.png  (0 bytes)
+           lacks the usual ending, learned from 4 neighbors
+  likely   jobs/yew/b.zip  (0 bytes)
+           lacks the usual ending, learned from 5 neighbors
+  likely   jobs/yew/last.png  (28,672 bytes)
+           lacks the usual ending, learned from 4 neighbors
+  suspect  jobs/yew/c.dwg  (0 bytes)
+
+Surveyed 27 files of 5 kinds.
+Likely truncated: 6. Suspect by size alone: 3.
+""", result.stdout
