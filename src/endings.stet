@@ -23,8 +23,9 @@ pub type Outcome =
 // Returns none if there are too few different files, or they don't end alike. An Ending with no
 // marks is a final line break.
 pub fn learn(neighbors: [Sample]) -> Ending? {
-  var seen = Set<(List<u8>, List<u8>)>()
-  teachers = neighbors.filter(sample => seen.add((sample.middle, sample.tail)))
+  // Revisions that were cut at one place may differ only in their heads, and count as one.
+  var seen = Set<(Size, List<u8>, List<u8>)>()
+  teachers = neighbors.filter(sample => seen.add((sample.size, sample.middle, sample.tail)))
   if teachers.size < fewest_teachers { return none }
 
   // What's also common in the middle of these files, such as the end of a table's row, would be

@@ -7,6 +7,7 @@ fn noise(seed: Int, size: Int) -> List<u8> {
 
 fn sample_of(contents: [u8]) -> Sample {
   Sample {
+    size: contents.size,
     head_hash: 0,
     opening: copy contents.first_items(2),
     middle: copy contents[..contents.size / 2].last_items(64),
@@ -45,6 +46,11 @@ test "three neighbors teach a format's ending" {
 
 test "two neighbors teach nothing, however often they were copied" {
   expect learned([1, 2, 1, 2, 1].map(seed => Format.jpeg.file(seed))) is none
+}
+
+test "neighbors that differ only in length are still different neighbors" {
+  neighbors = [300, 400, 500].map(size => concat(["SCAN", List.filled(size, u8(7)), "END"]))
+  expect outcome(neighbors, neighbors[2][..256]) == :lacks_ending(3)
 }
 
 test "one damaged neighbor in four doesn't spoil the ending" {

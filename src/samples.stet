@@ -9,6 +9,7 @@ const tail_size = 32
 
 // Each part is shorter if the file doesn't have that many bytes.
 pub data Sample {
+  size: Size,
   head_hash: u64,
   opening: List<u8>,
   middle: List<u8>,  // what the file would end with if it were cut in half
@@ -19,6 +20,7 @@ pub data Sample {
 pub fn read_sample(file: io.File, size: Size) -> Sample {
   head = read_part(file, 0, min(size, head_size))
   Sample {
+    size,
     head_hash: xxh.xxh64(head),
     opening: copy head.first_items(opening_size),
     middle: read_before(file, size / 2, middle_size),

@@ -10,7 +10,14 @@ fn sized(kind: Str, sizes: [Size], folder: Int = 0) -> List<File> {
   modified = system.FileTime.from_seconds(0)
   List.filled_by(sizes.size, at => {
     path = "{folder}/{at}.{kind}"
-    sample = Sample { head_hash: 0, opening: [], middle: [], tail: copy path.bytes }
+    sample = Sample {
+      size: sizes[at],
+      head_hash: 0,
+      opening: [],
+      middle: [],
+      tail: copy path.bytes,
+    }
+
     File { path, folder, kind, size: sizes[at], modified, sample }
   })
 }
