@@ -41,26 +41,29 @@ type Pile {
   limit: Size,
   largest: Size,
   count: Int,
-  smaller: Int,  // how many of the group's other files are below the pile,
-  larger: Int,   // above it,
-  nearby: Int,   // and close to it on either side
+  larger: Int,  // how many of the group's other files are above the pile
+  nearby: Int,  // how many are close to it, on either side
 }
 
-// `has_steps` says that most of the group's sizes end at a block.
-fn Pile.strength(self, has_steps: Bool) -> Strength? {
+// Returns how well the pile speaks for a limit having cut one of its files. `is_among_steps` says
+// that most of the sizes around that file end at a block. Then some of them are bound to be equal,
+// and one has to be the highest.
+fn Pile.strength(self, is_among_steps: Bool) -> Strength? {
   if @limit < lowest_limit { return none }
   is_customary = customary_limit(@limit) == @limit
-
-  // Where transfers stopped at one block or another, some block has to be the highest.
-  is_at_top = @larger * 2 <= @count and not (has_steps and @limit % smallest_block == 0)
+  is_at_top = @larger * 2 <= @count
   if @count >= smallest_pile and @count > @nearby {
-    // With nothing below it, an odd size may just be what this folder's files always have.
-    return if is_customary or (is_at_top and @smaller > 0) { :strong } else { :weak }
+    is_round = @limit % smallest_block == 0 or @limit % 1000 == 0
+    return if is_customary or ((is_round or is_at_top) and not is_among_steps) {
+      :strong
+    } else {
+      :weak
+    }
   }
 
   // One file is enough if it hits the limit exactly. A FAT32 stick stops one byte short of 4 GiB.
   if not is_customary or @largest < @limit - 1 { return none }
-  if is_at_top { :strong } else { :weak }
+  if is_at_top and not is_among_steps { :strong } else { :weak }
 }
 
 // `sizes` is in rising order.
@@ -75,7 +78,6 @@ fn piles(sizes: [Size]) -> List<Pile> {
       limit,
       largest: pile[pile.size - 1],
       count: pile.size,
-      smaller,
       larger: sizes.size - smaller - pile.size,
       nearby: within_reach - pile.size,
     })
@@ -93,16 +95,19 @@ fn mostly_ends_at_blocks(sizes: [Size]) -> Bool {
 }
 
 pub fn find(files: [File], all_groups: [Group]) -> Map<FileId, Suspicion> {
+  var among_steps = Set<FileId>()
+  for group in all_groups {
+    if mostly_ends_at_blocks(group.sizes) {
+      among_steps.extend(group.members.filter(id => files[id].size % smallest_block == 0))
+    }
+  }
+
   var found = Map<FileId, Suspicion>()
   for group in all_groups {
-    has_steps = mostly_ends_at_blocks(group.sizes)
-    strengths = Map.of_pairs(
-      piles(group.sizes).filter_map(pile => (pile.limit, try pile.strength(has_steps)))
-    )
-    if strengths.is_empty() { continue }
+    by_limit = Map.of(piles(group.sizes), pile => (pile.limit, pile))
     for id in group.members {
       limit = limit_for(files[id].size)
-      strength = strengths.get(limit) else continue
+      strength = by_limit[limit].strength(among_steps.has(id)) else continue
       if strength is :strong or not found.has(id) {
         found[id] = Suspicion { cause: :upload_limit(limit), strength }
       }

@@ -59,6 +59,17 @@ test "a pile at or just under a customary limit counts wherever it is" {
   expect suspected(files).map(((_, cause)) => cause) == [Cause.upload_limit(10_000_000)].repeat(3)
 }
 
+test "a folder in which every file was cut is a ceiling too" {
+  size: Size = each(8192, 70_007)
+  files = sized("gz", [size, size, size], folder: 1) + sized("gz", ordinary(10))
+  expect suspected(files) == [at_limit(size)].repeat(3)
+}
+
+test "a pile at a round size counts among longer files" {
+  size: Size = each(500_000, 512 * 1024)
+  expect suspected(sized("gz", ordinary(40) + [size, size, size])) == [at_limit(size)].repeat(3)
+}
+
 test "a lone file has to hit a customary limit exactly" {
   expect suspected(sized("e57", [7_000_001, 25 * mib])) == [at_limit(25 * mib)]
   expect suspected(sized("e57", [7_000_001, 4096 * mib - 1]))
