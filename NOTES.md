@@ -11,7 +11,39 @@
 1. The survey never changes, moves or removes any of my files.
 2. A kind of file that is always the same size is never flagged for that size.
 3. Size alone makes a file only a suspect. It's called likely truncated only if it lacks its
-   neighbors' usual ending, or a longer copy was found.
+   neighbors' usual ending, or a longer copy was found. An empty file has to come from a full disk
+   as well.
 4. A longer copy is offered only when the suspect matches its beginning byte for byte.
 5. A full disk is blamed only for a period in which every new file on that disk came out empty.
 6. Whatever couldn't be read is named, and the survey doesn't pass for complete.
+
+## Other rules
+- A kind is the extension in lower case. .jpeg is .jpg, .tiff is .tif, and the files with no
+  extension are one kind.
+- Only regular files count, once each however many hard links or named folders lead to them.
+- A link is followed only if it's on the command line. Another disk that's mounted below a named
+  folder is mentioned, and isn't entered unless it's named too.
+- A ceiling is three or more different files at one size of at least 4 KiB, which outnumber the
+  files of nearly that size, and are at the top of their group or at a round size. Copies of one file
+  count once.
+- At a customary limit, such as 10 MB or 25 MiB, the files may be up to 1 KiB short of it. One file
+  is enough if it's the largest of its group, and is at the limit or one byte under.
+- A block is a power of two from 4 KiB to 1 MiB. Its multiples are suspects if there are far more of
+  them than chance would give, allowing for kinds that are made of pages.
+- A full disk is three or more empty files with no data written to that disk between them, and gaps
+  of at most 72 hours, going by modification times. The last files written in the hour before are
+  blamed on it too, if they're empty or end at a block.
+- A weaker sign, such as one multiple of 4 KiB, lists a file only if its contents agree. The size
+  that more than nine in ten of a kind's files have is always a weaker sign.
+- Any other empty file is a suspect if its kind has a usual ending, unless that name is empty in
+  three folders or more.
+- A file is listed under one cause. If several fit as well, a limit comes first and then a full disk.
+- An ending is what three quarters of the neighbors share in their last 32 bytes, and seldom have in
+  their middles. The neighbors in the file's own folder are asked first.
+- If nine in ten neighbors end with a line break and share nothing else, lacking one counts against a
+  file, but having one doesn't clear it.
+- A copy may have any name. The three longest are offered, with a warning on one that looks cut too.
+- A file that a program has open for writing is mentioned, and isn't judged. Linux only tells the
+  file's owner or root, on a local disk.
+- Times are in the user's zone, or in UTC if that's unknown. Control characters and invalid bytes in
+  a name are shown as U+FFFD.
