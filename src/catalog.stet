@@ -35,7 +35,13 @@ pub fn kind_of(name: Str) -> Text {
   }
 }
 
-expect kind_of("Flight 2.rev3.DWG") == "dwg"
-expect kind_of("site.JPEG") == kind_of("site.jpg")
-expect kind_of("README") == ""
-expect kind_of(".gitkeep") == "gitkeep"
+test kind_of {
+  "Flight 2.rev3.DWG" => "dwg"
+  "site.jpg"          => "jpg"
+  "site.JPEG"         => "jpg"
+  "scan.tif"          => "tif"
+  "scan.Tiff"         => "tif"
+  "README"            => ""
+  "draft."            => ""
+  ".gitkeep"          => "gitkeep"
+}

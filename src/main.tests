@@ -225,6 +225,18 @@ test "another disk is only entered if it's named" with scenarios {
   })
 }
 
+test "a kind is the same in any folder, however it's spelled" with scenarios {
+  with_tool(() => {
+    write_file("jobs/rev.1/whole.tif", noise(1, 3001))
+    write_file("jobs/rev.2/cut.TIFF", noise(1, 30_001)[..8192])
+    write_file("jobs/rev.1/backup", noise(1, 30_001))
+    write_file("jobs/rev.2/notes", "notes")
+    result = run_command("jobs")
+    expect listed_lines(result)[0] == "likely   jobs/rev.2/cut.TIFF  (8,192 bytes)"
+    expect result.stdout.contains("Surveyed 4 files of 2 kinds.")
+  })
+}
+
 test "a folder that can't be read is named, and the rest is surveyed" with scenarios {
   with_tool(() => {
     write_file("jobs/locked/plan.dwg", "plan")
