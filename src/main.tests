@@ -209,15 +209,45 @@ test "a file is counted once, however many names lead to it" with scenarios {
   })
 }
 
+fn mount(folder: Str) {
+  main_host().edit_disk(disk => {
+    disk.folders[folder] = true
+    disk.mount(folder)
+  })
+}
+
+test "each disk has a timeline of its own, whichever named folders are on it" with scenarios {
+  with_tool(() => {
+    mount("stick")
+    write_at(0, "jobs/before.dwg", noise(1, 3001))
+    write_at(10, "jobs/a.dwg", "")
+    write_at(20, "mail/b.dwg", "")
+    write_at(25, "stick/c.dwg", "")
+    folders = each("jobs mail stick", "stick mail jobs")
+
+    // The stick's empty file isn't the third of a period.
+    expect run_command(folders).exit_code == 0
+
+    // Room on the stick says nothing about the other disk.
+    write_at(30, "jobs/d.dwg", "")
+    write_at(15, "stick/whole.dwg", noise(2, 3001))
+    expect listed_lines(run_command(folders)).sorted() == [
+      "suspect  jobs/a.dwg  (0 bytes)",
+      "suspect  jobs/d.dwg  (0 bytes)",
+      "suspect  mail/b.dwg  (0 bytes)",
+    ]
+
+    // Room in any folder of that disk does.
+    write_at(15, "mail/whole.dwg", noise(3, 3001))
+    expect run_command(folders).exit_code == 0
+  })
+}
+
 test "another disk is only entered if it's named" with scenarios {
   with_tool(() => {
     write_file("jobs/plan.dwg", "plan")
     write_file("jobs/stick/site.jpg", "site")
-    main_host().edit_disk(disk => {
-      disk.folders["jobs/stick"] = true
-      disk.mount("jobs/stick")
-    })
-
+    mount("jobs/stick")
     expect run_command("jobs").stdout
       == "Not entered, since it's another disk: jobs/stick\nSurveyed 1 file of 1 kind.\nNone looks truncated.\n"
     expect run_command("jobs jobs/stick").stdout

@@ -205,6 +205,29 @@ test "empty files that are weeks apart aren't a period" {
   expect suspected(files, :weak) == [(Size(0), Cause.never_started)].repeat(3)
 }
 
+test "a period goes on through gaps of 72 hours, and no longer" {
+  gap = 72 * 60
+  var files = [written(0, 501), written(10, 0), written(10 + gap, 0), written(10 + 2 * gap, 0)]
+  expect suspected(files) == [(Size(0), full(10, 10 + 2 * gap))].repeat(3)
+  files[each(2, 3)].modified.seconds += 1
+  expect suspected(files).is_empty()
+}
+
+test "the last file is only blamed if it was written in the hour before, on the same disk" {
+  empty = [100, 110, 120].map(minute => written(minute, 0))
+  blamed = [(Size(0), full(100, 120))].repeat(3)
+  expect suspected([written(40, 12_288)] + empty) == [(Size(12_288), full(100, 120))] + blamed
+
+  others: List<File> = each(
+    [written(39, 12_288)],
+    [written(99, 12_288 + 2048)],
+    [written(99, 12_288, disk: each(-1, 1))],
+    [written(98, 12_288), written(99, 501)],
+    [written(121, 12_288)],
+  )
+  expect suspected(others + empty).filter(((_, cause)) => cause is :disk_full(_)) == blamed
+}
+
 test "the file that filled the disk is blamed on it too" {
   last_tick = [written(9, 8192), written(9, 0), written(9, 503)]
   expect suspected(last_tick + three_empty_files())[..2]
