@@ -1,4 +1,5 @@
-import system { FakeDisk }
+import file_details
+import system { FakeDisk, FileTime }
 
 with Fs, Disk, FileInfo, FileControl = FakeDisk.new()
 
@@ -35,4 +36,44 @@ test "a file that has changed since the walk is named, and nothing is offered" {
   found = search(inventory, [0])
   expect found.offers.is_empty()
   expect found.problems == [io.Error { path: changed, reason: :changed }]
+}
+
+test "so is one that was rewritten at the same size, even with an earlier time" {
+  Fs.files["jobs/a"] = contents([true])
+  Fs.files["jobs/b"] = contents([true, true, true])
+  inventory = walk.take_inventory(["jobs"])
+  expect search(inventory, [0]).offers.has(0)
+
+  changed = inventory.files[each(0, 1)]
+  time = FileTime.from_nanos((changed.modified.to_nanos() else panic("too late")) + each(-1, 1))
+  file_details.set_times("jobs/{changed.path}", time, time)
+
+  found = search(inventory, [0])
+  expect found.offers.is_empty()
+  expect found.problems == [io.Error { path: "jobs/{changed.path}", reason: :changed }]
+}
+
+test "a file that can't be read any more is named, and the other pairs are still compared" {
+  Fs.files["jobs/a"] = contents([true])
+  Fs.files["jobs/b"] = contents([true])
+  Fs.files["jobs/c"] = contents([true, true, true])
+  Fs.files["jobs/d"] = contents([true, false])
+  inventory = walk.take_inventory(["jobs"])
+  (lost, pairs) = each(("a", [(1, 2), (1, 3)]), ("c", [(0, 3), (1, 3)]))
+  reason: system.FsError = each(:denied, :missing)
+  if reason is :denied { file_details.chmod("jobs/{lost}", 0) } else { io.remove("jobs/{lost}") }
+
+  found = search(inventory, [0, 1])
+  expect Set.of(found.problems.map(problem => (problem.path, problem.reason))).keys()
+    == [("jobs/{lost}", reason)]
+  expect found.offers.map((id, offers) => offers.map(offer => (id, offer.file))).join([]) == pairs
+}
+
+test "a copy that has shrunk below its suspect is named" {
+  Fs.files["jobs/a"] = contents([true])
+  Fs.files["jobs/b"] = contents([true, true])
+  inventory = walk.take_inventory(["jobs"])
+  Fs.files["jobs/b"] = contents([])
+  expect search(inventory, [0])
+    == Search { problems: [io.Error { path: "jobs/b", reason: :changed }] }
 }
