@@ -21,6 +21,8 @@
 - A kind is the extension in lower case. .jpeg is .jpg, .tiff is .tif, and the files with no
   extension are one kind.
 - Only regular files count, once each however many hard links or named folders lead to them.
+- A name on the command line that's missing or isn't a folder is refused, and there's no report. A
+  folder that's there but can't be read is named, and the other folders are surveyed.
 - A link is followed only if it's on the command line. Another disk that's mounted below a named
   folder is mentioned, and isn't entered unless it's named too.
 - A ceiling is three or more different files at one size of at least 4 KiB, which outnumber the

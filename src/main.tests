@@ -280,6 +280,63 @@ test "a folder that can't be read is named, and the rest is surveyed" with scena
   })
 }
 
+test "so is each folder on the command line that can't be read" with scenarios {
+  with_tool(() => {
+    whole = noise(1, 9001)
+    write_file("mail/plan.dwg", "plan")
+    write_file("jobs/locked/plan.dwg", "plan")
+    write_file("jobs/cut.dwg", whole[..4096])
+    write_file("backup/whole.dwg", whole)
+    main_host().run_function(() => {
+      file_details.chmod("mail", each(0, 0x100))  // Or it can be opened, but not entered.
+      file_details.chmod("jobs/locked", 0)
+    })
+
+    expect run_command(each("mail jobs backup", "mail jobs jobs/locked backup")) == CommandResult {
+      exit_code: 2,
+      stdout: """
+        Interrupted transfer: cut at a multiple of 4 KiB
+          likely   jobs/cut.dwg  (4,096 bytes)
+                   longer copy: backup/whole.dwg  (9,001 bytes)
+
+        Surveyed 2 files of 1 kind.
+        Likely truncated: 1. Suspect by size alone: 0.
+        The survey is incomplete: 2 couldn't be read.
+
+        """,
+      stderr: "ceiling: \"mail\": access is denied\nceiling: \"jobs/locked\": access is denied\n",
+    }
+  })
+}
+
+test "whichever call to the disk fails, it's named and the survey is incomplete" with scenarios {
+  with_tool(() => {
+    whole = noise(1, 9001)
+    write_file("jobs/oak/plan.dwg", whole[..4096])
+    write_file("backup/plan.dwg", whole)
+    complete = run_command("jobs backup")
+    expect complete.exit_code == 1 and complete.stdout.contains("longer copy: backup/plan.dwg")
+
+    var messages = Set<Text>(), calls_before = 0
+    loop {
+      main_host().edit_disk(disk => { disk.failing_calls = [calls_before] })
+      result = run_command("jobs backup")
+      if not main_host().edit_disk(disk => disk.failing_calls.is_empty()) { break }
+      calls_before += 1
+
+      // A few calls don't read any of the user's files, such as the one for the time zone.
+      if result == complete { continue }
+      expect result.exit_code == 2
+      expect result.stdout.ends_with("The survey is incomplete: 1 couldn't be read.\n")
+      messages.add(result.stderr)
+    }
+
+    names = ["jobs", "jobs/oak", "jobs/oak/plan.dwg", "backup", "backup/plan.dwg"]
+    expect messages.keys()
+      == names.map(name => "ceiling: \"{name}\": the system reported an error\n")
+  })
+}
+
 test "a file that can't be read is named, and still counted" with scenarios {
   with_tool(() => {
     write_file("jobs/plan.dwg", "plan")

@@ -31,7 +31,7 @@ pub fn Inventory.is_being_written(self, file: File) -> Bool {
 type Tree { number: Int, top: io.Folder, disk: Int }
 
 type Walk {
-  inventory: Inventory = Inventory {},
+  inventory: Inventory,
   // Folders and hard-linked files, by disk and inode. A file that was counted once for each of its
   // names would look like a pileup.
   seen: Set<(Int, Int)> = Set(),
@@ -39,16 +39,13 @@ type Walk {
   folder_numbers: List<Int> = [],  // the folders above the current entry, from the top down
 }
 
-// Fails if one of `roots` can't be opened. Anything below them that can't be read is a problem in
-// the result.
+// Fails if one of `roots` isn't a folder. Anything that can't be read is a problem in the result.
 pub fn take_inventory(roots: [Path]) -> Inventory {
-  var walk = Walk {}
+  var walk = Walk { inventory: Inventory { roots: copy roots } }
   for number, root in roots {
-    top = io.Folder.open_to_read(root)
-    details = file_details.metadata_of(top)
-    walk.inventory.roots.push(root)
-    if walk.enter_folder((details.device, details.inode), depth: 0) {
-      walk.add_tree(Tree { number, top: take top, disk: details.device })
+    walk.add_root(number, root) catch e {
+      if e.reason is :missing | :not_folder { fail e }
+      walk.inventory.problems.push_unique(e)
     }
   }
 
@@ -57,6 +54,14 @@ pub fn take_inventory(roots: [Path]) -> Inventory {
   }
 
   take walk.inventory
+}
+
+fn Walk.add_root(edit self, number: Int, root: Path) {
+  top = io.Folder.open_to_read(root)
+  details = file_details.metadata_of(top)
+  if @enter_folder((details.device, details.inode), depth: 0) {
+    @add_tree(Tree { number, top: take top, disk: details.device })
+  }
 }
 
 // Returns false if the folder has been walked already.
