@@ -30,7 +30,7 @@ fn main() -> u8 {
   roots = options.folders.map(folder => folder.path())
   inventory = walk.take_inventory(roots) catch e { return io.report(incomplete, "ceiling: {e}") }
   found = survey.run(inventory)
-  for problem in found.problems { Log.line("ceiling: {problem}") }
+  for problem in found.problems { io.print_error(report.describe_problem(problem)) }
   io.write_stdout(report.describe(inventory, found, local)) catch e {
     return io.report(incomplete, "ceiling: the report was lost: {e}")
   }

@@ -349,6 +349,16 @@ test "a file that can't be read is named, and still counted" with scenarios {
   })
 }
 
+test "an unreadable file is named in full, on one line" with scenarios {
+  with_tool(() => {
+    folder = "jobs/" + "{"d".repeat(200)}/".repeat(6)
+    write_file("{folder}a\n\u{1b}[31m.dwg", "plan")
+    main_host().edit_disk(disk => { disk.denied = ["{folder}a\n\u{1b}[31m.dwg"] })
+    expect run_command("jobs").stderr
+      == "ceiling: \"{folder}a\u{fffd}\u{fffd}[31m.dwg\": access is denied\n"
+  })
+}
+
 test "a wrong command line is refused" with scenarios {
   with_tool(() => {
     write_file("plan.dwg", "plan")

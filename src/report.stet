@@ -1,4 +1,5 @@
 // Words the survey's results for a person.
+import io
 import printf
 import zone { Zone }
 import ./findings { Finding }
@@ -22,6 +23,11 @@ pub fn describe(inventory: Inventory, survey: Survey, local: Zone) -> Text {
   }
 
   text + summary(inventory, survey)
+}
+
+// An Error's own text cuts a long path short, which would leave out the file's name.
+pub fn describe_problem(problem: io.Error) -> Text {
+  "ceiling: \"{shown(problem.path)}\": {problem.reason}"
 }
 
 fn position(cause: Cause) -> (Int, Int) {
