@@ -106,9 +106,14 @@ fn Walk.visit(
     size = Size.of(details.size) else fail tree.top.error(path, :too_large)
 
     // The size of a file that can't be read still counts.
-    sample = sample_of(entry, size) catch e {
-      @inventory.problems.push(tree.top.error(path, e.reason))
-      none
+    var sample: Sample? = none
+    if size > 0 {
+      {
+        file = file_trees.open_entry(entry) else return :skip  // It has just been removed.
+        sample = samples.read_sample(file, size)
+      } catch e {
+        @inventory.problems.push(tree.top.error(path, e.reason))
+      }
     }
 
     @inventory.files.push(File {
@@ -124,10 +129,4 @@ fn Walk.visit(
   }
 
   :skip
-}
-
-fn sample_of(entry: file_trees.WalkEntry, size: Size) -> Sample? {
-  if size == 0 { return none }
-  file = try file_trees.open_entry(entry)
-  samples.read_sample(file, size)
 }
