@@ -16,10 +16,20 @@ pub data Search {
   problems: List<io.Error> = [],
 }
 
+// Whether each call that the search makes to the disk is among `problems`, if it failed.
+pub spec fn names_every_failure(problems: [io.Error]) -> Bool {
+  (every io.Folder.open_to_read failed e { problems.has(e) })
+    and (every io.Folder.open failed e { problems.has(e) })
+    and (every io.File.size failed e { problems.has(e) })
+    and (every io.File.stat failed e { problems.has(e) })
+    and (every io.File.read_exact failed e { problems.has(e) })
+}
+
 // Each suspect that isn't empty has to fill a sample's head, so that its copies' hashes match its
 // own.
 pub fn search(inventory: Inventory, suspects: [FileId]) -> Search {
   require suspects.all(id => not 0 < inventory.files[id].size < samples.head_size)
+  claim names_every_failure(result.problems)
 
   files = inventory.files
   var by_head = Map<u64, List<FileId>>()
@@ -29,11 +39,13 @@ pub fn search(inventory: Inventory, suspects: [FileId]) -> Search {
 
   var found = Search {}
   for id in files.sorted_indexes((a, b) => a.size > b.size) {
+    invariant names_every_failure(found.problems)
+
     sample = files[id].sample else continue
     alike = by_head.get(sample.head_hash) else continue
     shorter = alike[..alike.partition_point(suspect => files[suspect].size < files[id].size)]
     if shorter.is_empty() { continue }
-    found.try_candidate(inventory, id, shorter) catch e { found.problems.push(e) }
+    found.try_candidate(inventory, id, shorter)
   }
 
   found
@@ -42,11 +54,26 @@ pub fn search(inventory: Inventory, suspects: [FileId]) -> Search {
 // `suspects` is in order of size. Files from one template may all begin alike, so this first reads
 // a few bytes where each suspect ends.
 fn Search.try_candidate(edit self, inventory: Inventory, candidate: FileId, suspects: [FileId]) {
+  claim names_every_failure(@problems)
+  claim every problem in old @problems { @problems.has(problem) }
+
   files = inventory.files
-  other = inventory.open(files[candidate])
+  other = inventory.open(files[candidate]) catch e {
+    @problems.push(e)
+    return
+  }
+
   for same_size in suspects.chunks_by(id => files[id].size) {
-    tail = samples.read_tail(other, files[same_size[0]].size)
+    invariant names_every_failure(@problems)
+
+    tail = samples.read_tail(other, files[same_size[0]].size) catch e {
+      @problems.push(e)
+      return
+    }
+
     for id in same_size {
+      invariant names_every_failure(@problems)
+
       if files[id].sample?.tail != tail { continue }
       if @offers.get(id) is some(offers) and offers.size >= most_offers { continue }
       compared = compare_unchanged(inventory, id, candidate, other) catch e {
@@ -67,6 +94,12 @@ fn compare_unchanged(
   candidate: FileId,
   other: io.File,
 ) -> LongerCopy? {
+  // It hides no failure.
+  claim if succeeds { names_every_failure([]) }
+  claim every problem: io.Error {
+    if fails problem { names_every_failure([problem]) }
+  }
+
   suspect = inventory.open(inventory.files[id])
   compared = prefix.compare(suspect, other)
   check_unchanged(suspect, inventory.files[id])

@@ -23,13 +23,37 @@ const found_some: u8 = 1
 const incomplete: u8 = 2
 
 fn main() -> u8 {
+  // Apart from --help, it exits with 2 unless neither the walk nor the survey had a problem.
+  claim result == 2
+    or (any cli.report returned code { code == result })
+    or ((any conclude returned code { code == result })
+      and (any walk.take_inventory returned walked { walked.problems.is_empty() })
+      and (any survey.run returned outcome { outcome.problems.is_empty() }))
+
+  // The survey's own problems are the ones that it prints.
+  claim after survey.run returned outcome {
+    any conclude(_, concluded) returned _ { concluded.problems == outcome.problems }
+  }
+
   options = cli.read<Options>("ceiling") catch e { return cli.report(e) }
 
   // The report names the zone of each time, so UTC will do on a machine that doesn't know its own.
   local = zone.local(system.time_zone()) catch _ { zone.Zone.new_utc() }
   roots = options.folders.map(folder => folder.path())
   inventory = walk.take_inventory(roots) catch e { return io.report(incomplete, "ceiling: {e}") }
-  found = survey.run(inventory)
+  conclude(inventory, survey.run(inventory), local)
+}
+
+// Prints the problems and the report, and returns the exit code.
+fn conclude(inventory: walk.Inventory, found: survey.Survey, local: zone.Zone) -> u8 {
+  claim every problem in found.problems { io.print_error(report.describe_problem(problem)) called }
+  claim result
+    == if found.problems.is_empty() and io.write_stdout returned _ {
+      Int(not found.findings.is_empty())
+    } else {
+      2
+    }
+
   for problem in found.problems { io.print_error(report.describe_problem(problem)) }
   io.write_stdout(report.describe(inventory, found, local)) catch e {
     return io.report(incomplete, "ceiling: the report was lost: {e}")

@@ -20,6 +20,21 @@ pub fn run(inventory: Inventory) -> Survey {
   // A kind of file that's always the same size is never listed.
   claim every finding in result.findings { kinds.size_varies(inventory.files, finding.file) }
 
+  // Whatever couldn't be read is named, whether during the walk or since.
+  claim every problem in inventory.problems { result.problems.has(problem) }
+  claim copies.names_every_failure(result.problems)
+  claim every io.Folder.is_open_for_writing failed e { result.problems.has(e) }
+
+  // A new way to read has to be added to those claims too.
+  claim never uses files except [
+    io.Folder.open_to_read,
+    io.Folder.open,
+    io.Folder.is_open_for_writing,
+    io.File.size,
+    io.File.stat,
+    io.File.read_exact,
+  ]
+
   files = inventory.files
   all_suspects = suspects.find(files)
   healthy = Neighbors.new(files, all_suspects)

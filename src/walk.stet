@@ -39,8 +39,32 @@ type Walk {
   folder_numbers: List<Int> = [],  // the folders above the current entry, from the top down
 }
 
+// Whether none of the walk's calls to the disk has failed.
+spec fn has_read_everything() -> Bool {
+  io.Folder.open_to_read never failed
+    and file_details.metadata_of never failed
+    and file_trees.walk_in never failed
+    and file_trees.metadata_of never failed
+    and file_trees.open_entry never failed
+    and io.File.read_exact never failed
+    and samples.read_sample never failed
+    and Walk.visit never failed
+}
+
 // Fails if one of `roots` isn't a folder. Anything that can't be read is a problem in the result.
 pub fn take_inventory(roots: [Path]) -> Inventory {
+  claim if succeeds and result.problems.is_empty() { has_read_everything() }
+
+  // A new way to read has to be added to `has_read_everything` too.
+  claim never uses files except [
+    io.Folder.open_to_read,
+    file_details.metadata_of,
+    file_trees.walk_in,
+    file_trees.metadata_of,
+    file_trees.open_entry,
+    io.File.read_exact,
+  ]
+
   var walk = Walk { inventory: Inventory { roots: copy roots } }
   for number, root in roots {
     walk.add_root(number, root) catch e {
@@ -88,6 +112,9 @@ fn Walk.visit(
   entry: file_trees.WalkEntry,
   path: Str,
 ) -> file_trees.WalkAction {
+  // A folder that couldn't be listed is a failure too.
+  claim if entry.event is :failed(_) { fails }
+
   match entry.event {
     :found(_) => {}
     :leaving(_) => return :skip
