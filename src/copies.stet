@@ -16,6 +16,23 @@ pub data Search {
   problems: List<io.Error> = [],
 }
 
+// Whether the offer's own file was compared with this suspect, under the names that the report
+// gives them, and begins with all of its bytes.
+pub spec fn Offer.is_copy_of(self, inventory: Inventory, suspect: FileId) -> Bool {
+  files = inventory.files
+  0 <= suspect < files.size
+    and 0 <= @file < files.size
+    and @verified.suspect == inventory.name_of(files[suspect])
+    and @verified.name == inventory.name_of(files[@file])
+    and @verified.is_true_to_disk()
+}
+
+spec fn Search.offers_only_copies(self, inventory: Inventory) -> Bool {
+  every suspect, offers in @offers {
+    every offer in offers { offer.is_copy_of(inventory, suspect) }
+  }
+}
+
 // Whether each call that the search makes to the disk is among `problems`, if it failed.
 pub spec fn names_every_failure(problems: [io.Error]) -> Bool {
   (every io.Folder.open_to_read failed e { problems.has(e) })
@@ -30,6 +47,7 @@ pub spec fn names_every_failure(problems: [io.Error]) -> Bool {
 pub fn search(inventory: Inventory, suspects: [FileId]) -> Search {
   require suspects.all(id => not 0 < inventory.files[id].size < samples.head_size)
   claim names_every_failure(result.problems)
+  claim result.offers_only_copies(inventory)
 
   files = inventory.files
   var by_head = Map<u64, List<FileId>>()
@@ -40,6 +58,7 @@ pub fn search(inventory: Inventory, suspects: [FileId]) -> Search {
   var found = Search {}
   for id in files.sorted_indexes((a, b) => a.size > b.size) {
     invariant names_every_failure(found.problems)
+    invariant found.offers_only_copies(inventory)
 
     sample = files[id].sample else continue
     alike = by_head.get(sample.head_hash) else continue
@@ -55,6 +74,13 @@ pub fn search(inventory: Inventory, suspects: [FileId]) -> Search {
 // a few bytes where each suspect ends.
 fn Search.try_candidate(edit self, inventory: Inventory, candidate: FileId, suspects: [FileId]) {
   claim names_every_failure(@problems)
+  claim every suspect, offers in @offers {
+    every offer in offers {
+      offer.is_copy_of(inventory, suspect)
+        or ((old @offers).get(suspect) is some(had) and had.has(offer))
+    }
+  }
+
   claim every problem in old @problems { @problems.has(problem) }
 
   files = inventory.files
@@ -94,6 +120,12 @@ fn compare_unchanged(
   candidate: FileId,
   other: io.File,
 ) -> LongerCopy? {
+  proved require 0 <= candidate < inventory.files.size
+    and other.name == inventory.name_of(inventory.files[candidate])
+  claim if succeeds and result is some(verified) {
+    Offer { file: candidate, verified }.is_copy_of(inventory, id)
+  }
+
   // It hides no failure.
   claim if succeeds { names_every_failure([]) }
   claim every problem: io.Error {

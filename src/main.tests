@@ -156,6 +156,23 @@ test "only a copy that matches every byte is offered, whatever its name" with sc
   })
 }
 
+test "each copy is printed under its own suspect, and both are named alike" with scenarios {
+  with_tool(() => {
+    for (name, seed) in [("ash", u64(1)), ("elm", u64(2))] {
+      write_file("jobs/{name}.dwg", noise(seed, 4096))
+      write_file("backup/{name}.dwg", noise(seed, 9001))
+    }
+
+    (folders, start) = each((".", ""), ("./", "./"), ("backup/ jobs", ""))
+    expect run_command(folders).stdout.lines()[1..5] == [
+      "  likely   {start}jobs/ash.dwg  (4,096 bytes)",
+      "           longer copy: {start}backup/ash.dwg  (9,001 bytes)",
+      "  likely   {start}jobs/elm.dwg  (4,096 bytes)",
+      "           longer copy: {start}backup/elm.dwg  (9,001 bytes)",
+    ]
+  })
+}
+
 test "a whole file isn't listed for being the beginning of its next version" with scenarios {
   with_tool(() => {
     write_photos("jobs")

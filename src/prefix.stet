@@ -3,7 +3,21 @@ import io
 
 const chunk_size = 1 << 18
 
-pub type LongerCopy { pub readonly name: Text, pub readonly size: Size }
+pub type LongerCopy {
+  pub readonly name: Text,
+  pub readonly size: Size,
+  pub readonly suspect: Text,  // the name of the file that it was compared with
+}
+
+// Whether the copy has the size that it says, and goes on past all of its suspect's bytes, for any
+// contents that agree with what has been read from the two files.
+pub spec fn LongerCopy.is_true_to_disk(self) -> Bool {
+  every short: List<u8>, long: List<u8> {
+    if io.holds(@suspect, short) and io.holds(@name, long) {
+      long.size == @size and long.size > short.size and long[..short.size] == short
+    }
+  }
+}
 
 // Fails with `changed` if either file shrinks meanwhile.
 pub fn compare(suspect: io.File, other: io.File) -> LongerCopy? {
@@ -16,7 +30,13 @@ pub fn compare(suspect: io.File, other: io.File) -> LongerCopy? {
     }
   }
 
-  claim if succeeds and result is some(offered) { offered.name == other.name }
+  claim if succeeds and result is some(offered) {
+    offered.name == other.name and offered.suspect == suspect.name and offered.is_true_to_disk()
+  }
+
+  // It hides no failure.
+  claim every io.File.size failed e { fails e }
+  claim every io.File.read_exact failed e { fails e }
 
   (size, other_size) = (suspect.size(), other.size())
   if other_size <= size { return none }
@@ -37,5 +57,5 @@ pub fn compare(suspect: io.File, other: io.File) -> LongerCopy? {
     at += count
   }
 
-  LongerCopy { name: other.name, size: other_size }
+  LongerCopy { name: other.name, size: other_size, suspect: suspect.name }
 }

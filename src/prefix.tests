@@ -9,7 +9,7 @@ fn offer(short: [u8], long: [u8]) -> LongerCopy? {
 }
 
 test "a copy has to be longer" {
-  expect offer("stair", "stairs") == LongerCopy { name: "long", size: 6 }
+  expect offer("stair", "stairs") == LongerCopy { name: "long", size: 6, suspect: "short" }
   expect offer("stair", each("stair", "sta", "")) is none
 }
 

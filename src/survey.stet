@@ -5,7 +5,7 @@ import ./copies
 import ./findings { Finding }
 import ./kinds
 import ./neighbors { Neighbors }
-import ./suspects
+import ./suspects { Suspect }
 import ./walk { Inventory }
 
 pub data Survey {
@@ -19,6 +19,11 @@ pub data Survey {
 pub fn run(inventory: Inventory) -> Survey {
   // A kind of file that's always the same size is never listed.
   claim every finding in result.findings { kinds.size_varies(inventory.files, finding.file) }
+
+  // Each copy begins with all the bytes of the file that it's offered for.
+  claim every finding in result.findings {
+    every offer in finding.copies { offer.is_copy_of(inventory, finding.file) }
+  }
 
   // Whatever couldn't be read is named, whether during the walk or since.
   claim every problem in inventory.problems { result.problems.has(problem) }
@@ -43,10 +48,7 @@ pub fn run(inventory: Inventory) -> Survey {
   whole = all_suspects.filter(suspect => healthy.check(files[suspect.file]) is :has_ending)
   in_doubt = all_suspects.filter(suspect => healthy.check(files[suspect.file]) is not :has_ending)
   search = copies.search(inventory, in_doubt.map(suspect => suspect.file))
-  judged = in_doubt.filter_map(suspect => {
-    offers = search.offers.get(suspect.file) else []
-    findings.judge(suspect, healthy.check(files[suspect.file]), offers)
-  })
+  judged = judge_each(files, in_doubt, healthy, search)
 
   var survey = Survey {
     cleared: whole.count(suspect => suspect.suspicion.strength is :strong),
@@ -56,17 +58,44 @@ pub fn run(inventory: Inventory) -> Survey {
 
   for problem in search.problems { survey.problems.push_unique(problem) }
 
+  survey.add_findings(inventory, judged)
+  survey
+}
+
+fn judge_each(
+  files: [File],
+  in_doubt: [Suspect],
+  healthy: Neighbors,
+  search: copies.Search,
+) -> List<Finding> {
+  claim every finding in result {
+    in_doubt.any(suspect => suspect.file == finding.file)
+      and (finding.copies.is_empty() or search.offers.get(finding.file) == finding.copies)
+  }
+
+  in_doubt.filter_map(suspect => {
+    offers = search.offers.get(suspect.file) else []
+    findings.judge(suspect, healthy.check(files[suspect.file]), offers)
+  })
+}
+
+// Sets aside the files that are open for writing, since a download that's still running looks just
+// like one that was interrupted.
+fn Survey.add_findings(edit self, inventory: Inventory, judged: [Finding]) {
+  claim every finding in @findings { (old @findings).has(finding) or judged.has(finding) }
+  claim every finding in judged { @findings.has(finding) or @being_written.has(finding.file) }
+  claim every problem in old @problems { @problems.has(problem) }
+  claim every io.Folder.open_to_read failed e { @problems.has(e) }
+  claim every io.Folder.is_open_for_writing failed e { @problems.has(e) }
+
   for finding in judged {
-    // A download that's still running looks just like one that was interrupted.
-    is_open = inventory.is_being_written(files[finding.file]) catch e {
-      survey.problems.push_unique(e)
+    is_open = inventory.is_being_written(inventory.files[finding.file]) catch e {
+      @problems.push_unique(e)
       false
     }
 
-    if is_open { survey.being_written.push(finding.file) } else { survey.findings.push(finding) }
+    if is_open { @being_written.push(finding.file) } else { @findings.push(finding) }
   }
-
-  survey
 }
 
 fn find_doubtful_copies(files: [File], judged: [Finding], healthy: Neighbors) -> Set<FileId> {

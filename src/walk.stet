@@ -13,12 +13,16 @@ pub data Inventory {
   other_disks: List<Text> = [],  // the mount points that weren't walked
 }
 
+// Spells the name as io.Folder does, so that a file has one name in the report and in a failure.
 pub fn Inventory.name_of(self, file: File) -> Text {
-  "{@roots[file.root].display().trim_suffix("/")}/{file.path}"
+  root = @roots[file.root].display()
+  if root == "." { copy file.path } else { "{root.trim_suffix("/")}/{file.path}" }
 }
 
 // Follows no link below the root, even one that has been swapped in since the walk.
 pub fn Inventory.open(self, file: File) -> io.File {
+  claim if succeeds { result.name == @name_of(file) }
+
   io.Folder.open_to_read(@roots[file.root]).open(file.path)
 }
 
