@@ -14,7 +14,7 @@ pub data File {
   size: Size,
   modified: system.FileTime,
   sample: Sample? = none,  // none if the file is empty or couldn't be read
-}
+} where size > 0 or sample is none
 
 pub fn File.name(self) -> Str { @path.cut_last('/').1 else @path }
 

@@ -17,11 +17,12 @@ pub data Search {
 }
 
 // Whether the offer's own file was compared with this suspect, under the names that the report
-// gives them, and begins with all of its bytes.
+// gives them, and begins with all of its bytes. An empty file has no copies.
 pub spec fn Offer.is_copy_of(self, inventory: Inventory, suspect: FileId) -> Bool {
   files = inventory.files
   0 <= suspect < files.size
     and 0 <= @file < files.size
+    and files[suspect].size > 0
     and @verified.suspect == inventory.name_of(files[suspect])
     and @verified.name == inventory.name_of(files[@file])
     and @verified.is_true_to_disk()
@@ -120,6 +121,7 @@ fn compare_unchanged(
   candidate: FileId,
   other: io.File,
 ) -> LongerCopy? {
+  proved require 0 <= id < inventory.files.size and inventory.files[id].size > 0
   proved require 0 <= candidate < inventory.files.size
     and other.name == inventory.name_of(inventory.files[candidate])
   claim if succeeds and result is some(verified) {

@@ -47,6 +47,10 @@ pub fn Neighbors.new(files: [File], suspects: [Suspect]) -> Neighbors {
 
 // Tests the file against the nearest of its neighbors that share an ending.
 pub fn Neighbors.check(self, file: File) -> Outcome {
+  // A file is only said to have an ending, or to lack one, if its own bytes were read.
+  claim if result is :has_ending | :lacks_ending(_) { file.size > 0 and file.sample is not none }
+  claim if result is :is_empty(_) { file.size == 0 }
+
   for circle in circles_around(file) {
     ending = @endings.get(circle) else continue
     if file.size == 0 { return ending.check_empty_file() }

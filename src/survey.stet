@@ -2,6 +2,7 @@
 import io
 import ./catalog { File, FileId }
 import ./copies
+import ./endings { Outcome }
 import ./findings { Finding }
 import ./kinds
 import ./neighbors { Neighbors }
@@ -16,9 +17,41 @@ pub data Survey {
   problems: List<io.Error>,          // all that couldn't be read, during the walk or since
 }
 
+// What a file's healthy neighbors say of its ending.
+spec fn ending_of(files: [File], id: FileId) -> Outcome? {
+  file = try files.get(id)
+  Neighbors.new(files, suspects.find(files)).check(file)
+}
+
 pub fn run(inventory: Inventory) -> Survey {
   // A kind of file that's always the same size is never listed.
   claim every finding in result.findings { kinds.size_varies(inventory.files, finding.file) }
+
+  // Size alone makes a file only a suspect, and an empty file needs a full disk as well.
+  claim every finding in result.findings {
+    if finding.verdict is :likely {
+      if inventory.files[finding.file].size == 0 {
+        finding.cause is :disk_full(_) and finding.ending is :is_empty(_)
+      } else {
+        finding.ending is :lacks_ending(_) or not finding.copies.is_empty()
+      }
+    }
+  }
+
+  // That ending is what the neighbors say of the finding's own file.
+  claim every finding in result.findings {
+    finding.ending == ending_of(inventory.files, finding.file)
+  }
+
+  // A suspect that lacks its ending is never passed over in silence.
+  claim every suspect in suspects.find(inventory.files) {
+    if ending_of(inventory.files, suspect.file) is some(:lacks_ending(_)) {
+      result.being_written.has(suspect.file)
+        or result.findings.any(
+          finding => finding.file == suspect.file and finding.verdict is :likely
+        )
+    }
+  }
 
   // Each copy begins with all the bytes of the file that it's offered for.
   claim every finding in result.findings {
@@ -70,7 +103,14 @@ fn judge_each(
 ) -> List<Finding> {
   claim every finding in result {
     in_doubt.any(suspect => suspect.file == finding.file)
+      and finding.ending == healthy.check(files[finding.file])
       and (finding.copies.is_empty() or search.offers.get(finding.file) == finding.copies)
+  }
+
+  claim every suspect in in_doubt {
+    if healthy.check(files[suspect.file]) is :lacks_ending(_) {
+      result.any(finding => finding.file == suspect.file and finding.verdict is :likely)
+    }
   }
 
   in_doubt.filter_map(suspect => {

@@ -18,7 +18,14 @@ fn sized(kind: Str, sizes: [Size], folder: Int = 0) -> List<File> {
       tail: copy path.bytes,
     }
 
-    File { path, folder, kind, size: sizes[at], modified, sample }
+    File {
+      path,
+      folder,
+      kind,
+      size: sizes[at],
+      modified,
+      sample: if sizes[at] > 0 { sample } else { none },
+    }
   })
 }
 
