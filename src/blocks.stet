@@ -52,6 +52,8 @@ pub fn find(
   all_groups: [Group],
   profiles: Map<Text, Profile>,
 ) -> Map<FileId, Suspicion> {
+  claim every _, suspicion in result { suspicion.cause is :interrupted(_) }
+
   var unlikely = List<(Pattern, Int)>()
   for number, group in all_groups {
     for block in blocks {

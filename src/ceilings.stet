@@ -95,6 +95,8 @@ fn mostly_ends_at_blocks(sizes: [Size]) -> Bool {
 }
 
 pub fn find(files: [File], all_groups: [Group]) -> Map<FileId, Suspicion> {
+  claim every _, suspicion in result { suspicion.cause is :upload_limit(_) }
+
   var among_steps = Set<FileId>()
   for group in all_groups {
     if mostly_ends_at_blocks(group.sizes) {

@@ -37,7 +37,10 @@ table verdict_for(ending: Outcome, has_copy: Bool, cause: Cause, strength: Stren
 // Returns none if the file isn't to be listed.
 pub fn judge(suspect: Suspect, ending: Outcome, copies: [Offer]) -> Finding? {
   claim if result is some(finding) {
-    finding.file == suspect.file and finding.ending == ending and finding.copies == copies
+    finding.file == suspect.file
+      and finding.cause == suspect.suspicion.cause
+      and finding.ending == ending
+      and finding.copies == copies
   }
 
   // Evidence against a file always gets it listed as likely, unless it has the usual ending.

@@ -1,4 +1,6 @@
 // Finds the periods in which every new file on a disk came out empty.
+part proofs/full_disks
+
 import system { FileTime }
 import ./catalog { File, FileId }
 import ./kinds { smallest_block }
@@ -15,9 +17,13 @@ const longest_lead = 1h
 
 // Only `candidates` are counted and suspected, but any file with data shows that there was room.
 pub fn find(files: [File], candidates: [FileId]) -> Map<FileId, Suspicion> {
+  claim blames_rightly(files, result)
+
   timeline = timeline_of(files, candidates)
   var found = Map<FileId, Suspicion>(), start = 0
   while start < timeline.size {
+    invariant 0 <= start and blames_rightly(files, found)
+
     end = end_of_run(files, timeline, start)
     if end - start >= fewest_empty_files { blame(edit found, files, timeline, start, end) }
     start = max(end, start + 1)
@@ -32,6 +38,8 @@ fn tick(file: File) -> (Int, FileTime) { (file.disk, file.modified) }
 // Returns the files in the order that they were written, one disk after another. Within a tick,
 // those with data come first.
 fn timeline_of(files: [File], candidates: [FileId]) -> List<FileId> {
+  claim is_timeline(files, result)
+
   is_candidate = Set.of(candidates)
   var timeline = List.filled_by(files.size, id => id)
   timeline.retain(id => files[id].size > 0 or is_candidate.has(id))
@@ -42,6 +50,10 @@ fn timeline_of(files: [File], candidates: [FileId]) -> List<FileId> {
 // Returns where the run of empty files that begins at `start` ends, or `start` if none begins
 // there.
 fn end_of_run(files: [File], timeline: [FileId], start: Int) -> Int {
+  proved require is_timeline(files, timeline) and 0 <= start < timeline.size
+  claim start <= result <= timeline.size
+  claim if result > start { is_run(files, timeline, start, result) }
+
   first = files[timeline[start]]
   if first.size > 0 { return start }
 
@@ -50,6 +62,8 @@ fn end_of_run(files: [File], timeline: [FileId], start: Int) -> Int {
 
   var end = start + 1
   while end < timeline.size and continues_run(files[timeline[end - 1]], files[timeline[end]]) {
+    invariant is_run(files, timeline, start, end)
+
     end += 1
   }
 
@@ -73,8 +87,14 @@ fn blame(
   start: Int,
   end: Int,
 ) {
+  proved require is_timeline(files, timeline) and is_run(files, timeline, start, end)
+  proved require end - start >= 3
+  proved require blames_rightly(files, found)
+  claim blames_rightly(files, found)
+
   (first, last) = (files[timeline[start]], files[timeline[end - 1]])
   period = Period { from: first.modified, to: last.modified }
+  prove was_full(files, first.disk, period)
   suspicion = Suspicion { cause: :disk_full(period), strength: :strong }
   for at in start..end { found[timeline[at]] = suspicion }
   for at in reverse 0..start {
@@ -87,4 +107,71 @@ fn blame(
 // The file that was being written when the disk filled stops at the end of a block.
 fn was_cut_before(file: File, first: File) -> Bool {
   file.disk == first.disk and file.size % smallest_block == 0 and gap(file, first) <= longest_lead
+}
+
+// The rule, in terms of the files alone. It has its own numbers, so that it checks those above.
+
+spec fn is_during(file: File, disk: Int, period: Period) -> Bool {
+  file.disk == disk and period.from <= file.modified <= period.to
+}
+
+// Whether every new file on the disk came out empty in this period. It has to hold three different
+// files, with one at each end, and have no gap of more than 72 hours.
+pub spec fn was_full(files: [File], disk: Int, period: Period) -> Bool {
+  has_only_empty_files(files, disk, period)
+    and has_three_files(files, disk, period)
+    and has_no_long_gap(files, disk, period)
+}
+
+spec fn has_only_empty_files(files: [File], disk: Int, period: Period) -> Bool {
+  every file in files {
+    if is_during(file, disk, period) { file.size == 0 }
+  }
+}
+
+spec fn has_three_files(files: [File], disk: Int, period: Period) -> Bool {
+  any a, first in files {
+    any b, middle in files {
+      any c, last in files {
+        a != b
+          and b != c
+          and a != c
+          and (first.disk == disk and first.modified == period.from)
+          and is_during(middle, disk, period)
+          and (last.disk == disk and last.modified == period.to)
+      }
+    }
+  }
+}
+
+spec fn has_no_long_gap(files: [File], disk: Int, period: Period) -> Bool {
+  every time: FileTime {
+    if period.from <= time < period.to {
+      any earlier in files {
+        any later in files {
+          earlier.disk == disk
+            and later.disk == disk
+            and earlier.modified <= time < later.modified
+            and later.modified.moment() - earlier.modified.moment() <= 72h
+        }
+      }
+    }
+  }
+}
+
+// Whether the file's own disk was full for this period, and the file is either from the period or
+// one that was cut at a block in the hour before it.
+pub spec fn can_blame(files: [File], id: FileId, period: Period) -> Bool {
+  file = files.get(id) else return false
+  was_full(files, file.disk, period)
+    and (is_during(file, file.disk, period)
+      or (file.modified < period.from
+        and file.size % 4096 == 0
+        and period.from.moment() - file.modified.moment() <= 1h))
+}
+
+spec fn blames_rightly(files: [File], found: Map<FileId, Suspicion>) -> Bool {
+  every id, suspicion in found {
+    suspicion.cause is :disk_full(period) and can_blame(files, id, period)
+  }
 }

@@ -4,6 +4,7 @@ import ./catalog { File, FileId }
 import ./copies
 import ./endings { Outcome }
 import ./findings { Finding }
+import ./full_disks
 import ./kinds
 import ./neighbors { Neighbors }
 import ./suspects { Suspect }
@@ -58,6 +59,13 @@ pub fn run(inventory: Inventory) -> Survey {
     every offer in finding.copies { offer.is_copy_of(inventory, finding.file) }
   }
 
+  // A full disk is blamed only for a period in which every new file on that disk came out empty.
+  claim every finding in result.findings {
+    if finding.cause is :disk_full(period) {
+      full_disks.can_blame(inventory.files, finding.file, period)
+    }
+  }
+
   // Whatever couldn't be read is named, whether during the walk or since.
   claim every problem in inventory.problems { result.problems.has(problem) }
   claim copies.names_every_failure(result.problems)
@@ -102,7 +110,9 @@ fn judge_each(
   search: copies.Search,
 ) -> List<Finding> {
   claim every finding in result {
-    in_doubt.any(suspect => suspect.file == finding.file)
+    in_doubt.any(
+      suspect => suspect.file == finding.file and suspect.suspicion.cause == finding.cause
+    )
       and finding.ending == healthy.check(files[finding.file])
       and (finding.copies.is_empty() or search.offers.get(finding.file) == finding.copies)
   }

@@ -13,6 +13,12 @@ pub fn find(files: [File]) -> List<Suspect> {
   // A kind of file that's always the same size is never suspected.
   claim every suspect in result { kinds.size_varies(files, suspect.file) }
 
+  claim every suspect in result {
+    if suspect.suspicion.cause is :disk_full(period) {
+      full_disks.can_blame(files, suspect.file, period)
+    }
+  }
+
   candidates = kinds.of_varied_kinds(files)
   profiles = kinds.profiles(files)
   markers = kinds.marker_names(files)
