@@ -19,12 +19,34 @@ const longest_lead = 1h
 pub fn find(files: [File], candidates: [FileId]) -> Map<FileId, Suspicion> {
   claim blames_rightly(files, result)
 
+  // No period is missed.
+  claim every id in candidates {
+    every period: Period {
+      if must_blame(files, candidates, id, period) { result.has(id) }
+    }
+  }
+
   timeline = timeline_of(files, candidates)
   var found = Map<FileId, Suspicion>(), start = 0
   while start < timeline.size {
     invariant 0 <= start and blames_rightly(files, found)
 
+    invariant is_break(files, timeline, start)
+    invariant every at in 0..min(start, timeline.size) {
+      every period: Period {
+        if must_blame(files, candidates, timeline[at], period) { found.has(timeline[at]) }
+      }
+    }
+
     end = end_of_run(files, timeline, start)
+    prove every at in start..max(end, start + 1) {
+      every period: Period {
+        if must_blame(files, candidates, timeline[at], period) { end - start >= 3 }
+      }
+    } by {
+      run_holds_period(files, candidates, timeline, start, end, at)
+    }
+
     if end - start >= fewest_empty_files { blame(edit found, files, timeline, start, end) }
     start = max(end, start + 1)
   }
@@ -38,7 +60,7 @@ fn tick(file: File) -> (Int, FileTime) { (file.disk, file.modified) }
 // Returns the files in the order that they were written, one disk after another. Within a tick,
 // those with data come first.
 fn timeline_of(files: [File], candidates: [FileId]) -> List<FileId> {
-  claim is_timeline(files, result)
+  claim is_timeline(files, result) and has_just_candidates(files, candidates, result)
 
   is_candidate = Set.of(candidates)
   var timeline = List.filled_by(files.size, id => id)
@@ -53,6 +75,10 @@ fn end_of_run(files: [File], timeline: [FileId], start: Int) -> Int {
   proved require is_timeline(files, timeline) and 0 <= start < timeline.size
   claim start <= result <= timeline.size
   claim if result > start { is_run(files, timeline, start, result) }
+  claim if result > start { is_break(files, timeline, result) }
+  claim if result == start and is_break(files, timeline, start) {
+    shares_tick_with_data(files, files[timeline[start]])
+  }
 
   first = files[timeline[start]]
   if first.size > 0 { return start }
@@ -91,6 +117,8 @@ fn blame(
   proved require end - start >= 3
   proved require blames_rightly(files, found)
   claim blames_rightly(files, found)
+  claim every id, _ in old found { found.has(id) }
+  claim every at in start..end { found.has(timeline[at]) }
 
   (first, last) = (files[timeline[start]], files[timeline[end - 1]])
   period = Period { from: first.modified, to: last.modified }
@@ -173,5 +201,65 @@ pub spec fn can_blame(files: [File], id: FileId, period: Period) -> Bool {
 spec fn blames_rightly(files: [File], found: Map<FileId, Suspicion>) -> Bool {
   every id, suspicion in found {
     suspicion.cause is :disk_full(period) and can_blame(files, id, period)
+  }
+}
+
+// Whether the file is from a period in which its disk has only empty files, three or more of which
+// are candidates, with at most 72 hours from each candidate to the next.
+spec fn must_blame(files: [File], candidates: [FileId], id: FileId, period: Period) -> Bool {
+  file = files.get(id) else return false
+  is_counted(files, candidates, id, file.disk, period)
+    and has_only_empty_files(files, file.disk, period)
+    and has_three_candidates(files, candidates, file.disk, period)
+    and are_candidates_close(files, candidates, file.disk, period)
+}
+
+spec fn is_counted(
+  files: [File],
+  candidates: [FileId],
+  id: FileId,
+  disk: Int,
+  period: Period,
+) -> Bool {
+  0 <= id < files.size and candidates.has(id) and is_during(files[id], disk, period)
+}
+
+spec fn has_three_candidates(
+  files: [File],
+  candidates: [FileId],
+  disk: Int,
+  period: Period,
+) -> Bool {
+  any a in candidates {
+    any b in candidates {
+      any c in candidates {
+        a != b
+          and b != c
+          and a != c
+          and is_counted(files, candidates, a, disk, period)
+          and is_counted(files, candidates, b, disk, period)
+          and is_counted(files, candidates, c, disk, period)
+      }
+    }
+  }
+}
+
+spec fn are_candidates_close(
+  files: [File],
+  candidates: [FileId],
+  disk: Int,
+  period: Period,
+) -> Bool {
+  every a, earlier in files {
+    every c, later in files {
+      if is_counted(files, candidates, a, disk, period)
+          and is_counted(files, candidates, c, disk, period)
+          and earlier.modified < later.modified {
+        later.modified.moment() - earlier.modified.moment() <= 72h or any b, between in files {
+          is_counted(files, candidates, b, disk, period)
+            and earlier.modified < between.modified < later.modified
+        }
+      }
+    }
   }
 }

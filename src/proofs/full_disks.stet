@@ -33,3 +33,99 @@ spec fn is_run(files: [File], timeline: [FileId], start: Int, end: Int) -> Bool 
     })
     and has_no_long_gap(files, first.disk, Period { from: first.modified, to: last.modified })
 }
+
+spec fn has_just_candidates(files: [File], candidates: [FileId], timeline: [FileId]) -> Bool {
+  every id, file in files {
+    if file.size == 0 { timeline.has(id) == candidates.has(id) }
+  }
+}
+
+spec fn shares_tick_with_data(files: [File], file: File) -> Bool {
+  any other in files {
+    other.size > 0 and other.disk == file.disk and other.modified == file.modified
+  }
+}
+
+// Whether no period can go on from the file before `at` to the one at it.
+spec fn is_break(files: [File], timeline: [FileId], at: Int) -> Bool {
+  if not 0 < at < timeline.size { return true }
+  last = files.get(timeline[at - 1]) else return true
+  next = files.get(timeline[at]) else return true
+  not continues_run(last, next) or shares_tick_with_data(files, last)
+}
+
+// A period that has to be blamed has no break between any two of its files.
+proof fn period_is_unbroken(
+  files: [File],
+  candidates: [FileId],
+  timeline: [FileId],
+  disk: Int,
+  period: Period,
+  i: Int,
+  at: Int,
+  j: Int,
+) {
+  require is_timeline(files, timeline), has_just_candidates(files, candidates, timeline)
+  require has_only_empty_files(files, disk, period),
+    are_candidates_close(files, candidates, disk, period)
+  require 0 <= i < at <= j < timeline.size
+  require is_during(files[timeline[i]], disk, period), is_during(files[timeline[j]], disk, period)
+  claim not is_break(files, timeline, at)
+
+  (last, next) = (files[timeline[at - 1]], files[timeline[at]])
+  prove is_during(last, disk, period) and is_during(next, disk, period)
+  prove is_counted(files, candidates, timeline[at - 1], disk, period)
+    and is_counted(files, candidates, timeline[at], disk, period)
+  prove every b, between in files {
+    if is_counted(files, candidates, b, disk, period) {
+      not last.modified < between.modified < next.modified
+    }
+  }
+}
+
+// So between two breaks, a file that has to be blamed comes with two more.
+proof fn run_holds_period(
+  files: [File],
+  candidates: [FileId],
+  timeline: [FileId],
+  start: Int,
+  end: Int,
+  at: Int,
+) {
+  require is_timeline(files, timeline), has_just_candidates(files, candidates, timeline)
+  require 0 <= start <= at < timeline.size, at < max(end, start + 1), start <= end <= timeline.size
+  require is_break(files, timeline, start)
+  require if end > start {
+    is_break(files, timeline, end)
+  } else {
+    shares_tick_with_data(files, files[timeline[start]])
+  }
+
+  claim every period: Period {
+    if must_blame(files, candidates, timeline[at], period) { end - start >= 3 }
+  }
+
+  disk = files[timeline[at]].disk
+  prove every period: Period {
+    if must_blame(files, candidates, timeline[at], period) { end - start >= 3 }
+  } by {
+    prove end > start
+    prove every i in 0..start { not is_during(files[timeline[i]], disk, period) } by {
+      if is_during(files[timeline[i]], disk, period) {
+        period_is_unbroken(files, candidates, timeline, disk, period, i, start, at)
+      }
+    }
+
+    prove every j in end..timeline.size { not is_during(files[timeline[j]], disk, period) } by {
+      if is_during(files[timeline[j]], disk, period) {
+        period_is_unbroken(files, candidates, timeline, disk, period, at, end, j)
+      }
+    }
+
+    prove every id in candidates {
+      if is_counted(files, candidates, id, disk, period) {
+        any k in start..end { timeline[k] == id }
+      }
+    }
+  }
+}
