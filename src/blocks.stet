@@ -15,7 +15,7 @@ type Pattern {
   sizes: Int,
   multiples: Int,
   expected: F64,  // how many multiples there would be by chance
-}
+} where block >= smallest_block
 
 fn measure(files: [File], group: Group, profiles: Map<Text, Profile>, block: Size) -> Pattern {
   var pattern = Pattern { block, sizes: 0, multiples: 0, expected: 0.0 }
@@ -52,7 +52,11 @@ pub fn find(
   all_groups: [Group],
   profiles: Map<Text, Profile>,
 ) -> Map<FileId, Suspicion> {
-  claim every _, suspicion in result { suspicion.cause is :interrupted(_) }
+  claim every id, suspicion in result {
+    suspicion.cause is :interrupted(_)
+      and files.get(id) is some(file)
+      and suspicion.cause.explains(file.size)
+  }
 
   var unlikely = List<(Pattern, Int)>()
   for number, group in all_groups {

@@ -29,6 +29,8 @@ fn list_customary_limits() -> List<Size> {
 
 // Returns the customary limit that a size is at, or just under.
 fn customary_limit(size: Size) -> Size? {
+  claim if result is some(found) { size <= found <= size + 1024 and size >= 4096 }
+
   limit = try customary_limits.get(customary_limits.partition_point(each => each < size))
   if limit - size <= overhead { limit } else { none }
 }
@@ -95,7 +97,11 @@ fn mostly_ends_at_blocks(sizes: [Size]) -> Bool {
 }
 
 pub fn find(files: [File], all_groups: [Group]) -> Map<FileId, Suspicion> {
-  claim every _, suspicion in result { suspicion.cause is :upload_limit(_) }
+  claim every id, suspicion in result {
+    suspicion.cause is :upload_limit(_)
+      and files.get(id) is some(file)
+      and suspicion.cause.explains(file.size)
+  }
 
   var among_steps = Set<FileId>()
   for group in all_groups {

@@ -47,6 +47,10 @@ pub spec fn names_every_failure(problems: [io.Error]) -> Bool {
 // own.
 pub fn search(inventory: Inventory, suspects: [FileId]) -> Search {
   require suspects.all(id => not 0 < inventory.files[id].size < samples.head_size)
+  proved require every id in suspects {
+    0 <= id < inventory.files.size and not 0 < inventory.files[id].size < samples.head_size
+  }
+
   claim names_every_failure(result.problems)
   claim result.offers_only_copies(inventory)
 

@@ -14,9 +14,16 @@ pub spec fn size_varies(files: [File], id: FileId) -> Bool {
 // Returns the files whose kind comes in more than one size. Only these may be suspected.
 pub fn of_varied_kinds(files: [File]) -> List<FileId> {
   claim every id in result { size_varies(files, id) }
+  claim every id in 0..files.size {
+    if size_varies(files, id) { result.has(id) }
+  }
 
   var first_sizes = Map<Text, Size>(), varied = Set<Text>()
-  for file in files {
+  for at, file in files {
+    invariant every each in files[..at] {
+      varied.has(each.kind) or first_sizes.get(each.kind) == each.size
+    }
+
     invariant every kind, size in first_sizes {
       any each in files { each.kind == kind and each.size == size }
     }

@@ -59,6 +59,11 @@ pub fn run(inventory: Inventory) -> Survey {
     every offer in finding.copies { offer.is_copy_of(inventory, finding.file) }
   }
 
+  // A file is only listed under a cause that fits its size.
+  claim every finding in result.findings {
+    finding.cause.explains(inventory.files[finding.file].size)
+  }
+
   // A full disk is blamed only for a period in which every new file on that disk came out empty.
   claim every finding in result.findings {
     if finding.cause is :disk_full(period) {

@@ -19,6 +19,8 @@ pub fn find(files: [File]) -> List<Suspect> {
     }
   }
 
+  claim every suspect in result { suspect.suspicion.cause.explains(files[suspect.file].size) }
+
   candidates = kinds.of_varied_kinds(files)
   profiles = kinds.profiles(files)
   markers = kinds.marker_names(files)

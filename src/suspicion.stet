@@ -10,6 +10,17 @@ pub type Cause =
   | never_started  // interrupted before its first block
   | disk_full(Period)
 
+// Whether this cause could have left a file with this size. Nothing under 4 KiB is blamed on any
+// cause, unless it's empty.
+pub spec fn Cause.explains(self, size: Size) -> Bool {
+  match self {
+    :upload_limit(limit) => size >= 4096 and limit - 1024 <= size <= limit
+    :interrupted(block) => size >= block >= 4096 and size % block == 0
+    :never_started => size == 0
+    :disk_full(_) => size % 4096 == 0
+  }
+}
+
 pub type Strength =
   | weak    // It could well be chance, so the file is only listed if its contents agree.
   | strong  // The file is listed unless its contents clear it.
