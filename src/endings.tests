@@ -84,3 +84,27 @@ test "a table that stops inside a row is accused, but a whole row doesn't clear 
   expect outcome(neighbors, file) == :unclear
   expect learned(neighbors)?.check_empty_file() == :unclear
 }
+
+test "it takes nine neighbors in ten to make a line break the usual ending" {
+  neighbors = List.filled_by(8, seed => noise(seed, 600) + ['\n']) + [noise(8, 600)]
+  expect outcome(neighbors, noise(20, 600)) is none
+  expect outcome(neighbors + [noise(9, 600) + ['\n']], noise(20, 600)) == :lacks_ending(10)
+}
+
+test "an ending may be in the middle of a quarter of the neighbors, and no more" {
+  with_thumbnail = [1, 2].map(seed => Format.jpeg.file(seed) + Format.jpeg.file(seed + 10))
+  plain = [3, 4, 5].map(seed => Format.jpeg.file(seed))
+  cut = copy Format.jpeg.file(6)[..512]
+  expect outcome(with_thumbnail[..1] + plain, cut) == :lacks_ending(4)
+  expect outcome(with_thumbnail + plain, cut) is none
+}
+
+test "half of an ending clears a file, and only none of it accuses one" {
+  neighbors = [1, 2, 3].map(seed => concat(["SC", noise(seed, 600), "ABCDE"]))
+  (ending, expected) = each(
+    ("..CDE", Outcome.has_ending),
+    ("...DE", Outcome.unclear),
+    ("....E", Outcome.lacks_ending(3)),
+  )
+  expect outcome(neighbors, concat(["SC", noise(4, 600), ending])) == expected
+}

@@ -120,6 +120,39 @@ test "a file is compared with its own folder first" with scenarios {
   })
 }
 
+test "a file is never compared with another kind" with scenarios {
+  with_tool(() => {
+    write_photos("jobs")
+    write_file("jobs/small.raw", photo(4, 3001, ending: "RAW"))
+    write_file("jobs/by chance.raw", photo(5, 4096, ending: "RAW"))
+    expect run_command("jobs").exit_code == 0
+  })
+}
+
+test "a file that can't be read is never more than a suspect" with scenarios {
+  with_tool(() => {
+    write_photos("jobs")
+    write_file("jobs/cut.jpg", photo(4, 70_001)[..65_536])
+    write_file("jobs/original.jpg", photo(4, 70_001))
+    main_host().run_function(() => file_details.chmod("jobs/cut.jpg", 0))
+    result = run_command("jobs")
+    expect result.exit_code == 2
+    expect result.stdout.lines()[1..3] == ["  suspect  jobs/cut.jpg  (65,536 bytes)", ""]
+  })
+}
+
+test "a copy that lacks the usual ending comes with a warning, though it isn't listed"
+    with scenarios {
+  with_tool(() => {
+    write_photos("jobs")
+    write_file("jobs/cut.jpg", photo(4, 12_001)[..4096])
+    write_file("jobs/second try.jpg", photo(4, 12_001)[..9001])
+    result = run_command("jobs")
+    expect listed_lines(result) == ["likely   jobs/cut.jpg  (4,096 bytes)"]
+    expect result.stdout.contains("jobs/second try.jpg  (9,001 bytes, but may be cut too)")
+  })
+}
+
 test "the whole files of a kind with a usual size expose the cut one" with scenarios {
   with_tool(() => {
     for n in 1..=5 { write_file("jobs/{n}.raw", photo(u64(n), 16_384)) }
