@@ -84,6 +84,28 @@ test "a lone file has to hit a customary limit exactly" {
   expect find(sized("e57", [7_000_001, 25 * mib - 2])).is_empty()
 }
 
+test "a pile may be 1 KiB short of a customary limit, and no more" {
+  limit = each(10_000_000, 10_240_000, 10 * mib, 2_000_000_000, 2048 * mib)
+  near = [limit - 1024, limit - 500, limit - 2].map(size => Size(size))
+  expect suspected(sized("pdf", near)) == near.map(size => (size, Cause.upload_limit(limit)))
+  expect find(sized("pdf", [limit - 1025, limit - 500, limit - 2])).is_empty()
+}
+
+test "a ceiling may be as low as 4 KiB, and only has to outnumber the close sizes by one" {
+  expect suspected(sized("txt", [100, 4096, 4096, 4096])) == [at_limit(4096)].repeat(3)
+  expect suspected(sized("xml", [50_003, 50_004, 50_007, 50_007, 50_007])).size == 3
+}
+
+test "a ceiling shows in one kind, within a folder or across folders, below longer files" {
+  longer: List<Size> = [80_001, 90_001, 99_001]
+  upload =
+    sized("dwg", [20_001, 70_007, 70_007, 70_007], folder: 1) + sized("pdf", longer, folder: 1)
+  expect suspected(upload + sized("dwg", longer)) == [at_limit(70_007)].repeat(3)
+
+  mail = [1, 2, 3].flat_map(folder => sized("dwg", [20_001 + folder, 70_007], folder))
+  expect suspected(mail + sized("pdf", longer)) == [at_limit(70_007)].repeat(3)
+}
+
 test "equal sizes aren't a pileup among small files, or in a crowd of close sizes" {
   expect find(sized("txt", [100, 4095, 4095, 4095])).is_empty()
   expect find(sized("xml", [50_001, 50_003, 50_004, 50_007, 50_007, 50_007])).is_empty()
@@ -105,6 +127,12 @@ test "a kind's usual size stays normal when one of its files is cut" {
   tiles = sized("raw", List.filled(each(2, 30), Size(mib)) + [each(0, 65_536)])
   expect suspected(tiles).is_empty()
   expect suspected(sized("raw", List.filled(30, Size(mib)) + [70_001])).is_empty()
+}
+
+test "a size is usual if more than nine in ten files have it" {
+  files = sized("raw", List.filled(10, Size(70_007)) + [20_001])
+  expect suspected(files).is_empty()
+  expect suspected(files[1..]).size == 9
 }
 
 test "a limit that cut most of a kind is still a limit" {
@@ -139,6 +167,18 @@ test "the highest block that a stick's files stopped at isn't an upload limit" {
   cut = in_steps(65_536, [2, 3, 3, 5, 7, 7, 7])
   files = sized("jpg", ordinary(40)) + sized("jpg", cut, folder: 1)
   expect suspected(files) == cut.map(size => (size, Cause.interrupted(65_536)))
+}
+
+test "nor is it if it happens to be a customary one, and no block is over 1 MiB" {
+  cut = in_steps(2 * mib, [3, 7, 9, 10])
+  expect suspected(sized("jpg", ordinary(40)) + sized("jpg", cut, folder: 1))
+    == cut.map(size => (size, Cause.interrupted(mib)))
+}
+
+test "a stick's pattern doesn't take in a kind that's made of pages" {
+  cut = in_steps(4096, [3, 6, 7, 12, 13])
+  stick = sized("jpg", ordinary(40) + cut) + sized("db", in_steps(4096, [21, 22, 23, 24]))
+  expect suspected(stick).map(((size, _)) => size) == cut
 }
 
 test "one file that was cut at a small block doesn't pass for its format's pages" {
@@ -240,6 +280,19 @@ test "the file that filled the disk is blamed on it too" {
   expect suspected(last_tick + three_empty_files())[..2]
     == [(8192, full(10, 30)), (0, full(10, 30))]
   expect suspected(last_tick + three_empty_files()).size == 5
+}
+
+test "a limit comes before a full disk, if both fit" {
+  expect suspected([written(9, 25 * mib)] + three_empty_files())[0] == at_limit(25 * mib)
+}
+
+test "a name is only meant to be empty if it's empty in three folders" {
+  files = [0, 1, 2].map(folder => {
+    File { ..written(folder * 10_000, 0), path: "{folder}/plan.pdf", folder }
+  })
+
+  expect find(files + [written(5, 501)]).is_empty()
+  expect find(files[..2] + [File { ..files[2], size: 501 }]).size == 2
 }
 
 test "the earliest and latest times that a disk can store are just times" {
