@@ -25,3 +25,14 @@ code=0
 "$PROGRAM" downloads > out || code=$?
 test "$code" = 1
 grep -qF 'likely   downloads/arriving.e57' out
+
+# A report that couldn't be written doesn't pass for a clean survey.
+code=0
+"$PROGRAM" jobs > /dev/full 2> err || code=$?
+test "$code" = 2
+grep -q '^ceiling: the report was lost' err
+
+# A name that isn't UTF-8 can still be opened again, to compare it.
+mv downloads/whole.e57 "$(printf 'downloads/whole\377.e57')"
+"$PROGRAM" downloads > out || test $? = 1
+grep -qF "$(printf 'longer copy: downloads/whole\357\277\275.e57')" out
