@@ -61,6 +61,12 @@ test "one longer file doesn't hide a ceiling, but a pile in the middle is only a
   expect suspected(files, :weak).size == 3
 }
 
+test "a weak sign in one folder doesn't hide a ceiling across folders" {
+  pile = [Size(70_007)].repeat(3)
+  files = sized("dwg", pile + [80_001, 90_001]) + sized("dwg", pile, folder: 1)
+  expect suspected(files) == [at_limit(70_007)].repeat(6)
+}
+
 test "a pile at or just under a customary limit counts wherever it is" {
   files = sized("pdf", [9_999_781, 9_999_790, 10_000_000, 12_000_001, 13_000_001, 14_000_001])
   expect suspected(files).map(((_, cause)) => cause) == [Cause.upload_limit(10_000_000)].repeat(3)
