@@ -34,13 +34,33 @@ spec fn Search.offers_only_copies(self, inventory: Inventory) -> Bool {
   }
 }
 
-// Whether each call that the search makes to the disk is among `problems`, if it failed.
+spec fn Search.adds_only_copies(self, earlier: Search, inventory: Inventory) -> Bool {
+  every suspect, offers in @offers {
+    every offer in offers {
+      offer.is_copy_of(inventory, suspect)
+        or (earlier.offers.get(suspect) is some(had) and had.has(offer))
+    }
+  }
+}
+
+// Whether `problems` has every failure of a call to the disk, and every file that was found to have
+// changed.
 pub spec fn names_every_failure(problems: [io.Error]) -> Bool {
   (every io.Folder.open_to_read failed e { problems.has(e) })
     and (every io.Folder.open failed e { problems.has(e) })
     and (every io.File.size failed e { problems.has(e) })
     and (every io.File.stat failed e { problems.has(e) })
     and (every io.File.read_exact failed e { problems.has(e) })
+    and (every samples.read_tail failed e { problems.has(e) })
+    and (every prefix.compare failed e { problems.has(e) })
+    and (every check_unchanged failed e { problems.has(e) })
+}
+
+// Whether the file has been seen to have the size and the time that the walk found.
+spec fn is_seen_unchanged(name: Str, surveyed: File) -> Bool {
+  any io.File.stat(opened) returned now {
+    opened.name == name and now.size == surveyed.size and now.modified == surveyed.modified
+  }
 }
 
 // Each suspect that isn't empty has to fill a sample's head, so that its copies' hashes match its
@@ -79,13 +99,7 @@ pub fn search(inventory: Inventory, suspects: [FileId]) -> Search {
 // a few bytes where each suspect ends.
 fn Search.try_candidate(edit self, inventory: Inventory, candidate: FileId, suspects: [FileId]) {
   claim names_every_failure(@problems)
-  claim every suspect, offers in @offers {
-    every offer in offers {
-      offer.is_copy_of(inventory, suspect)
-        or ((old @offers).get(suspect) is some(had) and had.has(offer))
-    }
-  }
-
+  claim @adds_only_copies(old self, inventory)
   claim every problem in old @problems { @problems.has(problem) }
 
   files = inventory.files
@@ -96,6 +110,7 @@ fn Search.try_candidate(edit self, inventory: Inventory, candidate: FileId, susp
 
   for same_size in suspects.chunks_by(id => files[id].size) {
     invariant names_every_failure(@problems)
+    invariant @adds_only_copies(old self, inventory)
 
     tail = samples.read_tail(other, files[same_size[0]].size) catch e {
       @problems.push(e)
@@ -104,6 +119,7 @@ fn Search.try_candidate(edit self, inventory: Inventory, candidate: FileId, susp
 
     for id in same_size {
       invariant names_every_failure(@problems)
+      invariant @adds_only_copies(old self, inventory)
 
       if files[id].sample?.tail != tail { continue }
       if @offers.get(id) is some(offers) and offers.size >= most_offers { continue }
@@ -130,6 +146,14 @@ fn compare_unchanged(
     and other.name == inventory.name_of(inventory.files[candidate])
   claim if succeeds and result is some(verified) {
     Offer { file: candidate, verified }.is_copy_of(inventory, id)
+  }
+
+  // Neither file has changed by the time that the comparison ends.
+  claim if succeeds and result is some(verified) {
+    after prefix.compare returned _ {
+      is_seen_unchanged(verified.suspect, inventory.files[id])
+        and is_seen_unchanged(verified.name, inventory.files[candidate])
+    }
   }
 
   // It hides no failure.
