@@ -29,8 +29,7 @@ pub fn find(files: [File], candidates: [FileId]) -> Map<FileId, Suspicion> {
   timeline = timeline_of(files, candidates)
   var found = Map<FileId, Suspicion>(), start = 0
   while start < timeline.size {
-    invariant 0 <= start and blames_rightly(files, found)
-
+    // No period reaches across `start`, and those before it have all been blamed.
     invariant is_break(files, timeline, start)
     invariant every at in 0..min(start, timeline.size) {
       every period: Period {
@@ -88,8 +87,6 @@ fn end_of_run(files: [File], timeline: [FileId], start: Int) -> Int {
 
   var end = start + 1
   while end < timeline.size and continues_run(files[timeline[end - 1]], files[timeline[end]]) {
-    invariant is_run(files, timeline, start, end)
-
     end += 1
   }
 

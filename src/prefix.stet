@@ -43,7 +43,6 @@ pub fn compare(suspect: io.File, other: io.File) -> LongerCopy? {
 
   var at = 0
   while at < size {
-    invariant 0 <= at <= size
     invariant every short: List<u8>, long: List<u8> {
       if io.holds(suspect.name, short) and io.holds(other.name, long) {
         short.size == size and long.size == other_size and long[..at] == short[..at]

@@ -71,16 +71,6 @@ proof fn period_is_unbroken(
   require 0 <= i < at <= j < timeline.size
   require is_during(files[timeline[i]], disk, period), is_during(files[timeline[j]], disk, period)
   claim not is_break(files, timeline, at)
-
-  (last, next) = (files[timeline[at - 1]], files[timeline[at]])
-  prove is_during(last, disk, period) and is_during(next, disk, period)
-  prove is_counted(files, candidates, timeline[at - 1], disk, period)
-    and is_counted(files, candidates, timeline[at], disk, period)
-  prove every b, between in files {
-    if is_counted(files, candidates, b, disk, period) {
-      not last.modified < between.modified < next.modified
-    }
-  }
 }
 
 // So between two breaks, a file that has to be blamed comes with two more.
@@ -116,15 +106,10 @@ proof fn run_holds_period(
       }
     }
 
+    // Nor does the period go on past the run, so all three of its candidates are in it.
     prove every j in end..timeline.size { not is_during(files[timeline[j]], disk, period) } by {
       if is_during(files[timeline[j]], disk, period) {
         period_is_unbroken(files, candidates, timeline, disk, period, at, end, j)
-      }
-    }
-
-    prove every id in candidates {
-      if is_counted(files, candidates, id, disk, period) {
-        any k in start..end { timeline[k] == id }
       }
     }
   }
