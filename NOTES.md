@@ -47,5 +47,7 @@
 - A copy may have any name. The three longest are offered, with a warning on one that looks cut too.
 - A file that a program has open for writing is mentioned, and isn't judged. Linux only tells the
   file's owner or root, on a local disk.
-- Times are in the user's zone, or in UTC if that's unknown. Control characters and invalid bytes in
-  a name are shown as U+FFFD.
+- A file that's removed during the walk is left out. One that's removed or changed after it is named
+  as unreadable if the search for copies needs it.
+- Times are shown to the minute, in the user's zone, or in UTC if that's unknown. Control characters
+  and invalid bytes in a name are shown as U+FFFD.

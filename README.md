@@ -50,16 +50,35 @@ seconds and 400 MB when the disk's cache is warm.
 
 ## What's proved
 
-- The survey makes no call that changes a file.
-- A file is never listed unless another file of its kind has a different size. Finding the files and
-  their kinds is only tested.
-- A file is only called likely if it was found to lack its neighbors' ending or to have a longer
-  copy, and an empty file's missing ending only counts if a full disk is blamed. A file that was
-  found to have the ending is never listed. Learning and checking endings is only tested.
-- The comparison that every offered copy has to pass accepts a file exactly when it's longer than the
-  suspect and begins with all of its bytes, provided that neither changes meanwhile. Choosing the
-  pairs to compare, and printing each copy under its suspect, is only tested.
+The proofs are about the files that the walk found. Finding them, with their kinds, sizes, times,
+disks and samples, is only tested. So is the wording of the report.
 
-Ceilings, blocks, full-disk periods and the naming of unreadable files are only tested. The periods
-and the search for copies are also tested against slow, plain versions. After each comparison, it's
-checked that neither file's size or time has changed.
+- The survey makes no call that changes a file.
+- A file is never listed unless another file of its kind has a different size.
+- A file is only called likely if it was itself found to lack its neighbors' ending, or has a longer
+  copy. An empty file has to be blamed on a full disk as well. A file that's found to have the
+  ending is never listed, and a suspect that lacks it is always called likely, or mentioned as still
+  being written. Choosing the neighbors, learning their ending and matching a file to it are only
+  tested.
+- Each copy that's offered for a file is longer than that file and begins with all of its bytes,
+  provided that neither changes while it's read. The comparison turns down no such copy, and none is
+  offered for an empty file. Choosing the pairs to compare, and printing each copy under its
+  suspect, is only tested.
+- A file is only blamed on a full disk for a period in which all the files on its own disk are
+  empty, going by modification times. The period has at least three files, with one at each end, and
+  no gap of more than 72 hours. The file is from that period, or is from the hour before and is
+  empty or ends at a block.
+- The search for full disks misses no such period among the kinds whose sizes vary. That it gives
+  the period's full length, and finds the last files before it, is tested against a slow, plain
+  version. That they all reach the report is only tested.
+- A file that's listed under a limit is at it, or at most 1 KiB short. One that's listed under a
+  block is a multiple of it. Deciding that a pileup or a multiple is unlikely is only tested.
+- If a read fails, during the walk or after it, the survey exits with 2. A file that's removed
+  during the walk isn't a failure. Each failure after the walk is printed, and so is each one that
+  the walk recorded. That the walk records them all, under the right names, is only tested.
+
+After each comparison, it's checked that neither file's size or time has changed since the walk.
+It's proved that no copy is offered without that check. A rewrite that keeps both isn't noticed.
+
+The tests also compare the search for copies with a slow, plain version, and fail each of a small
+survey's calls to the disk in turn. The scripts in test/ run the built program on a real disk.
