@@ -73,9 +73,10 @@ disks and samples, is only tested. So is the wording of the report.
   version. That they all reach the report is only tested.
 - A file that's listed under a limit is at it, or at most 1 KiB short. One that's listed under a
   block is a multiple of it. Deciding that a pileup or a multiple is unlikely is only tested.
-- If a read fails, during the walk or after it, the survey exits with 2. A file that's removed
-  during the walk isn't a failure. Each failure after the walk is printed, and so is each one that
-  the walk recorded. That the walk records them all, under the right names, is only tested.
+- If a read of a surveyed file or folder fails, during the walk or after it, the survey exits with
+  2. A file that's removed during the walk isn't a failure. Each failure after the walk is printed,
+  and so is each one that the walk recorded. That the walk records them all, under the right names,
+  is only tested.
 
 After each comparison, it's checked that neither file's size or time has changed since the walk.
 It's proved that no copy is offered without that check. A rewrite that keeps both isn't noticed.
