@@ -223,6 +223,14 @@ test "a kind that's always one size isn't listed, even if it begins a longer fil
   })
 }
 
+test "the notes that a Mac leaves on a memory stick aren't cut photos" with scenarios {
+  with_tool(() => {
+    write_photos("stick")
+    for n in 1..=3 { write_file("stick/._whole{n}.jpg", noise(u64(n), 4096)) }
+    expect listed_lines(run_command("stick")).is_empty()
+  })
+}
+
 test "an empty file is only likely truncated if the disk was full" with scenarios {
   with_tool(() => {
     write_photos("jobs")
