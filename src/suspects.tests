@@ -123,6 +123,26 @@ test "a kind that's always one size isn't suspected, even beside files cut at th
   expect find(files).map(suspect => files[suspect.file].kind) == ["dwg", "dwg", "dwg"]
 }
 
+data Drawing { extension: Extension, size: Eighths, has_note: Bool }
+type Extension = dwg | cal
+type Eighths = Int where 0 <= it <= 24  // of a block
+
+test "a Mac's notes aren't suspected, and bring no other file under suspicion" (
+  drawings: List<Drawing>,
+) {
+  files = drawings.flat_map(drawing => {
+    sized(drawing.extension.name, [
+      if drawing.extension is :cal { mib } else { drawing.size * 512 },
+    ])
+  })
+
+  notes = drawings
+    .filter(drawing => drawing.has_note)
+    .flat_map(drawing => sized(catalog.kind_of("._plan.{drawing.extension.name}"), [4096]))
+  expect find(files + notes).map(suspect => suspect.file)
+    == find(files).map(suspect => suspect.file)
+}
+
 test "copies of one file aren't a pileup, but are suspected with one" {
   files = sized("dwg", [20_001, 70_007, 70_007, 70_007])
   expect find(files[..2] + files[1..2].repeat(4)).is_empty()
