@@ -19,7 +19,7 @@
 
 ## Other rules
 - A kind is the extension in lower case. .jpeg is .jpg, .tiff is .tif, and the files with no
-  extension are one kind.
+  extension are one kind. So are the notes that a Mac leaves, whose names begin with `._`.
 - Only regular files count, once each however many hard links or named folders lead to them.
 - A name on the command line that's missing or isn't a folder is refused, and there's no report. A
   folder that's there but can't be read is named, and the other folders are surveyed.

@@ -26,6 +26,9 @@ pub fn File.content_key(self) -> (Size, u64) {
 // Returns the kind of a file with this name, which is its extension in lower case, or "" if it has
 // none.
 pub fn kind_of(name: Str) -> Text {
+  // On a memory stick, a Mac keeps its notes on plan.dwg in ._plan.dwg, which is no drawing.
+  if name.starts_with("._") { return "._" }
+
   (_, some(extension)) = name.cut_last('.') else return ""
   lower = extension.lower_ascii()
   match lower {
@@ -44,4 +47,5 @@ test kind_of {
   "README"            => ""
   "draft."            => ""
   ".gitkeep"          => "gitkeep"
+  "._site.jpg"        => "._"
 }
