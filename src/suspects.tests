@@ -166,6 +166,12 @@ test "a limit that cut most of a kind is still a limit" {
   expect suspected(scans) == [at_limit(25 * mib)].repeat(9)
 }
 
+test "a limit shows in a kind whose whole files all end at a block" {
+  models = sized("rvt", in_steps(4096, List.filled_by(30, at => 50 + 7 * at)))
+  cut = sized("rvt", List.filled(3, Size(10 * mib)), folder: 1)
+  expect suspected(models + cut) == [at_limit(10 * mib)].repeat(3)
+}
+
 fn in_steps(step: Size, counts: [Int]) -> List<Size> { counts.map(count => Size(step * count)) }
 
 // Sizes with no pattern, from about 100 kB to 900 kB.
