@@ -172,6 +172,19 @@ test "a limit shows in a kind whose whole files all end at a block" {
   expect suspected(models + cut) == [at_limit(10 * mib)].repeat(3)
 }
 
+type Pages = Int where 1 <= it <= 900
+type PileSize = Int where 3 <= it <= 9
+
+test "a pile at a limit is found below or above most of its kind, whatever their sizes" (
+  pages: List<Pages>,
+  count: PileSize,
+) {
+  page_size: Size = each(1, 512, 1024, 4096, 10_240, 65_536)
+  whole = sized("rvt", in_steps(page_size, pages + List.filled_by(count + 1, at => at + 1)))
+  cut = sized("rvt", List.filled(count, Size(10_000_000)), folder: 1)
+  expect suspected(whole + cut).last_items(count) == [at_limit(10_000_000)].repeat(count)
+}
+
 fn in_steps(step: Size, counts: [Int]) -> List<Size> { counts.map(count => Size(step * count)) }
 
 // Sizes with no pattern, from about 100 kB to 900 kB.
