@@ -35,8 +35,9 @@
 - A full disk is three or more empty files with no data written to that disk between them, and gaps
   of at most 72 hours, going by modification times. The last files written in the hour before are
   blamed on it too, if they're empty or end at a block.
-- A weaker sign, such as one multiple of 4 KiB, lists a file only if its contents agree. The size
-  that more than nine in ten of a kind's files have is always a weaker sign.
+- A weaker sign, such as one multiple of 4 KiB, lists a file only if its contents agree.
+- A kind's usual size is always a weaker sign. At least half of the kind's files with data have that
+  size, and more than nine in ten if shorter ones that end at a block are left out.
 - Any other empty file is a suspect if its kind has a usual ending, unless that name is empty in
   three folders or more.
 - A file is listed under one cause. If several fit as well, a limit comes first and then a full disk.

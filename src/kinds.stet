@@ -72,7 +72,9 @@ fn find_usual_size(counts: Map<Size, Int>) -> Size? {
   entries = counts.entry_list()
   commonest = try entries.max_by(entry => (entry.value, entry.key))
 
-  // Shorter files that end at a block may be the cut ones, so they don't count against it.
+  // Shorter files that end at a block may be the cut ones, so they don't count against it. But if
+  // they're most of the kind, they may as well be the whole files of a format that's made of pages.
+  if commonest.value * 2 < entries.sum(entry => entry.value) { return none }
   total = entries
     .filter(entry => entry.key >= commonest.key or entry.key % smallest_block != 0)
     .sum(entry => entry.value)

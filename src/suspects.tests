@@ -161,6 +161,12 @@ test "a size is usual if more than nine in ten files have it" {
   expect suspected(files[1..]).size == 9
 }
 
+test "a size stays usual until most of the kind is shorter and ends at a block" {
+  files = sized("raw", List.filled(3, Size(70_007)) + in_steps(4096, [2, 3, 5, 7]))
+  expect not suspected(files[..6]).has(at_limit(70_007))
+  expect suspected(files)[..3] == [at_limit(70_007)].repeat(3)
+}
+
 test "a limit that cut most of a kind is still a limit" {
   scans = sized("e57", List.filled(9, Size(25 * mib)) + [7_000_001])
   expect suspected(scans) == [at_limit(25 * mib)].repeat(9)
