@@ -161,6 +161,18 @@ test "the whole files of a kind with a usual size expose the cut one" with scena
   })
 }
 
+test "one empty file doesn't get a whole file of a fixed size listed" with scenarios {
+  with_tool(() => {
+    for n in 1..=5 {
+      write_file("jobs/{n}.cal", photo(u64(n), 8192, ending: "DEFAULT"))
+    }
+
+    write_file("jobs/tuned.cal", photo(6, 8192, ending: "wide"))
+    write_file("jobs/new.cal", "")
+    expect listed_lines(run_command("jobs")) == ["suspect  jobs/new.cal  (0 bytes)"]
+  })
+}
+
 test "only a copy that matches every byte is offered, whatever its name" with scenarios {
   with_tool(() => {
     whole = noise(1, 30_001)
