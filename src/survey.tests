@@ -27,3 +27,23 @@ test "a file is named if it can't be asked whether it's being written" {
   expect survey.findings.map(finding => finding.file) == [0]
   expect survey.problems == [io.Error { path: "jobs", reason: :denied }]
 }
+
+type Blocks = Int where 0 <= it <= 2
+type Tail = Int where 0 <= it <= 3
+type Others = List<Tail> where it.size <= 12
+
+test "cut files never get the whole ones of a fixed size listed, however those end" (
+  tails: Others,
+  cut: (Blocks, Blocks),
+) {
+  size = each(12_288, 16_384)
+  for number, tail in [Tail(0)].repeat(3) + tails {
+    ending = ["DEFAULT", "DEFAULT", "DEFAULTS", "line\n"][tail]
+    Fs.files["jobs/{number}.cal"] = concat([List.filled(size - ending.size, u8(number)), ending])
+  }
+
+  Fs.files["jobs/a.cal"] = List.filled(cut.0 * 4096, u8(0))
+  Fs.files["jobs/b.cal"] = List.filled(cut.1 * 4096, u8(0))
+  inventory = walk.take_inventory(["jobs"])
+  expect run(inventory).findings.all(finding => inventory.files[finding.file].size < size)
+}
