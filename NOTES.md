@@ -37,7 +37,8 @@
   blamed on it too, if they're empty or end at a block.
 - A weaker sign, such as one multiple of 4 KiB, lists a file only if its contents agree.
 - A kind's usual size is always a weaker sign. At least half of the kind's files with data have that
-  size, and more than nine in ten if shorter ones that end at a block are left out.
+  size, and more than nine in ten if shorter ones that end at a block are left out. Files of that
+  size teach an ending if no others do, but it's never held against one of them.
 - Any other empty file is a suspect if its kind has a usual ending, unless that name is empty in
   three folders or more.
 - A file is listed under one cause. If several fit as well, a limit comes first and then a full disk.

@@ -10,7 +10,7 @@ type Circle =
   // If a kind nearly always has one size, and that's a suspicious one, it has no other teachers.
   | usual_size(kind: Text)
 
-pub type Neighbors { endings: Map<Circle, Ending> }
+pub type Neighbors { endings: Map<Circle, Ending>, usual_sizes: Map<Text, Size> }
 
 fn circles_around(file: File) -> [Circle; 3] {
   [:folder(file.folder, file.kind), :kind(file.kind), :usual_size(file.kind)]
@@ -42,7 +42,9 @@ pub fn Neighbors.new(files: [File], suspects: [Suspect]) -> Neighbors {
     if endings.learn(samples) is some(ending) { learned[circle] = ending }
   }
 
-  Neighbors { endings: learned }
+  usual = suspects.filter(suspect => suspect.has_usual_size)
+  usual_sizes = Map.of(usual, suspect => (copy files[suspect.file].kind, files[suspect.file].size))
+  Neighbors { endings: learned, usual_sizes }
 }
 
 // Tests the file against the nearest of its neighbors that share an ending.
@@ -54,7 +56,11 @@ pub fn Neighbors.check(self, file: File) -> Outcome {
   for circle in circles_around(file) {
     ending = @endings.get(circle) else continue
     if file.size == 0 { return ending.check_empty_file() }
-    return ending.check(file.sample else return :unclear)
+    outcome = ending.check(file.sample else return :unclear)
+
+    // A file that's as long as all of its teachers hasn't been cut shorter than they are.
+    is_as_long = circle is :usual_size(_) and @usual_sizes.get(file.kind) == file.size
+    return if is_as_long and outcome is :lacks_ending(_) { :unclear } else { outcome }
   }
 
   :unclear
