@@ -129,6 +129,18 @@ test "a file is never compared with another kind" with scenarios {
   })
 }
 
+test "a binary file isn't accused of lacking the line break that its text neighbors have"
+    with scenarios {
+  with_tool(() => {
+    for n in 1..=3 {
+      write_file("jobs/text{n}.ply", "ply\nformat ascii\n" + "{n}.5 1 2\n".repeat(9 * n))
+    }
+
+    write_file("jobs/binary.ply", concat(["ply\nformat binary\n", noise(1, 9000)])[..8192])
+    expect listed_lines(run_command("jobs")) == ["suspect  jobs/binary.ply  (8,192 bytes)"]
+  })
+}
+
 test "a file that can't be read is never more than a suspect" with scenarios {
   with_tool(() => {
     write_photos("jobs")
