@@ -85,6 +85,15 @@ test "a table that stops inside a row is accused, but a whole row doesn't clear 
   expect learned(neighbors)?.check_empty_file() == :unclear
 }
 
+test "lines of text say nothing about a binary file, however it begins and ends" (
+  before: List<u8>,
+  after: List<u8>,
+) {
+  header = each("", "ply\n")
+  neighbors = [1, 2, 3].map(seed => concat([header, points(seed)]))
+  expect outcome(neighbors, concat([header, before.first_items(4000), [0], after])) == :unclear
+}
+
 test "it takes nine neighbors in ten to make a line break the usual ending" {
   neighbors = List.filled_by(8, seed => noise(seed, 600) + ['\n']) + [noise(8, 600)]
   expect outcome(neighbors, noise(20, 600)) is none
