@@ -45,7 +45,8 @@
 - An ending is what three quarters of the neighbors share in their last 32 bytes, and seldom have in
   their middles. The neighbors in the file's own folder are asked first.
 - If nine in ten neighbors end with a line break and share nothing else, lacking one counts against a
-  file, but having one doesn't clear it.
+  file, but having one doesn't clear it. If they're text, it doesn't count against a binary file,
+  which is one with a zero byte in its first 4 KiB.
 - A copy may have any name. The three longest are offered, with a warning on one that looks cut too.
 - A file that a program has open for writing is mentioned, and isn't judged. Linux only tells the
   file's owner or root, on a local disk.

@@ -11,6 +11,7 @@ pub type Ending {
   // last bytes, since a ZIP's mark is followed by 18 that vary.
   marks: List<Mark>,
   opening: List<u8>?,  // what most of them begin with
+  is_text: Bool,       // whether most of them are
   teachers: Int,
 }
 
@@ -40,7 +41,8 @@ pub fn learn(neighbors: [Sample]) -> Ending? {
   if marks.is_empty() and whole_lines * 10 < teachers.size * 9 { return none }
 
   openings = shared_by_most(teachers.map(sample => copy sample.opening), teachers.size)
-  Ending { marks, opening: openings.first(), teachers: teachers.size }
+  is_text = shared_by_most(teachers.map(sample => sample.is_text), teachers.size).has(true)
+  Ending { marks, opening: openings.first(), is_text, teachers: teachers.size }
 }
 
 // Returns the items that at least three quarters of the teachers have. The rest may be from another
@@ -72,9 +74,14 @@ pub fn Ending.check(self, sample: Sample) -> Outcome {
   // It may be in another format, despite its name.
   if @opening is some(usual) and sample.opening != usual { return :unclear }
 
-  // A cut can fall just after a line, so a line break clears nothing.
+  // A cut can fall just after a line, so a line break clears nothing. A binary file among texts
+  // has no lines to end.
   if @marks.is_empty() {
-    return if ends_line(sample) { :unclear } else { :lacks_ending(@teachers) }
+    return if ends_line(sample) or (@is_text and not sample.is_text) {
+      :unclear
+    } else {
+      :lacks_ending(@teachers)
+    }
   }
 
   // A few neighbors from one source share more than their format requires, so one mark is enough to

@@ -12,6 +12,7 @@ pub data Sample {
   size: Size,
   head_hash: u64,
   opening: List<u8>,
+  is_text: Bool,     // its head has no zero byte
   middle: List<u8>,  // what the file would end with if it were cut in half
   tail: List<u8>,
 }
@@ -23,6 +24,7 @@ pub fn read_sample(file: io.File, size: Size) -> Sample {
     size,
     head_hash: xxh.xxh64(head),
     opening: copy head.first_items(opening_size),
+    is_text: not head.has(0),
     middle: read_before(file, size / 2, middle_size),
     tail: read_tail(file, size),
   }

@@ -24,6 +24,13 @@ test "files that differ only in their heads, middles or tails aren't copies" {
   expect sample_of(contents).fingerprint() != before
 }
 
+test "a file is text unless it has a zero byte in its first 4 KiB" {
+  var contents = List.filled(9000, u8('a'))
+  at = each(0, 4095, 4096, 8999)
+  contents[at] = 0
+  expect sample_of(contents).is_text == (at >= 4096)
+}
+
 test "a file that has shrunk gives no sample" {
   Fs.files["plan"] = counting(9000)
   expect read_sample(io.open("plan"), 9001) fails io.Error { reason: :changed, .. }

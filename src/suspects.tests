@@ -14,6 +14,7 @@ fn sized(kind: Str, sizes: [Size], folder: Int = 0) -> List<File> {
       size: sizes[at],
       head_hash: 0,
       opening: [],
+      is_text: false,
       middle: [],
       tail: copy path.bytes,
     }
