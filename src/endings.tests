@@ -70,6 +70,11 @@ test "a whole file isn't accused for lacking what its neighbors happen to share"
   expect outcome(neighbors, Format.jpeg.file(4)) == :unclear
 }
 
+test "a whole file isn't accused because its checksum ends with a space" {
+  neighbors = [1, 2, 3].map(seed => concat(["SC", noise(seed, 600), "END!", noise(seed + 9, 4)]))
+  expect outcome(neighbors, concat(["SC", noise(4, 600), "END!", [1, 2, 3, ' ']])) == :has_ending
+}
+
 test "a file in another format isn't accused" {
   expect outcome([1, 2, 3].map(seed => Format.jpeg.file(seed)), Format.pdf.file(4)) == :unclear
 }
