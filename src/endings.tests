@@ -75,6 +75,15 @@ test "a whole file isn't accused because its checksum ends with a space" {
   expect outcome(neighbors, concat(["SC", noise(4, 600), "END!", [1, 2, 3, ' ']])) == :has_ending
 }
 
+test "a file with its format's mark is cleared, whatever bytes follow the mark" {
+  neighbors = [1, 2, 3].map(seed => concat(["SC", noise(seed, 600), "END!", noise(seed + 9, 4)]))
+  ending = learned(neighbors) else panic("nothing was learned")
+  start = concat(["SC", noise(4, 60), "END!", each("ab", " \n")])
+  for last_two in 0..65_536 {
+    expect ending.check(sample_of(concat([start, u16(last_two).be_bytes()]))) == :has_ending
+  }
+}
+
 test "a file in another format isn't accused" {
   expect outcome([1, 2, 3].map(seed => Format.jpeg.file(seed)), Format.pdf.file(4)) == :unclear
 }
