@@ -29,9 +29,13 @@ pub fn learn(neighbors: [Sample]) -> Ending? {
   teachers = neighbors.filter(sample => seen.add((sample.size, sample.middle, sample.tail)))
   if teachers.size < fewest_teachers { return none }
 
-  // What's also common in the middle of these files, such as the end of a table's row, would be
-  // found at the end of a cut one too.
-  marks = shared_by_most(teachers.flat_map(sample => marks_in(sample.tail)), teachers.size)
+  // Programs differ in the line breaks that they put last, so those are skipped. What's also common
+  // in the middle of these files, such as the end of a table's row, would be found at the end of a
+  // cut one too.
+  marks = shared_by_most(
+    teachers.flat_map(sample => marks_in(sample.tail.trim_end())),
+    teachers.size,
+  )
     .filter(mark => {
       in_middle = teachers.count(sample => sample.middle.contains([mark.first, mark.second]))
       in_middle * 4 <= teachers.size
@@ -53,10 +57,8 @@ fn shared_by_most<T: Key + Copy>(items: [T], teachers: Int) -> List<T> {
   counts.filter((_, count) => count * 4 >= teachers * 3).keys()
 }
 
-// Programs differ in the line breaks that they put last, so those are skipped. Zeros and repeated
-// bytes are padding, which a cut file may well end with.
-fn marks_in(tail: [u8]) -> List<Mark> {
-  text = tail.trim_end()
+// Zeros and repeated bytes are padding, which a cut file may well end with.
+fn marks_in(text: [u8]) -> List<Mark> {
   var marks = List<Mark>()
   for at in 1..text.size {
     (first, second) = (text[at - 1], text[at])
@@ -86,9 +88,19 @@ pub fn Ending.check(self, sample: Sample) -> Outcome {
 
   // A few neighbors from one source share more than their format requires, so one mark is enough to
   // leave it open.
-  found = marks_in(sample.tail).count(mark => @marks.has(mark))
+  found = @count_marks_in(sample.tail)
   if found == 0 { return :lacks_ending(@teachers) }
   if found * 2 >= @marks.size { :has_ending } else { :unclear }
+}
+
+// What looks like a final line break may be part of a checksum, so the file may end anywhere in it.
+fn Ending.count_marks_in(self, tail: [u8]) -> Int {
+  var most = 0
+  for end in tail.trim_end().size..=tail.size {
+    most = max(most, marks_in(tail[..end]).count(mark => @marks.has(mark)))
+  }
+
+  most
 }
 
 // A text with no lines is still a whole text.
