@@ -165,6 +165,16 @@ test "a copy that lacks the usual ending comes with a warning, though it isn't l
   })
 }
 
+test "so does an unfinished download, whose name hides its kind" with scenarios {
+  with_tool(() => {
+    write_photos("jobs")
+    write_file("jobs/cut.jpg", photo(4, 12_001)[..4096])
+    write_file("jobs/cut.jpg.part", photo(4, 12_001)[..8192])
+    expect run_command("jobs").stdout
+      .contains("jobs/cut.jpg.part  (8,192 bytes, but may be cut too)")
+  })
+}
+
 test "the whole files of a kind with a usual size expose the cut one" with scenarios {
   with_tool(() => {
     for n in 1..=5 { write_file("jobs/{n}.raw", photo(u64(n), 16_384)) }
