@@ -47,3 +47,25 @@ test "cut files never get the whole ones of a fixed size listed, however those e
   inventory = walk.take_inventory(["jobs"])
   expect run(inventory).findings.all(finding => inventory.files[finding.file].size < size)
 }
+
+type Length = Int where 4097 <= it <= 12_300
+
+test "a copy is doubted just when it lacks its suspect's ending, wherever it is" (length: Length) {
+  for n in 1..=3 {
+    Fs.files["jobs/oak/{n}.scan"] = concat(["SC", List.filled(500 + n, u8(n)), "END"])
+  }
+
+  // These hide that ending from the rest of the kind.
+  for n in 4..=6 {
+    Fs.files["jobs/elm/{n}.scan"] = concat(["SC", List.filled(500 + n, u8(n))])
+  }
+
+  is_whole = each(true, false)
+  longer = concat(["SC", List.filled(length, u8(9)), if is_whole { "END" } else { "" }])
+  Fs.files["jobs/oak/cut.scan"] = copy longer[..4096]
+  Fs.files[each("jobs/oak/b.scan", "jobs/b.scan", "jobs/oak/b.scan.part", "jobs/ATT0001")] = longer
+
+  survey = run(walk.take_inventory(["jobs"]))
+  [offer] = survey.findings.flat_map(finding => copy finding.copies) else panic("no single copy")
+  expect survey.doubtful_copies.has(offer.file) == not is_whole
+}
