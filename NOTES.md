@@ -47,7 +47,8 @@
 - If nine in ten neighbors end with a line break and share nothing else, lacking one counts against a
   file, but having one doesn't clear it. If they're text, it doesn't count against a binary file,
   which is one with a zero byte in its first 4 KiB.
-- A copy may have any name. The three longest are offered, with a warning on one that looks cut too.
+- A copy may have any name. The three longest are offered, with a warning on one that's listed
+  itself, or that lacks the ending of its own neighbors or its suspect's.
 - A file that a program has open for writing is mentioned, and isn't judged. Linux only tells the
   file's owner or root, on a local disk.
 - A file that's removed during the walk is left out. One that's removed or changed after it is named

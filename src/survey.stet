@@ -155,6 +155,19 @@ fn Survey.add_findings(edit self, inventory: Inventory, judged: [Finding]) {
 
 fn find_doubtful_copies(files: [File], judged: [Finding], healthy: Neighbors) -> Set<FileId> {
   listed = Set.of(judged.map(finding => finding.file))
-  offered = judged.flat_map(finding => finding.copies.map(offer => offer.file))
-  Set.of(offered.filter(id => listed.has(id) or healthy.check(files[id]) is :lacks_ending(_)))
+  var doubtful = Set<FileId>()
+  for finding in judged {
+    for offer in finding.copies {
+      // A copy is in its suspect's format, whatever it's called and wherever it's kept.
+      longer = files[offer.file]
+      restored = File { ..files[finding.file], size: longer.size, sample: longer.sample }
+      if listed.has(offer.file)
+          or healthy.check(longer) is :lacks_ending(_)
+          or healthy.check(restored) is :lacks_ending(_) {
+        doubtful.add(offer.file)
+      }
+    }
+  }
+
+  doubtful
 }
