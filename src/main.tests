@@ -275,6 +275,20 @@ test "an empty file is only likely truncated if the disk was full" with scenario
   })
 }
 
+test "two empty files and their backups aren't a full disk" with scenarios {
+  with_tool(() => {
+    write_photos("jobs")
+    for n in 1..=2 {
+      write_at(n, "jobs/{n}.jpg", "")
+      write_at(n, "backup/{n}.jpg", "")
+    }
+
+    result = run_command("jobs backup")
+    expect result.stdout.starts_with("Interrupted transfer: nothing arrived\n")
+    expect listed_lines(result).map(line => line[..7]) == ["suspect"].repeat(4)
+  })
+}
+
 test "a name that's empty in many folders is meant to be" with scenarios {
   with_tool(() => {
     write_photos("jobs")
