@@ -145,6 +145,8 @@ spec fn is_during(file: File, disk: Int, period: Period) -> Bool {
 pub spec fn was_full(files: [File], disk: Int, period: Period) -> Bool {
   has_only_empty_files(files, disk, period)
     and has_three_files(files, disk, period)
+    and has_file_at(files, disk, period.from)
+    and has_file_at(files, disk, period.to)
     and has_no_long_gap(files, disk, period)
 }
 
@@ -154,16 +156,25 @@ spec fn has_only_empty_files(files: [File], disk: Int, period: Period) -> Bool {
   }
 }
 
+spec fn has_file_at(files: [File], disk: Int, time: FileTime) -> Bool {
+  any file in files { file.disk == disk and file.modified == time }
+}
+
+// A backup of a file has its name and its time, and isn't another new file.
+spec fn are_three_files(a: File, b: File, c: File) -> Bool {
+  (a.modified != b.modified or a.name() != b.name())
+    and (b.modified != c.modified or b.name() != c.name())
+    and (a.modified != c.modified or a.name() != c.name())
+}
+
 spec fn has_three_files(files: [File], disk: Int, period: Period) -> Bool {
-  any a, first in files {
-    any b, middle in files {
-      any c, last in files {
-        a != b
-          and b != c
-          and a != c
-          and (first.disk == disk and first.modified == period.from)
-          and is_during(middle, disk, period)
-          and (last.disk == disk and last.modified == period.to)
+  any a in files {
+    any b in files {
+      any c in files {
+        are_three_files(a, b, c)
+          and is_during(a, disk, period)
+          and is_during(b, disk, period)
+          and is_during(c, disk, period)
       }
     }
   }
