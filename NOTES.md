@@ -34,7 +34,8 @@
   them than chance would give, allowing for kinds that are made of pages.
 - A full disk is three or more empty files with no data written to that disk between them, and gaps
   of at most 72 hours, going by modification times. The last files written in the hour before are
-  blamed on it too, if they're empty or end at a block.
+  blamed on it too, if they're empty or end at a block. Empty files with the same name and time are
+  backups of one file, and count once.
 - A weaker sign, such as one multiple of 4 KiB, lists a file only if its contents agree.
 - A kind's usual size is always a weaker sign. At least half of the kind's files with data have that
   size, and more than nine in ten if shorter ones that end at a block are left out. Files of that

@@ -6,8 +6,6 @@ import ./catalog { File, FileId }
 import ./kinds { smallest_block }
 import ./suspicion { Period, Suspicion }
 
-const fewest_empty_files = 3
-
 // A disk may stay full over a weekend. Empty files that are further apart say nothing about the
 // time between them.
 const longest_gap = 72h
@@ -40,13 +38,18 @@ pub fn find(files: [File], candidates: [FileId]) -> Map<FileId, Suspicion> {
     end = end_of_run(files, timeline, start)
     prove every at in start..max(end, start + 1) {
       every period: Period {
-        if must_blame(files, candidates, timeline[at], period) { end - start >= 3 }
+        if must_blame(files, candidates, timeline[at], period) {
+          holds_three(files, timeline, start, end)
+        }
       }
     } by {
       run_holds_period(files, candidates, timeline, start, end, at)
     }
 
-    if end - start >= fewest_empty_files { blame(edit found, files, timeline, start, end) }
+    if has_three_originals(files, timeline, start, end) {
+      blame(edit found, files, timeline, start, end)
+    }
+
     start = max(end, start + 1)
   }
 
@@ -101,6 +104,36 @@ fn gap(earlier: File, later: File) -> Duration {
   later.modified.moment() - earlier.modified.moment()
 }
 
+// Whether the run has three files, counting a file and its backups as one.
+fn has_three_originals(files: [File], timeline: [FileId], start: Int, end: Int) -> Bool {
+  proved require is_timeline(files, timeline) and 0 <= start <= end <= timeline.size
+  claim result == holds_three(files, timeline, start, end)
+
+  var second = start  // It stays there until a second original is found.
+  for at in start..end {
+    invariant start <= second <= at
+      and (second == start or not is_backup(files[timeline[second]], files[timeline[start]]))
+    invariant every earlier in start..at {
+      is_backup(files[timeline[earlier]], files[timeline[start]])
+        or is_backup(files[timeline[earlier]], files[timeline[second]])
+    }
+
+    file = files[timeline[at]]
+    if is_backup(file, files[timeline[start]]) or is_backup(file, files[timeline[second]]) {
+      continue
+    }
+
+    if second != start { return true }
+    second = at
+  }
+
+  false
+}
+
+fn is_backup(file: File, other: File) -> Bool {
+  file.modified == other.modified and file.name() == other.name()
+}
+
 // Blames the run from `start` to `end` on a full disk, along with the files of the tick before it
 // that were cut.
 fn blame(
@@ -111,7 +144,7 @@ fn blame(
   end: Int,
 ) {
   proved require is_timeline(files, timeline) and is_run(files, timeline, start, end)
-  proved require end - start >= 3
+  proved require holds_three(files, timeline, start, end)
   proved require blames_rightly(files, found)
   claim blames_rightly(files, found)
   claim every id, _ in old found { found.has(id) }
@@ -241,12 +274,10 @@ spec fn has_three_candidates(
   any a in candidates {
     any b in candidates {
       any c in candidates {
-        a != b
-          and b != c
-          and a != c
-          and is_counted(files, candidates, a, disk, period)
+        is_counted(files, candidates, a, disk, period)
           and is_counted(files, candidates, b, disk, period)
           and is_counted(files, candidates, c, disk, period)
+          and are_three_files(files[a], files[b], files[c])
       }
     }
   }

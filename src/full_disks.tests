@@ -4,13 +4,14 @@ import ./suspicion { Cause }
 const minutes = [0, 1, 60, 61, 62, 4382, 4383, 8703, 8704]
 
 type Step = Int where 0 <= it < 9
+type Name = Int where 0 <= it < 3
 type Contents = empty | always_empty | blocks | rough
-data Write { step: Step, contents: Contents, is_on_stick: Bool }
+data Write { step: Step, contents: Contents, is_on_stick: Bool, name: Name = 0 }
 type Writes = List<Write> where it.size <= 24  // The plain version is slow.
 
 fn Write.file(self) -> File {
   File {
-    path: "",
+    path: "{@name}",
     disk: Int(@is_on_stick),
     kind: if @contents is :always_empty { "lock" } else { "pdf" },
     size: match @contents {
@@ -32,6 +33,7 @@ fn plain_period(on_disk: [File], file: File) -> Period? {
       times = inside.map(other => other.modified.seconds).sorted()
       if from <= file.modified <= to
           and inside.size > most
+          and Set.of(inside.map(other => (other.modified, copy other.path))).size >= 3
           and inside.all(other => other.size == 0)
           and List
             .filled_by(times.size - 1, at => times[at + 1] - times[at])
@@ -68,12 +70,24 @@ test "the periods are those that trying every pair of ends would find" (writes: 
 test "any two more files join, end or precede a period as they would in the plain version" {
   extra = List.filled_by(9, step => Step(step)).flat_map(step => {
     Contents.all.flat_map(contents => {
-      [Write { step, contents, is_on_stick: false }, Write { step, contents, is_on_stick: true }]
+      [(false, Name(0)), (false, Name(2)), (true, Name(2))].map(((is_on_stick, name)) => Write {
+        step,
+        contents,
+        is_on_stick,
+        name,
+      })
     })
   })
 
   steps: [Step; 3] = each([3, 4, 5], [2, 2, 6], [5, 6, 7])
-  three = steps.map(step => Write { step, contents: :empty, is_on_stick: false })
+  names: [Name; 3] = each([0, 1, 0], [0, 0, 0])
+  three = [0, 1, 2].map(at => Write {
+    step: steps[at],
+    contents: :empty,
+    is_on_stick: false,
+    name: names[at],
+  })
+
   for one in extra {
     for other in extra { expect_plain_causes([one] + three + [other]) }
   }

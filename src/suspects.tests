@@ -358,9 +358,11 @@ type Minute = Int where 0 <= it <= 12
 data Write { minute: Minute, has_data: Bool, is_on_stick: Bool }
 
 test "a full disk is blamed for just the periods with only empty files" (writes: List<Write>) {
-  files = [written(-99, 501)] + writes.map(write => {
+  var files = [written(-99, 501)] + writes.map(write => {
     written(write.minute, if write.has_data { 501 } else { 0 }, disk: Int(write.is_on_stick))
   })
+
+  for id, edit file in files { file.path = "{id}.pdf" }
 
   suspects = find(files)
   for id, file in files {

@@ -34,6 +34,19 @@ spec fn is_run(files: [File], timeline: [FileId], start: Int, end: Int) -> Bool 
     and has_no_long_gap(files, first.disk, Period { from: first.modified, to: last.modified })
 }
 
+spec fn holds_three(files: [File], timeline: [FileId], start: Int, end: Int) -> Bool {
+  0 <= start
+    and end <= timeline.size
+    and (every id in timeline { 0 <= id < files.size })
+    and any i in start..end {
+      any j in start..end {
+        any k in start..end {
+          are_three_files(files[timeline[i]], files[timeline[j]], files[timeline[k]])
+        }
+      }
+    }
+}
+
 spec fn has_just_candidates(files: [File], candidates: [FileId], timeline: [FileId]) -> Bool {
   every id, file in files {
     if file.size == 0 { timeline.has(id) == candidates.has(id) }
@@ -92,12 +105,16 @@ proof fn run_holds_period(
   }
 
   claim every period: Period {
-    if must_blame(files, candidates, timeline[at], period) { end - start >= 3 }
+    if must_blame(files, candidates, timeline[at], period) {
+      holds_three(files, timeline, start, end)
+    }
   }
 
   disk = files[timeline[at]].disk
   prove every period: Period {
-    if must_blame(files, candidates, timeline[at], period) { end - start >= 3 }
+    if must_blame(files, candidates, timeline[at], period) {
+      holds_three(files, timeline, start, end)
+    }
   } by {
     prove end > start
     prove every i in 0..start { not is_during(files[timeline[i]], disk, period) } by {
