@@ -354,6 +354,12 @@ test "the earliest and latest times that a disk can store are just times" {
   expect suspected(files).size == 3
 }
 
+test "empty files that are years apart aren't a period, however far off their times are" {
+  minute = each(-10_000_000_000_000, 10_000_000_000_000)
+  empty = [0, 1, 2].map(years => written(minute + years * 525_600, 0))
+  expect suspected([written(0, 501)] + empty).is_empty()
+}
+
 type Minute = Int where 0 <= it <= 12
 data Write { minute: Minute, has_data: Bool, is_on_stick: Bool }
 
