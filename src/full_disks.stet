@@ -169,6 +169,12 @@ fn was_cut_before(file: File, first: File) -> Bool {
 
 // The rule, in terms of the files alone. It has its own numbers, so that it checks those above.
 
+spec fn is_within(earlier: FileTime, later: FileTime, hours: Int) -> Bool {
+  seconds = later.seconds - earlier.seconds
+  seconds < hours * 3600
+    or (seconds == hours * 3600 and later.subsecond_nanos <= earlier.subsecond_nanos)
+}
+
 spec fn is_during(file: File, disk: Int, period: Period) -> Bool {
   file.disk == disk and period.from <= file.modified <= period.to
 }
@@ -221,7 +227,7 @@ spec fn has_no_long_gap(files: [File], disk: Int, period: Period) -> Bool {
           earlier.disk == disk
             and later.disk == disk
             and earlier.modified <= time < later.modified
-            and later.modified.moment() - earlier.modified.moment() <= 72h
+            and is_within(earlier.modified, later.modified, hours: 72)
         }
       }
     }
@@ -236,7 +242,7 @@ pub spec fn can_blame(files: [File], id: FileId, period: Period) -> Bool {
     and (is_during(file, file.disk, period)
       or (file.modified < period.from
         and file.size % 4096 == 0
-        and period.from.moment() - file.modified.moment() <= 1h))
+        and is_within(file.modified, period.from, hours: 1)))
 }
 
 spec fn blames_rightly(files: [File], found: Map<FileId, Suspicion>) -> Bool {
@@ -294,7 +300,7 @@ spec fn are_candidates_close(
       if is_counted(files, candidates, a, disk, period)
           and is_counted(files, candidates, c, disk, period)
           and earlier.modified < later.modified {
-        later.modified.moment() - earlier.modified.moment() <= 72h or any b, between in files {
+        is_within(earlier.modified, later.modified, hours: 72) or any b, between in files {
           is_counted(files, candidates, b, disk, period)
             and earlier.modified < between.modified < later.modified
         }
