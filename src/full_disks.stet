@@ -97,11 +97,14 @@ fn end_of_run(files: [File], timeline: [FileId], start: Int) -> Int {
 }
 
 fn continues_run(last: File, next: File) -> Bool {
-  next.size == 0 and next.disk == last.disk and gap(last, next) <= longest_gap
+  next.size == 0 and next.disk == last.disk and follows_within(last, next, longest_gap)
 }
 
-fn gap(earlier: File, later: File) -> Duration {
-  later.modified.moment() - earlier.modified.moment()
+// A disk can store times that are too far off for a Moment.
+fn follows_within(earlier: File, later: File, most: Duration) -> Bool {
+  seconds = i128(later.modified.seconds) - i128(earlier.modified.seconds)
+  (seconds, later.modified.subsecond_nanos)
+    <= (i128(most.seconds()), earlier.modified.subsecond_nanos)
 }
 
 // Whether the run has three files, counting a file and its backups as one.
@@ -164,7 +167,9 @@ fn blame(
 
 // The file that was being written when the disk filled stops at the end of a block.
 fn was_cut_before(file: File, first: File) -> Bool {
-  file.disk == first.disk and file.size % smallest_block == 0 and gap(file, first) <= longest_lead
+  file.disk == first.disk
+    and file.size % smallest_block == 0
+    and follows_within(file, first, longest_lead)
 }
 
 // The rule, in terms of the files alone. It has its own numbers, so that it checks those above.
