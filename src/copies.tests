@@ -1,5 +1,6 @@
 import file_details
 import system { FakeDisk, FileTime }
+import tasks
 
 with Fs, Disk, FileInfo, FileControl = FakeDisk.new()
 
@@ -47,6 +48,21 @@ test "so is one that was rewritten at the same size, even with an earlier time" 
   changed = inventory.files[each(0, 1)]
   time = FileTime.from_nanos((changed.modified.to_nanos() else panic("too late")) + each(-1, 1))
   file_details.set_times("jobs/{changed.path}", time, time)
+
+  found = search(inventory, [0])
+  expect found.offers.is_empty()
+  expect found.problems == [io.Error { path: "jobs/{changed.path}", reason: :changed }]
+}
+
+test "so is one that was rewritten in place, and then given its time back" {
+  Fs.files["jobs/a"] = contents([true])
+  Fs.files["jobs/b"] = contents([true, true, true])
+  inventory = walk.take_inventory(["jobs"])
+
+  changed = inventory.files[each(0, 1)]
+  _ = tasks.sleep(1s)  // The disk's clock has to tick.
+  io.open_to_write("jobs/{changed.path}").write_at(changed.size - 1, "t")
+  file_details.set_times("jobs/{changed.path}", changed.modified, changed.modified)
 
   found = search(inventory, [0])
   expect found.offers.is_empty()
