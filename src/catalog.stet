@@ -13,6 +13,8 @@ pub data File {
   kind: Text,
   size: Size,
   modified: system.FileTime,
+  // When it was last changed in any way. Unlike `modified`, no program can put this back.
+  changed: system.FileTime = system.FileTime.from_seconds(0),
   sample: Sample? = none,  // none if the file is empty or couldn't be read
 } where size > 0 or sample is none
 

@@ -1,4 +1,5 @@
 // Searches all of the surveyed files, whatever their names, for longer copies of the suspects.
+import file_details
 import io
 import ./catalog { File, FileId }
 import ./prefix { LongerCopy }
@@ -56,10 +57,13 @@ pub spec fn names_every_failure(problems: [io.Error]) -> Bool {
     and (every check_unchanged failed e { problems.has(e) })
 }
 
-// Whether the file has been seen to have the size and the time that the walk found.
+// Whether the file has been seen to have the size and the times that the walk found.
 spec fn is_seen_unchanged(name: Str, surveyed: File) -> Bool {
-  any io.File.stat(opened) returned now {
-    opened.name == name and now.size == surveyed.size and now.modified == surveyed.modified
+  any file_details.metadata_of<io.File>(opened) returned now {
+    opened.name == name
+      and now.size == surveyed.size
+      and now.modified == surveyed.modified
+      and now.changed == surveyed.changed
   }
 }
 

@@ -155,6 +155,7 @@ fn Walk.visit(
       kind: catalog.kind_of(system.decode_file_name(entry.name)),
       size,
       modified: details.modified,
+      changed: details.changed,
       sample,
     })
   }
