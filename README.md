@@ -78,8 +78,9 @@ disks and samples, is only tested. So is the wording of the report.
   and so is each one that the walk recorded. That the walk records them all, under the right names,
   is only tested.
 
-After each comparison, it's checked that neither file's size or time has changed since the walk.
-It's proved that no copy is offered without that check. A rewrite that keeps both isn't noticed.
+After each comparison, it's checked that neither file's size, modification time or change time has
+moved since the walk. It's proved that no copy is offered without that check. A rewrite that moves
+none of them, such as one within a tick of the disk's clock, isn't noticed.
 
 The tests also compare the search for copies with a slow, plain version, and fail each of a small
 survey's calls to the disk in turn. The scripts in test/ run the built program on a real disk.

@@ -1,5 +1,6 @@
 // What the survey knows about the files that it found. The rules work on this alone.
 import system
+import unix
 import ./samples { Sample }
 
 // A file's position in the list of all the files.
@@ -19,6 +20,10 @@ pub data File {
 } where size > 0 or sample is none
 
 pub fn File.name(self) -> Str { @path.cut_last('/').1 else @path }
+
+pub fn File.has_changed(self, now: unix.Metadata) -> Bool {
+  now.size != @size or now.modified != @modified or now.changed != @changed
+}
 
 // Copies of one file have the same key. So do unreadable files of one size, which may be copies.
 pub fn File.content_key(self) -> (Size, u64) {

@@ -50,7 +50,7 @@ pub spec fn names_every_failure(problems: [io.Error]) -> Bool {
   (every io.Folder.open_to_read failed e { problems.has(e) })
     and (every io.Folder.open failed e { problems.has(e) })
     and (every io.File.size failed e { problems.has(e) })
-    and (every io.File.stat failed e { problems.has(e) })
+    and (every file_details.metadata_of<io.File> failed e { problems.has(e) })
     and (every io.File.read_exact failed e { problems.has(e) })
     and (every samples.read_tail failed e { problems.has(e) })
     and (every prefix.compare failed e { problems.has(e) })
@@ -174,6 +174,5 @@ fn compare_unchanged(
 }
 
 fn check_unchanged(opened: io.File, surveyed: File) {
-  now = opened.stat()
-  if now.size != surveyed.size or now.modified != surveyed.modified { fail opened.error(:changed) }
+  if surveyed.has_changed(file_details.metadata_of(opened)) { fail opened.error(:changed) }
 }

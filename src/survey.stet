@@ -1,4 +1,5 @@
 // Runs the survey: suspicions from sizes and times, and then evidence from the files' contents.
+import file_details
 import io
 import ./catalog { File, FileId }
 import ./copies
@@ -82,7 +83,7 @@ pub fn run(inventory: Inventory) -> Survey {
     io.Folder.open,
     io.Folder.is_open_for_writing,
     io.File.size,
-    io.File.stat,
+    file_details.metadata_of,
     io.File.read_exact,
   ]
 
