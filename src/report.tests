@@ -27,3 +27,24 @@ test "likely files come first, an open file is set aside, and no name can forge 
 
     """
 }
+
+test "a download that ends during the survey isn't called truncated" {
+  for n in 1..=4 {
+    Fs.files["jobs/{n}.scan"] = concat(["SC", List.filled(9000 + n, u8(n)), "END"])
+  }
+
+  Fs.files["jobs/new\n.scan"] = concat(["SC", List.filled(4094, u8(9))])
+  inventory = walk.take_inventory(["jobs"])
+
+  match each("finished", "renamed") {
+    "finished" => Fs.files["jobs/new\n.scan"].extend("END")
+    else => io.rename("jobs/new\n.scan", "jobs/done.scan")
+  }
+
+  expect describe(inventory, survey.run(inventory), Zone.new_utc()) == """
+    Not judged, since it changed during the survey: jobs/new\u{fffd}.scan
+    Surveyed 5 files of 1 kind.
+    None looks truncated.
+
+    """
+}
