@@ -25,6 +25,17 @@ spec fn ending_of(files: [File], id: FileId) -> Outcome? {
   Neighbors.new(files, suspects.find(files)).check(file)
 }
 
+// Whether the file has been looked up again since the walk, and had the same size and times.
+spec fn is_still_as_found(file: File) -> Bool {
+  any file_details.metadata_in(_, path) returned found {
+    path == file.path
+      and found is some(now)
+      and now.size == file.size
+      and now.modified == file.modified
+      and now.changed == file.changed
+  }
+}
+
 pub fn run(inventory: Inventory) -> Survey {
   // A kind of file that's always the same size is never listed.
   claim every finding in result.findings { kinds.size_varies(inventory.files, finding.file) }
@@ -70,6 +81,11 @@ pub fn run(inventory: Inventory) -> Survey {
     if finding.cause is :disk_full(period) {
       full_disks.can_blame(inventory.files, finding.file, period)
     }
+  }
+
+  // No file is listed for what it used to be, unless the survey is incomplete.
+  claim every finding in result.findings {
+    if result.problems.is_empty() { is_still_as_found(inventory.files[finding.file]) }
   }
 
   // Whatever couldn't be read is named, whether during the walk or since.
