@@ -52,7 +52,8 @@
   itself, or that lacks the ending of its own neighbors or its suspect's.
 - A file that a program has open for writing is mentioned, and isn't judged. Linux only tells the
   file's owner or root, on a local disk.
-- A file that's removed during the walk is left out. One that's removed or changed after it is named
-  as unreadable if the search for copies needs it.
+- A file that's removed during the walk is left out. One that's removed or changed after it isn't
+  judged. It's mentioned if it would have been listed, and is named as unreadable if the search for
+  copies needs it.
 - Times are shown to the minute, in the user's zone, or in UTC if that's unknown. Control characters
   and invalid bytes in a name are shown as U+FFFD.

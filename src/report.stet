@@ -68,6 +68,11 @@ fn summary(inventory: Inventory, survey: Survey) -> Text {
     )
   }
 
+  for id in survey.changed {
+    name = shown(inventory.name_of(inventory.files[id]))
+    text.add("Not judged, since it changed during the survey: {name}\n")
+  }
+
   kinds = Set.of(inventory.files.map(file => file.kind))
   text.add("Surveyed {counted(inventory.files.size, "file")} of {counted(kinds.size, "kind")}.\n")
 

@@ -14,6 +14,7 @@ import ./walk { Inventory }
 pub data Survey {
   findings: List<Finding> = [],
   being_written: List<FileId> = [],  // these would have been listed too
+  changed: List<FileId> = [],        // and so would these, as the walk found them
   cleared: Int,                      // how many would have been listed but for their endings
   doubtful_copies: Set<FileId>,      // longer copies that may have been cut too
   problems: List<io.Error>,          // all that couldn't be read, during the walk or since
@@ -60,6 +61,7 @@ pub fn run(inventory: Inventory) -> Survey {
   claim every suspect in suspects.find(inventory.files) {
     if ending_of(inventory.files, suspect.file) is some(:lacks_ending(_)) {
       result.being_written.has(suspect.file)
+        or result.changed.has(suspect.file)
         or result.findings.any(
           finding => finding.file == suspect.file and finding.verdict is :likely
         )
@@ -92,6 +94,7 @@ pub fn run(inventory: Inventory) -> Survey {
   claim every problem in inventory.problems { result.problems.has(problem) }
   claim copies.names_every_failure(result.problems)
   claim every io.Folder.is_open_for_writing failed e { result.problems.has(e) }
+  claim every file_details.metadata_in failed e { result.problems.has(e) }
 
   // A new way to read has to be added to those claims too.
   claim never uses files except [
@@ -100,6 +103,7 @@ pub fn run(inventory: Inventory) -> Survey {
     io.Folder.is_open_for_writing,
     io.File.size,
     file_details.metadata_of,
+    file_details.metadata_in,
     io.File.read_exact,
   ]
 
@@ -152,21 +156,38 @@ fn judge_each(
 }
 
 // Sets aside the files that are open for writing, since a download that's still running looks just
-// like one that was interrupted.
+// like one that was interrupted. So does one that was running when the walk passed it.
 fn Survey.add_findings(edit self, inventory: Inventory, judged: [Finding]) {
   claim every finding in @findings { (old @findings).has(finding) or judged.has(finding) }
-  claim every finding in judged { @findings.has(finding) or @being_written.has(finding.file) }
+  claim every finding in judged {
+    @findings.has(finding) or @being_written.has(finding.file) or @changed.has(finding.file)
+  }
+
+  claim every finding in @findings {
+    if @problems.is_empty() {
+      (old @findings).has(finding) or is_still_as_found(inventory.files[finding.file])
+    }
+  }
+
   claim every problem in old @problems { @problems.has(problem) }
   claim every io.Folder.open_to_read failed e { @problems.has(e) }
   claim every io.Folder.is_open_for_writing failed e { @problems.has(e) }
+  claim every file_details.metadata_in failed e { @problems.has(e) }
 
   for finding in judged {
-    is_open = inventory.is_being_written(inventory.files[finding.file]) catch e {
+    file = inventory.files[finding.file]
+    {
+      if inventory.is_being_written(file) {
+        @being_written.push(finding.file)
+      } else if inventory.has_changed(file) {
+        @changed.push(finding.file)
+      } else {
+        @findings.push(finding)
+      }
+    } catch e {
       @problems.push_unique(e)
-      false
+      @findings.push(finding)
     }
-
-    if is_open { @being_written.push(finding.file) } else { @findings.push(finding) }
   }
 }
 

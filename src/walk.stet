@@ -31,6 +31,12 @@ pub fn Inventory.is_being_written(self, file: File) -> Bool {
   io.Folder.open_to_read(@roots[file.root]).is_open_for_writing(file.path) == true
 }
 
+// Whether the file has been written to, replaced or removed since the walk.
+pub fn Inventory.has_changed(self, file: File) -> Bool {
+  top = io.Folder.open_to_read(@roots[file.root])
+  file.has_changed(file_details.metadata_in(top, file.path) else return true)
+}
+
 // One of the folders on the command line.
 type Tree { number: Int, top: io.Folder, disk: Int }
 
