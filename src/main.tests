@@ -415,6 +415,16 @@ test "so is each folder on the command line that can't be read" with scenarios {
   })
 }
 
+test "an unreadable folder is named once, even if it comes before the one above it" with scenarios {
+  with_tool(() => {
+    write_file("jobs/locked/plan.dwg", "plan")
+    main_host().run_function(() => file_details.chmod("jobs/locked", 0))
+    result = run_command("jobs/locked jobs")
+    expect result.stderr == "ceiling: \"jobs/locked\": access is denied\n"
+    expect result.stdout.ends_with("The survey is incomplete: 1 couldn't be read.\n")
+  })
+}
+
 test "whichever call to the disk fails, it's named and the survey is incomplete" with scenarios {
   with_tool(() => {
     whole = noise(1, 9001)
