@@ -14,7 +14,7 @@ pub data Offer { file: FileId, verified: LongerCopy }
 
 pub data Search {
   offers: Map<FileId, List<Offer>> = Map(),  // by suspect, with the longest first
-  problems: List<io.Error> = [],
+  problems: Set<io.Error> = Set(),
 }
 
 // Whether the offer's own file was compared with this suspect, under the names that the report
@@ -46,7 +46,7 @@ spec fn Search.adds_only_copies(self, earlier: Search, inventory: Inventory) -> 
 
 // Whether `problems` has every failure of a call to the disk, and every file that was found to have
 // changed.
-pub spec fn names_every_failure(problems: [io.Error]) -> Bool {
+pub spec fn names_every_failure(problems: Set<io.Error>) -> Bool {
   (every io.Folder.open_to_read failed e { problems.has(e) })
     and (every io.Folder.open failed e { problems.has(e) })
     and (every io.File.size failed e { problems.has(e) })
@@ -108,7 +108,7 @@ fn Search.try_candidate(edit self, inventory: Inventory, candidate: FileId, susp
 
   files = inventory.files
   other = inventory.open(files[candidate]) catch e {
-    @problems.push(e)
+    @problems.add(e)
     return
   }
 
@@ -117,7 +117,7 @@ fn Search.try_candidate(edit self, inventory: Inventory, candidate: FileId, susp
     invariant @adds_only_copies(old self, inventory)
 
     tail = samples.read_tail(other, files[same_size[0]].size) catch e {
-      @problems.push(e)
+      @problems.add(e)
       return
     }
 
@@ -128,7 +128,7 @@ fn Search.try_candidate(edit self, inventory: Inventory, candidate: FileId, susp
       if files[id].sample?.tail != tail { continue }
       if @offers.get(id) is some(offers) and offers.size >= most_offers { continue }
       compared = compare_unchanged(inventory, id, candidate, other) catch e {
-        @problems.push(e)
+        @problems.add(e)
         continue
       }
 
@@ -161,9 +161,9 @@ fn compare_unchanged(
   }
 
   // It hides no failure.
-  claim if succeeds { names_every_failure([]) }
+  claim if succeeds { names_every_failure(Set()) }
   claim every problem: io.Error {
-    if fails problem { names_every_failure([problem]) }
+    if fails problem { names_every_failure(Set.of([problem])) }
   }
 
   suspect = inventory.open(inventory.files[id])

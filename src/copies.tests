@@ -36,7 +36,7 @@ test "a file that has changed since the walk is named, and nothing is offered" {
 
   found = search(inventory, [0])
   expect found.offers.is_empty()
-  expect found.problems == [io.Error { path: changed, reason: :changed }]
+  expect found.problems.keys() == [io.Error { path: changed, reason: :changed }]
 }
 
 test "so is one that was rewritten at the same size, even with an earlier time" {
@@ -51,7 +51,7 @@ test "so is one that was rewritten at the same size, even with an earlier time" 
 
   found = search(inventory, [0])
   expect found.offers.is_empty()
-  expect found.problems == [io.Error { path: "jobs/{changed.path}", reason: :changed }]
+  expect found.problems.keys() == [io.Error { path: "jobs/{changed.path}", reason: :changed }]
 }
 
 test "so is one that was rewritten in place, and then given its time back" {
@@ -66,7 +66,7 @@ test "so is one that was rewritten in place, and then given its time back" {
 
   found = search(inventory, [0])
   expect found.offers.is_empty()
-  expect found.problems == [io.Error { path: "jobs/{changed.path}", reason: :changed }]
+  expect found.problems.keys() == [io.Error { path: "jobs/{changed.path}", reason: :changed }]
 }
 
 test "a file that can't be read any more is named, and the other pairs are still compared" {
@@ -80,8 +80,7 @@ test "a file that can't be read any more is named, and the other pairs are still
   if reason is :denied { file_details.chmod("jobs/{lost}", 0) } else { io.remove("jobs/{lost}") }
 
   found = search(inventory, [0, 1])
-  expect Set.of(found.problems.map(problem => (problem.path, problem.reason))).keys()
-    == [("jobs/{lost}", reason)]
+  expect found.problems.map(problem => (problem.path, problem.reason)) == [("jobs/{lost}", reason)]
   expect found.offers.map((id, offers) => offers.map(offer => (id, offer.file))).join([]) == pairs
 }
 
@@ -91,5 +90,5 @@ test "a copy that has shrunk below its suspect is named" {
   inventory = walk.take_inventory(["jobs"])
   Fs.files["jobs/b"] = contents([])
   expect search(inventory, [0])
-    == Search { problems: [io.Error { path: "jobs/b", reason: :changed }] }
+    == Search { problems: Set.of([io.Error { path: "jobs/b", reason: :changed }]) }
 }

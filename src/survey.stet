@@ -17,7 +17,7 @@ pub data Survey {
   changed: List<FileId> = [],        // and so would these, as the walk found them
   cleared: Int,                      // how many would have been listed but for their endings
   doubtful_copies: Set<FileId>,      // longer copies that may have been cut too
-  problems: List<io.Error>,          // all that couldn't be read, during the walk or since
+  problems: Set<io.Error>,           // all that couldn't be read, during the walk or since
 }
 
 // What a file's healthy neighbors say of its ending.
@@ -120,10 +120,8 @@ pub fn run(inventory: Inventory) -> Survey {
   var survey = Survey {
     cleared: whole.count(suspect => suspect.suspicion.strength is :strong),
     doubtful_copies: find_doubtful_copies(files, judged, healthy),
-    problems: inventory.problems,
+    problems: inventory.problems.union(search.problems),
   }
-
-  for problem in search.problems { survey.problems.push_unique(problem) }
 
   survey.add_findings(inventory, judged)
   survey
@@ -185,7 +183,7 @@ fn Survey.add_findings(edit self, inventory: Inventory, judged: [Finding]) {
         @findings.push(finding)
       }
     } catch e {
-      @problems.push_unique(e)
+      @problems.add(e)
       @findings.push(finding)
     }
   }

@@ -13,7 +13,7 @@ test "a file that becomes unreadable after the walk is named once, beside the wa
 
   lost = each("cut", "other", "whole")
   file_details.chmod("jobs/{lost}.dwg", 0)
-  expect run(inventory).problems
+  expect run(inventory).problems.keys()
     == ["locked", lost].map(name => io.Error { path: "jobs/{name}.dwg", reason: :denied })
 }
 
@@ -25,7 +25,7 @@ test "a file is named if it can't be asked whether it's being written" {
 
   survey = run(inventory)
   expect survey.findings.map(finding => finding.file) == [0]
-  expect survey.problems == [io.Error { path: "jobs", reason: :denied }]
+  expect survey.problems.keys() == [io.Error { path: "jobs", reason: :denied }]
 }
 
 type Blocks = Int where 0 <= it <= 2

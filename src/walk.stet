@@ -9,7 +9,7 @@ import ./samples { Sample }
 pub data Inventory {
   roots: List<Path> = [],  // the folders on the command line
   files: List<File> = [],
-  problems: List<io.Error> = [],
+  problems: Set<io.Error> = Set(),
   other_disks: List<Text> = [],  // the mount points that weren't walked
 }
 
@@ -79,7 +79,7 @@ pub fn take_inventory(roots: [Path]) -> Inventory {
   for number, root in roots {
     walk.add_root(number, root) catch e {
       if e.reason is :missing | :not_folder { fail e }
-      walk.inventory.problems.push_unique(e)
+      walk.inventory.problems.add(e)
     }
   }
 
@@ -110,7 +110,7 @@ fn Walk.add_tree(edit self, tree: Tree) {
   file_trees.walk_in(tree.top, entry => {
     path = system.decode_file_name(entry.relative_path)
     @visit(tree, entry, path) catch e {
-      @inventory.problems.push(tree.top.error(path, e.reason))
+      @inventory.problems.add(tree.top.error(path, e.reason))
       :skip
     }
   })
@@ -149,7 +149,7 @@ fn Walk.visit(
         file = file_trees.open_entry(entry) else return :skip  // It has just been removed.
         sample = samples.read_sample(file, size)
       } catch e {
-        @inventory.problems.push(tree.top.error(path, e.reason))
+        @inventory.problems.add(tree.top.error(path, e.reason))
       }
     }
 
