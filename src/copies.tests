@@ -92,3 +92,26 @@ test "a copy that has shrunk below its suspect is named" {
   expect search(inventory, [0])
     == Search { problems: Set.of([io.Error { path: "jobs/b", reason: :changed }]) }
 }
+
+fn bytes_read() -> Int {
+  Disk.read_at.calls.sum(call => if call.result is :ok(count) { count } else { 0 })
+}
+
+type Offset = Int where 4096 <= it <= 30_000
+type Step = Int where 0 <= it <= 4096
+
+test "the search reads each file a few times, however many others look like it" (
+  differs_at: Offset,
+  step: Step,
+) {
+  for number in 0..60 {
+    var blank = List.filled(30_100 + step * ((number + 1) / 2), u8(0))
+    blank[differs_at] = u8(number + 1)
+    Fs.files["jobs/{number}"] = blank
+  }
+
+  inventory = walk.take_inventory(["jobs"])
+  before = bytes_read()
+  expect search(inventory, List.filled_by(60, id => id)) == Search {}
+  expect bytes_read() - before <= 8 * inventory.files.sum(file => file.size)
+}
