@@ -2,6 +2,7 @@
 import file_details
 import io
 import ./catalog { File, FileId }
+import ./digests { Digest, Digester }
 import ./prefix { LongerCopy }
 import ./samples
 import ./walk { Inventory }
@@ -53,6 +54,8 @@ pub spec fn names_every_failure(problems: Set<io.Error>) -> Bool {
     and (every file_details.metadata_of<io.File> failed e { problems.has(e) })
     and (every io.File.read_exact failed e { problems.has(e) })
     and (every samples.read_tail failed e { problems.has(e) })
+    and (every Digester.matches failed e { problems.has(e) })
+    and (every digests.lengthen failed e { problems.has(e) })
     and (every prefix.compare failed e { problems.has(e) })
     and (every check_unchanged failed e { problems.has(e) })
 }
@@ -84,7 +87,7 @@ pub fn search(inventory: Inventory, suspects: [FileId]) -> Search {
     if files[id].sample is some(sample) { by_head.get_or_insert(sample.head_hash, []).push(id) }
   }
 
-  var found = Search {}
+  var found = Search {}, known = Map<FileId, Digest>()
   for id in files.sorted_indexes((a, b) => a.size > b.size) {
     invariant names_every_failure(found.problems)
     invariant found.offers_only_copies(inventory)
@@ -93,7 +96,7 @@ pub fn search(inventory: Inventory, suspects: [FileId]) -> Search {
     alike = by_head.get(sample.head_hash) else continue
     shorter = alike[..alike.partition_point(suspect => files[suspect].size < files[id].size)]
     if shorter.is_empty() { continue }
-    found.try_candidate(inventory, id, shorter)
+    found.try_candidate(inventory, id, shorter, edit known)
   }
 
   found
@@ -101,7 +104,13 @@ pub fn search(inventory: Inventory, suspects: [FileId]) -> Search {
 
 // `suspects` is in order of size. Files from one template may all begin alike, so this first reads
 // a few bytes where each suspect ends.
-fn Search.try_candidate(edit self, inventory: Inventory, candidate: FileId, suspects: [FileId]) {
+fn Search.try_candidate(
+  edit self,
+  inventory: Inventory,
+  candidate: FileId,
+  suspects: [FileId],
+  edit known: Map<FileId, Digest>,
+) {
   claim names_every_failure(@problems)
   claim @adds_only_copies(old self, inventory)
   claim every problem in old @problems { @problems.has(problem) }
@@ -112,6 +121,7 @@ fn Search.try_candidate(edit self, inventory: Inventory, candidate: FileId, susp
     return
   }
 
+  var digester = Digester.new()
   for same_size in suspects.chunks_by(id => files[id].size) {
     invariant names_every_failure(@problems)
     invariant @adds_only_copies(old self, inventory)
@@ -127,15 +137,39 @@ fn Search.try_candidate(edit self, inventory: Inventory, candidate: FileId, susp
 
       if files[id].sample?.tail != tail { continue }
       if @offers.get(id) is some(offers) and offers.size >= most_offers { continue }
-      compared = compare_unchanged(inventory, id, candidate, other) catch e {
-        @problems.add(e)
-        continue
-      }
-
-      if compared is some(verified) {
-        @offers.get_or_insert(id, []).push(Offer { file: candidate, verified })
-      }
+      @try_pair(inventory, id, candidate, other, edit digester, edit known)
     }
+  }
+}
+
+// Files may have blank tails too. So a suspect that fails a comparison gets a digest in `known`,
+// which later candidates have to match before they're compared with it.
+fn Search.try_pair(
+  edit self,
+  inventory: Inventory,
+  id: FileId,
+  candidate: FileId,
+  other: io.File,
+  edit digester: Digester,
+  edit known: Map<FileId, Digest>,
+) {
+  proved require 0 <= id < inventory.files.size and inventory.files[id].size > 0
+  proved require 0 <= candidate < inventory.files.size
+    and other.name == inventory.name_of(inventory.files[candidate])
+  claim names_every_failure(@problems)
+  claim @adds_only_copies(old self, inventory)
+  claim every problem in old @problems { @problems.has(problem) }
+
+  suspect = inventory.files[id]
+  {
+    if known.get(id) is some(digest) and not digester.matches(other, digest) { return }
+    if compare_unchanged(inventory, id, candidate, other) is some(verified) {
+      @offers.get_or_insert(id, []).push(Offer { file: candidate, verified })
+    } else {
+      known[id] = digests.lengthen(known.get(id), inventory.open(suspect), suspect.size)
+    }
+  } catch e {
+    @problems.add(e)
   }
 }
 

@@ -115,3 +115,22 @@ test "the search reads each file a few times, however many others look like it" 
   expect search(inventory, List.filled_by(60, id => id)) == Search {}
   expect bytes_read() - before <= 8 * inventory.files.sum(file => file.size)
 }
+
+test "a large file's copy is still found after near misses, wherever those differ" {
+  size = each(1 << 20, (1 << 20) + 777)
+  whole = List.filled_by(size + 10, at => u8(at % 251))
+  Fs.files["jobs/a"] = copy whole[..size]
+  Fs.files["jobs/b"] = copy whole
+
+  // The longest candidates are tried first.
+  offsets = [4096, 1 << 18, 1 << 19, size - 33, 5000].first_items(each(1..=5))
+  for number, at in offsets {
+    var near_miss = whole + List.filled(9 - number, u8(0))
+    near_miss[at] ^= 1
+    Fs.files["jobs/c{number}"] = near_miss
+  }
+
+  found = search(walk.take_inventory(["jobs"]), [0])
+  expect found.problems.is_empty()
+  expect found.offers[0].map(offer => offer.file) == [1]
+}

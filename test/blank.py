@@ -14,7 +14,7 @@ def write_image(name, size, label):
 # Each ends at a block, and looks like the beginning of each longer one until its label.
 os.mkdir("images")
 for n in range(1, 3001):
-    write_image(n, 4096 * (600 + n), n)
+    write_image(n, 4096 * (600 + n % 100), n)
 write_image("cut", 4096 * 100, 7)
 
 result = subprocess.run([os.environ["PROGRAM"], "images"], capture_output=True, text=True, timeout=60)
