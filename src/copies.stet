@@ -81,6 +81,9 @@ pub fn search(inventory: Inventory, suspects: [FileId]) -> Search {
   claim names_every_failure(result.problems)
   claim result.offers_only_copies(inventory)
 
+  // No comparison goes without the check for changes.
+  claim never uses prefix.compare except [compare_unchanged]
+
   files = inventory.files
   var by_head = Map<u64, List<FileId>>()
   for id in suspects.sorted_by(each => files[each].size) {
