@@ -105,7 +105,10 @@ test "lines of text say nothing about a binary file, however it begins and ends"
   after: List<u8>,
 ) {
   header = each("", "ply\n")
-  neighbors = [1, 2, 3].map(seed => concat([header, points(seed)]))
+
+  // Some binary formats end with a line break too, as a time zone's does.
+  binary = [4, 5, 6, 7, 8].first_items(each(0..=5)).map(seed => concat([header, [0], points(seed)]))
+  neighbors = [1, 2, 3].map(seed => concat([header, points(seed)])) + binary
   expect outcome(neighbors, concat([header, before.first_items(4000), [0], after])) == :unclear
 }
 
