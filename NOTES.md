@@ -46,8 +46,8 @@
 - An ending is what three quarters of the neighbors share in their last 32 bytes, and seldom have in
   their middles. The neighbors in the file's own folder are asked first.
 - If nine in ten neighbors end with a line break and share nothing else, lacking one counts against a
-  file, but having one doesn't clear it. If they're text, it doesn't count against a binary file,
-  which is one with a zero byte in its first 4 KiB.
+  file, but having one doesn't clear it. It only counts against a binary file, which is one with a
+  byte below 7 in its first 4 KiB, if three quarters of the neighbors are binary too.
 - A copy may have any name. The three longest are offered, with a warning on one that's listed
   itself, or that lacks the ending of its own neighbors or its suspect's.
 - A file that a program has open for writing is mentioned, and isn't judged. Linux only tells the

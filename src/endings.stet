@@ -11,7 +11,7 @@ pub type Ending {
   // last bytes, since a ZIP's mark is followed by 18 that vary.
   marks: List<Mark>,
   opening: List<u8>?,  // what most of them begin with
-  is_text: Bool,       // whether most of them are
+  is_binary: Bool,     // whether most of them are
   teachers: Int,
 }
 
@@ -45,8 +45,8 @@ pub fn learn(neighbors: [Sample]) -> Ending? {
   if marks.is_empty() and whole_lines * 10 < teachers.size * 9 { return none }
 
   openings = shared_by_most(teachers.map(sample => copy sample.opening), teachers.size)
-  is_text = shared_by_most(teachers.map(sample => sample.is_text), teachers.size).has(true)
-  Ending { marks, opening: openings.first(), is_text, teachers: teachers.size }
+  is_binary = shared_by_most(teachers.map(sample => sample.is_text), teachers.size).has(false)
+  Ending { marks, opening: openings.first(), is_binary, teachers: teachers.size }
 }
 
 // Returns the items that at least three quarters of the teachers have. The rest may be from another
@@ -79,7 +79,7 @@ pub fn Ending.check(self, sample: Sample) -> Outcome {
   // A cut can fall just after a line, so a line break clears nothing. A binary file among texts
   // has no lines to end.
   if @marks.is_empty() {
-    return if ends_line(sample) or (@is_text and not sample.is_text) {
+    return if ends_line(sample) or not (sample.is_text or @is_binary) {
       :unclear
     } else {
       :lacks_ending(@teachers)

@@ -10,7 +10,7 @@ fn sample_of(contents: [u8]) -> Sample {
     size: contents.size,
     head_hash: 0,
     opening: copy contents.first_items(2),
-    is_text: not contents.first_items(4096).has(0),
+    is_text: contents.first_items(4096).all(byte => byte >= 7),
     middle: copy contents[..contents.size / 2].last_items(64),
     tail: copy contents.last_items(32),
   }

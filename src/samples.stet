@@ -6,13 +6,14 @@ pub const head_size = 4096
 const opening_size = 2
 const middle_size = 64
 const tail_size = 32
+const lowest_in_text = 7  // a bell
 
 // Each part is shorter if the file doesn't have that many bytes.
 pub data Sample {
   size: Size,
   head_hash: u64,
   opening: List<u8>,
-  is_text: Bool,     // its head has no zero byte
+  is_text: Bool,     // going by its head
   middle: List<u8>,  // what the file would end with if it were cut in half
   tail: List<u8>,
 }
@@ -24,7 +25,7 @@ pub fn read_sample(file: io.File, size: Size) -> Sample {
     size,
     head_hash: xxh.xxh64(head),
     opening: copy head.first_items(opening_size),
-    is_text: not head.has(0),
+    is_text: head.all(byte => byte >= lowest_in_text),
     middle: read_before(file, size / 2, middle_size),
     tail: read_tail(file, size),
   }

@@ -24,11 +24,11 @@ test "files that differ only in their heads, middles or tails aren't copies" {
   expect sample_of(contents).fingerprint() != before
 }
 
-test "a file is text unless it has a zero byte in its first 4 KiB" {
+test "a file is text unless it has a byte below 7 in its first 4 KiB" {
   var contents = List.filled(9000, u8('a'))
   at = each(0, 4095, 4096, 8999)
-  contents[at] = 0
-  expect sample_of(contents).is_text == (at >= 4096)
+  contents[at] = each(0, 6, 7)
+  expect sample_of(contents).is_text == (at >= 4096 or contents[at] == 7)
 }
 
 test "a file that has shrunk gives no sample" {
