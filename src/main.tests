@@ -297,6 +297,14 @@ test "a name that's empty in many folders is meant to be" with scenarios {
   })
 }
 
+test "naming two backups doesn't make an empty file seem to be meant" with scenarios {
+  with_tool(() => {
+    write_photos("jobs")
+    for folder in ["jobs", "stick", "backup"] { write_at(0, "./{folder}/site.jpg", "") }
+    expect listed_lines(run_command("jobs stick backup")).has("suspect  jobs/site.jpg  (0 bytes)")
+  })
+}
+
 test "a file is counted once, however many names lead to it" with scenarios {
   with_tool(() => {
     write_file("jobs/oak/plan.dwg", "plan")
