@@ -347,6 +347,28 @@ test "a name is only meant to be empty if it's empty in three folders" {
   expect find(files[..2] + [File { ..files[2], size: 501 }]).size == 2
 }
 
+type Number = Int where 0 <= it <= 3
+data Entry { name: Number, size: Number }
+
+test "a survey with its backups suspects each file that it would without them" (
+  entries: List<Entry>,
+  backups: Number,
+) {
+  var files = List<File>()
+  for folder, entry in entries {
+    file = written(folder * 10_000, entry.size * 2048)
+    files.push(File { ..file, path: "{folder}/{entry.name}.pdf", folder })
+  }
+
+  var all = copy files
+  for root in 1..=backups {
+    all += files.map(file => File { ..file, root, folder: file.folder + root * files.size })
+  }
+
+  suspected_in_all = Set.of(find(all).map(suspect => suspect.file))
+  expect find(files).all(suspect => suspected_in_all.has(suspect.file))
+}
+
 test "the earliest and latest times that a disk can store are just times" {
   var files = three_empty_files() + [written(0, 0), written(0, 0)]
   files[5].modified = system.FileTime.from_seconds(Int.min_value())
