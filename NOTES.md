@@ -41,7 +41,7 @@
   size, and more than nine in ten if shorter ones that end at a block are left out. Files of that
   size teach an ending if no others do, but it's never held against one of them.
 - Any other empty file is a suspect if its kind has a usual ending, unless that name is empty in
-  three folders or more.
+  three folders or more below the same folder on the command line.
 - A file is listed under one cause. If several fit as well, a limit comes first and then a full disk.
 - An ending is what three quarters of the neighbors share in their last 32 bytes, and seldom have in
   their middles. The neighbors in the file's own folder are asked first.

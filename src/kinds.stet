@@ -101,11 +101,11 @@ pub fn Profile.chance_of_multiple(self, block: Size) -> F64 {
 }
 
 // Returns the names that are empty in three folders or more. Such a file is meant to be empty, as
-// __init__.py is.
-pub fn marker_names(files: [File]) -> Set<Text> {
-  var counts = Map<Text, Int>()
+// __init__.py is. Each root has its own, since the others may be its backups.
+pub fn marker_names(files: [File]) -> Set<(Int, Text)> {
+  var counts = Map<(Int, Text), Int>()
   for file in files {
-    if file.size == 0 { counts.increment(file.name()) }
+    if file.size == 0 { counts.increment((file.root, copy file.name())) }
   }
 
   Set.of(counts.filter((_, count) => count >= 3).keys())

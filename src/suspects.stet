@@ -32,7 +32,8 @@ pub fn find(files: [File]) -> List<Suspect> {
   var suspects = List<Suspect>()
   for id in candidates {
     file = files[id]
-    hint = if file.size == 0 and markers.has(file.name()) { none } else { blocks.hint(file.size) }
+    is_marker = file.size == 0 and markers.has((file.root, copy file.name()))
+    hint = if is_marker { none } else { blocks.hint(file.size) }
     options = [at_ceiling.get(id), on_full_disk.get(id), at_block.get(id), hint]
     var suspicion = choose(options) else continue
 
