@@ -6,6 +6,15 @@
   the same limit. Naming a folder that has a whole file of that kind lifts the exception.
 - **Does an empty file have a longer copy?** It matches the beginning of every file, which says
   nothing, so none is offered.
+- **When nearly all of a kind share a size or a block, is that its format or damage?** Sizes can't
+  tell, so it's the format from about nine in ten. Ten drawings cut at multiples of 64 KiB beside one
+  whole one aren't listed unless their contents agree. Below that it's damage, so five whole files of
+  one size beside one that was cut at an odd size are five suspects. Listing more of the first would
+  list more of the second.
+- **Should the files with no extension be one kind?** They are, so a format among them that's always
+  one size, such as mouse cursors, is listed as suspects. Their first bytes could tell them apart.
+- **Should a file that wasn't judged change the exit code?** It doesn't, so a survey that only met a
+  running download exits with 0. It could exit with 2, as for an unreadable file.
 
 ## Rules that must always hold
 1. The survey never changes, moves or removes any of my files.
@@ -27,7 +36,8 @@
   folder is mentioned, and isn't entered unless it's named too.
 - A ceiling is three or more different files at one size of at least 4 KiB, which outnumber the
   files of nearly that size, and are at the top of their group or at a round size. Copies of one file
-  count once.
+  count once. Where most sizes end at a block, a pile at one is a weaker sign, unless it's at a
+  customary limit.
 - At a customary limit, such as 10 MB or 25 MiB, the files may be up to 1 KiB short of it. One file
   is enough if it's the largest of its group, and is at the limit or one byte under.
 - A block is a power of two from 4 KiB to 1 MiB. Its multiples are suspects if there are far more of

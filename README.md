@@ -46,7 +46,8 @@ and all together. Then the file's contents test it:
 - A file that ends as its neighbors do is cleared, and isn't listed.
 
 A file that was cut at a size with no pattern isn't found. Half a million files take about 11
-seconds and 400 MB when the disk's cache is warm.
+seconds and 400 MB when the disk's cache is warm. Suspects and longer files that share their first
+4 KiB cost a small read for each pair, so thousands of those add several seconds.
 
 ## What's proved
 
@@ -57,17 +58,19 @@ disks and samples, is only tested. So is the wording of the report.
 - A file is never listed unless another file of its kind has a different size.
 - A file is only called likely if it was itself found to lack its neighbors' ending, or has a longer
   copy. An empty file has to be blamed on a full disk as well. A file that's found to have the
-  ending is never listed, and a suspect that lacks it is always called likely, or mentioned as still
-  being written. Choosing the neighbors, learning their ending and matching a file to it are only
-  tested.
+  ending is never listed, and a suspect that lacks it is always called likely, or mentioned as not
+  judged. Choosing the neighbors, learning their ending, matching a file to it and deciding that it's
+  still being written are only tested.
+- Unless the survey is incomplete, each listed file was looked up again after the walk, and had the
+  same size and times. That it's looked up below the right folder is only tested.
 - Each copy that's offered for a file is longer than that file and begins with all of its bytes,
   provided that neither changes while it's read. The comparison turns down no such copy, and none is
-  offered for an empty file. Choosing the pairs to compare, and printing each copy under its
-  suspect, is only tested.
+  offered for an empty file. Choosing the pairs to compare, warning that a copy may be cut, and
+  printing each copy under its suspect are only tested.
 - A file is only blamed on a full disk for a period in which all the files on its own disk are
-  empty, going by modification times. The period has at least three files, with one at each end, and
-  no gap of more than 72 hours. The file is from that period, or is from the hour before and is
-  empty or ends at a block.
+  empty, going by modification times. The period has at least three files, which differ in
+  name or time, a file at each end, and no gap of more than 72 hours. The file is from that period, or
+  is from the hour before and is empty or ends at a block.
 - The search for full disks misses no such period among the kinds whose sizes vary. That it gives
   the period's full length, and finds the last files before it, is tested against a slow, plain
   version. That they all reach the report is only tested.
