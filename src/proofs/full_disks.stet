@@ -116,7 +116,6 @@ proof fn run_holds_period(
       holds_three(files, timeline, start, end)
     }
   } by {
-    prove end > start
     prove every i in 0..start { not is_during(files[timeline[i]], disk, period) } by {
       if is_during(files[timeline[i]], disk, period) {
         period_is_unbroken(files, candidates, timeline, disk, period, i, start, at)
