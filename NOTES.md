@@ -7,10 +7,10 @@
 - **Does an empty file have a longer copy?** It matches the beginning of every file, which says
   nothing, so none is offered.
 - **When nearly all of a kind share a size or a block, is that its format or damage?** Sizes can't
-  tell, so it's the format from about nine in ten. Ten drawings cut at multiples of 64 KiB beside one
-  whole one aren't listed unless their contents agree. Below that it's damage, so five whole files of
-  one size beside one that was cut at an odd size are five suspects. Listing more of the first would
-  list more of the second.
+  tell, so it's the format from about nine in ten. Ten drawings cut at multiples of 64 KiB beside
+  one whole one aren't listed unless their contents agree. Below that it's damage, so five whole
+  files of one size beside one that was cut at an odd size are five suspects. Listing more of the
+  first would list more of the second.
 - **Should the files with no extension be one kind?** They are, so a format among them that's always
   one size, such as mouse cursors, is listed as suspects. Their first bytes could tell them apart.
 - **Should a file that wasn't judged change the exit code?** It doesn't, so a survey that only met a
@@ -35,8 +35,8 @@
 - A link is followed only if it's on the command line. Another disk that's mounted below a named
   folder is mentioned, and isn't entered unless it's named too.
 - A ceiling is three or more different files at one size of at least 4 KiB, which outnumber the
-  files of nearly that size, and are at the top of their group or at a round size. Copies of one file
-  count once. Where most sizes end at a block, a pile at one is a weaker sign, unless it's at a
+  files of nearly that size, and are at the top of their group or at a round size. Copies of one
+  file count once. Where most sizes end at a block, a pile at one is a weaker sign, unless it's at a
   customary limit.
 - At a customary limit, such as 10 MB or 25 MiB, the files may be up to 1 KiB short of it. One file
   is enough if it's the largest of its group, and is at the limit or one byte under.
@@ -52,11 +52,12 @@
   size teach an ending if no others do, but it's never held against one of them.
 - Any other empty file is a suspect if its kind has a usual ending, unless that name is empty in
   three folders or more below the same folder on the command line.
-- A file is listed under one cause. If several fit as well, a limit comes first and then a full disk.
+- A file is listed under one cause. If several fit as well, a limit comes first and then a full
+  disk.
 - An ending is what three quarters of the neighbors share in their last 32 bytes, and seldom have in
   their middles. The neighbors in the file's own folder are asked first.
-- If nine in ten neighbors end with a line break and share nothing else, lacking one counts against a
-  file, but having one doesn't clear it. It only counts against a binary file, which is one with a
+- If nine in ten neighbors end with a line break and share nothing else, lacking one counts against
+  a file, but having one doesn't clear it. It only counts against a binary file, which is one with a
   byte below 7 in its first 4 KiB, if three quarters of the neighbors are binary too.
 - A copy may have any name. The three longest are offered, with a warning on one that's listed
   itself, or that lacks the ending of its own neighbors or its suspect's.

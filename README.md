@@ -59,8 +59,8 @@ disks and samples, is only tested. So is the wording of the report.
 - A file is only called likely if it was itself found to lack its neighbors' ending, or has a longer
   copy. An empty file has to be blamed on a full disk as well. A file that's found to have the
   ending is never listed, and a suspect that lacks it is always called likely, or mentioned as not
-  judged. Choosing the neighbors, learning their ending, matching a file to it and deciding that it's
-  still being written are only tested.
+  judged. Choosing the neighbors, learning their ending, matching a file to it and deciding that
+  it's still being written are only tested.
 - Unless the survey is incomplete, each listed file was looked up again after the walk, and had the
   same size and times. That it's looked up below the right folder is only tested.
 - Each copy that's offered for a file is longer than that file and begins with all of its bytes,
@@ -68,9 +68,9 @@ disks and samples, is only tested. So is the wording of the report.
   offered for an empty file. Choosing the pairs to compare, warning that a copy may be cut, and
   printing each copy under its suspect are only tested.
 - A file is only blamed on a full disk for a period in which all the files on its own disk are
-  empty, going by modification times. The period has at least three files, which differ in
-  name or time, a file at each end, and no gap of more than 72 hours. The file is from that period, or
-  is from the hour before and is empty or ends at a block.
+  empty, going by modification times. The period has at least three files that differ in name or
+  time. It has a file at each end, and no gap of more than 72 hours. The file is from that period,
+  or is from the hour before and is empty or ends at a block.
 - The search for full disks misses no such period among the kinds whose sizes vary. That it gives
   the period's full length, and finds the last files before it, is tested against a slow, plain
   version. That they all reach the report is only tested.
