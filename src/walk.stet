@@ -77,6 +77,9 @@ pub fn take_inventory(roots: [Path]) -> Inventory {
 
   var walk = Walk { inventory: Inventory { roots: copy roots } }
   for number, root in roots {
+    // This step keeps the proof quick.
+    invariant if walk.inventory.problems.is_empty() { has_read_everything() }
+
     walk.add_root(number, root) catch e {
       if e.reason is :missing | :not_folder { fail e }
       walk.inventory.problems.add(e)
