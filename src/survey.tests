@@ -50,7 +50,7 @@ test "cut files never get the whole ones of a fixed size listed, however those e
 
 type Length = Int where 4097 <= it <= 12_300
 
-test "a copy is doubted just when it lacks its suspect's ending, wherever it is" (length: Length) {
+fn expect_doubts_about_copy(length: Length) {
   for n in 1..=3 {
     Fs.files["jobs/oak/{n}.scan"] = concat(["SC", List.filled(500 + n, u8(n)), "END"])
   }
@@ -67,5 +67,14 @@ test "a copy is doubted just when it lacks its suspect's ending, wherever it is"
 
   survey = run(walk.take_inventory(["jobs"]))
   [offer] = survey.findings.flat_map(finding => copy finding.copies) else panic("no single copy")
-  expect survey.doubtful_copies.has(offer.file) == not is_whole
+  is_listed = survey.findings.any(finding => finding.file == offer.file)
+  expect survey.doubtful_copies.has(offer.file) == (is_listed or not is_whole)
 }
+
+test "a copy is doubted if it's listed or lacks its suspect's ending, wherever it is" (
+  length: Length,
+) {
+  expect_doubts_about_copy(length)
+}
+
+test "that goes for a whole copy that ends at a block too" { expect_doubts_about_copy(8187) }
