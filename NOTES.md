@@ -4,15 +4,6 @@
 - **Is a kind with just one file "always the same size"?** Here it is, so the only .e57 in a survey
   is never listed, even if it's empty or sits at a limit. So is a kind whose every file was cut at
   the same limit. Naming a folder that has a whole file of that kind lifts the exception.
-- **Does an empty file have a longer copy?** It matches the beginning of every file, which says
-  nothing, so none is offered.
-- **When nearly all of a kind share a size or a block, is that its format or damage?** Sizes can't
-  tell, so it's the format from about nine in ten. Ten drawings cut at multiples of 64 KiB beside
-  one whole one aren't listed unless their contents agree. Below that it's damage, so five whole
-  files of one size beside one that was cut at an odd size are five suspects. Listing more of the
-  first would list more of the second.
-- **Should the files with no extension be one kind?** They are, so a format among them that's always
-  one size, such as mouse cursors, is listed as suspects. Their first bytes could tell them apart.
 - **Should a file that wasn't judged change the exit code?** It doesn't, so a survey that only met a
   running download exits with 0. It could exit with 2, as for an unreadable file.
 
@@ -28,7 +19,8 @@
 
 ## Other rules
 - A kind is the extension in lower case. .jpeg is .jpg, .tiff is .tif, and the files with no
-  extension are one kind. So are the notes that a Mac leaves, whose names begin with `._`.
+  extension are one kind, so a format among them that's always one size, such as mouse cursors, may
+  be listed as suspects. The notes that a Mac leaves, whose names begin with `._`, are a kind too.
 - Only regular files count, once each however many hard links or named folders lead to them.
 - A name on the command line that's missing or isn't a folder is refused, and there's no report. A
   folder that's there but can't be read is named, and the other folders are surveyed.
@@ -42,6 +34,9 @@
   is enough if it's the largest of its group, and is at the limit or one byte under.
 - A block is a power of two from 4 KiB to 1 MiB. Its multiples are suspects if there are far more of
   them than chance would give, allowing for kinds that are made of pages.
+- A size or a block that about nine in ten of a kind share is its format. So ten drawings cut at
+  multiples of 64 KiB beside one whole one aren't listed unless their contents agree, and five whole
+  files of one size beside one that was cut at an odd size are five suspects.
 - A full disk is three or more empty files with no data written to that disk between them, and gaps
   of at most 72 hours, going by modification times. The last files written in the hour before are
   blamed on it too, if they're empty or end at a block. Empty files with the same name and time are
@@ -61,6 +56,7 @@
   byte below 7 in its first 4 KiB, if three quarters of the neighbors are binary too.
 - A copy may have any name. The three longest are offered, with a warning on one that's listed
   itself, or that lacks the ending of its own neighbors or its suspect's.
+- An empty file has no longer copy, though it matches the beginning of every file.
 - A file that a program has open for writing is mentioned, and isn't judged. Linux only tells the
   file's owner or root, on a local disk.
 - A file that's removed during the walk is left out. One that's removed or changed after it isn't
