@@ -257,6 +257,113 @@ test "a kind that's always one size isn't listed, even if it begins a longer fil
   })
 }
 
+fn padded(start: Str, size: Int) -> Text { "{start}-".pad_end(size, 'x') }
+
+fn write_whole_pdfs() {
+  for (name, size) in [("quote", 150), ("order", 171), ("invoice", 193)] {
+    write_file("job/{name}.pdf", padded("%PDF{name}", size - 7) + "\n%%EOF\n")
+  }
+}
+
+fn write_pdfs_at_a_limit() {
+  write_whole_pdfs()
+  for name in ["ash", "elm", "oak"] { write_file("job/{name}.pdf", padded("%PDF{name}", 5000)) }
+}
+
+const pdfs_at_a_limit = """
+  Upload limit: cut at 5,000 bytes
+    likely   job/ash.pdf  (5,000 bytes)
+             lacks the usual ending, learned from 3 neighbors
+    likely   job/elm.pdf  (5,000 bytes)
+             lacks the usual ending, learned from 3 neighbors
+    likely   job/oak.pdf  (5,000 bytes)
+             lacks the usual ending, learned from 3 neighbors
+  """
+
+test "the only scan is suspected with the other files at its limit, and so is its backup"
+    with scenarios {
+  with_tool(() => {
+    write_pdfs_at_a_limit()
+    write_file("job/site.e57", padded("E57site", 5000))
+    expect run_command("job") == CommandResult {
+      exit_code: 1,
+      stdout: """
+        {pdfs_at_a_limit}
+          suspect  job/site.e57  (5,000 bytes)
+
+        Surveyed 7 files of 2 kinds.
+        Likely truncated: 3. Suspect by size alone: 1.
+
+        """,
+    }
+
+    write_file("stick/site.e57", padded("E57site", 5000))
+    expect run_command("job stick") == CommandResult {
+      exit_code: 1,
+      stdout: """
+        {pdfs_at_a_limit}
+          suspect  job/site.e57  (5,000 bytes)
+          suspect  stick/site.e57  (5,000 bytes)
+
+        Surveyed 8 files of 2 kinds.
+        Likely truncated: 3. Suspect by size alone: 2.
+
+        """,
+    }
+  })
+}
+
+test "the only scan is likely truncated if it has a longer copy" with scenarios {
+  with_tool(() => {
+    write_file("job/site.e57", padded("E57site", 4096))
+    write_file("stick/site.bak", padded("E57site", 4321))
+    expect run_command("job stick") == CommandResult {
+      exit_code: 1,
+      stdout: """
+        Interrupted transfer: cut at a multiple of 4 KiB
+          likely   job/site.e57  (4,096 bytes)
+                   longer copy: stick/site.bak  (4,321 bytes)
+
+        Surveyed 2 files of 2 kinds.
+        Likely truncated: 1. Suspect by size alone: 0.
+
+        """,
+    }
+  })
+}
+
+test "the only scan isn't listed just for ending at a block" with scenarios {
+  with_tool(() => {
+    write_whole_pdfs()
+    write_file("job/site.e57", padded("E57site", 4096))
+    expect run_command("job")
+      == CommandResult { stdout: "Surveyed 4 files of 2 kinds.\nNone looks truncated.\n" }
+  })
+}
+
+test "two files show a fixed size if they differ in name or in contents" with scenarios {
+  with_tool(() => {
+    (folders, first, path, second) = each(
+      ("job stick", "spring", "stick/saw.cal", "autumn"),
+      ("job", "blank", "job/router.cal", "blank"),
+    )
+
+    write_pdfs_at_a_limit()
+    write_file("job/saw.cal", padded(first, 5000))
+    write_file(path, padded(second, 5000))
+    expect run_command(folders) == CommandResult {
+      exit_code: 1,
+      stdout: """
+        {pdfs_at_a_limit}
+
+        Surveyed 8 files of 2 kinds.
+        Likely truncated: 3. Suspect by size alone: 0.
+
+        """,
+    }
+  })
+}
+
 test "the notes that a Mac leaves on a memory stick aren't cut photos" with scenarios {
   with_tool(() => {
     write_photos("stick")

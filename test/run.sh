@@ -26,6 +26,21 @@ code=0
 test "$code" = 1
 grep -qF 'likely   downloads/arriving.e57' out
 
+# The only scan of a job is a suspect if it's at a customary limit.
+mkdir job
+for n in 1 2 3 4 5; do printf "%%PDF%0${n}00d\n%%%%EOF\n" "$n" > "job/$n.pdf"; done
+truncate -s 25M job/site.e57
+code=0
+"$PROGRAM" job > out || code=$?
+test "$code" = 1
+diff - out <<END
+Upload limit: cut at 25 MiB
+  suspect  job/site.e57  (26,214,400 bytes)
+
+Surveyed 6 files of 2 kinds.
+Likely truncated: 0. Suspect by size alone: 1.
+END
+
 # A report that couldn't be written doesn't pass for a clean survey.
 code=0
 "$PROGRAM" jobs > /dev/full 2> err || code=$?
