@@ -11,6 +11,27 @@ pub spec fn size_varies(files: [File], id: FileId) -> Bool {
   }
 }
 
+// Whether these are two files, and not one file and its backup.
+spec fn are_two_files(a: File, b: File) -> Bool {
+  a.name() != b.name()
+    or a.content_key() != b.content_key()
+    or (a.size == 0 and a.modified != b.modified)
+}
+
+// Whether it's the only file of its kind, apart from its backups.
+pub spec fn is_alone(files: [File], file: File) -> Bool {
+  every other in files {
+    if other.kind == file.kind { not are_two_files(file, other) }
+  }
+}
+
+// Whether its kind is always the same size. It takes two files to show that.
+pub spec fn has_fixed_size(files: [File], file: File) -> Bool {
+  not is_alone(files, file) and every other in files {
+    if other.kind == file.kind { other.size == file.size }
+  }
+}
+
 // Returns the files whose kind comes in more than one size. Only these may be suspected.
 pub fn of_varied_kinds(files: [File]) -> List<FileId> {
   claim every id in result { size_varies(files, id) }

@@ -13,6 +13,18 @@ pub fn find(files: [File]) -> List<Suspect> {
   // A kind of file that's always the same size is never suspected.
   claim every suspect in result { kinds.size_varies(files, suspect.file) }
 
+  // No other kind is let off, so each of their files that ends at a block gets a look.
+  claim every id, file in files {
+    if file.size > 0 and file.size % 4096 == 0 and not kinds.has_fixed_size(files, file) {
+      result.any(suspect => suspect.file == id)
+    }
+  }
+
+  // Nor does one file make its own size a usual one.
+  claim every suspect in result {
+    if kinds.is_alone(files, files[suspect.file]) { not suspect.has_usual_size }
+  }
+
   claim every suspect in result {
     if suspect.suspicion.cause is :disk_full(period) {
       full_disks.can_blame(files, suspect.file, period)

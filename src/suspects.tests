@@ -124,6 +124,37 @@ test "a kind that's always one size isn't suspected, even beside files cut at th
   expect find(files).map(suspect => files[suspect.file].kind) == ["dwg", "dwg", "dwg"]
 }
 
+type Bit = Int where 0 <= it <= 1
+data Scan { name: Bit, contents: Bit, minute: Bit }
+type Scans = List<Scan> where it.size <= 4
+
+test "files of one size are suspected exactly when they're one file and its backups" (
+  first: Scan,
+  others: Scans,
+) {
+  size: Size = each(0, 25 * mib - 1, 25 * mib)
+  var files = List<File>()
+  for root, scan in [first] + others {
+    file = sized("e57", [size, size])[scan.contents]
+    modified = system.FileTime.from_seconds(scan.minute * 60)
+    files.push(File { ..file, root, folder: root, path: "{root}/{scan.name}.e57", modified })
+  }
+
+  is_one_file = others.all(other => {
+    other.name == first.name
+      and if size == 0 { other.minute == first.minute } else { other.contents == first.contents }
+  })
+
+  suspicion = if size == 0 {
+    Suspicion { cause: :never_started, strength: :weak }
+  } else {
+    Suspicion { cause: :upload_limit(25 * mib), strength: :strong }
+  }
+
+  expect find(files).map(suspect => suspect.suspicion)
+    == [suspicion].repeat(if is_one_file { files.size } else { 0 })
+}
+
 data Drawing { extension: Extension, size: Eighths, has_note: Bool }
 type Extension = dwg | cal
 type Eighths = Int where 0 <= it <= 24  // of a block
