@@ -1,15 +1,20 @@
 # Notes
 
 ## Open questions
-- **Is a kind with just one file "always the same size"?** Here it is, so the only .e57 in a survey
-  is never listed, even if it's empty or sits at a limit. So is a kind whose every file was cut at
-  the same limit. Naming a folder that has a whole file of that kind lifts the exception.
+- **Is a block the format of a kind with just one file?** Such a kind has no usual size, but all of
+  it shares that file's block. So the only scan, cut at a multiple of 64 KiB on a stick whose photos
+  were cut likewise, is only listed if it has a longer copy. Listing it by size would list the only
+  database there too.
+- **Should backups count once toward every usual size?** They only do in a kind with one file. So a
+  scan at a limit and its backup are suspects, until an empty scan joins them and makes theirs the
+  usual size.
 - **Should a file that wasn't judged change the exit code?** It doesn't, so a survey that only met a
   running download exits with 0. It could exit with 2, as for an unreadable file.
 
 ## Rules that must always hold
 1. The survey never changes, moves or removes any of my files.
-2. A kind of file that is always the same size is never flagged for that size.
+2. A kind of file that is always the same size is never flagged for that size. It takes two files,
+   of which one isn't the other's backup, to show that.
 3. Size alone makes a file only a suspect. It's called likely truncated only if it lacks its
    neighbors' usual ending, or a longer copy was found. An empty file has to come from a full disk
    as well.
@@ -21,6 +26,9 @@
 - A kind is the extension in lower case. .jpeg is .jpg, .tiff is .tif, and the files with no
   extension are one kind, so a format among them that's always one size, such as mouse cursors, may
   be listed as suspects. The notes that a Mac leaves, whose names begin with `._`, are a kind too.
+- A kind with just one file is judged by the ordinary rules, and has no usual size. Here a file and
+  its backups count as one. A backup has the same name, and is a copy by the test that ceilings use
+  or, if it's empty, has the same modification time.
 - Only regular files count, once each however many hard links or named folders lead to them.
 - A name on the command line that's missing or isn't a folder is refused, and there's no report. A
   folder that's there but can't be read is named, and the other folders are surveyed.
@@ -28,8 +36,8 @@
   folder is mentioned, and isn't entered unless it's named too.
 - A ceiling is three or more different files at one size of at least 4 KiB, which outnumber the
   files of nearly that size, and are at the top of their group or at a round size. Copies of one
-  file count once. Where most sizes end at a block, a pile at one is a weaker sign, unless it's at a
-  customary limit.
+  file count once, going by their size, their first 4 KiB and a few bytes of their middle and end.
+  Where most sizes end at a block, a pile at one is a weaker sign, unless it's at a customary limit.
 - At a customary limit, such as 10 MB or 25 MiB, the files may be up to 1 KiB short of it. One file
   is enough if it's the largest of its group, and is at the limit or one byte under.
 - A block is a power of two from 4 KiB to 1 MiB. Its multiples are suspects if there are far more of

@@ -29,7 +29,7 @@ or memory stick that may hold whole copies:
                lacks the usual ending, learned from 4 neighbors
       suspect  jobs/yew/c.dwg  (0 bytes)
 
-    Surveyed 27 files of 5 kinds.
+    Surveyed 28 files of 5 kinds.
     Likely truncated: 6. Suspect by size alone: 3.
 
 It exits with 0 if nothing is listed, with 1 if something is, and with 2 if the command line is
@@ -45,9 +45,14 @@ and all together. Then the file's contents test it:
 - **suspect**: there's only its size to go on. Open it to find out.
 - A file that ends as its neighbors do is cleared, and isn't listed.
 
-A file that was cut at a size with no pattern isn't found. Half a million files take about 11
-seconds and 400 MB when the disk's cache is warm. Suspects and longer files that share their first
-4 KiB cost a small read for each pair, so thousands of those add several seconds.
+A file that was cut at a size with no pattern isn't found. A kind with two or more files that all
+have one size is never listed, so several scans that were all cut at one size are missed. A kind
+with just one file, not counting its backups, is judged like any other. So the parts of a split
+archive, such as plans.z01 and plans.z02, may be suspects.
+
+Half a million files take about 11 seconds and 400 MB when the disk's cache is warm. Suspects and
+longer files that share their first 4 KiB cost a small read for each pair, so thousands of those add
+several seconds.
 
 ## What's proved
 
@@ -55,7 +60,10 @@ The proofs are about the files that the walk found. Finding them, with their kin
 disks and samples, is only tested. So is the wording of the report.
 
 - The survey makes no call that changes a file.
-- A file is never listed unless another file of its kind has a different size.
+- A kind is never listed if it has two or more files and they all have one size, counting a file and
+  its backups as one. In any other kind, each file with data that ends at a block is looked at, and
+  a kind with one file has no usual size. That copies are told from other files by their samples,
+  and that the only file of a kind is listed at a limit, are only tested.
 - A file is only called likely if it was itself found to lack its neighbors' ending, or has a longer
   copy. An empty file has to be blamed on a full disk as well. A file that's found to have the
   ending is never listed, and a suspect that lacks it is always called likely, or mentioned as not
@@ -71,7 +79,7 @@ disks and samples, is only tested. So is the wording of the report.
   empty, going by modification times. The period has at least three files that differ in name or
   time. It has a file at each end, and no gap of more than 72 hours. The file is from that period,
   or is from the hour before and is empty or ends at a block.
-- The search for full disks misses no such period among the kinds whose sizes vary. That it gives
+- The search for full disks misses no such period among the kinds with no fixed size. That it gives
   the period's full length, and finds the last files before it, is tested against a slow, plain
   version. That they all reach the report is only tested.
 - A file that's listed under a limit is at it, or at most 1 KiB short. One that's listed under a

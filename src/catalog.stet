@@ -30,6 +30,13 @@ pub fn File.content_key(self) -> (Size, u64) {
   (@size, if @sample is some(sample) { sample.fingerprint() } else { 0 })
 }
 
+// An empty file has no contents to go by, so its time has to match.
+pub fn File.is_backup_of(self, other: File) -> Bool {
+  @name() == other.name()
+    and @content_key() == other.content_key()
+    and (@size > 0 or @modified == other.modified)
+}
+
 // Returns the kind of a file with this name, which is its extension in lower case, or "" if it has
 // none.
 pub fn kind_of(name: Str) -> Text {

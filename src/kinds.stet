@@ -4,13 +4,6 @@ import ./catalog { File, FileId }
 // The least that a disk or a transfer writes at a time.
 pub const smallest_block = 4096
 
-// Whether another file of the same kind has a different size.
-pub spec fn size_varies(files: [File], id: FileId) -> Bool {
-  0 <= id < files.size and any other in files {
-    other.kind == files[id].kind and other.size != files[id].size
-  }
-}
-
 // Whether these are two files, and not one file and its backup.
 spec fn are_two_files(a: File, b: File) -> Bool {
   a.name() != b.name()
@@ -32,34 +25,58 @@ pub spec fn has_fixed_size(files: [File], file: File) -> Bool {
   }
 }
 
-// Returns the files whose kind comes in more than one size. Only these may be suspected.
-pub fn of_varied_kinds(files: [File]) -> List<FileId> {
-  claim every id in result { size_varies(files, id) }
-  claim every id in 0..files.size {
-    if size_varies(files, id) { result.has(id) }
+// What a kind's files show about its size. A file and its backups are one file.
+pub type Variety = one_file | one_size | many_sizes
+
+spec fn describes(by_kind: Map<Text, Variety>, files: [File]) -> Bool {
+  every file in files {
+    by_kind.get(file.kind) is some(variety)
+      and (variety is :one_file) == is_alone(files, file)
+      and (variety is :one_size) == has_fixed_size(files, file)
+  }
+}
+
+pub fn varieties(files: [File]) -> Map<Text, Variety> {
+  claim describes(result, files)
+
+  var firsts = Map<Text, FileId>(), found = Map<Text, Variety>()
+  for at, file in files {
+    invariant every each in files[..at] { firsts.has(each.kind) }
+    invariant every kind, _ in found { firsts.has(kind) }
+    invariant every kind, id in firsts {
+      0 <= id < at
+        and files[id].kind == kind
+        and found.get(kind) is some(variety)
+        and (variety is :one_file) == is_alone(files[..at], files[id])
+        and (variety is :one_size) == has_fixed_size(files[..at], files[id])
+    }
+
+    first = files[firsts.get_or_insert(file.kind, at)]
+    edit variety = found.get_or_insert(file.kind, :one_file)
+    if file.size != first.size {
+      variety = :many_sizes
+    } else if variety is :one_file and not file.is_backup_of(first) {
+      variety = :one_size
+    }
   }
 
-  var first_sizes = Map<Text, Size>(), varied = Set<Text>()
-  for at, file in files {
-    invariant every each in files[..at] {
-      varied.has(each.kind) or first_sizes.get(each.kind) == each.size
-    }
+  found
+}
 
-    invariant every kind, size in first_sizes {
-      any each in files { each.kind == kind and each.size == size }
-    }
+// Returns the files that may be suspected.
+pub fn without_fixed_size(files: [File], by_kind: Map<Text, Variety>) -> List<FileId> {
+  proved require describes(by_kind, files)
+  claim every id in result {
+    0 <= id < files.size and not has_fixed_size(files, files[id])
+  }
 
-    invariant every kind in varied {
-      first_sizes.has(kind)
-        and any each in files { each.kind == kind and each.size != first_sizes[kind] }
-    }
-
-    if first_sizes.get_or_insert(file.kind, file.size) != file.size { varied.add(file.kind) }
+  claim every id, file in files {
+    if not has_fixed_size(files, file) { result.has(id) }
   }
 
   var ids = List<FileId>()
   for id, file in files {
-    if varied.has(file.kind) { ids.push(id) }
+    if by_kind[file.kind] is not :one_size { ids.push(id) }
   }
 
   ids

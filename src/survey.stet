@@ -39,7 +39,9 @@ spec fn is_still_as_found(file: File) -> Bool {
 
 pub fn run(inventory: Inventory) -> Survey {
   // A kind of file that's always the same size is never listed.
-  claim every finding in result.findings { kinds.size_varies(inventory.files, finding.file) }
+  claim every finding in result.findings {
+    not kinds.has_fixed_size(inventory.files, inventory.files[finding.file])
+  }
 
   // Size alone makes a file only a suspect, and an empty file needs a full disk as well.
   claim every finding in result.findings {

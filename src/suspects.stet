@@ -11,7 +11,7 @@ pub data Suspect { file: FileId, suspicion: Suspicion, has_usual_size: Bool }
 
 pub fn find(files: [File]) -> List<Suspect> {
   // A kind of file that's always the same size is never suspected.
-  claim every suspect in result { kinds.size_varies(files, suspect.file) }
+  claim every suspect in result { not kinds.has_fixed_size(files, files[suspect.file]) }
 
   // No other kind is let off, so each of their files that ends at a block gets a look.
   claim every id, file in files {
@@ -33,7 +33,8 @@ pub fn find(files: [File]) -> List<Suspect> {
 
   claim every suspect in result { suspect.suspicion.cause.explains(files[suspect.file].size) }
 
-  candidates = kinds.of_varied_kinds(files)
+  varieties = kinds.varieties(files)
+  candidates = kinds.without_fixed_size(files, varieties)
   profiles = kinds.profiles(files)
   markers = kinds.marker_names(files)
   all_groups = groups.by_kind_and_folder(files, candidates)
@@ -42,7 +43,21 @@ pub fn find(files: [File]) -> List<Suspect> {
   at_block = blocks.find(files, all_groups, profiles)
 
   var suspects = List<Suspect>()
-  for id in candidates {
+  for at, id in candidates {
+    invariant every suspect in suspects {
+      0 <= suspect.file < files.size and not kinds.has_fixed_size(files, files[suspect.file])
+    }
+
+    invariant every suspect in suspects {
+      if kinds.is_alone(files, files[suspect.file]) { not suspect.has_usual_size }
+    }
+
+    invariant every done in candidates[..at] {
+      if files[done].size > 0 and files[done].size % 4096 == 0 {
+        suspects.any(suspect => suspect.file == done)
+      }
+    }
+
     file = files[id]
     is_marker = file.size == 0 and markers.has((file.root, copy file.name()))
     hint = if is_marker { none } else { blocks.hint(file.size) }
@@ -50,7 +65,8 @@ pub fn find(files: [File]) -> List<Suspect> {
     var suspicion = choose(options) else continue
 
     // One cut file mustn't make suspects of all the whole ones of a kind with a fixed size.
-    has_usual_size = profiles[file.kind].usual_size == file.size
+    has_usual_size =
+      varieties[file.kind] is :many_sizes and profiles[file.kind].usual_size == file.size
     if has_usual_size { suspicion.strength = :weak }
     suspects.push(Suspect { file: id, suspicion, has_usual_size })
   }

@@ -120,7 +120,7 @@ test "equal sizes aren't a pileup among small files, or in a crowd of close size
 
 test "a kind that's always one size isn't suspected, even beside files cut at that size" {
   size: Size = each(25 * mib, 70_007)
-  files = sized("cal", [size].repeat(each(1, 5))) + sized("dwg", [20_001, size, size, size])
+  files = sized("cal", [size].repeat(each(2, 5))) + sized("dwg", [20_001, size, size, size])
   expect find(files).map(suspect => files[suspect.file].kind) == ["dwg", "dwg", "dwg"]
 }
 
@@ -168,9 +168,11 @@ test "a Mac's notes aren't suspected, and bring no other file under suspicion" (
     ])
   })
 
-  notes = drawings
-    .filter(drawing => drawing.has_note)
-    .flat_map(drawing => sized(catalog.kind_of("._plan.{drawing.extension.name}"), [4096]))
+  // It takes two notes to show that they have one size.
+  notes = sized(catalog.kind_of("._site.jpg"), [4096, 4096])
+    + drawings
+      .filter(drawing => drawing.has_note)
+      .flat_map(drawing => sized(catalog.kind_of("._plan.{drawing.extension.name}"), [4096]))
   expect find(files + notes).map(suspect => suspect.file)
     == find(files).map(suspect => suspect.file)
 }

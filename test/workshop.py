@@ -67,7 +67,7 @@ write("jobs/stick/hall.png", png(900)[: 5 * 65536])
 write("jobs/stick/newel.dwg", rng.randbytes(3 * 65536))
 
 write("jobs/yew/last.png", png(900)[: 7 * 4096])
-for name in ["a.png", "b.zip", "c.dwg", "plan.lock"]:
+for name in ["a.png", "b.zip", "c.dwg", "plan.lock", "site.lock"]:
     write(f"jobs/yew/{name}", b"")
 
 before = snapshot()
@@ -99,6 +99,6 @@ Full disk: every new file came out empty from 2026-09-21 18:13 UTC to 2026-09-21
            lacks the usual ending, learned from 4 neighbors
   suspect  jobs/yew/c.dwg  (0 bytes)
 
-Surveyed 27 files of 5 kinds.
+Surveyed 28 files of 5 kinds.
 Likely truncated: 6. Suspect by size alone: 3.
 """, result.stdout
