@@ -24,6 +24,7 @@ test "likely files come first, an open file is set aside, and no name can forge 
     Not judged, since it's still being written: jobs/a\u{fffd}.dwg
     Surveyed 4 files of 1 kind.
     Likely truncated: 1. Suspect by size alone: 1.
+    The survey is incomplete: 1 couldn't be judged.
 
     """
 }
@@ -45,6 +46,7 @@ test "a download that ends during the survey isn't called truncated" {
     Not judged, since it changed during the survey: jobs/new\u{fffd}.scan
     Surveyed 5 files of 1 kind.
     None looks truncated.
+    The survey is incomplete: 1 couldn't be judged.
 
     """
 }

@@ -18,8 +18,11 @@ mkdir downloads
 head -c 300001 /dev/urandom > downloads/whole.e57
 exec 3> downloads/arriving.e57
 head -c 65536 downloads/whole.e57 >&3
-"$PROGRAM" downloads > out 3>&-
+code=0
+"$PROGRAM" downloads > out 3>&- || code=$?
+test "$code" = 2
 grep -qxF "Not judged, since it's still being written: downloads/arriving.e57" out
+test "$(tail -n 1 out)" = "The survey is incomplete: 1 couldn't be judged."
 exec 3>&-
 code=0
 "$PROGRAM" downloads > out || code=$?
@@ -39,6 +42,21 @@ Upload limit: cut at 25 MiB
 
 Surveyed 6 files of 2 kinds.
 Likely truncated: 0. Suspect by size alone: 1.
+END
+
+# A survey that only met a running download doesn't pass for all clear.
+rm job/site.e57
+exec 3> job/cut.pdf
+printf '%%PDF%065532d' 0 >&3
+code=0
+"$PROGRAM" job > out 3>&- || code=$?
+exec 3>&-
+test "$code" = 2
+diff - out <<END
+Not judged, since it's still being written: job/cut.pdf
+Surveyed 6 files of 1 kind.
+None looks truncated.
+The survey is incomplete: 1 couldn't be judged.
 END
 
 # A report that couldn't be written doesn't pass for a clean survey.
