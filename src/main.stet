@@ -30,6 +30,11 @@ fn main() -> u8 {
       and (any walk.take_inventory returned walked { walked.problems.is_empty() })
       and (any survey.run returned outcome { outcome.problems.is_empty() }))
 
+  // A survey that left a file unjudged doesn't pass for complete either.
+  claim every survey.run returned outcome {
+    result == 2 or (outcome.being_written.is_empty() and outcome.changed.is_empty())
+  }
+
   // The survey's own problems are the ones that it prints.
   claim after survey.run returned outcome {
     any conclude(_, concluded) returned _ { concluded.problems == outcome.problems }
@@ -48,11 +53,14 @@ fn main() -> u8 {
 fn conclude(inventory: walk.Inventory, found: survey.Survey, local: zone.Zone) -> u8 {
   claim every problem in found.problems { io.print_error(report.describe_problem(problem)) called }
   claim result
-    == if found.problems.is_empty() and io.write_stdout returned _ {
-      Int(not found.findings.is_empty())
-    } else {
-      2
-    }
+    == if found.problems.is_empty()
+        and found.being_written.is_empty()
+        and found.changed.is_empty()
+        and io.write_stdout returned _ {
+          Int(not found.findings.is_empty())
+        } else {
+          2
+        }
 
   for problem in found.problems { io.print_error(report.describe_problem(problem)) }
   io.write_stdout(report.describe(inventory, found, local)) catch e {

@@ -1,3 +1,4 @@
+import file_details
 import system { FakeDisk }
 import ./survey
 import ./walk
@@ -49,4 +50,53 @@ test "a download that ends during the survey isn't called truncated" {
     The survey is incomplete: 1 couldn't be judged.
 
     """
+}
+
+type Fate = untouched | open | grown | removed
+type Fates = List<Fate> where it.size <= 8
+
+test "each file that wasn't judged is named, and they're counted on the last line" (fates: Fates) {
+  for n in 1..=3 {
+    Fs.files["jobs/whole{n}.scan"] = concat(["SC", List.filled(500 + n, u8(n)), "END"])
+  }
+
+  for n, _ in fates {
+    Fs.files["jobs/{n}.scan"] = concat(["SC", List.filled(4094, u8(n))])
+  }
+
+  Fs.files["jobs/notes"] = [1]
+  is_locked = each(false, true)
+  if is_locked { file_details.chmod("jobs/notes", 0) }
+  inventory = walk.take_inventory(["jobs"])
+
+  var named = List<Text>()
+  for n, fate in fates {
+    FileInfo.has_writer_in.answer_next(if fate is :open { :yes } else { :no })
+    match fate {
+      :untouched => continue
+      :open => {}
+      :grown => Fs.files["jobs/{n}.scan"].extend("END")
+      :removed => io.remove("jobs/{n}.scan")
+    }
+
+    reason = if fate is :open { "it's still being written" } else { "it changed during the survey" }
+    named.push("Not judged, since {reason}: jobs/{n}.scan")
+  }
+
+  var ending = ""
+  if is_locked {
+    ending.add("The survey is incomplete: 1 couldn't be read.\n")
+  }
+
+  if not named.is_empty() {
+    ending.add("The survey is incomplete: {named.size} couldn't be judged.\n")
+  }
+
+  report = describe(inventory, survey.run(inventory), Zone.new_utc())
+  expect report.lines()
+      .filter(line => line.starts_with("Not judged"))
+      .map(line => copy line)
+      .sorted()
+    == named.sorted()
+  expect report[(report.find_bytes("The survey is incomplete") else report.size)..] == ending
 }
