@@ -8,8 +8,6 @@
 - **Should backups count once toward every usual size?** They only do in a kind with one file. So a
   scan at a limit and its backup are suspects, until an empty scan joins them and makes theirs the
   usual size.
-- **Should a file that wasn't judged change the exit code?** It doesn't, so a survey that only met a
-  running download exits with 0. It could exit with 2, as for an unreadable file.
 
 ## Rules that must always hold
 1. The survey never changes, moves or removes any of my files.
@@ -21,6 +19,7 @@
 4. A longer copy is offered only when the suspect matches its beginning byte for byte.
 5. A full disk is blamed only for a period in which every new file on that disk came out empty.
 6. Whatever couldn't be read is named, and the survey doesn't pass for complete.
+7. A survey that left a file unjudged doesn't pass for complete.
 
 ## Other rules
 - A kind is the extension in lower case. .jpeg is .jpg, .tiff is .tif, and the files with no
@@ -65,10 +64,12 @@
 - A copy may have any name. The three longest are offered, with a warning on one that's listed
   itself, or that lacks the ending of its own neighbors or its suspect's.
 - An empty file has no longer copy, though it matches the beginning of every file.
-- A file that a program has open for writing is mentioned, and isn't judged. Linux only tells the
-  file's owner or root, on a local disk.
+- A file that would have been listed is mentioned as not judged if a program has it open for
+  writing. Linux only tells the file's owner or root, on a local disk.
 - A file that's removed during the walk is left out. One that's removed or changed after it isn't
   judged. It's mentioned if it would have been listed, and is named as unreadable if the search for
   copies needs it.
+- The report's last line counts the files that are mentioned as not judged, if there are any. It
+  follows the count of what couldn't be read, and one file may be in both.
 - Times are shown to the minute, in the user's zone, or in UTC if that's unknown. Control characters
   and invalid bytes in a name are shown as U+FFFD.

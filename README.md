@@ -33,7 +33,8 @@ or memory stick that may hold whole copies:
     Likely truncated: 6. Suspect by size alone: 3.
 
 It exits with 0 if nothing is listed, with 1 if something is, and with 2 if the command line is
-wrong or anything couldn't be read. In that last case it still reports on the rest.
+wrong, anything couldn't be read, or a file is "Not judged" because it's being written or has
+changed. In those last cases it still reports on the rest, and says that the survey is incomplete.
 
 ## How it judges
 
@@ -88,6 +89,8 @@ disks and samples, is only tested. So is the wording of the report.
   2. A file that's removed during the walk isn't a failure. Each failure after the walk is printed,
   and so is each one that the walk recorded. That the walk records them all, under the right names,
   is only tested.
+- If a file is set aside as not judged, the survey exits with 2. That the report names and counts
+  those files is only tested.
 
 After each comparison, it's checked that neither file's size, modification time or change time has
 moved since the walk. It's proved that no copy is offered without that check. A rewrite that moves

@@ -67,6 +67,6 @@ fn conclude(inventory: walk.Inventory, found: survey.Survey, local: zone.Zone) -
     return io.report(incomplete, "ceiling: the report was lost: {e}")
   }
 
-  if not found.problems.is_empty() { return incomplete }
+  if not found.problems.is_empty() or found.unjudged_count() > 0 { return incomplete }
   if found.findings.is_empty() { 0 } else { found_some }
 }

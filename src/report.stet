@@ -94,6 +94,11 @@ fn summary(inventory: Inventory, survey: Survey) -> Text {
     text.add("The survey is incomplete: {survey.problems.size.with_commas()} couldn't be read.\n")
   }
 
+  unjudged = survey.unjudged_count()
+  if unjudged > 0 {
+    text.add("The survey is incomplete: {unjudged.with_commas()} couldn't be judged.\n")
+  }
+
   text
 }
 

@@ -20,6 +20,8 @@ pub data Survey {
   problems: Set<io.Error>,           // all that couldn't be read, during the walk or since
 }
 
+pub fn Survey.unjudged_count(self) -> Int { @being_written.size + @changed.size }
+
 // What a file's healthy neighbors say of its ending.
 spec fn ending_of(files: [File], id: FileId) -> Outcome? {
   file = try files.get(id)
