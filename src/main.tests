@@ -364,6 +364,32 @@ test "two files show a fixed size if they differ in name or in contents" with sc
   })
 }
 
+fn write_cut_plan_and_its_copy() {
+  write_whole_pdfs()
+  write_file("job/plan.part", padded("%PDFplan", 4096))
+  write_file("job/note.part", "note")
+  write_file("job/plan.pdf", padded("%PDFplan", 4321))
+}
+
+test "a copy that lacks its own neighbors' ending has a warning, with no suspect among them"
+    with scenarios {
+  with_tool(() => {
+    write_cut_plan_and_its_copy()
+    expect run_command("job") == CommandResult {
+      exit_code: 1,
+      stdout: """
+        Interrupted transfer: cut at a multiple of 4 KiB
+          likely   job/plan.part  (4,096 bytes)
+                   longer copy: job/plan.pdf  (4,321 bytes, but may be cut too)
+
+        Surveyed 6 files of 2 kinds.
+        Likely truncated: 1. Suspect by size alone: 0.
+
+        """,
+    }
+  })
+}
+
 test "the notes that a Mac leaves on a memory stick aren't cut photos" with scenarios {
   with_tool(() => {
     write_photos("stick")
