@@ -10,16 +10,30 @@ type Circle =
   // If a kind nearly always has one size, and that's a suspicious one, it has no other teachers.
   | usual_size(kind: Text)
 
-pub type Neighbors { endings: Map<Circle, Ending>, usual_sizes: Map<Text, Size> }
+pub type Neighbors {
+  endings: Map<Circle, Ending?>,  // none for a circle that was studied, and shares no ending
+  usual_sizes: Map<Text, Size>,
+}
 
 fn circles_around(file: File) -> [Circle; 3] {
   [:folder(file.folder, file.kind), :kind(file.kind), :usual_size(file.kind)]
 }
 
+// Whether all of the file's neighbors have been studied, so that it can be tested against them.
+pub spec fn Neighbors.can_check(self, file: File) -> Bool {
+  every circle in circles_around(file) { @endings.has(circle) }
+}
+
 // Learns the endings that it takes to test these suspects.
 pub fn Neighbors.new(files: [File], suspects: [Suspect]) -> Neighbors {
+  claim every suspect in suspects { result.can_check(files[suspect.file]) }
+
   var teachers = Map<Circle, List<Sample>>()
-  for suspect in suspects {
+  for at, suspect in suspects {
+    invariant every done in suspects[..at] {
+      every circle in circles_around(files[done.file]) { teachers.has(circle) }
+    }
+
     for circle in circles_around(files[suspect.file]) { teachers[circle] = [] }
   }
 
@@ -37,10 +51,8 @@ pub fn Neighbors.new(files: [File], suspects: [Suspect]) -> Neighbors {
     }
   }
 
-  var learned = Map<Circle, Ending>()
-  for circle, samples in teachers {
-    if endings.learn(samples) is some(ending) { learned[circle] = ending }
-  }
+  var learned = Map<Circle, Ending?>()
+  for circle, samples in teachers { learned[circle] = endings.learn(samples) }
 
   usual = suspects.filter(suspect => suspect.has_usual_size)
   usual_sizes = Map.of(usual, suspect => (copy files[suspect.file].kind, files[suspect.file].size))
@@ -49,12 +61,14 @@ pub fn Neighbors.new(files: [File], suspects: [Suspect]) -> Neighbors {
 
 // Tests the file against the nearest of its neighbors that share an ending.
 pub fn Neighbors.check(self, file: File) -> Outcome {
+  proved require @can_check(file)
+
   // A file is only said to have an ending, or to lack one, if its own bytes were read.
   claim if result is :has_ending | :lacks_ending(_) { file.size > 0 and file.sample is not none }
   claim if result is :is_empty(_) { file.size == 0 }
 
   for circle in circles_around(file) {
-    ending = @endings.get(circle) else continue
+    ending = @endings[circle] else continue
     if file.size == 0 { return ending.check_empty_file() }
     outcome = ending.check(file.sample else return :unclear)
 

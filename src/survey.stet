@@ -137,6 +137,10 @@ fn judge_each(
   healthy: Neighbors,
   search: copies.Search,
 ) -> List<Finding> {
+  proved require every suspect in in_doubt {
+    0 <= suspect.file < files.size and healthy.can_check(files[suspect.file])
+  }
+
   claim every finding in result {
     in_doubt.any(
       suspect => suspect.file == finding.file and suspect.suspicion.cause == finding.cause
@@ -194,6 +198,10 @@ fn Survey.add_findings(edit self, inventory: Inventory, judged: [Finding]) {
 }
 
 fn find_doubtful_copies(files: [File], judged: [Finding], healthy: Neighbors) -> Set<FileId> {
+  proved require every finding in judged {
+    0 <= finding.file < files.size and healthy.can_check(files[finding.file])
+  }
+
   listed = Set.of(judged.map(finding => finding.file))
   var doubtful = Set<FileId>()
   for finding in judged {

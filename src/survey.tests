@@ -78,3 +78,35 @@ test "a copy is doubted if it's listed or lacks its suspect's ending, wherever i
 }
 
 test "that goes for a whole copy that ends at a block too" { expect_doubts_about_copy(8187) }
+
+type WholeFiles = Int where 3 <= it <= 6
+type Layout = all_together | neighbors_elsewhere | other_format_elsewhere
+
+test "a copy is doubted if it lacks its own neighbors' ending, whichever files are suspects" (
+  count: WholeFiles,
+  layout: Layout,
+) {
+  folder = if layout is :neighbors_elsewhere { "elm" } else { "oak" }
+  for n in 1..=count {
+    Fs.files["jobs/{folder}/{n}.scan"] = concat(["SC", List.filled(500 + n, u8(n)), "END"])
+  }
+
+  if layout is :other_format_elsewhere {
+    for n in 100..130 {
+      Fs.files["jobs/elm/{n}.scan"] = concat(["SC", List.filled(500 + n, u8(n)), "STOP"])
+    }
+  }
+
+  is_whole = each(true, false)
+  longer = concat(["SC", List.filled(5000, u8(99)), if is_whole { "END" } else { "" }])
+  Fs.files["jobs/oak/site.scan"] = copy longer
+  Fs.files["jobs/site.part"] = copy longer[..4096]
+
+  // This suspect has nothing to do with the copy.
+  other = each("jobs/oak/other.scan", "jobs/yew/other.scan", "jobs/oak/other.dwg")
+  Fs.files[other] = concat(["SC", List.filled(4094, u8(98))])
+
+  survey = run(walk.take_inventory(["jobs"]))
+  [offer] = survey.findings.flat_map(finding => copy finding.copies) else panic("no single copy")
+  expect survey.doubtful_copies.has(offer.file) == not is_whole
+}
