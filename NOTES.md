@@ -62,7 +62,8 @@
   a file, but having one doesn't clear it. It only counts against a binary file, which is one with a
   byte below 7 in its first 4 KiB, if three quarters of the neighbors are binary too.
 - A copy may have any name. The three longest are offered, with a warning on one that's listed
-  itself, or that lacks the ending of its own neighbors or its suspect's.
+  itself, or that lacks the ending of its own neighbors or its suspect's. A copy whose size raises
+  no suspicion counts as one of those neighbors.
 - An empty file has no longer copy, though it matches the beginning of every file.
 - A file that would have been listed is mentioned as not judged if a program has it open for
   writing. Linux only tells the file's owner or root, on a local disk.

@@ -13,6 +13,7 @@ spec fn are_two_files(a: File, b: File) -> Bool {
 
 // Whether it's the only file of its kind, apart from its backups.
 pub spec fn is_alone(files: [File], file: File) -> Bool {
+  opaque
   every other in files {
     if other.kind == file.kind { not are_two_files(file, other) }
   }
@@ -20,6 +21,7 @@ pub spec fn is_alone(files: [File], file: File) -> Bool {
 
 // Whether its kind is always the same size. It takes two files to show that.
 pub spec fn has_fixed_size(files: [File], file: File) -> Bool {
+  opaque
   not is_alone(files, file) and every other in files {
     if other.kind == file.kind { other.size == file.size }
   }

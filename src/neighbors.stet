@@ -1,5 +1,5 @@
 // Chooses the healthy files that a suspect's ending is compared with.
-import ./catalog { File }
+import ./catalog { File, FileId }
 import ./endings { Ending, Outcome }
 import ./samples { Sample }
 import ./suspects { Suspect }
@@ -28,14 +28,32 @@ pub spec fn Neighbors.can_check(self, file: File) -> Bool {
 pub fn Neighbors.new(files: [File], suspects: [Suspect]) -> Neighbors {
   claim every suspect in suspects { result.can_check(files[suspect.file]) }
 
-  var teachers = Map<Circle, List<Sample>>()
-  for at, suspect in suspects {
-    invariant every done in suspects[..at] {
-      every circle in circles_around(files[done.file]) { teachers.has(circle) }
-    }
+  usual = suspects.filter(suspect => suspect.has_usual_size)
+  usual_sizes = Map.of(usual, suspect => (copy files[suspect.file].kind, files[suspect.file].size))
+  var neighbors = Neighbors { endings: Map(), usual_sizes }
+  ids = suspects.map(suspect => suspect.file)
+  prove every suspect in suspects { ids.has(suspect.file) }
+  neighbors.study(files, suspects, around: ids)
+  neighbors
+}
 
-    for circle in circles_around(files[suspect.file]) { teachers[circle] = [] }
+// Learns whatever endings it still takes to test the files in `around`.
+pub fn Neighbors.study(edit self, files: [File], suspects: [Suspect], around: [FileId]) {
+  claim every id in around { 0 <= id < files.size and @can_check(files[id]) }
+  claim every circle, _ in old @endings { @endings.has(circle) }
+
+  var teachers = Map<Circle, List<Sample>>()
+  for at, id in around {
+    invariant every done in around[..at] { 0 <= done < files.size and @can_check(files[done]) }
+
+    for circle in circles_around(files[id]) {
+      if @endings.has(circle) { continue }
+      @endings[circle] = none
+      teachers[circle] = []
+    }
   }
+
+  if teachers.is_empty() { return }
 
   by_file = Map.of(suspects, suspect => (suspect.file, suspect))
   for id, file in files {
@@ -51,12 +69,7 @@ pub fn Neighbors.new(files: [File], suspects: [Suspect]) -> Neighbors {
     }
   }
 
-  var learned = Map<Circle, Ending?>()
-  for circle, samples in teachers { learned[circle] = endings.learn(samples) }
-
-  usual = suspects.filter(suspect => suspect.has_usual_size)
-  usual_sizes = Map.of(usual, suspect => (copy files[suspect.file].kind, files[suspect.file].size))
-  Neighbors { endings: learned, usual_sizes }
+  for circle, samples in teachers { @endings[circle] = endings.learn(samples) }
 }
 
 // Tests the file against the nearest of its neighbors that share an ending.

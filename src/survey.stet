@@ -118,16 +118,48 @@ pub fn run(inventory: Inventory) -> Survey {
   // A whole file may begin a longer one, as a PDF begins its signed version, so its ending wins.
   whole = all_suspects.filter(suspect => healthy.check(files[suspect.file]) is :has_ending)
   in_doubt = all_suspects.filter(suspect => healthy.check(files[suspect.file]) is not :has_ending)
+  prove every suspect in in_doubt {
+    0 <= suspect.file < files.size
+      and not 0 < files[suspect.file].size < 4096
+      and healthy.can_check(files[suspect.file])
+  }
+
+  prove every suspect in all_suspects {
+    ending_of(files, suspect.file) == healthy.check(files[suspect.file])
+  }
+
+  prove every suspect in all_suspects {
+    if ending_of(files, suspect.file) is some(:lacks_ending(_)) { in_doubt.has(suspect) }
+  }
+
   search = copies.search(inventory, in_doubt.map(suspect => suspect.file))
   judged = judge_each(files, in_doubt, healthy, search)
+  prove every finding in judged {
+    all_suspects.any(
+      suspect => suspect.file == finding.file and suspect.suspicion.cause == finding.cause
+    )
+  }
+
+  prove every suspect in all_suspects {
+    if ending_of(files, suspect.file) is some(:lacks_ending(_)) {
+      judged.any(finding => finding.file == suspect.file and finding.verdict is :likely)
+    }
+  }
+
+  prove every finding in judged { finding.ending == ending_of(files, finding.file) }
+  prove every finding in judged { finding.cause.explains(files[finding.file].size) }
+  prove every finding in judged {
+    if finding.cause is :disk_full(period) { full_disks.can_blame(files, finding.file, period) }
+  }
 
   var survey = Survey {
     cleared: whole.count(suspect => suspect.suspicion.strength is :strong),
-    doubtful_copies: find_doubtful_copies(files, judged, healthy),
+    doubtful_copies: find_doubtful_copies(files, all_suspects, judged, healthy),
     problems: inventory.problems.union(search.problems),
   }
 
   survey.add_findings(inventory, judged)
+  prove every finding in survey.findings { judged.has(finding) }
   survey
 }
 
@@ -197,10 +229,18 @@ fn Survey.add_findings(edit self, inventory: Inventory, judged: [Finding]) {
   }
 }
 
-fn find_doubtful_copies(files: [File], judged: [Finding], healthy: Neighbors) -> Set<FileId> {
+fn find_doubtful_copies(
+  files: [File],
+  all_suspects: [Suspect],
+  judged: [Finding],
+  take healthy: Neighbors,
+) -> Set<FileId> {
   proved require every finding in judged {
     0 <= finding.file < files.size and healthy.can_check(files[finding.file])
   }
+
+  offered = judged.flat_map(finding => finding.copies.map(offer => offer.file))
+  healthy.study(files, all_suspects, around: offered)
 
   listed = Set.of(judged.map(finding => finding.file))
   var doubtful = Set<FileId>()

@@ -9,16 +9,21 @@ import ./suspicion { Suspicion }
 
 pub data Suspect { file: FileId, suspicion: Suspicion, has_usual_size: Bool }
 
+spec fn has_each_multiple(files: [File], suspects: [Suspect]) -> Bool {
+  opaque  // This keeps the survey's proofs quick.
+  every id, file in files {
+    if file.size > 0 and file.size % 4096 == 0 and not kinds.has_fixed_size(files, file) {
+      suspects.any(suspect => suspect.file == id)
+    }
+  }
+}
+
 pub fn find(files: [File]) -> List<Suspect> {
   // A kind of file that's always the same size is never suspected.
   claim every suspect in result { not kinds.has_fixed_size(files, files[suspect.file]) }
 
   // No other kind is let off, so each of their files that ends at a block gets a look.
-  claim every id, file in files {
-    if file.size > 0 and file.size % 4096 == 0 and not kinds.has_fixed_size(files, file) {
-      result.any(suspect => suspect.file == id)
-    }
-  }
+  claim has_each_multiple(files, result)
 
   // Nor does one file make its own size a usual one.
   claim every suspect in result {
