@@ -134,3 +134,21 @@ test "a large file's copy is still found after near misses, wherever those diffe
   expect found.problems.is_empty()
   expect found.offers[0].map(offer => offer.file) == [1]
 }
+
+fn blank_but_for(size: Int, ones: [Int]) -> List<u8> {
+  var bytes = List.filled(size, u8(0))
+  for at in ones { bytes[at] = 1 }
+  bytes
+}
+
+test "a copy is found after a longer digest of it was made for another suspect" {
+  Fs.files["jobs/a.img"] = blank_but_for(266_240, [5000])
+  Fs.files["jobs/b.img"] = blank_but_for(270_336, [6000])
+  Fs.files["jobs/c.img"] = blank_but_for(300_001, [6000])
+  Fs.files["jobs/d.img"] = blank_but_for(300_003, [5000, 264_000])
+  Fs.files["jobs/e.img"] = blank_but_for(300_005, [7000])
+
+  found = search(walk.take_inventory(["jobs"]), [0, 1])
+  expect found.problems.is_empty()
+  expect found.offers.map((id, offers) => offers.map(offer => (id, offer.file))) == [[(1, 2)]]
+}
