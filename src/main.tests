@@ -390,6 +390,27 @@ test "a copy that lacks its own neighbors' ending has a warning, with no suspect
   })
 }
 
+test "it has the same warning with a suspect among them" with scenarios {
+  with_tool(() => {
+    write_cut_plan_and_its_copy()
+    write_file("job/yew.pdf", padded("%PDFyew", 12_288))
+    expect run_command("job") == CommandResult {
+      exit_code: 1,
+      stdout: """
+        Interrupted transfer: cut at a multiple of 4 KiB
+          likely   job/plan.part  (4,096 bytes)
+                   longer copy: job/plan.pdf  (4,321 bytes, but may be cut too)
+          likely   job/yew.pdf  (12,288 bytes)
+                   lacks the usual ending, learned from 4 neighbors
+
+        Surveyed 7 files of 2 kinds.
+        Likely truncated: 2. Suspect by size alone: 0.
+
+        """,
+    }
+  })
+}
+
 test "the notes that a Mac leaves on a memory stick aren't cut photos" with scenarios {
   with_tool(() => {
     write_photos("stick")
