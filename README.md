@@ -68,8 +68,7 @@ disks and samples, is only tested. So is the wording of the report.
 - A file is only called likely if it was itself found to lack its neighbors' ending, or has a longer
   copy. An empty file has to be blamed on a full disk as well. A file that's found to have the
   ending is never listed, and a suspect that lacks it is always called likely, or mentioned as not
-  judged. Choosing the neighbors, learning their ending, matching a file to it and deciding that
-  it's still being written are only tested.
+  judged. Choosing the neighbors, learning their ending and matching a file to it are only tested.
 - Unless the survey is incomplete, each listed file was looked up again after the walk, and had the
   same size and times. That it's looked up below the right folder is only tested.
 - Each copy that's offered for a file is longer than that file and begins with all of its bytes,
@@ -89,8 +88,10 @@ disks and samples, is only tested. So is the wording of the report.
   2. A file that's removed during the walk isn't a failure. Each failure after the walk is printed,
   and so is each one that the walk recorded. That the walk records them all, under the right names,
   is only tested.
-- If a file is set aside as not judged, the survey exits with 2. That the report names and counts
-  those files is only tested.
+- A file is only set aside as not judged if the system said that its path was open for writing, or
+  it was looked up again and was gone or had another size or time. The survey then exits with 2.
+  That it's asked about below the right folder, and that the report names and counts those files,
+  are only tested.
 
 After each comparison, it's checked that neither file's size, modification time or change time has
 moved since the walk. It's proved that no copy is offered without that check. A rewrite that moves

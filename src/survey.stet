@@ -39,6 +39,26 @@ spec fn is_still_as_found(file: File) -> Bool {
   }
 }
 
+// Whether the system has said that a program has the file open for writing.
+spec fn is_seen_open(files: [File], id: FileId) -> Bool {
+  0 <= id < files.size and any io.Folder.is_open_for_writing(_, path) returned answer {
+    path == files[id].path and answer == true
+  }
+}
+
+// Whether the file has been looked up again since the walk, and was gone or had changed.
+spec fn is_seen_changed(files: [File], id: FileId) -> Bool {
+  0 <= id < files.size and any file_details.metadata_in(_, path) returned found {
+    file = files[id]
+    path == file.path
+      and if found is some(now) {
+        now.size != file.size or now.modified != file.modified or now.changed != file.changed
+      } else {
+        true
+      }
+  }
+}
+
 pub fn run(inventory: Inventory) -> Survey {
   // A kind of file that's always the same size is never listed.
   claim every finding in result.findings {
@@ -93,6 +113,10 @@ pub fn run(inventory: Inventory) -> Survey {
   claim every finding in result.findings {
     if result.problems.is_empty() { is_still_as_found(inventory.files[finding.file]) }
   }
+
+  // A file is only set aside if it was seen to be open for writing, or to have changed.
+  claim every id in result.being_written { is_seen_open(inventory.files, id) }
+  claim every id in result.changed { is_seen_changed(inventory.files, id) }
 
   // Whatever couldn't be read is named, whether during the walk or since.
   claim every problem in inventory.problems { result.problems.has(problem) }
@@ -205,6 +229,14 @@ fn Survey.add_findings(edit self, inventory: Inventory, judged: [Finding]) {
     if @problems.is_empty() {
       (old @findings).has(finding) or is_still_as_found(inventory.files[finding.file])
     }
+  }
+
+  claim every id in @being_written {
+    (old @being_written).has(id) or is_seen_open(inventory.files, id)
+  }
+
+  claim every id in @changed {
+    (old @changed).has(id) or is_seen_changed(inventory.files, id)
   }
 
   claim every problem in old @problems { @problems.has(problem) }

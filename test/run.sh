@@ -44,6 +44,15 @@ Surveyed 6 files of 2 kinds.
 Likely truncated: 0. Suspect by size alone: 1.
 END
 
+# However large it is, a scan that nothing has touched is judged.
+mkdir scans
+echo small > scans/small.e57
+truncate -s 5G scans/site.e57
+code=0
+"$PROGRAM" scans > out || code=$?
+test "$code" = 1
+grep -qxF '  suspect  scans/site.e57  (5,368,709,120 bytes)' out
+
 # A survey that only met a running download doesn't pass for all clear.
 rm job/site.e57
 exec 3> job/cut.pdf
