@@ -31,9 +31,7 @@ pub fn Neighbors.new(files: [File], suspects: [Suspect]) -> Neighbors {
   usual = suspects.filter(suspect => suspect.has_usual_size)
   usual_sizes = Map.of(usual, suspect => (copy files[suspect.file].kind, files[suspect.file].size))
   var neighbors = Neighbors { endings: Map(), usual_sizes }
-  ids = suspects.map(suspect => suspect.file)
-  prove every suspect in suspects { ids.has(suspect.file) }
-  neighbors.study(files, suspects, around: ids)
+  neighbors.study(files, suspects, around: suspects.map(suspect => suspect.file))
   neighbors
 }
 

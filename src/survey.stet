@@ -142,6 +142,8 @@ pub fn run(inventory: Inventory) -> Survey {
   // A whole file may begin a longer one, as a PDF begins its signed version, so its ending wins.
   whole = all_suspects.filter(suspect => healthy.check(files[suspect.file]) is :has_ending)
   in_doubt = all_suspects.filter(suspect => healthy.check(files[suspect.file]) is not :has_ending)
+
+  // The steps here and below carry what's known of each suspect through to its finding.
   prove every suspect in in_doubt {
     0 <= suspect.file < files.size
       and not 0 < files[suspect.file].size < 4096
