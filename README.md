@@ -63,8 +63,8 @@ disks and samples, is only tested. So is the wording of the report.
 - The survey makes no call that changes a file.
 - A kind is never listed if it has two or more files and they all have one size, counting a file and
   its backups as one. In any other kind, each file with data that ends at a block is looked at, and
-  a kind with one file has no usual size. That copies are told from other files by their samples,
-  and that the only file of a kind is listed at a limit, are only tested.
+  a kind with one file has no usual size. Comparing names and samples to tell a backup, and listing
+  the only file of a kind at a limit, are only tested.
 - A file is only called likely if it was itself found to lack its neighbors' ending, or has a longer
   copy. An empty file has to be blamed on a full disk as well. A file that's found to have the
   ending is never listed, and a suspect that lacks it is always called likely, or mentioned as not
