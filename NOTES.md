@@ -1,25 +1,25 @@
 # Notes
 
 ## Open questions
-- **Is a block the format of a kind with just one file?** Such a kind has no usual size, but all of
-  it shares that file's block. So the only scan, cut at a multiple of 64 KiB on a stick whose photos
-  were cut likewise, is only listed if it has a longer copy. Listing it by size would list the only
-  database there too.
-- **Should backups count once toward every usual size?** They only do in a kind with one file. So a
-  scan at a limit and its backup are suspects, until an empty scan joins them and makes theirs the
-  usual size.
+- **Is a padded file still judged by the two signs?** The ticket says that its tail doesn't count
+  without a fuller copy, so it's taken as "any other file". A padded archive that begins a longer
+  one is then a suspect under "Cause unknown", with no line about its zeros.
 
 ## Rules that must always hold
 1. The survey never changes, moves or removes any of my files.
 2. A kind of file that is always the same size is never flagged for that size. It takes two files,
    of which one isn't the other's backup, to show that.
 3. Size alone makes a file only a suspect. It's called likely truncated only if it lacks its
-   neighbors' usual ending, or a longer copy was found. An empty file has to come from a full disk
-   as well.
+   neighbors' usual ending, or a longer or fuller copy was found. An empty file has to come from a
+   full disk as well.
 4. A longer copy is offered only when the suspect matches its beginning byte for byte.
 5. A full disk is blamed only for a period in which every new file on that disk came out empty.
 6. Whatever couldn't be read is named, and the survey doesn't pass for complete.
 7. A survey that left a file unjudged doesn't pass for complete.
+8. A fuller copy is offered only when it matches my file byte for byte up to the blank tail, and has
+   data where mine has none.
+9. With --deep, no file is dropped from the report, moved to another cause or lowered from likely to
+   suspect.
 
 ## Other rules
 - A kind is the extension in lower case. .jpeg is .jpg, .tiff is .tif, and the files with no
@@ -28,6 +28,8 @@
 - A kind with just one file is judged by the ordinary rules, and has no usual size. Here a file and
   its backups count as one. A backup has the same name, and is a copy by the test that ceilings use
   or, if it's empty, has the same modification time.
+- In any other kind, each backup counts toward the usual size. So a scan at a limit and its backup
+  are suspects, until an empty scan joins them and makes theirs the usual size.
 - Only regular files count, once each however many hard links or named folders lead to them.
 - A name on the command line that's missing or isn't a folder is refused, and there's no report. A
   folder that's there but can't be read is named, and the other folders are surveyed.
@@ -44,6 +46,8 @@
 - A size or a block that about nine in ten of a kind share is its format. So ten drawings cut at
   multiples of 64 KiB beside one whole one aren't listed unless their contents agree, and five whole
   files of one size beside one that was cut at an odd size are five suspects.
+- That goes for the block of a kind with one file too. So the only scan, cut at a multiple of 64 KiB
+  on a stick whose photos were cut likewise, is only listed for its size if it has a longer copy.
 - A full disk is three or more empty files with no data written to that disk between them, and gaps
   of at most 72 hours, going by modification times. The last files written in the hour before are
   blamed on it too, if they're empty or end at a block. Empty files with the same name and time are
@@ -74,3 +78,27 @@
   follows the count of what couldn't be read, and one file may be in both.
 - Times are shown to the minute, in the user's zone, or in UTC if that's unknown. Control characters
   and invalid bytes in a name are shown as U+FFFD.
+
+## Other rules, with --deep
+- Each file of 4 KiB or more is also judged by its contents. Endings and longer copies are found as
+  without it, so a file whose size raises no suspicion counts among its own neighbors. The usual
+  ending still clears a file, but "Cleared" only counts those with a suspicious size.
+- A blank tail is the whole run of zeros at a file's end, if it has 4,096 or more. Such a file is
+  listed under "the end is blank", even if its kind is always one size. It's likely if it lacks the
+  usual ending or has a longer or fuller copy, and is otherwise a suspect.
+- A fuller copy has any name, is at least as long, begins with all the bytes before the tail, and
+  has a nonzero byte where the tail lies. A file with fewer than 4,096 bytes before its tail gains
+  no fuller or longer copy.
+- A kind is padded if three or more of its files have blank tails, and they're over half of its
+  files of 4 KiB or more. A file and its backups count as one, and a file that can't be read counts
+  as having no tail. In a padded kind, a tail only counts where there's a fuller copy.
+- The count of zeros is the first line under a file, and its fuller copies come last. They're the
+  three with the most bytes before any blank tail of their own, and are warned of like longer ones.
+  Copies that tie, of either sort, come in the order of the walk.
+- Any other file is listed under "Cause unknown" if it lacks the usual ending or has a longer copy,
+  unless its kind is always one size. One sign makes it a suspect, and both make it likely.
+- A file that's listed without --deep keeps its cause and its lines. It gains those of a tail that
+  counts, and a fuller copy makes it likely. One of its longer copies only gains a warning if that
+  copy is now listed itself.
+- The two new sections come last, blank tails first. The summary says "Suspect:" in place of
+  "Suspect by size alone:".
