@@ -52,3 +52,9 @@ pub fn judge(suspect: Suspect, ending: Outcome, copies: [Offer]) -> Finding? {
   verdict = try verdict_for(ending, not copies.is_empty(), cause, strength)
   Finding { file: suspect.file, cause, verdict, ending, copies: copy copies }
 }
+
+// Judges a file that isn't listed for its size. Returns none if it isn't to be listed at all.
+pub fn judge_contents(file: FileId, ending: Outcome) -> Finding? {
+  if ending is not :lacks_ending(_) { return none }
+  Finding { file, cause: :unknown, verdict: :suspect, ending, copies: [] }
+}

@@ -3,6 +3,7 @@ import cli
 import io
 import system
 import zone
+import ./deep
 import ./report
 import ./survey
 import ./walk
@@ -15,6 +16,7 @@ type Folders = List<cli.File> where it.size > 0
 // Finds files that were cut short by an upload limit, an interrupted transfer or a full disk.
 data Options {
   folders: Folders,  // the folders to survey, including any that may hold whole copies
+  deep: Bool,        // also judge every file of 4 KiB or more by its contents
 }
 
 Options is cli.Cli { folders as "FOLDER" }
@@ -45,8 +47,12 @@ fn main() -> u8 {
   // The report names the zone of each time, so UTC will do on a machine that doesn't know its own.
   local = zone.local(system.time_zone()) catch _ { zone.Zone.new_utc() }
   roots = options.folders.map(folder => folder.path())
-  inventory = walk.take_inventory(roots) catch e { return io.report(incomplete, "ceiling: {e}") }
-  conclude(inventory, survey.run(inventory), local)
+  inventory = walk.take_inventory(roots, is_deep: options.deep) catch e {
+    return io.report(incomplete, "ceiling: {e}")
+  }
+
+  by_size = survey.run(inventory)
+  conclude(inventory, if options.deep { deep.extend(inventory, by_size) } else { by_size }, local)
 }
 
 // Prints the problems and the report, and returns the exit code.

@@ -648,3 +648,39 @@ test "a wrong command line is refused" with scenarios {
     expect run_command("--help").stdout.contains("usage")
   })
 }
+
+// Returns letters with no pattern. With the same seed, a shorter result begins a longer one.
+fn letters(seed: u64, size: Int) -> List<u8> { noise(seed, size).map(byte => 'a' + byte % 26) }
+
+fn cut_pdf(seed: u64, size: Int) -> List<u8> { concat(["%PDF-1.7\n", letters(seed, size - 9)]) }
+
+fn whole_pdf(seed: u64, size: Int) -> List<u8> { concat([cut_pdf(seed, size - 7), "\n%%EOF\n"]) }
+
+test "--deep lists a file of 4 KiB or more that lacks the usual ending" with scenarios {
+  with_tool(() => {
+    for n in 1..=6 { write_file("job/{n}.pdf", whole_pdf(u64(n), 5000 + n)) }
+    write_file("job/mailed.pdf", cut_pdf(7, 4097))
+    write_file("job/note.pdf", cut_pdf(8, 4095))
+    expect run_command("job").exit_code == 0
+    expect run_command(each("--deep job", "job --deep")) == CommandResult {
+      exit_code: 1,
+      stdout: """
+        Cause unknown: no pattern in the size
+          suspect  job/mailed.pdf  (4,097 bytes)
+                   lacks the usual ending, learned from 8 neighbors
+
+        Surveyed 8 files of 1 kind.
+        Likely truncated: 0. Suspect: 1.
+
+        """,
+    }
+  })
+}
+
+test "--deep doesn't hold an ending against a kind that's always one size" with scenarios {
+  with_tool(() => {
+    for n in 1..=3 { write_file("job/{n}.pdf", whole_pdf(u64(n), 5003)) }
+    write_file("job/4.pdf", cut_pdf(4, 5003))
+    expect run_command("--deep job").exit_code == 0
+  })
+}

@@ -36,6 +36,7 @@ fn position(cause: Cause) -> (Int, Int) {
     :interrupted(block) => (1, block)
     :never_started => (2, 0)
     :disk_full(period) => (3, period.from.seconds)
+    :unknown => (4, 0)
   }
 }
 
@@ -80,8 +81,9 @@ fn summary(inventory: Inventory, survey: Survey) -> Text {
   if survey.findings.is_empty() {
     text.add("None looks truncated.\n")
   } else {
-    by_size = (survey.findings.size - likely).with_commas()
-    text.add("Likely truncated: {likely.with_commas()}. Suspect by size alone: {by_size}.\n")
+    label = if inventory.is_deep { "Suspect" } else { "Suspect by size alone" }
+    others = (survey.findings.size - likely).with_commas()
+    text.add("Likely truncated: {likely.with_commas()}. {label}: {others}.\n")
   }
 
   if survey.cleared > 0 {
@@ -112,6 +114,7 @@ fn heading(cause: Cause, local: Zone) -> Text {
       to = local.format(time_pattern, period.to.moment())
       "Full disk: every new file came out empty from {from} to {to}"
     }
+    :unknown => "Cause unknown: no pattern in the size"
   }
 }
 

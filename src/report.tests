@@ -1,5 +1,6 @@
 import file_details
 import system { FakeDisk }
+import ./deep
 import ./survey
 import ./walk
 
@@ -99,4 +100,34 @@ test "each file that wasn't judged is named, and they're counted on the last lin
       .sorted()
     == named.sorted()
   expect report[(report.find_bytes("The survey is incomplete") else report.size)..] == ending
+}
+
+test "with --deep, the files that weren't judged are named once each, in the order of the walk" {
+  for n in 1..=6 {
+    Fs.files["jobs/whole{n}.scan"] = concat(["SC", List.filled(500 + n, u8(n)), "END"])
+  }
+
+  cut = [("a", 5003), ("b", 4096), ("c", 5009)]
+  for (name, size) in cut {
+    Fs.files["jobs/{name}.scan"] = concat(["SC", name.repeat(size - 2)])
+  }
+
+  inventory = walk.take_inventory(["jobs"], is_deep: true)
+
+  is_open = each(true, false)
+  for (name, _) in cut {
+    FileInfo.has_writer_in.answer_next(if is_open { :yes } else { :no })
+    if not is_open { Fs.files["jobs/{name}.scan"].extend("END") }
+  }
+
+  reason = if is_open { "it's still being written" } else { "it changed during the survey" }
+  expect describe(inventory, deep.extend(inventory, survey.run(inventory)), Zone.new_utc()) == """
+    Not judged, since {reason}: jobs/a.scan
+    Not judged, since {reason}: jobs/b.scan
+    Not judged, since {reason}: jobs/c.scan
+    Surveyed 9 files of 1 kind.
+    None looks truncated.
+    The survey is incomplete: 3 couldn't be judged.
+
+    """
 }

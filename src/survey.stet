@@ -22,6 +22,11 @@ pub data Survey {
 
 pub fn Survey.unjudged_count(self) -> Int { @being_written.size + @changed.size }
 
+// The files that are listed, or would have been if they could be judged.
+pub fn Survey.mentioned(self) -> Set<FileId> {
+  Set.of(@findings.map(finding => finding.file) + @being_written + @changed)
+}
+
 // What a file's healthy neighbors say of its ending.
 spec fn ending_of(files: [File], id: FileId) -> Outcome? {
   file = try files.get(id)
@@ -221,7 +226,7 @@ fn judge_each(
 
 // Sets aside the files that are open for writing, since a download that's still running looks just
 // like one that was interrupted. So does one that was running when the walk passed it.
-fn Survey.add_findings(edit self, inventory: Inventory, judged: [Finding]) {
+pub fn Survey.add_findings(edit self, inventory: Inventory, judged: [Finding]) {
   claim every finding in @findings { (old @findings).has(finding) or judged.has(finding) }
   claim every finding in judged {
     @findings.has(finding) or @being_written.has(finding.file) or @changed.has(finding.file)

@@ -1,4 +1,4 @@
-// What a file's size suggests has happened to it.
+// What a file's size or its contents suggest has happened to it.
 import system
 
 // Both ends are included.
@@ -9,6 +9,7 @@ pub type Cause =
   | interrupted(block: Size)
   | never_started  // interrupted before its first block
   | disk_full(Period)
+  | unknown  // Only its contents speak against it.
 
 // Whether this cause could have left a file with this size. Nothing under 4 KiB is blamed on any
 // cause, unless it's empty.
@@ -18,6 +19,7 @@ pub spec fn Cause.explains(self, size: Size) -> Bool {
     :interrupted(block) => size >= block >= 4096 and size % block == 0
     :never_started => size == 0
     :disk_full(_) => size % 4096 == 0
+    :unknown => size >= 4096
   }
 }
 

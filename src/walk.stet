@@ -8,6 +8,7 @@ import ./samples { Sample }
 
 pub data Inventory {
   roots: List<Path> = [],  // the folders on the command line
+  is_deep: Bool = false,   // whether every file is to be judged by its contents
   files: List<File> = [],
   problems: Set<io.Error> = Set(),
   other_disks: List<Text> = [],  // the mount points that weren't walked
@@ -62,7 +63,7 @@ spec fn has_read_everything() -> Bool {
 }
 
 // Fails if one of `roots` isn't a folder. Anything that can't be read is a problem in the result.
-pub fn take_inventory(roots: [Path]) -> Inventory {
+pub fn take_inventory(roots: [Path], is_deep: Bool = false) -> Inventory {
   claim if succeeds and result.problems.is_empty() { has_read_everything() }
 
   // A new way to read has to be added to `has_read_everything` too.
@@ -75,7 +76,7 @@ pub fn take_inventory(roots: [Path]) -> Inventory {
     io.File.read_exact,
   ]
 
-  var walk = Walk { inventory: Inventory { roots: copy roots } }
+  var walk = Walk { inventory: Inventory { roots: copy roots, is_deep } }
   for number, root in roots {
     // This step keeps the proof quick.
     invariant if walk.inventory.problems.is_empty() { has_read_everything() }
