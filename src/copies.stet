@@ -3,9 +3,10 @@ import file_details
 import io
 import ./catalog { File, FileId }
 import ./digests { Digest, Digester }
+import ./lookalikes { Family }
 import ./prefix { LongerCopy }
 import ./samples
-import ./walk { Inventory }
+import ./walk { Inventory, check_unchanged }
 
 // Blank disk images, for one, are all copies of each other, and comparing each pair would take
 // days.
@@ -176,6 +177,42 @@ fn Search.try_pair(
   }
 }
 
+// Offers the same copies as `search`, but reads each file instead of trying each pair. That's
+// quicker when most files are suspects.
+pub fn search_widely(inventory: Inventory, suspects: [FileId]) -> Search {
+  lengths = inventory.files.map(file => file.size)
+  alike = lookalikes.find(inventory, Set.of(suspects), lengths)
+
+  var found = Search { problems: alike.problems }
+  for family in alike.families { found.try_family(inventory, family, lengths) }
+  found
+}
+
+fn Search.try_family(edit self, inventory: Inventory, family: Family, lengths: [Size]) {
+  var candidates = copy family.members
+  for same_length in family.suspects.chunks_by(id => lengths[id]) {
+    length = lengths[same_length[0]]
+    candidates.retain(member => member.shared >= length and lengths[member.file] > length)
+    for id in same_length {
+      for candidate in candidates {
+        if @offers.get(id) is some(offers) and offers.size >= most_offers { break }
+        @try_offer(inventory, id, candidate.file)
+      }
+    }
+  }
+}
+
+fn Search.try_offer(edit self, inventory: Inventory, id: FileId, candidate: FileId) {
+  {
+    other = inventory.open(inventory.files[candidate])
+    if compare_unchanged(inventory, id, candidate, other) is some(verified) {
+      @offers.get_or_insert(id, []).push(Offer { file: candidate, verified })
+    }
+  } catch e {
+    @problems.add(e)
+  }
+}
+
 fn compare_unchanged(
   inventory: Inventory,
   id: FileId,
@@ -208,8 +245,4 @@ fn compare_unchanged(
   check_unchanged(suspect, inventory.files[id])
   check_unchanged(other, inventory.files[candidate])
   compared
-}
-
-fn check_unchanged(opened: io.File, surveyed: File) {
-  if surveyed.has_changed(file_details.metadata_of(opened)) { fail opened.error(:changed) }
 }

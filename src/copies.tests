@@ -10,11 +10,16 @@ fn contents(letters: [Bool]) -> List<u8> {
     + letters.flat_map(letter => [u8(Int(letter))] + List.filled(32, u8('t')))
 }
 
+// Runs the test once for each of the two searches.
+fn search_each_way(inventory: Inventory, suspects: [FileId]) -> Search {
+  if each(false, true) { search_widely(inventory, suspects) } else { search(inventory, suspects) }
+}
+
 test "the search finds what comparing every pair would" (words: List<List<Bool>>) {
   all = words.map(word => contents(word.first_items(4)))
   io.make_folders("jobs")
   for number, bytes in all { Fs.files["jobs/{number.zero_pad(5)}"] = bytes }
-  found = search(walk.take_inventory(["jobs"]), List.filled_by(all.size, id => id))
+  found = search_each_way(walk.take_inventory(["jobs"]), List.filled_by(all.size, id => id))
 
   expect found.problems.is_empty()
   for id, short in all {
@@ -34,7 +39,7 @@ test "a file that has changed since the walk is named, and nothing is offered" {
   changed = each("jobs/a", "jobs/b")
   Fs.files[changed] = contents([true, true])
 
-  found = search(inventory, [0])
+  found = search_each_way(inventory, [0])
   expect found.offers.is_empty()
   expect found.problems.keys() == [io.Error { path: changed, reason: :changed }]
 }
@@ -49,7 +54,7 @@ test "so is one that was rewritten at the same size, even with an earlier time" 
   time = FileTime.from_nanos((changed.modified.to_nanos() else panic("too late")) + each(-1, 1))
   file_details.set_times("jobs/{changed.path}", time, time)
 
-  found = search(inventory, [0])
+  found = search_each_way(inventory, [0])
   expect found.offers.is_empty()
   expect found.problems.keys() == [io.Error { path: "jobs/{changed.path}", reason: :changed }]
 }
@@ -64,7 +69,7 @@ test "so is one that was rewritten in place, and then given its time back" {
   io.open_to_write("jobs/{changed.path}").write_at(changed.size - 1, "t")
   file_details.set_times("jobs/{changed.path}", changed.modified, changed.modified)
 
-  found = search(inventory, [0])
+  found = search_each_way(inventory, [0])
   expect found.offers.is_empty()
   expect found.problems.keys() == [io.Error { path: "jobs/{changed.path}", reason: :changed }]
 }
@@ -79,9 +84,10 @@ test "a file that can't be read any more is named, and the other pairs are still
   reason: system.FsError = each(:denied, :missing)
   if reason is :denied { file_details.chmod("jobs/{lost}", 0) } else { io.remove("jobs/{lost}") }
 
-  found = search(inventory, [0, 1])
+  found = search_each_way(inventory, [0, 1])
   expect found.problems.map(problem => (problem.path, problem.reason)) == [("jobs/{lost}", reason)]
-  expect found.offers.map((id, offers) => offers.map(offer => (id, offer.file))).join([]) == pairs
+  offered = found.offers.map((id, offers) => offers.map(offer => (id, offer.file))).join([])
+  expect offered.sorted_by(((id, _)) => id) == pairs
 }
 
 test "a copy that has shrunk below its suspect is named" {
@@ -89,7 +95,7 @@ test "a copy that has shrunk below its suspect is named" {
   Fs.files["jobs/b"] = contents([true, true])
   inventory = walk.take_inventory(["jobs"])
   Fs.files["jobs/b"] = contents([])
-  expect search(inventory, [0])
+  expect search_each_way(inventory, [0])
     == Search { problems: Set.of([io.Error { path: "jobs/b", reason: :changed }]) }
 }
 
@@ -112,7 +118,7 @@ test "the search reads each file a few times, however many others look like it" 
 
   inventory = walk.take_inventory(["jobs"])
   before = bytes_read()
-  expect search(inventory, List.filled_by(60, id => id)) == Search {}
+  expect search_each_way(inventory, List.filled_by(60, id => id)) == Search {}
   expect bytes_read() - before <= 8 * inventory.files.sum(file => file.size)
 }
 
@@ -130,7 +136,7 @@ test "a large file's copy is still found after near misses, wherever those diffe
     Fs.files["jobs/c{number}"] = near_miss
   }
 
-  found = search(walk.take_inventory(["jobs"]), [0])
+  found = search_each_way(walk.take_inventory(["jobs"]), [0])
   expect found.problems.is_empty()
   expect found.offers[0].map(offer => offer.file) == [1]
 }
@@ -148,7 +154,50 @@ test "a copy is found after a longer digest of it was made for another suspect" 
   Fs.files["jobs/d.img"] = blank_but_for(300_003, [5000, 264_000])
   Fs.files["jobs/e.img"] = blank_but_for(300_005, [7000])
 
-  found = search(walk.take_inventory(["jobs"]), [0, 1])
+  found = search_each_way(walk.take_inventory(["jobs"]), [0, 1])
   expect found.problems.is_empty()
   expect found.offers.map((id, offers) => offers.map(offer => (id, offer.file))) == [[(1, 2)]]
+}
+
+type Letter = Int where 0 <= it <= 2
+type Word = List<Letter> where it.size <= 5
+data Entry { word: Word, is_suspect: Bool }
+
+test "the two searches agree, whichever files are suspects" (entries: List<Entry>) {
+  stride = each(1, 150)
+  io.make_folders("jobs")
+  for number, entry in entries {
+    Fs.files["jobs/{number.zero_pad(5)}"] = List.filled(4096, u8('h'))
+      + entry.word.flat_map(letter => List.filled(stride - 1, u8('t')) + [u8(letter)])
+  }
+
+  inventory = walk.take_inventory(["jobs"])
+  suspects = List.filled_by(entries.size, id => id).filter(id => entries[id].is_suspect)
+  expect search_widely(inventory, suspects) == search(inventory, suspects)
+}
+
+test "a wide search doesn't try each pair of the files from one template" {
+  layout = each("own contents", "own label", "one long log")
+  for n in 0..200 {
+    rest = match layout {
+      "own contents" => "{n * 7919}".repeat(200)[..200 + n]
+      "own label" => "{"x".repeat(n)}y{"x".repeat(200)}"
+      else => "x".repeat(n)
+    }
+
+    Fs.files["jobs/{n}"] = concat([List.filled(5000, u8('h')), rest])
+  }
+
+  inventory = walk.take_inventory(["jobs"])
+  before = Disk.read_at.calls.size
+  expect search_widely(inventory, List.filled_by(200, id => id)).problems.is_empty()
+  expect Disk.read_at.calls.size - before <= 30 * 200
+}
+
+test "a wide search doesn't read a file that only its backups look like" {
+  for name in ["a", "b", "c"] { Fs.files["jobs/{name}"] = contents([true]) }
+  inventory = walk.take_inventory(["jobs"])
+  before = bytes_read()
+  expect search_widely(inventory, [0, 1, 2]) == Search {}
+  expect bytes_read() == before
 }

@@ -39,7 +39,8 @@ fn read_before(file: io.File, end: Int, most: Int) -> List<u8> {
   read_part(file, end - size, size)
 }
 
-fn read_part(file: io.File, at: Int, size: Int) -> List<u8> {
+// Fails with `changed` if the file ends first.
+pub fn read_part(file: io.File, at: Int, size: Int) -> List<u8> {
   file.read_exact(at, size) else fail file.error(:changed)
 }
 

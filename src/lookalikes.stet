@@ -1,0 +1,125 @@
+// Works out which files begin with which, when nearly any file may be a suspect. Files from one
+// template all begin alike, and there are too many pairs of them to try. So, as in a quicksort,
+// each is compared with one pivot, and only those that part from it in the same way meet again.
+// This only proposes copies. Each is compared in full before it's offered.
+import io
+import ./catalog { FileId }
+import ./samples { head_size }
+import ./walk { Inventory }
+
+const largest_read = 1 << 18
+
+pub data Member {
+  file: FileId,
+  shared: Int,  // how many of its first bytes are known to be the pivot's
+  next: u8?,    // the byte with which it parts from the pivot, if it does
+}
+
+// Each suspect is a beginning of one pivot, and so of each member that shares as much with that.
+pub data Family {
+  suspects: List<FileId>,  // with the shortest first
+  members: List<Member>,   // with the longest first, and then in the order of the walk
+}
+
+pub data Lookalikes { families: List<Family> = [], problems: Set<io.Error> = Set() }
+
+// Files whose first `shared` bytes are the same, in the order of a Family's members.
+type Group { ids: List<FileId>, shared: Int }
+
+// `lengths` says how much of each file is to be matched. A suspect has to fill a sample's head.
+pub fn find(inventory: Inventory, suspects: Set<FileId>, lengths: [Size]) -> Lookalikes {
+  require suspects.all(id => lengths[id] >= head_size)
+
+  var by_head = Map<u64, List<FileId>>()
+  for id in lengths.sorted_indexes((a, b) => a > b) {
+    sample = inventory.files[id].sample else continue
+    by_head.get_or_insert(sample.head_hash, []).push(id)
+  }
+
+  var found = Lookalikes {}
+  var groups = by_head.values().map(ids => Group { ids, shared: head_size })
+  while groups.pop() is some(group) {
+    // Nothing is read unless a suspect may have a longer copy. A file and its backups have none.
+    sought = group.ids.filter(id => suspects.has(id) and lengths[id] < lengths[group.ids[0]])
+    shortest = lengths[sought.last() else continue]
+    ids = group.ids.filter(id => lengths[id] >= shortest)
+
+    pivot = ids[ids.size / 2]
+    span = Span { from: group.shared, to: lengths[sought[0]] }
+    members = found.compare_each(inventory, ids, pivot, span, lengths) catch e {
+      found.problems.add(e)
+      groups.push(Group { ids: ids.filter(id => id != pivot), shared: group.shared })
+      continue
+    }
+
+    beginnings = members
+      .filter(member => suspects.has(member.file) and member.shared == lengths[member.file])
+      .map(member => member.file)
+    for (shared, _), alike in members
+        .filter(member => member.next is not none)
+        .group_by(member => (member.shared, member.next)) {
+      groups.push(Group { ids: alike.map(member => member.file), shared: shared + 1 })
+    }
+
+    found.families.push(Family { suspects: beginnings.reversed(), members })
+  }
+
+  found
+}
+
+type Span { from: Int, to: Int }
+
+// Leaves out a file that can't be read or has changed, and fails if that's the pivot.
+fn Lookalikes.compare_each(
+  edit self,
+  inventory: Inventory,
+  ids: [FileId],
+  pivot: FileId,
+  span: Span,
+  lengths: [Size],
+) -> List<Member> {
+  theirs = inventory.open(inventory.files[pivot])
+  their_end = min(lengths[pivot], span.to)
+
+  var members = List<Member>()
+  for id in ids {
+    if id == pivot {
+      members.push(Member { file: id, shared: their_end, next: none })
+      continue
+    }
+
+    {
+      ours = inventory.open(inventory.files[id])
+      our_end = min(lengths[id], span.to)
+      shared = first_difference(ours, theirs, Span { ..span, to: min(our_end, their_end) })
+      next = if shared < our_end { samples.read_part(ours, shared, 1).first() } else { none }
+      walk.check_unchanged(ours, inventory.files[id])
+      members.push(Member { file: id, shared, next })
+    } catch e {
+      if e.path == theirs.name { fail e }
+      @problems.add(e)
+    }
+  }
+
+  walk.check_unchanged(theirs, inventory.files[pivot])
+  members
+}
+
+// Returns the span's end if there's none. Most files differ at once, so the reads start small.
+fn first_difference(a: io.File, b: io.File, span: Span) -> Int {
+  var at = span.from, count = 256
+  while at < span.to {
+    size = min(count, span.to - at)
+    (ours, theirs) = (samples.read_part(a, at, size), samples.read_part(b, at, size))
+    if ours != theirs {
+      for offset, byte in ours {
+        if byte != theirs[offset] { return at + offset }
+      }
+    }
+
+    at += size
+    count = min(4 * count, largest_read)
+  }
+
+  span.to
+}
