@@ -1,4 +1,5 @@
 // What --deep adds to a survey: it judges files by their contents, whatever their sizes suggest.
+import ./copies
 import ./findings
 import ./kinds { smallest_block }
 import ./neighbors { Neighbors }
@@ -17,15 +18,27 @@ pub fn extend(inventory: Inventory, by_size: Survey) -> Survey {
     .filled_by(files.size, id => id)
     .filter(id => files[id].size >= smallest_block and not listed.has(id))
 
+  // A whole file may begin a longer one, so the usual ending clears it here too.
   var healthy = Neighbors.new(files, all_suspects)
   healthy.study(files, all_suspects, around: unlisted)
-  judged = unlisted
-    .filter(id => varieties[files[id].kind] is not :one_size)
-    .filter_map(id => findings.judge_contents(id, healthy.check(files[id])))
+  in_doubt = unlisted.filter(id => {
+    healthy.check(files[id]) is not :has_ending and varieties[files[id].kind] is not :one_size
+  })
+
+  // The survey by size has already looked for its own suspects' longer copies.
+  searched = Set.of(all_suspects.map(suspect => suspect.file))
+  longer = copies.search_widely(inventory, in_doubt.filter(id => not searched.has(id)))
+  judged = in_doubt.filter_map(id => {
+    findings.judge_contents(id, healthy.check(files[id]), longer.offers.get(id) else [])
+  })
 
   var extended = copy by_size
+  extended.problems.add_all(longer.problems)
   extended.add_findings(inventory, judged)
   extended.being_written.sort()
   extended.changed.sort()
+  extended.doubtful_copies.add_all(extended.mentioned())
+  extended.doubtful_if_added =
+    survey.find_doubtful_copies(files, all_suspects, by_size.findings + judged, healthy)
   extended
 }

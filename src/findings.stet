@@ -53,8 +53,17 @@ pub fn judge(suspect: Suspect, ending: Outcome, copies: [Offer]) -> Finding? {
   Finding { file: suspect.file, cause, verdict, ending, copies: copy copies }
 }
 
+// Whole files sometimes show one sign, so it takes both to make a file likely.
+table verdict_for_contents(ending: Outcome, has_copy: Bool) -> Verdict? {
+  :has_ending      | _     => none
+  :lacks_ending(_) | true  => :likely
+  :lacks_ending(_) | false => :suspect
+  _                | true  => :suspect
+  _                | false => none
+}
+
 // Judges a file that isn't listed for its size. Returns none if it isn't to be listed at all.
-pub fn judge_contents(file: FileId, ending: Outcome) -> Finding? {
-  if ending is not :lacks_ending(_) { return none }
-  Finding { file, cause: :unknown, verdict: :suspect, ending, copies: [] }
+pub fn judge_contents(file: FileId, ending: Outcome, copies: [Offer]) -> Finding? {
+  verdict = try verdict_for_contents(ending, not copies.is_empty())
+  Finding { file, cause: :unknown, verdict, ending, copies: copy copies }
 }

@@ -684,3 +684,74 @@ test "--deep doesn't hold an ending against a kind that's always one size" with 
     expect run_command("--deep job").exit_code == 0
   })
 }
+
+fn write_small_pdfs(count: Int = 3) {
+  for n in 0..count {
+    write_file("job/{n}.pdf", whole_pdf(u64(100 + n), 150 + 21 * n))
+  }
+}
+
+fn drawing(seed: u64, size: Int) -> List<u8> { concat(["AC1032", letters(seed, size - 6)]) }
+
+test "with --deep, one sign of a cut makes a suspect, and both make it likely" with scenarios {
+  with_tool(() => {
+    write_small_pdfs(4)
+    write_file("job/terms.pdf", whole_pdf(1, 4200))
+    write_file("job/terms-signed.pdf", whole_pdf(1, 4200) + whole_pdf(2, 107))
+    write_file("job/plan.pdf", cut_pdf(3, 5003))
+    write_file("job/mailed.pdf", cut_pdf(4, 4097))
+    write_file("job/newel.dwg", drawing(5, 4400))
+    write_file("backup/plan.pdf", whole_pdf(3, 6001))
+    write_file("backup/newel.dwg", drawing(5, 4700))
+    expect run_command("--deep job backup") == CommandResult {
+      exit_code: 1,
+      stdout: """
+        Cause unknown: no pattern in the size
+          likely   job/plan.pdf  (5,003 bytes)
+                   lacks the usual ending, learned from 8 neighbors
+                   longer copy: backup/plan.pdf  (6,001 bytes)
+          suspect  job/mailed.pdf  (4,097 bytes)
+                   lacks the usual ending, learned from 8 neighbors
+          suspect  job/newel.dwg  (4,400 bytes)
+                   longer copy: backup/newel.dwg  (4,700 bytes)
+
+        Surveyed 11 files of 2 kinds.
+        Likely truncated: 1. Suspect: 2.
+
+        """,
+    }
+  })
+}
+
+test "--deep finds no longer copy for a small file, or for a kind with one size" with scenarios {
+  with_tool(() => {
+    write_small_pdfs()
+    write_file("job/note.pdf", cut_pdf(1, 4095))
+    write_file("backup/note.pdf", whole_pdf(1, 4600))
+    write_file("job/saw.cal", letters(2, 4500))
+    write_file("job/router.cal", letters(3, 4500))
+    write_file("backup/saw.log", letters(2, 4550))
+    expect run_command("--deep job backup")
+      == CommandResult { stdout: "Surveyed 8 files of 3 kinds.\nNone looks truncated.\n" }
+  })
+}
+
+test "an old line only gains a warning if --deep lists its copy" with scenarios {
+  with_tool(() => {
+    write_small_pdfs(6)
+    write_file("job/plan.part", cut_pdf(1, 4096))
+    write_file("job/plan.pdf", cut_pdf(1, 5003))
+    write_file("job/plan.bak", cut_pdf(1, 6001))
+    expect run_command("--deep job").stdout.lines()[..9] == [
+      "Interrupted transfer: cut at a multiple of 4 KiB",
+      "  likely   job/plan.part  (4,096 bytes)",
+      "           longer copy: job/plan.bak  (6,001 bytes)",
+      "           longer copy: job/plan.pdf  (5,003 bytes, but may be cut too)",
+      "",
+      "Cause unknown: no pattern in the size",
+      "  likely   job/plan.pdf  (5,003 bytes)",
+      "           lacks the usual ending, learned from 7 neighbors",
+      "           longer copy: job/plan.bak  (6,001 bytes, but may be cut too)",
+    ]
+  })
+}

@@ -50,7 +50,7 @@ fn entry(finding: Finding, inventory: Inventory, survey: Survey) -> Text {
 
   for offer in finding.copies {
     longer = offer.verified
-    warning = if survey.doubtful_copies.has(offer.file) { ", but may be cut too" } else { "" }
+    warning = if survey.doubts(finding, offer) { ", but may be cut too" } else { "" }
     text.add("{indent}longer copy: {shown(longer.name)}  ({bytes(longer.size)}{warning})\n")
   }
 

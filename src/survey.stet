@@ -2,7 +2,7 @@
 import file_details
 import io
 import ./catalog { File, FileId }
-import ./copies
+import ./copies { Offer }
 import ./endings { Outcome }
 import ./findings { Finding }
 import ./full_disks
@@ -13,11 +13,12 @@ import ./walk { Inventory }
 
 pub data Survey {
   findings: List<Finding> = [],
-  being_written: List<FileId> = [],  // these would have been listed too
-  changed: List<FileId> = [],        // and so would these, as the walk found them
-  cleared: Int,                      // how many would have been listed but for their endings
-  doubtful_copies: Set<FileId>,      // longer copies that may have been cut too
-  problems: Set<io.Error>,           // all that couldn't be read, during the walk or since
+  being_written: List<FileId> = [],        // these would have been listed too
+  changed: List<FileId> = [],              // and so would these, as the walk found them
+  cleared: Int,                            // how many would have been listed but for their endings
+  doubtful_copies: Set<FileId>,            // longer copies that may have been cut too
+  doubtful_if_added: Set<FileId> = Set(),  // those that are only doubted in a line that --deep adds
+  problems: Set<io.Error>,                 // all that couldn't be read, during the walk or since
 }
 
 pub fn Survey.unjudged_count(self) -> Int { @being_written.size + @changed.size }
@@ -25,6 +26,12 @@ pub fn Survey.unjudged_count(self) -> Int { @being_written.size + @changed.size 
 // The files that are listed, or would have been if they could be judged.
 pub fn Survey.mentioned(self) -> Set<FileId> {
   Set.of(@findings.map(finding => finding.file) + @being_written + @changed)
+}
+
+// Whether this offer comes with a warning.
+pub fn Survey.doubts(self, finding: Finding, offer: Offer) -> Bool {
+  is_added = finding.cause is :unknown
+  @doubtful_copies.has(offer.file) or (is_added and @doubtful_if_added.has(offer.file))
 }
 
 // What a file's healthy neighbors say of its ending.
@@ -268,7 +275,7 @@ pub fn Survey.add_findings(edit self, inventory: Inventory, judged: [Finding]) {
   }
 }
 
-fn find_doubtful_copies(
+pub fn find_doubtful_copies(
   files: [File],
   all_suspects: [Suspect],
   judged: [Finding],
