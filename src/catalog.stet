@@ -17,7 +17,11 @@ pub data File {
   // When it was last changed in any way. Unlike `modified`, no program can put this back.
   changed: system.FileTime = system.FileTime.from_seconds(0),
   sample: Sample? = none,  // none if the file is empty or couldn't be read
-} where size > 0 or sample is none
+  blank_tail: Size = 0,  // how many zeros it ends with, if they're a blank tail. Only --deep looks.
+} where (size > 0 or sample is none) and blank_tail <= size
+
+// How many bytes come before any blank tail.
+pub fn File.data_size(self) -> Size { @size - @blank_tail }
 
 pub fn File.name(self) -> Str { @path.cut_last('/').1 else @path }
 

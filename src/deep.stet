@@ -1,4 +1,5 @@
 // What --deep adds to a survey: it judges files by their contents, whatever their sizes suggest.
+import ./catalog { File }
 import ./copies
 import ./findings
 import ./kinds { smallest_block }
@@ -22,23 +23,31 @@ pub fn extend(inventory: Inventory, by_size: Survey) -> Survey {
   var healthy = Neighbors.new(files, all_suspects)
   healthy.study(files, all_suspects, around: unlisted)
   in_doubt = unlisted.filter(id => {
-    healthy.check(files[id]) is not :has_ending and varieties[files[id].kind] is not :one_size
+    // A tail isn't a size, so it counts even in a kind that's always one size.
+    healthy.check(files[id]) is not :has_ending
+      and (files[id].blank_tail > 0 or varieties[files[id].kind] is not :one_size)
   })
 
   // The survey by size has already looked for its own suspects' longer copies.
   searched = Set.of(all_suspects.map(suspect => suspect.file))
-  longer = copies.search_widely(inventory, in_doubt.filter(id => not searched.has(id)))
+  sought = in_doubt.filter(id => has_enough_to_match(files[id]) and not searched.has(id))
+  longer = copies.search_widely(inventory, sought)
   judged = in_doubt.filter_map(id => {
-    findings.judge_contents(id, healthy.check(files[id]), longer.offers.get(id) else [])
+    offers = longer.offers.get(id) else []
+    findings.judge_contents(id, healthy.check(files[id]), files[id].blank_tail, offers)
   })
 
-  var extended = copy by_size
+  kept = by_size.findings.map(finding => finding.with_tail(files[finding.file].blank_tail))
+  var extended = Survey { ..by_size, findings: kept }
   extended.problems.add_all(longer.problems)
   extended.add_findings(inventory, judged)
   extended.being_written.sort()
   extended.changed.sort()
   extended.doubtful_copies.add_all(extended.mentioned())
   extended.doubtful_if_added =
-    survey.find_doubtful_copies(files, all_suspects, by_size.findings + judged, healthy)
+    survey.find_doubtful_copies(files, all_suspects, kept + judged, healthy)
   extended
 }
+
+// Unrelated files may share a short header and then blank space.
+fn has_enough_to_match(file: File) -> Bool { file.data_size() >= smallest_block }

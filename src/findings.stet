@@ -14,6 +14,7 @@ pub type Finding {
   pub readonly verdict: Verdict,
   pub readonly ending: Outcome,
   pub readonly copies: List<Offer>,
+  pub readonly blank_tail: Size = 0,  // 0 if it has none that counts
 }
   // Size alone makes a file only a suspect.
   claim if @verdict is :likely {
@@ -53,17 +54,27 @@ pub fn judge(suspect: Suspect, ending: Outcome, copies: [Offer]) -> Finding? {
   Finding { file: suspect.file, cause, verdict, ending, copies: copy copies }
 }
 
-// Whole files sometimes show one sign, so it takes both to make a file likely.
-table verdict_for_contents(ending: Outcome, has_copy: Bool) -> Verdict? {
-  :has_ending      | _     => none
-  :lacks_ending(_) | true  => :likely
-  :lacks_ending(_) | false => :suspect
-  _                | true  => :suspect
-  _                | false => none
+// Whole files sometimes show one sign, so it takes two to make a file likely.
+table verdict_for_contents(ending: Outcome, has_copy: Bool, is_blank: Bool) -> Verdict? {
+  :has_ending      | _     | _     => none
+  :lacks_ending(_) | false | false => :suspect
+  :lacks_ending(_) | _     | _     => :likely
+  _                | true  | true  => :likely
+  _                | false | false => none
+  _                | _     | _     => :suspect
 }
 
 // Judges a file that isn't listed for its size. Returns none if it isn't to be listed at all.
-pub fn judge_contents(file: FileId, ending: Outcome, copies: [Offer]) -> Finding? {
-  verdict = try verdict_for_contents(ending, not copies.is_empty())
-  Finding { file, cause: :unknown, verdict, ending, copies: copy copies }
+pub fn judge_contents(
+  file: FileId,
+  ending: Outcome,
+  blank_tail: Size,
+  copies: [Offer],
+) -> Finding? {
+  verdict = try verdict_for_contents(ending, not copies.is_empty(), blank_tail > 0)
+  cause: Cause = if blank_tail > 0 { :blank_end } else { :unknown }
+  Finding { file, cause, verdict, ending, copies: copy copies, blank_tail }
 }
+
+// Adds a blank tail to a file that's listed for its size.
+pub fn Finding.with_tail(self, blank_tail: Size) -> Finding { Finding { ..self, blank_tail } }

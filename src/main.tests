@@ -755,3 +755,67 @@ test "an old line only gains a warning if --deep lists its copy" with scenarios 
     ]
   })
 }
+
+fn blanked(start: [u8], size: Int) -> List<u8> {
+  concat([start, List.filled(size - start.size, u8(0))])
+}
+
+test "a blank tail makes a suspect, and another sign makes it likely" with scenarios {
+  with_tool(() => {
+    write_small_pdfs(6)
+    write_file("job/plan.pdf", blanked(cut_pdf(1, 4500), 9000))
+    write_file("job/ash.dwg", blanked(drawing(2, 4096), 8400))
+    write_file("backup/ash.bak", blanked(drawing(2, 4096), 8400) + drawing(3, 101))
+
+    // This has too little to match, and the next is one zero short of a blank tail.
+    write_file("job/elm.e57", blanked(drawing(4, 4095), 8500))
+    write_file("backup/elm.bak", blanked(drawing(4, 4095), 8500) + drawing(3, 101))
+    write_file("job/oak.dwg", blanked(drawing(5, 4205), 8300))
+
+    expect run_command("job backup").exit_code == 0
+    expect run_command("--deep job backup") == CommandResult {
+      exit_code: 1,
+      stdout: """
+        Interrupted transfer: the end is blank
+          likely   job/ash.dwg  (8,400 bytes)
+                   ends in 4,304 zero bytes
+                   longer copy: backup/ash.bak  (8,501 bytes)
+          likely   job/plan.pdf  (9,000 bytes)
+                   ends in 4,500 zero bytes
+                   lacks the usual ending, learned from 7 neighbors
+          suspect  job/elm.e57  (8,500 bytes)
+                   ends in 4,405 zero bytes
+
+        Surveyed 12 files of 4 kinds.
+        Likely truncated: 2. Suspect: 1.
+
+        """,
+    }
+  })
+}
+
+test "a blank tail counts in a kind that's always one size" with scenarios {
+  with_tool(() => {
+    write_file("job/saw.cal", letters(1, 8192))
+    write_file("job/router.cal", blanked([], 8192))
+    expect run_command("--deep job").stdout.lines()[..4] == [
+      "Interrupted transfer: the end is blank",
+      "  suspect  job/router.cal  (8,192 bytes)",
+      "           ends in 8,192 zero bytes",
+      "",
+    ]
+  })
+}
+
+test "a file that's listed for its size keeps its cause and verdict, and gains a line for its tail"
+    with scenarios {
+  with_tool(() => {
+    write_file("job/site.e57", blanked(letters(1, 5000), 1_000_000))
+    expect run_command("--deep job").stdout.lines()[..4] == [
+      "Upload limit: cut at 1 MB",
+      "  suspect  job/site.e57  (1,000,000 bytes)",
+      "           ends in 995,000 zero bytes",
+      "",
+    ]
+  })
+}

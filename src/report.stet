@@ -36,7 +36,8 @@ fn position(cause: Cause) -> (Int, Int) {
     :interrupted(block) => (1, block)
     :never_started => (2, 0)
     :disk_full(period) => (3, period.from.seconds)
-    :unknown => (4, 0)
+    :blank_end => (4, 0)
+    :unknown => (5, 0)
   }
 }
 
@@ -44,6 +45,10 @@ fn entry(finding: Finding, inventory: Inventory, survey: Survey) -> Text {
   file = inventory.files[finding.file]
   name = shown(inventory.name_of(file))
   var text = "  {finding.verdict.name.pad_end(7)}  {name}  ({bytes(file.size)})\n"
+  if finding.blank_tail > 0 {
+    text.add("{indent}ends in {counted(finding.blank_tail, "zero byte")}\n")
+  }
+
   if finding.ending is :lacks_ending(neighbors) | :is_empty(neighbors) {
     text.add("{indent}lacks the usual ending, learned from {counted(neighbors, "neighbor")}\n")
   }
@@ -114,6 +119,7 @@ fn heading(cause: Cause, local: Zone) -> Text {
       to = local.format(time_pattern, period.to.moment())
       "Full disk: every new file came out empty from {from} to {to}"
     }
+    :blank_end => "Interrupted transfer: the end is blank"
     :unknown => "Cause unknown: no pattern in the size"
   }
 }

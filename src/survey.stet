@@ -30,7 +30,7 @@ pub fn Survey.mentioned(self) -> Set<FileId> {
 
 // Whether this offer comes with a warning.
 pub fn Survey.doubts(self, finding: Finding, offer: Offer) -> Bool {
-  is_added = finding.cause is :unknown
+  is_added = finding.cause is :blank_end | :unknown
   @doubtful_copies.has(offer.file) or (is_added and @doubtful_if_added.has(offer.file))
 }
 

@@ -9,7 +9,8 @@ pub type Cause =
   | interrupted(block: Size)
   | never_started  // interrupted before its first block
   | disk_full(Period)
-  | unknown  // Only its contents speak against it.
+  | blank_end  // interrupted after it was given its full length
+  | unknown
 
 // Whether this cause could have left a file with this size. Nothing under 4 KiB is blamed on any
 // cause, unless it's empty.
@@ -19,7 +20,7 @@ pub spec fn Cause.explains(self, size: Size) -> Bool {
     :interrupted(block) => size >= block >= 4096 and size % block == 0
     :never_started => size == 0
     :disk_full(_) => size % 4096 == 0
-    :unknown => size >= 4096
+    :blank_end | :unknown => size >= 4096
   }
 }
 

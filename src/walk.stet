@@ -3,6 +3,7 @@ import file_details
 import file_trees
 import io
 import system
+import ./blanks
 import ./catalog { File }
 import ./samples { Sample }
 
@@ -63,6 +64,7 @@ spec fn has_read_everything() -> Bool {
     and file_trees.open_entry never failed
     and io.File.read_exact never failed
     and samples.read_sample never failed
+    and blanks.measure_tail never failed
     and Walk.visit never failed
 }
 
@@ -151,11 +153,14 @@ fn Walk.visit(
     size = Size.of(details.size) else fail tree.top.error(path, :too_large)
 
     // The size of a file that can't be read still counts.
-    var sample: Sample? = none
+    var sample: Sample? = none, blank_tail: Size = 0
     if size > 0 {
       {
         file = file_trees.open_entry(entry) else return :skip  // It has just been removed.
         sample = samples.read_sample(file, size)
+        if @inventory.is_deep and sample?.tail.last() == 0 {
+          blank_tail = blanks.measure_tail(file, size)
+        }
       } catch e {
         @inventory.problems.add(tree.top.error(path, e.reason))
       }
@@ -171,6 +176,7 @@ fn Walk.visit(
       modified: details.modified,
       changed: details.changed,
       sample,
+      blank_tail,
     })
   }
 

@@ -1,0 +1,27 @@
+// Finds the zeros that a file ends with if it was given its full length, and its data never came.
+import io
+import ./samples
+
+pub const shortest_tail = 4096
+const largest_read = 1 << 18
+
+// Returns the length of the file's blank tail, or 0 if it has none.
+pub fn measure_tail(file: io.File, size: Size) -> Size {
+  zeros = size - end_of_data(file, size)
+  if zeros >= shortest_tail { zeros } else { 0 }
+}
+
+// Returns the offset after the last byte before `limit` that isn't zero, or 0 if there's none.
+pub fn end_of_data(file: io.File, limit: Size) -> Size {
+  var end = limit
+  while end > 0 {
+    // Most runs of zeros are short, so the reads start small.
+    count = min(end, (limit - end).clamp(shortest_tail, largest_read))
+    start = end - count
+    bytes = samples.read_part(file, start, count)
+    if bytes.find_last_where(byte => byte != 0) is some(offset) { return start + offset + 1 }
+    end = start
+  }
+
+  0
+}
