@@ -2,8 +2,16 @@
 import io
 import ./samples
 
-pub const shortest_tail = 4096
+const shortest_tail = 4096
 const largest_read = 1 << 18
+
+// How many bytes a file needs before its tail to have a copy. Unrelated files may share a header.
+pub const least_to_match = 4096
+
+// How many bytes come before the whole run of zeros at the end.
+pub spec fn size_without_zeros(contents: [u8]) -> Int {
+  if contents.find_last_where(byte => byte != 0) is some(last) { last + 1 } else { 0 }
+}
 
 // Returns the length of the file's blank tail, or 0 if it has none.
 pub fn measure_tail(file: io.File, size: Size) -> Size {

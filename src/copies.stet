@@ -4,7 +4,7 @@ import io
 import ./catalog { File, FileId }
 import ./digests { Digest, Digester }
 import ./lookalikes { Family }
-import ./prefix { LongerCopy }
+import ./prefix { VerifiedCopy }
 import ./samples
 import ./walk { Inventory, check_unchanged }
 
@@ -12,7 +12,7 @@ import ./walk { Inventory, check_unchanged }
 // days.
 const most_offers = 3
 
-pub data Offer { file: FileId, verified: LongerCopy }
+pub data Offer { file: FileId, verified: VerifiedCopy }
 
 pub data Search {
   offers: Map<FileId, List<Offer>> = Map(),  // by suspect, with the longest first
@@ -218,7 +218,7 @@ fn compare_unchanged(
   id: FileId,
   candidate: FileId,
   other: io.File,
-) -> LongerCopy? {
+) -> VerifiedCopy? {
   proved require 0 <= id < inventory.files.size and inventory.files[id].size > 0
   proved require 0 <= candidate < inventory.files.size
     and other.name == inventory.name_of(inventory.files[candidate])
@@ -241,7 +241,7 @@ fn compare_unchanged(
   }
 
   suspect = inventory.open(inventory.files[id])
-  compared = prefix.compare(suspect, other)
+  compared = prefix.compare(suspect, other, :longer)
   check_unchanged(suspect, inventory.files[id])
   check_unchanged(other, inventory.files[candidate])
   compared

@@ -1,4 +1,5 @@
 // What --deep adds to a survey: it judges files by their contents, whatever their sizes suggest.
+import ./blanks
 import ./catalog { File }
 import ./copies
 import ./findings
@@ -49,5 +50,4 @@ pub fn extend(inventory: Inventory, by_size: Survey) -> Survey {
   extended
 }
 
-// Unrelated files may share a short header and then blank space.
-fn has_enough_to_match(file: File) -> Bool { file.data_size() >= smallest_block }
+fn has_enough_to_match(file: File) -> Bool { file.data_size() >= blanks.least_to_match }

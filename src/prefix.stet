@@ -1,37 +1,61 @@
-// The only place where a LongerCopy is made, so one can't be offered without a full comparison.
+// The only place where a VerifiedCopy is made, so one can't be offered without a full comparison.
 import io
+import ./blanks
 
 const chunk_size = 1 << 18
 
-pub type LongerCopy {
+// What a copy has that its suspect lacks.
+pub type Gain =
+  | longer  // more bytes after its end
+  | fuller  // data where it has a blank tail
+
+pub type VerifiedCopy {
   pub readonly name: Text,
   pub readonly size: Size,
   pub readonly suspect: Text,  // the name of the file that it was compared with
+  pub readonly gain: Gain,
 }
 
-// Whether the copy has the size that it says, and goes on past all of its suspect's bytes, for any
-// contents that agree with what has been read from the two files.
-pub spec fn LongerCopy.is_true_to_disk(self) -> Bool {
+spec fn is_copy(gain: Gain, short: [u8], long: [u8]) -> Bool {
+  match gain {
+    :longer => long.size > short.size and long[..short.size] == short
+    :fuller => {
+      tail_start = blanks.size_without_zeros(short)
+      tail_start >= 4096
+        and short.size - tail_start >= 4096
+        and long.size >= short.size
+        and long[..tail_start] == short[..tail_start]
+        and any at in tail_start..short.size { long[at] != 0 }
+    }
+  }
+}
+
+// Whether the copy has the size that it says, and is such a copy as it says, for any contents that
+// agree with what has been read from the two files.
+pub spec fn VerifiedCopy.is_true_to_disk(self) -> Bool {
   every short: List<u8>, long: List<u8> {
     if io.holds(@suspect, short) and io.holds(@name, long) {
-      long.size == @size and long.size > short.size and long[..short.size] == short
+      long.size == @size and is_copy(@gain, short, long)
     }
   }
 }
 
 // Fails with `changed` if either file shrinks meanwhile.
-pub fn compare(suspect: io.File, other: io.File) -> LongerCopy? {
+pub fn compare(suspect: io.File, other: io.File, gain: Gain) -> VerifiedCopy? {
   claim never uses files except [files.read]
 
-  // The other file is offered exactly when it's longer, and begins with all of the suspect's bytes.
+  // The other file is offered exactly when it's such a copy.
   claim every short: List<u8>, long: List<u8> {
     if succeeds and io.holds(suspect.name, short) and io.holds(other.name, long) {
-      (result is not none) == (long.size > short.size and long[..short.size] == short)
+      (result is not none) == is_copy(gain, short, long)
     }
   }
 
   claim if succeeds and result is some(offered) {
-    offered.name == other.name and offered.suspect == suspect.name and offered.is_true_to_disk()
+    offered.name == other.name
+      and offered.suspect == suspect.name
+      and offered.gain == gain
+      and offered.is_true_to_disk()
   }
 
   // It hides no failure.
@@ -39,22 +63,51 @@ pub fn compare(suspect: io.File, other: io.File) -> LongerCopy? {
   claim every io.File.read_exact failed e { fails e }
 
   (size, other_size) = (suspect.size(), other.size())
-  if other_size <= size { return none }
+  is_match = match gain {
+    :longer => other_size > size and begin_alike(suspect, other, size)
+    :fuller => other_size >= size and fills_blank_tail(suspect, other, size)
+  }
+
+  if not is_match { return none }
+  VerifiedCopy { name: other.name, size: other_size, suspect: suspect.name, gain }
+}
+
+// This measures the tail again, so that an offer rests on nothing but this comparison.
+fn fills_blank_tail(suspect: io.File, other: io.File, size: Size) -> Bool {
+  tail_start = size - blanks.measure_tail(suspect, size)
+  blanks.least_to_match <= tail_start < size
+    and begin_alike(suspect, other, tail_start)
+    and blanks.end_of_data(other, size) > tail_start
+}
+
+fn begin_alike(suspect: io.File, other: io.File, size: Size) -> Bool {
+  claim every short: List<u8>, long: List<u8> {
+    if succeeds
+        and io.holds(suspect.name, short)
+        and io.holds(other.name, long)
+        and size <= min(short.size, long.size) {
+      result == (long[..size] == short[..size])
+    }
+  }
+
+  claim every io.File.read_exact failed e { fails e }
 
   var at = 0
   while at < size {
     invariant every short: List<u8>, long: List<u8> {
-      if io.holds(suspect.name, short) and io.holds(other.name, long) {
-        short.size == size and long.size == other_size and long[..at] == short[..at]
+      if io.holds(suspect.name, short)
+          and io.holds(other.name, long)
+          and size <= min(short.size, long.size) {
+        long[..at] == short[..at]
       }
     }
 
     count = min(chunk_size, size - at)
     ours = suspect.read_exact(at, count) else fail suspect.error(:changed)
     theirs = other.read_exact(at, count) else fail other.error(:changed)
-    if ours != theirs { return none }
+    if ours != theirs { return false }
     at += count
   }
 
-  LongerCopy { name: other.name, size: other_size, suspect: suspect.name }
+  true
 }
