@@ -1,10 +1,10 @@
-// Searches all of the surveyed files, whatever their names, for longer copies of the suspects.
+// Searches all of the surveyed files, whatever their names, for copies of the suspects.
 import file_details
 import io
 import ./catalog { File, FileId }
 import ./digests { Digest, Digester }
-import ./lookalikes { Family }
-import ./prefix { VerifiedCopy }
+import ./lookalikes
+import ./prefix { Gain, VerifiedCopy }
 import ./samples
 import ./walk { Inventory, check_unchanged }
 
@@ -15,12 +15,14 @@ const most_offers = 3
 pub data Offer { file: FileId, verified: VerifiedCopy }
 
 pub data Search {
-  offers: Map<FileId, List<Offer>> = Map(),  // by suspect, with the longest first
+  offers: Map<FileId, List<Offer>> = Map(),  // by suspect, with the best first
   problems: Set<io.Error> = Set(),
 }
 
+pub fn Search.offers_for(self, suspect: FileId) -> List<Offer> { @offers.get(suspect) else [] }
+
 // Whether the offer's own file was compared with this suspect, under the names that the report
-// gives them, and begins with all of its bytes. An empty file has no copies.
+// gives them, and is such a copy of it as it says. An empty file has no copies.
 pub spec fn Offer.is_copy_of(self, inventory: Inventory, suspect: FileId) -> Bool {
   files = inventory.files
   0 <= suspect < files.size
@@ -167,7 +169,7 @@ fn Search.try_pair(
   suspect = inventory.files[id]
   {
     if known.get(id) is some(digest) and not digester.matches(other, digest) { return }
-    if compare_unchanged(inventory, id, candidate, other) is some(verified) {
+    if compare_unchanged(inventory, id, candidate, other, :longer) is some(verified) {
       @offers.get_or_insert(id, []).push(Offer { file: candidate, verified })
     } else {
       known[id] = digests.lengthen(known.get(id), inventory.open(suspect), suspect.size)
@@ -177,39 +179,52 @@ fn Search.try_pair(
   }
 }
 
-// Offers the same copies as `search`, but reads each file instead of trying each pair. That's
-// quicker when most files are suspects.
-pub fn search_widely(inventory: Inventory, suspects: [FileId]) -> Search {
-  lengths = inventory.files.map(file => file.size)
+// Offers the same longer copies as `search`, or else fuller ones. It reads each file instead of
+// trying each pair, which is quicker when most files are suspects.
+pub fn search_widely(inventory: Inventory, suspects: [FileId], gain: Gain) -> Search {
+  // Once blank tails are left out, a fuller copy is a longer one, and is ranked like one.
+  lengths = inventory.files.map(file => if gain is :fuller { file.data_size() } else { file.size })
   alike = lookalikes.find(inventory, Set.of(suspects), lengths)
 
   var found = Search { problems: alike.problems }
-  for family in alike.families { found.try_family(inventory, family, lengths) }
+  for family in alike.families {
+    var members = copy family.members
+    for same_length in family.suspects.chunks_by(id => lengths[id]) {
+      length = lengths[same_length[0]]
+      members.retain(member => member.shared >= length and lengths[member.file] > length)
+      found.try_candidates(inventory, same_length, members.map(member => member.file), gain)
+    }
+  }
+
   found
 }
 
-fn Search.try_family(edit self, inventory: Inventory, family: Family, lengths: [Size]) {
-  var candidates = copy family.members
-  for same_length in family.suspects.chunks_by(id => lengths[id]) {
-    length = lengths[same_length[0]]
-    candidates.retain(member => member.shared >= length and lengths[member.file] > length)
-    for id in same_length {
-      for candidate in candidates {
-        if @offers.get(id) is some(offers) and offers.size >= most_offers { break }
-        @try_offer(inventory, id, candidate.file)
+// The suspects only differ in their blank tails, and each candidate begins as they do. So one that
+// has no data where the longest tail lies is no use to the rest.
+fn Search.try_candidates(
+  edit self,
+  inventory: Inventory,
+  suspects: [FileId],
+  candidates: [FileId],
+  gain: Gain,
+) {
+  files = inventory.files
+  var ruled_out = Set<FileId>()
+  for id in suspects.sorted_by(each => -files[each].size) {
+    for candidate in candidates {
+      if files[candidate].size < files[id].size or ruled_out.has(candidate) { continue }
+      if @offers.get(id) is some(offers) and offers.size >= most_offers { break }
+      {
+        other = inventory.open(files[candidate])
+        if compare_unchanged(inventory, id, candidate, other, gain) is some(verified) {
+          @offers.get_or_insert(id, []).push(Offer { file: candidate, verified })
+        } else {
+          ruled_out.add(candidate)
+        }
+      } catch e {
+        @problems.add(e)
       }
     }
-  }
-}
-
-fn Search.try_offer(edit self, inventory: Inventory, id: FileId, candidate: FileId) {
-  {
-    other = inventory.open(inventory.files[candidate])
-    if compare_unchanged(inventory, id, candidate, other) is some(verified) {
-      @offers.get_or_insert(id, []).push(Offer { file: candidate, verified })
-    }
-  } catch e {
-    @problems.add(e)
   }
 }
 
@@ -218,6 +233,7 @@ fn compare_unchanged(
   id: FileId,
   candidate: FileId,
   other: io.File,
+  gain: Gain,
 ) -> VerifiedCopy? {
   proved require 0 <= id < inventory.files.size and inventory.files[id].size > 0
   proved require 0 <= candidate < inventory.files.size
@@ -241,7 +257,7 @@ fn compare_unchanged(
   }
 
   suspect = inventory.open(inventory.files[id])
-  compared = prefix.compare(suspect, other, :longer)
+  compared = prefix.compare(suspect, other, gain)
   check_unchanged(suspect, inventory.files[id])
   check_unchanged(other, inventory.files[candidate])
   compared

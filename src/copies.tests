@@ -12,7 +12,11 @@ fn contents(letters: [Bool]) -> List<u8> {
 
 // Runs the test once for each of the two searches.
 fn search_each_way(inventory: Inventory, suspects: [FileId]) -> Search {
-  if each(false, true) { search_widely(inventory, suspects) } else { search(inventory, suspects) }
+  if each(false, true) {
+    search_widely(inventory, suspects, :longer)
+  } else {
+    search(inventory, suspects)
+  }
 }
 
 test "the search finds what comparing every pair would" (words: List<List<Bool>>) {
@@ -173,7 +177,7 @@ test "the two searches agree, whichever files are suspects" (entries: List<Entry
 
   inventory = walk.take_inventory(["jobs"])
   suspects = List.filled_by(entries.size, id => id).filter(id => entries[id].is_suspect)
-  expect search_widely(inventory, suspects) == search(inventory, suspects)
+  expect search_widely(inventory, suspects, :longer) == search(inventory, suspects)
 }
 
 test "a wide search doesn't try each pair of the files from one template" {
@@ -190,7 +194,7 @@ test "a wide search doesn't try each pair of the files from one template" {
 
   inventory = walk.take_inventory(["jobs"])
   before = Disk.read_at.calls.size
-  expect search_widely(inventory, List.filled_by(200, id => id)).problems.is_empty()
+  expect search_widely(inventory, List.filled_by(200, id => id), :longer).problems.is_empty()
   expect Disk.read_at.calls.size - before <= 30 * 200
 }
 
@@ -198,6 +202,18 @@ test "a wide search doesn't read a file that only its backups look like" {
   for name in ["a", "b", "c"] { Fs.files["jobs/{name}"] = contents([true]) }
   inventory = walk.take_inventory(["jobs"])
   before = bytes_read()
-  expect search_widely(inventory, [0, 1, 2]) == Search {}
+  expect search_widely(inventory, [0, 1, 2], :longer) == Search {}
   expect bytes_read() == before
+}
+
+test "a file that's blank under one tail isn't read again for each shorter one" {
+  for n in 0..30 {
+    Fs.files["jobs/fresh{n}"] = blank_but_for(20_000 + n, [5000])
+    Fs.files["jobs/used{n}"] = blank_but_for(30_000, [5000, 29_000 + n])
+  }
+
+  inventory = walk.take_inventory(["jobs"], is_deep: true)
+  before = bytes_read()
+  expect search_widely(inventory, List.filled_by(30, id => id), :fuller) == Search {}
+  expect bytes_read() - before <= 8 * inventory.files.sum(file => file.size)
 }

@@ -32,15 +32,25 @@ pub fn extend(inventory: Inventory, by_size: Survey) -> Survey {
   // The survey by size has already looked for its own suspects' longer copies.
   searched = Set.of(all_suspects.map(suspect => suspect.file))
   sought = in_doubt.filter(id => has_enough_to_match(files[id]) and not searched.has(id))
-  longer = copies.search_widely(inventory, sought)
+  longer = copies.search_widely(inventory, sought, :longer)
+
+  blank = (by_size.findings.map(finding => finding.file) + in_doubt).filter(
+    id => files[id].blank_tail > 0 and has_enough_to_match(files[id])
+  )
+  fuller = copies.search_widely(inventory, blank, :fuller)
+
   judged = in_doubt.filter_map(id => {
-    offers = longer.offers.get(id) else []
+    offers = longer.offers_for(id) + fuller.offers_for(id)
     findings.judge_contents(id, healthy.check(files[id]), files[id].blank_tail, offers)
   })
 
-  kept = by_size.findings.map(finding => finding.with_tail(files[finding.file].blank_tail))
+  kept = by_size.findings.map(finding => {
+    finding.with_tail(files[finding.file].blank_tail, fuller.offers_for(finding.file))
+  })
+
   var extended = Survey { ..by_size, findings: kept }
   extended.problems.add_all(longer.problems)
+  extended.problems.add_all(fuller.problems)
   extended.add_findings(inventory, judged)
   extended.being_written.sort()
   extended.changed.sort()

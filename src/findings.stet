@@ -13,7 +13,7 @@ pub type Finding {
   pub readonly cause: Cause,
   pub readonly verdict: Verdict,
   pub readonly ending: Outcome,
-  pub readonly copies: List<Offer>,
+  pub readonly copies: List<Offer>,   // the longer ones, and then the fuller ones
   pub readonly blank_tail: Size = 0,  // 0 if it has none that counts
 }
   // Size alone makes a file only a suspect.
@@ -77,4 +77,7 @@ pub fn judge_contents(
 }
 
 // Adds a blank tail to a file that's listed for its size.
-pub fn Finding.with_tail(self, blank_tail: Size) -> Finding { Finding { ..self, blank_tail } }
+pub fn Finding.with_tail(self, blank_tail: Size, fuller: [Offer]) -> Finding {
+  verdict: Verdict = if fuller.is_empty() { @verdict } else { :likely }
+  Finding { ..self, verdict, copies: @copies + fuller, blank_tail }
+}

@@ -819,3 +819,141 @@ test "a file that's listed for its size keeps its cause and verdict, and gains a
     ]
   })
 }
+
+test "a fuller copy has any name, and matches every byte before the tail" with scenarios {
+  with_tool(() => {
+    var other = whole_pdf(1, 9001)
+    other[4499] ^= 1
+    write_small_pdfs()
+    write_file("job/plan.pdf", blanked(cut_pdf(1, 4500), 9000))
+    write_file("backup/flight.pdf", whole_pdf(1, 9000))
+    write_file("backup/other.pdf", other)
+    expect run_command("--deep job backup") == CommandResult {
+      exit_code: 1,
+      stdout: """
+        Interrupted transfer: the end is blank
+          likely   job/plan.pdf  (9,000 bytes)
+                   ends in 4,500 zero bytes
+                   lacks the usual ending, learned from 4 neighbors
+                   fuller copy: backup/flight.pdf  (9,000 bytes)
+
+        Surveyed 6 files of 1 kind.
+        Likely truncated: 1. Suspect: 0.
+
+        """,
+    }
+  })
+}
+
+fn write_three_tries_at_a_scan() {
+  for (folder, arrived) in [("job", 4500), ("stick", 6300), ("backup", 10_500)] {
+    write_file("{folder}/site.e57", blanked(concat(["ASTM-E57", letters(1, arrived - 8)]), 10_500))
+  }
+}
+
+test "the fullest copy comes first, and one that's listed itself has a warning" with scenarios {
+  with_tool(() => {
+    write_three_tries_at_a_scan()
+    expect run_command("--deep job stick backup") == CommandResult {
+      exit_code: 1,
+      stdout: """
+        Interrupted transfer: the end is blank
+          likely   job/site.e57  (10,500 bytes)
+                   ends in 6,000 zero bytes
+                   fuller copy: backup/site.e57  (10,500 bytes)
+                   fuller copy: stick/site.e57  (10,500 bytes, but may be cut too)
+          likely   stick/site.e57  (10,500 bytes)
+                   ends in 4,200 zero bytes
+                   fuller copy: backup/site.e57  (10,500 bytes)
+
+        Surveyed 3 files of 1 kind.
+        Likely truncated: 2. Suspect: 0.
+
+        """,
+    }
+  })
+}
+
+test "without --deep, neither a blank tail nor a cut at an odd size is listed" with scenarios {
+  with_tool(() => {
+    write_small_pdfs()
+    write_three_tries_at_a_scan()
+    write_file("job/plan.pdf", cut_pdf(2, 5003))
+    write_file("backup/plan.pdf", whole_pdf(2, 6001))
+    expect run_command("job stick backup")
+      == CommandResult { stdout: "Surveyed 8 files of 2 kinds.\nNone looks truncated.\n" }
+  })
+}
+
+test "a fuller copy takes 4,096 bytes before the tail, and 4,096 in it" with scenarios {
+  with_tool(() => {
+    for n, (name, arrived, size) in [
+      ("ash", 4205, 8300),
+      ("elm", 4096, 8400),
+      ("oak", 4095, 8500),
+    ] {
+      write_file("job/{name}.dwg", blanked(drawing(u64(n), arrived), size))
+      write_file("backup/{name}.dwg", drawing(u64(n), size))
+    }
+
+    write_file("job/x.e57", blanked([], 4200))
+    write_file("job/y.e57", blanked([], 4300))
+    expect run_command("--deep job backup") == CommandResult {
+      exit_code: 1,
+      stdout: """
+        Interrupted transfer: the end is blank
+          likely   job/elm.dwg  (8,400 bytes)
+                   ends in 4,304 zero bytes
+                   fuller copy: backup/elm.dwg  (8,400 bytes)
+          suspect  job/oak.dwg  (8,500 bytes)
+                   ends in 4,405 zero bytes
+          suspect  job/x.e57  (4,200 bytes)
+                   ends in 4,200 zero bytes
+          suspect  job/y.e57  (4,300 bytes)
+                   ends in 4,300 zero bytes
+
+        Surveyed 8 files of 2 kinds.
+        Likely truncated: 1. Suspect: 3.
+
+        """,
+    }
+  })
+}
+
+test "the old sections come first, and their files gain what --deep finds" with scenarios {
+  with_tool(() => {
+    write_small_pdfs()
+    write_file("job/plan.pdf", blanked(cut_pdf(1, 5000), 12_288))
+    write_file("backup/plan.pdf", whole_pdf(1, 12_288))
+    write_file("job/newel.dwg", drawing(2, 4096))
+    write_file("job/newel2.dwg", drawing(2, 4600))
+    write_file("backup/newel.dwg", drawing(2, 5200))
+    write_file("job/site.e57", blanked(letters(3, 4200), 8900))
+    expect run_command("--deep job backup") == CommandResult {
+      exit_code: 1,
+      stdout: """
+        Interrupted transfer: cut at a multiple of 4 KiB
+          likely   job/newel.dwg  (4,096 bytes)
+                   longer copy: backup/newel.dwg  (5,200 bytes)
+                   longer copy: job/newel2.dwg  (4,600 bytes, but may be cut too)
+          likely   job/plan.pdf  (12,288 bytes)
+                   ends in 7,288 zero bytes
+                   lacks the usual ending, learned from 3 neighbors
+                   fuller copy: backup/plan.pdf  (12,288 bytes)
+
+        Interrupted transfer: the end is blank
+          suspect  job/site.e57  (8,900 bytes)
+                   ends in 4,700 zero bytes
+
+        Cause unknown: no pattern in the size
+          suspect  job/newel2.dwg  (4,600 bytes)
+                   longer copy: backup/newel.dwg  (5,200 bytes)
+
+        Surveyed 9 files of 3 kinds.
+        Likely truncated: 2. Suspect: 2.
+        Cleared: 1 with a suspicious size but the usual ending.
+
+        """,
+    }
+  })
+}

@@ -54,9 +54,11 @@ fn entry(finding: Finding, inventory: Inventory, survey: Survey) -> Text {
   }
 
   for offer in finding.copies {
-    longer = offer.verified
+    found = offer.verified
     warning = if survey.doubts(finding, offer) { ", but may be cut too" } else { "" }
-    text.add("{indent}longer copy: {shown(longer.name)}  ({bytes(longer.size)}{warning})\n")
+    text.add(
+      "{indent}{found.gain.name} copy: {shown(found.name)}  ({bytes(found.size)}{warning})\n"
+    )
   }
 
   text

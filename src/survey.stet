@@ -16,7 +16,7 @@ pub data Survey {
   being_written: List<FileId> = [],        // these would have been listed too
   changed: List<FileId> = [],              // and so would these, as the walk found them
   cleared: Int,                            // how many would have been listed but for their endings
-  doubtful_copies: Set<FileId>,            // longer copies that may have been cut too
+  doubtful_copies: Set<FileId>,            // copies that may have been cut too
   doubtful_if_added: Set<FileId> = Set(),  // those that are only doubted in a line that --deep adds
   problems: Set<io.Error>,                 // all that couldn't be read, during the walk or since
 }
@@ -30,7 +30,7 @@ pub fn Survey.mentioned(self) -> Set<FileId> {
 
 // Whether this offer comes with a warning.
 pub fn Survey.doubts(self, finding: Finding, offer: Offer) -> Bool {
-  is_added = finding.cause is :blank_end | :unknown
+  is_added = finding.cause is :blank_end | :unknown or offer.verified.gain is :fuller
   @doubtful_copies.has(offer.file) or (is_added and @doubtful_if_added.has(offer.file))
 }
 
