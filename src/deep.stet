@@ -20,13 +20,19 @@ pub fn extend(inventory: Inventory, by_size: Survey) -> Survey {
     .filled_by(files.size, id => id)
     .filter(id => files[id].size >= smallest_block and not listed.has(id))
 
-  // A whole file may begin a longer one, so the usual ending clears it here too.
+  blank = (by_size.findings.map(finding => finding.file) + unlisted).filter(
+    id => files[id].blank_tail > 0 and has_enough_to_match(files[id])
+  )
+  fuller = copies.search_widely(inventory, blank, :fuller)
+  tails = tails_that_count(files, fuller)
+
+  // A whole file may begin a longer one, so the usual ending clears it here too. A tail isn't a
+  // size, so it counts even in a kind that's always one size.
   var healthy = Neighbors.new(files, all_suspects)
   healthy.study(files, all_suspects, around: unlisted)
   in_doubt = unlisted.filter(id => {
-    // A tail isn't a size, so it counts even in a kind that's always one size.
     healthy.check(files[id]) is not :has_ending
-      and (files[id].blank_tail > 0 or varieties[files[id].kind] is not :one_size)
+      and (tails[id] > 0 or varieties[files[id].kind] is not :one_size)
   })
 
   // The survey by size has already looked for its own suspects' longer copies.
@@ -34,18 +40,13 @@ pub fn extend(inventory: Inventory, by_size: Survey) -> Survey {
   sought = in_doubt.filter(id => has_enough_to_match(files[id]) and not searched.has(id))
   longer = copies.search_widely(inventory, sought, :longer)
 
-  blank = (by_size.findings.map(finding => finding.file) + in_doubt).filter(
-    id => files[id].blank_tail > 0 and has_enough_to_match(files[id])
-  )
-  fuller = copies.search_widely(inventory, blank, :fuller)
-
   judged = in_doubt.filter_map(id => {
     offers = longer.offers_for(id) + fuller.offers_for(id)
-    findings.judge_contents(id, healthy.check(files[id]), files[id].blank_tail, offers)
+    findings.judge_contents(id, healthy.check(files[id]), tails[id], offers)
   })
 
   kept = by_size.findings.map(finding => {
-    finding.with_tail(files[finding.file].blank_tail, fuller.offers_for(finding.file))
+    finding.with_tail(tails[finding.file], fuller.offers_for(finding.file))
   })
 
   var extended = Survey { ..by_size, findings: kept }
@@ -61,3 +62,12 @@ pub fn extend(inventory: Inventory, by_size: Survey) -> Survey {
 }
 
 fn has_enough_to_match(file: File) -> Bool { file.data_size() >= blanks.least_to_match }
+
+// Returns the length of each file's blank tail, or 0 if it has none or that passes for padding.
+fn tails_that_count(files: [File], fuller: copies.Search) -> List<Size> {
+  padded = kinds.padded(files)
+  List.filled_by(files.size, id => {
+    is_padding = padded.has(files[id].kind) and not fuller.offers.has(id)
+    if is_padding { 0 } else { files[id].blank_tail }
+  })
+}

@@ -150,3 +150,23 @@ pub fn marker_names(files: [File]) -> Set<(Int, Text)> {
 
   Set.of(counts.filter((_, count) => count >= 3).keys())
 }
+
+// Returns the kinds whose files mostly end in blank tails, as an archive's padding does. A file and
+// its backups count as one.
+pub fn padded(files: [File]) -> Set<Text> {
+  large = count_without_backups(files, file => file.size >= smallest_block)
+  blank = count_without_backups(files, file => file.blank_tail > 0)
+  Set.of(blank.filter((kind, count) => count >= 3 and count * 2 > large[kind]).keys())
+}
+
+// Counts each kind's files that pass the test, which no empty file may.
+fn count_without_backups(files: [File], passes: fn(File) -> Bool) -> Map<Text, Int> {
+  var seen = Set<(Text, (Size, u64))>(), counts = Map<Text, Int>()
+  for file in files {
+    if passes(file) and seen.add((copy file.name(), file.content_key())) {
+      counts.increment(file.kind)
+    }
+  }
+
+  counts
+}

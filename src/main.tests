@@ -957,3 +957,70 @@ test "the old sections come first, and their files gain what --deep finds" with 
     }
   })
 }
+
+test "in a padded kind, a tail only counts where there's a fuller copy" with scenarios {
+  with_tool(() => {
+    write_file("job/a.tar", blanked(letters(1, 4200), 8700))
+    write_file("job/b.tar", blanked(letters(2, 300), 4500))
+    write_file("job/c.tar", blanked(letters(3, 400), 4700))
+    write_file("backup/a.tar", letters(1, 8700))
+    expect run_command("--deep job backup") == CommandResult {
+      exit_code: 1,
+      stdout: """
+        Interrupted transfer: the end is blank
+          likely   job/a.tar  (8,700 bytes)
+                   ends in 4,500 zero bytes
+                   fuller copy: backup/a.tar  (8,700 bytes)
+
+        Surveyed 4 files of 1 kind.
+        Likely truncated: 1. Suspect: 0.
+
+        """,
+    }
+  })
+}
+
+test "padding takes three blank files and over half of the large ones, without their backups"
+    with scenarios {
+  with_tool(() => {
+    (blank, whole, is_padded) = each((2, 0, false), (3, 2, true), (3, 3, false), (4, 3, true))
+    for n in 0..blank {
+      write_file("job/blank{n}.tar", blanked(letters(u64(n), 300), 4500 + n))
+    }
+
+    for n in 0..whole {
+      write_file("job/whole{n}.tar", letters(u64(10 + n), 4600 + n))
+    }
+
+    for n in 0..5 {
+      write_file("job/small{n}.tar", letters(u64(20 + n), 4095 - n))
+    }
+
+    backup = each("blank", "whole")
+    if backup == "blank" {
+      write_file("job/old/blank0.tar", blanked(letters(0, 300), 4500))
+    }
+
+    if backup == "whole" and whole > 0 { write_file("job/old/whole0.tar", letters(10, 4600)) }
+    expect listed_lines(run_command("--deep job")).size
+      == if is_padded { 0 } else { blank + Int(backup == "blank") }
+  })
+}
+
+test "a padded file gets no line for its zeros, whatever else it's listed for" with scenarios {
+  with_tool(() => {
+    write_file("job/a.tar", blanked(letters(1, 4200), 8700))
+    write_file("job/b.tar", blanked(letters(2, 300), 4500))
+    write_file("job/c.tar", blanked(letters(3, 400), 1_000_000))
+    write_file("job/joined.bin", blanked(letters(1, 4200), 8700) + letters(4, 101))
+    expect run_command("--deep job").stdout.lines()[..7] == [
+      "Upload limit: cut at 1 MB",
+      "  suspect  job/c.tar  (1,000,000 bytes)",
+      "",
+      "Cause unknown: no pattern in the size",
+      "  suspect  job/a.tar  (8,700 bytes)",
+      "           longer copy: job/joined.bin  (8,801 bytes)",
+      "",
+    ]
+  })
+}
