@@ -1024,3 +1024,33 @@ test "a padded file gets no line for its zeros, whatever else it's listed for" w
     ]
   })
 }
+
+test "with --deep too, a call that fails is named, and no file that it spares is dropped"
+    with scenarios {
+  with_tool(() => {
+    write_file("jobs/plan.dwg", blanked(letters(1, 4200), 1_000_000))
+    write_file("jobs/plan.bak", letters(1, 9001) + blanked([], 991_002) + letters(2, 50))
+    write_file("jobs/plan.part", letters(1, 5003))
+    complete = run_command("--deep jobs")
+    expect complete.exit_code == 1 and complete.stdout.contains("fuller copy: jobs/plan.bak")
+    expect complete.stdout.contains("longer copy: jobs/plan.bak")
+
+    var messages = Set<Text>(), calls_before = 0
+    loop {
+      main_host().edit_disk(disk => { disk.failing_calls = [calls_before] })
+      result = run_command("--deep jobs")
+      if not main_host().edit_disk(disk => disk.failing_calls.is_empty()) { break }
+      calls_before += 1
+      if result == complete { continue }
+      expect result.exit_code == 2
+      expect result.stdout.ends_with("The survey is incomplete: 1 couldn't be read.\n")
+      if not result.stdout.contains("Surveyed 3 files") { continue }
+      expect result.stdout.starts_with("Upload limit: cut at 1 MB\n")
+      messages.add(result.stderr)
+    }
+
+    names = ["jobs", "jobs/plan.bak", "jobs/plan.dwg", "jobs/plan.part"]
+    expect messages
+      == Set.of(names.map(name => "ceiling: \"{name}\": the system reported an error\n"))
+  })
+}

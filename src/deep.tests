@@ -1,0 +1,157 @@
+import file_details
+import io
+import system { FakeDisk }
+import ./endings { Outcome }
+import ./findings { Finding, Verdict }
+import ./prefix { Gain }
+import ./suspicion { Cause }
+
+with Fs, Disk, FileInfo, FileControl = FakeDisk.new()
+
+// A file is the beginning of one of two originals, which part after 6,000 bytes. Zeros may follow,
+// and then an ending. The choices are few, so that files are often copies of each other.
+type Choice = Int where 0 <= it <= 5
+data Made { name: Choice, is_revised: Bool, arrived: Choice, zeros: Choice, has_ending: Bool }
+type Workshop = List<Made> where it.size <= 14
+
+fn Made.contents(self) -> List<u8> {
+  original = List.filled_by([300, 4095, 4096, 5003, 8192, 9500][@arrived], at => {
+    u8(1 + (at + Int(@is_revised and at >= 6000)) % 251)
+  })
+
+  zeros = List.filled([0, 0, 4095, 4096, 4497, 5404][@zeros], u8(0))
+  concat([original, zeros, if @has_ending { "END" } else { "" }])
+}
+
+fn Made.path(self, number: Int) -> Text {
+  "jobs/{number.zero_pad(2)}/{["a.tar", "b.tar", "c.tar", "d.tar", "a.scan", "a.cal"][@name]}"
+}
+
+data Line { cause: Cause, verdict: Verdict, zeros: Int, copies: List<(Gain, Int)> }
+
+fn line_of(finding: Finding) -> Line {
+  Line {
+    cause: finding.cause,
+    verdict: finding.verdict,
+    zeros: finding.blank_tail,
+    copies: finding.copies.map(offer => (offer.verified.gain, offer.file)),
+  }
+}
+
+// A slow, plain version of the rules. It takes the survey by size and the endings as they are.
+type Model { files: List<File>, contents: List<List<u8>> }
+
+fn Model.ids(self) -> List<Int> { List.filled_by(@files.size, id => id) }
+
+fn Model.zeros(self, id: Int) -> Int {
+  var count = 0
+  for _, byte in reverse @contents[id] {
+    if byte != 0 { break }
+    count += 1
+  }
+
+  if count >= 4096 { count } else { 0 }
+}
+
+fn Model.copies(self, id: Int, gain: Gain) -> List<(Gain, Int)> {
+  mine = @contents[id]
+  start = mine.size - @zeros(id)
+  if start < 4096 { return [] }
+
+  found = @ids().filter(other => {
+    theirs = @contents[other]
+    match gain {
+      :longer => theirs.size > mine.size and theirs.starts_with(mine)
+      :fuller => theirs.size >= mine.size
+        and theirs.starts_with(mine[..start])
+        and theirs[start..mine.size].any(byte => byte != 0)
+    }
+  })
+
+  found
+    .sorted_by(other => (if gain is :fuller { @zeros(other) } else { 0 }) - @contents[other].size)
+    .first_items(3)
+    .map(other => (gain, other))
+}
+
+// The files of this one's kind, without their backups.
+fn Model.kin(self, id: Int) -> List<Int> {
+  @ids().filter(other => {
+    @files[other].kind == @files[id].kind
+      and not @files[..other].any(earlier => earlier.is_backup_of(@files[other]))
+  })
+}
+
+fn Model.line(self, id: Int, before: Line?, ending: Outcome) -> Line? {
+  kin = @kin(id)
+  blank = kin.count(other => @zeros(other) > 0)
+  is_padded = blank >= 3 and 2 * blank > kin.count(other => @contents[other].size >= 4096)
+  (longer, fuller) = (@copies(id, :longer), @copies(id, :fuller))
+  zeros = if is_padded and fuller.is_empty() { 0 } else { @zeros(id) }
+
+  if before is some(line) {
+    verdict: Verdict = if fuller.is_empty() { line.verdict } else { :likely }
+    return Line { cause: line.cause, verdict, zeros, copies: line.copies + fuller }
+  }
+
+  if @contents[id].size < 4096 or ending is :has_ending { return none }
+  signs = Int(ending is :lacks_ending(_)) + Int(not longer.is_empty())
+  if zeros > 0 {
+    verdict: Verdict = if signs > 0 or not fuller.is_empty() { :likely } else { :suspect }
+    return Line { cause: :blank_end, verdict, zeros, copies: longer + fuller }
+  }
+
+  is_one_size = kin.size >= 2 and kin.all(other => @contents[other].size == @contents[id].size)
+  if is_one_size or signs == 0 { return none }
+  Line {
+    cause: :unknown,
+    verdict: if signs == 2 { :likely } else { :suspect },
+    zeros,
+    copies: longer,
+  }
+}
+
+test "--deep lists what a plain reading of its rules would" (workshop: Workshop) {
+  io.make_folders("jobs")
+  for number, made in workshop { Fs.files[made.path(number)] = made.contents() }
+  for n in 1..=9 {
+    Fs.files["jobs/whole{n}.scan"] = concat([[1, 2], List.filled(500 + n, u8(n)), "END"])
+  }
+
+  plain = walk.take_inventory(["jobs"])
+  before = Map.of(survey.run(plain).findings, finding => (finding.file, line_of(finding)))
+  contents = plain.files.map(file => io.read(system.any_path(plain.name_of(file))))
+  model = Model { files: plain.files, contents }
+  all_suspects = suspects.find(plain.files)
+  var healthy = Neighbors.new(plain.files, all_suspects)
+  healthy.study(plain.files, all_suspects, around: model.ids())
+
+  inventory = walk.take_inventory(["jobs"], is_deep: true)
+  found = extend(inventory, survey.run(inventory))
+  expect found.problems.is_empty() and found.unjudged_count() == 0
+  for id, file in plain.files {
+    expected = model.line(id, before.get(id), healthy.check(file))
+    expect found.findings.filter(finding => finding.file == id).map(finding => line_of(finding))
+      == if expected is some(line) { [line] } else { List<Line>() }
+  }
+}
+
+test "a file that the search for fuller copies needs is named if it has changed or can't be read" {
+  for (name, arrived) in [("a", 4500), ("b", 6300), ("c", 10_500)] {
+    Fs.files["jobs/{name}.e57"] = List.filled_by(10_500, at => u8(Int(at < arrived)))
+  }
+
+  inventory = walk.take_inventory(["jobs"], is_deep: true)
+  (lost, pairs) = each(("a", [(1, 2)]), ("b", [(0, 2)]), ("c", [(0, 1)]))
+  reason: system.FsError = each(:denied, :missing, :changed)
+  match reason {
+    :denied => file_details.chmod("jobs/{lost}.e57", 0)
+    :missing => io.remove("jobs/{lost}.e57")
+    else => Fs.files["jobs/{lost}.e57"] = List.filled(10_501, u8(2))
+  }
+
+  found = extend(inventory, survey.run(inventory))
+  expect found.problems.keys() == [io.Error { path: "jobs/{lost}.e57", reason }]
+  expect found.findings.flat_map(finding => finding.copies.map(offer => (finding.file, offer.file)))
+    == pairs
+}
