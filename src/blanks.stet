@@ -3,7 +3,10 @@ import io
 import ./samples
 
 const shortest_tail = 4096
-const largest_read = 1 << 18
+const largest_read = 1 << 16
+
+// Comparing with these is several times quicker than testing each byte.
+const zeros: List<u8> = List.filled(largest_read, u8(0))
 
 // How many bytes a file needs before its tail to have a copy. Unrelated files may share a header.
 pub const least_to_match = 4096
@@ -15,8 +18,8 @@ pub spec fn size_without_zeros(contents: [u8]) -> Int {
 
 // Returns the length of the file's blank tail, or 0 if it has none.
 pub fn measure_tail(file: io.File, size: Size) -> Size {
-  zeros = size - end_of_data(file, size)
-  if zeros >= shortest_tail { zeros } else { 0 }
+  length = size - end_of_data(file, size)
+  if length >= shortest_tail { length } else { 0 }
 }
 
 // Returns the offset after the last byte before `limit` that isn't zero, or 0 if there's none.
@@ -27,7 +30,10 @@ pub fn end_of_data(file: io.File, limit: Size) -> Size {
     count = min(end, (limit - end).clamp(shortest_tail, largest_read))
     start = end - count
     bytes = samples.read_part(file, start, count)
-    if bytes.find_last_where(byte => byte != 0) is some(offset) { return start + offset + 1 }
+    if bytes != zeros[..count] and bytes.find_last_where(byte => byte != 0) is some(offset) {
+      return start + offset + 1
+    }
+
     end = start
   }
 

@@ -8,11 +8,12 @@ import ./samples { head_size }
 import ./walk { Inventory }
 
 const largest_read = 1 << 18
+const most_parting_bytes = 32
 
 pub data Member {
   file: FileId,
-  shared: Int,  // how many of its first bytes are known to be the pivot's
-  next: u8?,    // the byte with which it parts from the pivot, if it does
+  shared: Int,     // how many of its first bytes are known to be the pivot's
+  next: List<u8>,  // the bytes with which it parts from the pivot, if it does
 }
 
 // Each suspect is a beginning of one pivot, and so of each member that shares as much with that.
@@ -45,8 +46,8 @@ pub fn find(inventory: Inventory, suspects: Set<FileId>, lengths: [Size]) -> Loo
     ids = group.ids.filter(id => lengths[id] >= shortest)
 
     pivot = ids[ids.size / 2]
-    span = Span { from: group.shared, to: lengths[sought[0]] }
-    members = found.compare_each(inventory, ids, pivot, span, lengths) catch e {
+    round = Round { pivot, shared: group.shared, shortest, longest: lengths[sought[0]] }
+    members = found.compare_each(inventory, ids, round, lengths) catch e {
       found.problems.add(e)
       groups.push(Group { ids: ids.filter(id => id != pivot), shared: group.shared })
       continue
@@ -55,10 +56,10 @@ pub fn find(inventory: Inventory, suspects: Set<FileId>, lengths: [Size]) -> Loo
     beginnings = members
       .filter(member => suspects.has(member.file) and member.shared == lengths[member.file])
       .map(member => member.file)
-    for (shared, _), alike in members
-        .filter(member => member.next is not none)
-        .group_by(member => (member.shared, member.next)) {
-      groups.push(Group { ids: alike.map(member => member.file), shared: shared + 1 })
+    for (shared, next), alike in members
+        .filter(member => not member.next.is_empty())
+        .group_by(member => (member.shared, copy member.next)) {
+      groups.push(Group { ids: alike.map(member => member.file), shared: shared + next.size })
     }
 
     found.families.push(Family { suspects: beginnings.reversed(), members })
@@ -67,32 +68,41 @@ pub fn find(inventory: Inventory, suspects: Set<FileId>, lengths: [Size]) -> Loo
   found
 }
 
-type Span { from: Int, to: Int }
+// What it takes to compare one group. `shortest` and `longest` are the lengths of its suspects.
+type Round { pivot: FileId, shared: Int, shortest: Size, longest: Size }
 
 // Leaves out a file that can't be read or has changed, and fails if that's the pivot.
 fn Lookalikes.compare_each(
   edit self,
   inventory: Inventory,
   ids: [FileId],
-  pivot: FileId,
-  span: Span,
+  round: Round,
   lengths: [Size],
 ) -> List<Member> {
-  theirs = inventory.open(inventory.files[pivot])
-  their_end = min(lengths[pivot], span.to)
+  theirs = inventory.open(inventory.files[round.pivot])
+  their_end = min(lengths[round.pivot], round.longest)
 
   var members = List<Member>()
   for id in ids {
-    if id == pivot {
-      members.push(Member { file: id, shared: their_end, next: none })
+    if id == round.pivot {
+      members.push(Member { file: id, shared: their_end, next: [] })
       continue
     }
 
     {
       ours = inventory.open(inventory.files[id])
-      our_end = min(lengths[id], span.to)
-      shared = first_difference(ours, theirs, Span { ..span, to: min(our_end, their_end) })
-      next = if shared < our_end { samples.read_part(ours, shared, 1).first() } else { none }
+      our_end = min(lengths[id], round.longest)
+      shared = first_difference(ours, theirs, round.shared, min(our_end, their_end))
+
+      // More bytes split the group further, but a suspect mustn't lose a copy by those past its
+      // end.
+      count = if shared == our_end {
+        0
+      } else {
+        (round.shortest - shared).clamp(1, most_parting_bytes)
+      }
+
+      next = samples.read_part(ours, shared, count)
       walk.check_unchanged(ours, inventory.files[id])
       members.push(Member { file: id, shared, next })
     } catch e {
@@ -101,15 +111,15 @@ fn Lookalikes.compare_each(
     }
   }
 
-  walk.check_unchanged(theirs, inventory.files[pivot])
+  walk.check_unchanged(theirs, inventory.files[round.pivot])
   members
 }
 
-// Returns the span's end if there's none. Most files differ at once, so the reads start small.
-fn first_difference(a: io.File, b: io.File, span: Span) -> Int {
-  var at = span.from, count = 256
-  while at < span.to {
-    size = min(count, span.to - at)
+// Returns `to` if there's none. Most files differ at once, so the reads start small.
+fn first_difference(a: io.File, b: io.File, from: Int, to: Int) -> Int {
+  var at = from, count = 256
+  while at < to {
+    size = min(count, to - at)
     (ours, theirs) = (samples.read_part(a, at, size), samples.read_part(b, at, size))
     if ours != theirs {
       for offset, byte in ours {
@@ -121,5 +131,5 @@ fn first_difference(a: io.File, b: io.File, span: Span) -> Int {
     count = min(4 * count, largest_read)
   }
 
-  span.to
+  to
 }
