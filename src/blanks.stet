@@ -18,14 +18,38 @@ pub spec fn size_without_zeros(contents: [u8]) -> Int {
 
 // Returns the length of the file's blank tail, or 0 if it has none.
 pub fn measure_tail(file: io.File, size: Size) -> Size {
+  claim every contents: List<u8> {
+    if succeeds and io.holds(file.name, contents) and contents.size == size {
+      run = size - size_without_zeros(contents)
+      result == if run >= 4096 { run } else { 0 }
+    }
+  }
+
+  claim every io.File.read_exact failed e { fails e }
+
   length = size - end_of_data(file, size)
   if length >= shortest_tail { length } else { 0 }
 }
 
 // Returns the offset after the last byte before `limit` that isn't zero, or 0 if there's none.
 pub fn end_of_data(file: io.File, limit: Size) -> Size {
+  claim if succeeds { result <= limit }
+  claim every contents: List<u8> {
+    if succeeds and io.holds(file.name, contents) and limit <= contents.size {
+      (result == 0 or contents[result - 1] != 0) and every at in result..limit { contents[at] == 0 }
+    }
+  }
+
+  claim every io.File.read_exact failed e { fails e }
+
   var end = limit
   while end > 0 {
+    invariant every contents: List<u8> {
+      if io.holds(file.name, contents) and limit <= contents.size {
+        every at in end..limit { contents[at] == 0 }
+      }
+    }
+
     // Most runs of zeros are short, so the reads start small.
     count = min(end, (limit - end).clamp(shortest_tail, largest_read))
     start = end - count

@@ -22,27 +22,28 @@ pub data Search {
 pub fn Search.offers_for(self, suspect: FileId) -> List<Offer> { @offers.get(suspect) else [] }
 
 // Whether the offer's own file was compared with this suspect, under the names that the report
-// gives them, and is such a copy of it as it says. An empty file has no copies.
-pub spec fn Offer.is_copy_of(self, inventory: Inventory, suspect: FileId) -> Bool {
+// gives them, and is a longer or a fuller copy of it, as `gain` says. An empty file has no copies.
+pub spec fn Offer.is_copy_of(self, inventory: Inventory, suspect: FileId, gain: Gain) -> Bool {
   files = inventory.files
   0 <= suspect < files.size
     and 0 <= @file < files.size
     and files[suspect].size > 0
     and @verified.suspect == inventory.name_of(files[suspect])
     and @verified.name == inventory.name_of(files[@file])
+    and @verified.gain == gain
     and @verified.is_true_to_disk()
 }
 
-spec fn Search.offers_only_copies(self, inventory: Inventory) -> Bool {
+pub spec fn Search.offers_only_copies(self, inventory: Inventory, gain: Gain) -> Bool {
   every suspect, offers in @offers {
-    every offer in offers { offer.is_copy_of(inventory, suspect) }
+    every offer in offers { offer.is_copy_of(inventory, suspect, gain) }
   }
 }
 
-spec fn Search.adds_only_copies(self, earlier: Search, inventory: Inventory) -> Bool {
+spec fn Search.adds_only_copies(self, earlier: Search, inventory: Inventory, gain: Gain) -> Bool {
   every suspect, offers in @offers {
     every offer in offers {
-      offer.is_copy_of(inventory, suspect)
+      offer.is_copy_of(inventory, suspect, gain)
         or (earlier.offers.get(suspect) is some(had) and had.has(offer))
     }
   }
@@ -57,6 +58,7 @@ pub spec fn names_every_failure(problems: Set<io.Error>) -> Bool {
     and (every file_details.metadata_of<io.File> failed e { problems.has(e) })
     and (every io.File.read_exact failed e { problems.has(e) })
     and (every samples.read_tail failed e { problems.has(e) })
+    and (every lookalikes.compare_with_pivot failed e { problems.has(e) })
     and (every Digester.matches failed e { problems.has(e) })
     and (every digests.lengthen failed e { problems.has(e) })
     and (every prefix.compare failed e { problems.has(e) })
@@ -82,7 +84,7 @@ pub fn search(inventory: Inventory, suspects: [FileId]) -> Search {
   }
 
   claim names_every_failure(result.problems)
-  claim result.offers_only_copies(inventory)
+  claim result.offers_only_copies(inventory, :longer)
 
   // No comparison goes without the check for changes.
   claim never uses prefix.compare except [compare_unchanged]
@@ -96,7 +98,7 @@ pub fn search(inventory: Inventory, suspects: [FileId]) -> Search {
   var found = Search {}, known = Map<FileId, Digest>()
   for id in files.sorted_indexes((a, b) => a.size > b.size) {
     invariant names_every_failure(found.problems)
-    invariant found.offers_only_copies(inventory)
+    invariant found.offers_only_copies(inventory, :longer)
 
     sample = files[id].sample else continue
     alike = by_head.get(sample.head_hash) else continue
@@ -118,7 +120,7 @@ fn Search.try_candidate(
   edit known: Map<FileId, Digest>,
 ) {
   claim names_every_failure(@problems)
-  claim @adds_only_copies(old self, inventory)
+  claim @adds_only_copies(old self, inventory, :longer)
   claim every problem in old @problems { @problems.has(problem) }
 
   files = inventory.files
@@ -130,7 +132,7 @@ fn Search.try_candidate(
   var digester = Digester.new()
   for same_size in suspects.chunks_by(id => files[id].size) {
     invariant names_every_failure(@problems)
-    invariant @adds_only_copies(old self, inventory)
+    invariant @adds_only_copies(old self, inventory, :longer)
 
     tail = samples.read_tail(other, files[same_size[0]].size) catch e {
       @problems.add(e)
@@ -139,7 +141,7 @@ fn Search.try_candidate(
 
     for id in same_size {
       invariant names_every_failure(@problems)
-      invariant @adds_only_copies(old self, inventory)
+      invariant @adds_only_copies(old self, inventory, :longer)
 
       if files[id].sample?.tail != tail { continue }
       if @offers.get(id) is some(offers) and offers.size >= most_offers { continue }
@@ -163,7 +165,7 @@ fn Search.try_pair(
   proved require 0 <= candidate < inventory.files.size
     and other.name == inventory.name_of(inventory.files[candidate])
   claim names_every_failure(@problems)
-  claim @adds_only_copies(old self, inventory)
+  claim @adds_only_copies(old self, inventory, :longer)
   claim every problem in old @problems { @problems.has(problem) }
 
   suspect = inventory.files[id]
@@ -182,14 +184,28 @@ fn Search.try_pair(
 // Offers the same longer copies as `search`, or else fuller ones. It reads each file instead of
 // trying each pair, which is quicker when most files are suspects.
 pub fn search_widely(inventory: Inventory, suspects: [FileId], gain: Gain) -> Search {
+  proved require every id in suspects {
+    0 <= id < inventory.files.size and inventory.files[id].data_size() >= samples.head_size
+  }
+
+  claim names_every_failure(result.problems)
+  claim result.offers_only_copies(inventory, gain)
+  claim never uses prefix.compare except [compare_unchanged]
+
   // Once blank tails are left out, a fuller copy is a longer one, and is ranked like one.
   lengths = inventory.files.map(file => if gain is :fuller { file.data_size() } else { file.size })
   alike = lookalikes.find(inventory, Set.of(suspects), lengths)
 
   var found = Search { problems: alike.problems }
   for family in alike.families {
+    invariant names_every_failure(found.problems)
+    invariant found.offers_only_copies(inventory, gain)
+
     var members = copy family.members
     for same_length in family.suspects.chunks_by(id => lengths[id]) {
+      invariant names_every_failure(found.problems)
+      invariant found.offers_only_copies(inventory, gain)
+
       length = lengths[same_length[0]]
       members.retain(member => member.shared >= length and lengths[member.file] > length)
       found.try_candidates(inventory, same_length, members.map(member => member.file), gain)
@@ -208,23 +224,57 @@ fn Search.try_candidates(
   candidates: [FileId],
   gain: Gain,
 ) {
+  require suspects.all(id => inventory.files[id].size > 0)
+  claim names_every_failure(@problems)
+  claim @adds_only_copies(old self, inventory, gain)
+  claim every problem in old @problems { @problems.has(problem) }
+
   files = inventory.files
   var ruled_out = Set<FileId>()
   for id in suspects.sorted_by(each => -files[each].size) {
+    invariant names_every_failure(@problems)
+    invariant @adds_only_copies(old self, inventory, gain)
+
     for candidate in candidates {
+      invariant names_every_failure(@problems)
+      invariant @adds_only_copies(old self, inventory, gain)
+
       if files[candidate].size < files[id].size or ruled_out.has(candidate) { continue }
       if @offers.get(id) is some(offers) and offers.size >= most_offers { break }
-      {
-        other = inventory.open(files[candidate])
-        if compare_unchanged(inventory, id, candidate, other, gain) is some(verified) {
-          @offers.get_or_insert(id, []).push(Offer { file: candidate, verified })
-        } else {
-          ruled_out.add(candidate)
-        }
-      } catch e {
+      other = inventory.open(files[candidate]) catch e {
         @problems.add(e)
+        continue
       }
+
+      @try_offer(inventory, id, candidate, other, gain, edit ruled_out)
     }
+  }
+}
+
+fn Search.try_offer(
+  edit self,
+  inventory: Inventory,
+  id: FileId,
+  candidate: FileId,
+  other: io.File,
+  gain: Gain,
+  edit ruled_out: Set<FileId>,
+) {
+  proved require 0 <= id < inventory.files.size and inventory.files[id].size > 0
+  proved require 0 <= candidate < inventory.files.size
+    and other.name == inventory.name_of(inventory.files[candidate])
+  claim names_every_failure(@problems)
+  claim @adds_only_copies(old self, inventory, gain)
+  claim every problem in old @problems { @problems.has(problem) }
+
+  {
+    if compare_unchanged(inventory, id, candidate, other, gain) is some(verified) {
+      @offers.get_or_insert(id, []).push(Offer { file: candidate, verified })
+    } else {
+      ruled_out.add(candidate)
+    }
+  } catch e {
+    @problems.add(e)
   }
 }
 
@@ -239,7 +289,7 @@ fn compare_unchanged(
   proved require 0 <= candidate < inventory.files.size
     and other.name == inventory.name_of(inventory.files[candidate])
   claim if succeeds and result is some(verified) {
-    Offer { file: candidate, verified }.is_copy_of(inventory, id)
+    Offer { file: candidate, verified }.is_copy_of(inventory, id, gain)
   }
 
   // Neither file has changed by the time that the comparison ends.

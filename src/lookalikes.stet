@@ -4,6 +4,7 @@
 // This only proposes copies. Each is compared in full before it's offered.
 import io
 import ./catalog { FileId }
+import ./copies { names_every_failure }
 import ./samples { head_size }
 import ./walk { Inventory }
 
@@ -30,6 +31,7 @@ type Group { ids: List<FileId>, shared: Int }
 // `lengths` says how much of each file is to be matched. A suspect has to fill a sample's head.
 pub fn find(inventory: Inventory, suspects: Set<FileId>, lengths: [Size]) -> Lookalikes {
   require suspects.all(id => lengths[id] >= head_size)
+  claim names_every_failure(result.problems)
 
   var by_head = Map<u64, List<FileId>>()
   for id in lengths.sorted_indexes((a, b) => a > b) {
@@ -40,6 +42,8 @@ pub fn find(inventory: Inventory, suspects: Set<FileId>, lengths: [Size]) -> Loo
   var found = Lookalikes {}
   var groups = by_head.values().map(ids => Group { ids, shared: head_size })
   while groups.pop() is some(group) {
+    invariant names_every_failure(found.problems)
+
     // Nothing is read unless a suspect may have a longer copy. A file and its backups have none.
     sought = group.ids.filter(id => suspects.has(id) and lengths[id] < lengths[group.ids[0]])
     shortest = lengths[sought.last() else continue]
@@ -47,8 +51,7 @@ pub fn find(inventory: Inventory, suspects: Set<FileId>, lengths: [Size]) -> Loo
 
     pivot = ids[ids.size / 2]
     round = Round { pivot, shared: group.shared, shortest, longest: lengths[sought[0]] }
-    members = found.compare_each(inventory, ids, round, lengths) catch e {
-      found.problems.add(e)
+    members = found.compare_each(inventory, ids, round, lengths) else {
       groups.push(Group { ids: ids.filter(id => id != pivot), shared: group.shared })
       continue
     }
@@ -69,54 +72,77 @@ pub fn find(inventory: Inventory, suspects: Set<FileId>, lengths: [Size]) -> Loo
 }
 
 // What it takes to compare one group. `shortest` and `longest` are the lengths of its suspects.
-type Round { pivot: FileId, shared: Int, shortest: Size, longest: Size }
+pub type Round { pivot: FileId, shared: Int, shortest: Size, longest: Size }
 
-// Leaves out a file that can't be read or has changed, and fails if that's the pivot.
+// Leaves out a file that can't be read or has changed, and returns none if that's the pivot.
 fn Lookalikes.compare_each(
   edit self,
   inventory: Inventory,
   ids: [FileId],
   round: Round,
   lengths: [Size],
-) -> List<Member> {
-  theirs = inventory.open(inventory.files[round.pivot])
-  their_end = min(lengths[round.pivot], round.longest)
+) -> List<Member>? {
+  claim names_every_failure(@problems)
+  claim every problem in old @problems { @problems.has(problem) }
+
+  pivot = inventory.open(inventory.files[round.pivot]) catch e {
+    @problems.add(e)
+    return none
+  }
 
   var members = List<Member>()
   for id in ids {
-    if id == round.pivot {
-      members.push(Member { file: id, shared: their_end, next: [] })
+    invariant names_every_failure(@problems)
+
+    member = compare_with_pivot(inventory, id, pivot, round, lengths) catch e {
+      @problems.add(e)
+      if e.path == pivot.name { return none }
       continue
     }
 
-    {
-      ours = inventory.open(inventory.files[id])
-      our_end = min(lengths[id], round.longest)
-      shared = first_difference(ours, theirs, round.shared, min(our_end, their_end))
-
-      // More bytes split the group further, but a suspect mustn't lose a copy by those past its
-      // end.
-      count = if shared == our_end {
-        0
-      } else {
-        (round.shortest - shared).clamp(1, most_parting_bytes)
-      }
-
-      next = samples.read_part(ours, shared, count)
-      walk.check_unchanged(ours, inventory.files[id])
-      members.push(Member { file: id, shared, next })
-    } catch e {
-      if e.path == theirs.name { fail e }
-      @problems.add(e)
-    }
+    members.push(member)
   }
 
-  walk.check_unchanged(theirs, inventory.files[round.pivot])
+  walk.check_unchanged(pivot, inventory.files[round.pivot]) catch e {
+    @problems.add(e)
+    return none
+  }
+
   members
+}
+
+pub fn compare_with_pivot(
+  inventory: Inventory,
+  id: FileId,
+  pivot: io.File,
+  round: Round,
+  lengths: [Size],
+) -> Member {
+  // It hides no failure.
+  claim every samples.read_part failed e { fails e }
+  claim if succeeds { names_every_failure(Set()) }
+  claim every problem: io.Error {
+    if fails problem { names_every_failure(Set.of([problem])) }
+  }
+
+  end = min(lengths[id], round.longest)
+  if id == round.pivot { return Member { file: id, shared: end, next: [] } }
+
+  opened = inventory.open(inventory.files[id])
+  shared = first_difference(opened, pivot, round.shared, min(end, lengths[round.pivot]))
+
+  // More bytes split the group further, but those past a suspect's end could lose it a copy.
+  count = if shared == end { 0 } else { (round.shortest - shared).clamp(1, most_parting_bytes) }
+  next = samples.read_part(opened, shared, count)
+  walk.check_unchanged(opened, inventory.files[id])
+  Member { file: id, shared, next }
 }
 
 // Returns `to` if there's none. Most files differ at once, so the reads start small.
 fn first_difference(a: io.File, b: io.File, from: Int, to: Int) -> Int {
+  claim every io.File.read_exact failed e { fails e }
+  claim every samples.read_part failed e { fails e }
+
   var at = from, count = 256
   while at < to {
     size = min(count, to - at)

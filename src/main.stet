@@ -30,16 +30,25 @@ fn main() -> u8 {
     or (any cli.report returned code { code == result })
     or ((any conclude returned code { code == result })
       and (any walk.take_inventory returned walked { walked.problems.is_empty() })
-      and (any survey.run returned outcome { outcome.problems.is_empty() }))
+      and (any survey.run returned outcome { outcome.problems.is_empty() })
+      and (every deep.extend returned outcome { outcome.problems.is_empty() }))
 
   // A survey that left a file unjudged doesn't pass for complete either.
   claim every survey.run returned outcome {
     result == 2 or (outcome.being_written.is_empty() and outcome.changed.is_empty())
   }
 
-  // The survey's own problems are the ones that it prints.
+  claim every deep.extend returned outcome {
+    result == 2 or (outcome.being_written.is_empty() and outcome.changed.is_empty())
+  }
+
+  // What it prints is the survey by size, or else what --deep made of that very survey.
   claim after survey.run returned outcome {
-    any conclude(_, concluded) returned _ { concluded.problems == outcome.problems }
+    any conclude(_, concluded) returned _ {
+      concluded == outcome or any deep.extend(_, by_size) returned extended {
+        by_size == outcome and concluded == extended
+      }
+    }
   }
 
   options = cli.read<Options>("ceiling") catch e { return cli.report(e) }

@@ -74,6 +74,17 @@ pub fn compare(suspect: io.File, other: io.File, gain: Gain) -> VerifiedCopy? {
 
 // This measures the tail again, so that an offer rests on nothing but this comparison.
 fn fills_blank_tail(suspect: io.File, other: io.File, size: Size) -> Bool {
+  claim every short: List<u8>, long: List<u8> {
+    if succeeds
+        and io.holds(suspect.name, short)
+        and io.holds(other.name, long)
+        and size == short.size <= long.size {
+      result == is_copy(:fuller, short, long)
+    }
+  }
+
+  claim every io.File.read_exact failed e { fails e }
+
   tail_start = size - blanks.measure_tail(suspect, size)
   blanks.least_to_match <= tail_start < size
     and begin_alike(suspect, other, tail_start)

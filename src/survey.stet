@@ -106,7 +106,7 @@ pub fn run(inventory: Inventory) -> Survey {
 
   // Each copy begins with all the bytes of the file that it's offered for.
   claim every finding in result.findings {
-    every offer in finding.copies { offer.is_copy_of(inventory, finding.file) }
+    every offer in finding.copies { offer.is_copy_of(inventory, finding.file, :longer) }
   }
 
   // A file is only listed under a cause that fits its size.
@@ -253,6 +253,7 @@ pub fn Survey.add_findings(edit self, inventory: Inventory, judged: [Finding]) {
     (old @changed).has(id) or is_seen_changed(inventory.files, id)
   }
 
+  claim @being_written.size >= (old @being_written).size and @changed.size >= (old @changed).size
   claim every problem in old @problems { @problems.has(problem) }
   claim every io.Folder.open_to_read failed e { @problems.has(e) }
   claim every io.Folder.is_open_for_writing failed e { @problems.has(e) }

@@ -117,6 +117,9 @@ fn Walk.enter_folder(edit self, identity: (Int, Int), depth: Int) -> Bool {
 }
 
 fn Walk.add_tree(edit self, tree: Tree) {
+  claim if succeeds and @inventory.problems.is_empty() { has_read_everything() }
+  claim if @inventory.problems.is_empty() { (old @inventory.problems).is_empty() }
+
   file_trees.walk_in(tree.top, entry => {
     path = system.decode_file_name(entry.relative_path)
     @visit(tree, entry, path) catch e {
@@ -134,6 +137,10 @@ fn Walk.visit(
 ) -> file_trees.WalkAction {
   // A folder that couldn't be listed is a failure too.
   claim if entry.event is :failed(_) { fails }
+
+  // Whatever else fails is recorded.
+  claim if succeeds and @inventory.problems.is_empty() { has_read_everything() }
+  claim if @inventory.problems.is_empty() { (old @inventory.problems).is_empty() }
 
   match entry.event {
     :found(_) => {}
