@@ -21,6 +21,10 @@ pub data Search {
 
 pub fn Search.offers_for(self, suspect: FileId) -> List<Offer> { @offers.get(suspect) else [] }
 
+pub spec fn Search.has_offer(self, suspect: FileId, offer: Offer) -> Bool {
+  @offers.get(suspect) is some(offers) and offers.has(offer)
+}
+
 // Whether the offer's own file was compared with this suspect, under the names that the report
 // gives them, and is a longer or a fuller copy of it, as `gain` says. An empty file has no copies.
 pub spec fn Offer.is_copy_of(self, inventory: Inventory, suspect: FileId, gain: Gain) -> Bool {

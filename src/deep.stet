@@ -1,4 +1,6 @@
 // What --deep adds to a survey: it judges files by their contents, whatever their sizes suggest.
+import file_details
+import io
 import ./blanks
 import ./catalog { File, FileId }
 import ./copies { Search }
@@ -9,12 +11,72 @@ import ./survey { Survey }
 import ./suspects
 import ./walk { Inventory }
 
+spec fn may_add(files: [File], finding: Finding) -> Bool {
+  files.get(finding.file) is some(file)
+    and file.size >= 4096
+    and finding.is_judged_by_contents()
+    and if finding.blank_tail > 0 {
+      finding.blank_tail == file.blank_tail
+    } else {
+      not kinds.has_fixed_size(files, file)
+    }
+}
+
+spec fn adds_only_copies(inventory: Inventory, by_size: [Finding], finding: Finding) -> Bool {
+  every offer in finding.copies {
+    offer.is_copy_of(inventory, finding.file, offer.verified.gain)
+      or by_size.any(earlier => earlier.file == finding.file and earlier.copies.has(offer))
+  }
+}
+
 // Starts from the finished survey by size, so that nothing here can change what that one finds.
 pub fn extend(inventory: Inventory, by_size: Survey) -> Survey {
+  // No file is dropped from the report, moved to another cause or lowered from likely to suspect.
+  claim every earlier in by_size.findings { result.findings.any(finding => finding.keeps(earlier)) }
+
+  // Any other file is listed for its contents. If its kind is always one size, that's for its tail.
+  claim every finding in result.findings {
+    by_size.findings.any(earlier => finding.keeps(earlier)) or may_add(inventory.files, finding)
+  }
+
+  // Each copy that it adds was compared with the file that it's offered for.
+  claim every finding in result.findings { adds_only_copies(inventory, by_size.findings, finding) }
+
+  // It adds no file for what it used to be, unless the survey is incomplete.
+  claim every finding in result.findings {
+    if result.problems.is_empty() {
+      by_size.findings.any(earlier => finding.keeps(earlier))
+        or survey.is_still_as_found(inventory.files[finding.file])
+    }
+  }
+
+  // A file is only set aside if it was seen to be open for writing, or to have changed.
+  claim every id in result.being_written {
+    by_size.being_written.has(id) or survey.is_seen_open(inventory.files, id)
+  }
+
+  claim every id in result.changed {
+    by_size.changed.has(id) or survey.is_seen_changed(inventory.files, id)
+  }
+
   // Whatever couldn't be read is named, and no file that wasn't judged is forgotten.
   claim every problem in by_size.problems { result.problems.has(problem) }
+  claim copies.names_every_failure(result.problems)
+  claim every io.Folder.is_open_for_writing failed e { result.problems.has(e) }
+  claim every file_details.metadata_in failed e { result.problems.has(e) }
   claim result.being_written.size >= by_size.being_written.size
     and result.changed.size >= by_size.changed.size
+
+  // A new way to read has to be added to those claims too.
+  claim never uses files except [
+    io.Folder.open_to_read,
+    io.Folder.open,
+    io.Folder.is_open_for_writing,
+    io.File.size,
+    file_details.metadata_of,
+    file_details.metadata_in,
+    io.File.read_exact,
+  ]
 
   files = inventory.files
   all_suspects = suspects.find(files)
@@ -39,6 +101,13 @@ pub fn extend(inventory: Inventory, by_size: Survey) -> Survey {
       and (tails[id] > 0 or varieties[files[id].kind] is not :one_size)
   })
 
+  prove every id in unlisted { 0 <= id < files.size and files[id].size >= 4096 }
+  prove every id in in_doubt {
+    0 <= id < files.size
+      and files[id].size >= 4096
+      and (tails[id] > 0 or not kinds.has_fixed_size(files, files[id]))
+  }
+
   // The survey by size has already looked for its own suspects' longer copies.
   searched = Set.of(all_suspects.map(suspect => suspect.file))
   sought = in_doubt.filter(id => has_enough_to_match(files[id]) and not searched.has(id))
@@ -46,15 +115,31 @@ pub fn extend(inventory: Inventory, by_size: Survey) -> Survey {
 
   judged = judge_each(files, in_doubt, healthy, tails, longer, fuller)
   kept = add_tails(by_size.findings, tails, fuller)
-  var extended = Survey { ..by_size, findings: kept }
-  extended.problems.add_all(longer.problems)
-  extended.problems.add_all(fuller.problems)
+
+  // These steps carry what's known of each finding through to the result.
+  prove every finding in judged { may_add(files, finding) }
+  prove every finding in judged { adds_only_copies(inventory, by_size.findings, finding) }
+  prove every finding in kept { adds_only_copies(inventory, by_size.findings, finding) }
+
+  spec earlier_findings = kept
+  var extended = Survey {
+    ..by_size,
+    findings: kept,
+    doubtful_if_added: survey.find_doubtful_copies(files, all_suspects, kept + judged, healthy),
+    problems: by_size.problems.union(fuller.problems).union(longer.problems),
+  }
+
+  extended.doubtful_copies.add_all(listed)
+  extended.doubtful_copies.extend(judged.map(finding => finding.file))
+  prove copies.names_every_failure(extended.problems)
   extended.add_findings(inventory, judged)
   extended.being_written.sort()
   extended.changed.sort()
-  extended.doubtful_copies.add_all(extended.mentioned())
-  extended.doubtful_if_added =
-    survey.find_doubtful_copies(files, all_suspects, kept + judged, healthy)
+  prove every finding in extended.findings { earlier_findings.has(finding) or judged.has(finding) }
+  prove every finding in extended.findings {
+    adds_only_copies(inventory, by_size.findings, finding)
+  }
+
   extended
 }
 
@@ -67,7 +152,18 @@ fn judge_each(
   fuller: Search,
 ) -> List<Finding> {
   proved require every id in in_doubt { 0 <= id < files.size and healthy.can_check(files[id]) }
-  claim every finding in result { in_doubt.has(finding.file) }
+  claim every finding in result {
+    in_doubt.has(finding.file)
+      and finding.is_judged_by_contents()
+      and finding.ending == healthy.check(files[finding.file])
+      and finding.blank_tail == tails[finding.file]
+  }
+
+  claim every finding in result {
+    every offer in finding.copies {
+      longer.has_offer(finding.file, offer) or fuller.has_offer(finding.file, offer)
+    }
+  }
 
   var judged = List<Finding>()
   for id in in_doubt {
@@ -81,7 +177,12 @@ fn judge_each(
 }
 
 fn add_tails(by_size: [Finding], tails: [Size], fuller: Search) -> List<Finding> {
-  claim result.size == by_size.size and every at, kept in result { kept.file == by_size[at].file }
+  claim result.size == by_size.size and every at, kept in result { kept.keeps(by_size[at]) }
+  claim every at, kept in result {
+    every offer in kept.copies {
+      by_size[at].copies.has(offer) or fuller.has_offer(kept.file, offer)
+    }
+  }
 
   by_size.map(finding => finding.with_tail(tails[finding.file], fuller.offers_for(finding.file)))
 }
@@ -90,6 +191,9 @@ fn has_enough_to_match(file: File) -> Bool { file.data_size() >= blanks.least_to
 
 // Returns the length of each file's blank tail, or 0 if it has none or that passes for padding.
 fn tails_that_count(files: [File], fuller: Search) -> List<Size> {
+  claim result.size == files.size
+  claim every id, tail in result { tail == 0 or tail == files[id].blank_tail }
+
   padded = kinds.padded(files)
   List.filled_by(files.size, id => {
     is_padding = padded.has(files[id].kind) and not fuller.offers.has(id)

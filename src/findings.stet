@@ -64,6 +64,17 @@ table verdict_for_contents(ending: Outcome, has_copy: Bool, is_blank: Bool) -> V
   _                | _     | _     => :suspect
 }
 
+// A file with a blank tail is likely if it shows either of the other signs. Any other file is a
+// suspect if it shows one, and likely if it shows both.
+pub spec fn Finding.is_judged_by_contents(self) -> Bool {
+  signs = Int(@ending is :lacks_ending(_)) + Int(not @copies.is_empty())
+  if @blank_tail > 0 {
+    @cause is :blank_end and (@verdict is :likely) == (signs >= 1)
+  } else {
+    @cause is :unknown and signs >= 1 and (@verdict is :likely) == (signs == 2)
+  }
+}
+
 // Judges a file that isn't listed for its size. Returns none if it isn't to be listed at all.
 pub fn judge_contents(
   file: FileId,
@@ -71,13 +82,38 @@ pub fn judge_contents(
   blank_tail: Size,
   copies: [Offer],
 ) -> Finding? {
+  claim if result is some(finding) {
+    finding.file == file
+      and finding.ending == ending
+      and finding.copies == copies
+      and finding.blank_tail == blank_tail
+      and finding.is_judged_by_contents()
+  }
+
+  // Only the usual ending clears a file that shows a sign.
+  claim (result is not none)
+    == (ending is not :has_ending
+      and (blank_tail > 0 or ending is :lacks_ending(_) or not copies.is_empty()))
+
   verdict = try verdict_for_contents(ending, not copies.is_empty(), blank_tail > 0)
   cause: Cause = if blank_tail > 0 { :blank_end } else { :unknown }
   Finding { file, cause, verdict, ending, copies: copy copies, blank_tail }
 }
 
+// Whether it's the earlier finding, with the same cause and evidence and perhaps more copies. Only
+// those can change its verdict, and only to likely.
+pub spec fn Finding.keeps(self, earlier: Finding) -> Bool {
+  @file == earlier.file
+    and @cause == earlier.cause
+    and @ending == earlier.ending
+    and @copies.starts_with(earlier.copies)
+    and @verdict == if @copies.size > earlier.copies.size { :likely } else { earlier.verdict }
+}
+
 // Adds a blank tail to a file that's listed for its size.
 pub fn Finding.with_tail(self, blank_tail: Size, fuller: [Offer]) -> Finding {
+  claim result.keeps(self)
+
   verdict: Verdict = if fuller.is_empty() { @verdict } else { :likely }
   Finding { ..self, verdict, copies: @copies + fuller, blank_tail }
 }

@@ -41,7 +41,7 @@ spec fn ending_of(files: [File], id: FileId) -> Outcome? {
 }
 
 // Whether the file has been looked up again since the walk, and had the same size and times.
-spec fn is_still_as_found(file: File) -> Bool {
+pub spec fn is_still_as_found(file: File) -> Bool {
   any file_details.metadata_in(_, path) returned found {
     path == file.path
       and found is some(now)
@@ -52,14 +52,14 @@ spec fn is_still_as_found(file: File) -> Bool {
 }
 
 // Whether the system has said that a program has the file open for writing.
-spec fn is_seen_open(files: [File], id: FileId) -> Bool {
+pub spec fn is_seen_open(files: [File], id: FileId) -> Bool {
   0 <= id < files.size and any io.Folder.is_open_for_writing(_, path) returned answer {
     path == files[id].path and answer == true
   }
 }
 
 // Whether the file has been looked up again since the walk, and was gone or had changed.
-spec fn is_seen_changed(files: [File], id: FileId) -> Bool {
+pub spec fn is_seen_changed(files: [File], id: FileId) -> Bool {
   0 <= id < files.size and any file_details.metadata_in(_, path) returned found {
     file = files[id]
     path == file.path
@@ -235,6 +235,7 @@ fn judge_each(
 // like one that was interrupted. So does one that was running when the walk passed it.
 pub fn Survey.add_findings(edit self, inventory: Inventory, judged: [Finding]) {
   claim every finding in @findings { (old @findings).has(finding) or judged.has(finding) }
+  claim every finding in old @findings { @findings.has(finding) }
   claim every finding in judged {
     @findings.has(finding) or @being_written.has(finding.file) or @changed.has(finding.file)
   }
