@@ -1054,3 +1054,27 @@ test "with --deep too, a call that fails is named, and no file that it spares is
       == Set.of(names.map(name => "ceiling: \"{name}\": the system reported an error\n"))
   })
 }
+
+test "a fuller copy makes an old suspect likely, and is warned of like a longer one"
+    with scenarios {
+  with_tool(() => {
+    write_small_pdfs()
+    write_file("job/plan.pdf", blanked(concat(["PS", letters(1, 5000)]), 1_000_000))
+    write_file("job/plan.bak", blanked(concat(["PS", letters(1, 6000)]), 1_000_000) + letters(2, 9))
+    write_file("job/yew.pdf", blanked(cut_pdf(3, 5000), 12_288))
+    write_file("job/yew.bak", cut_pdf(3, 12_301))
+    expect run_command("job").stdout.contains("  suspect  job/plan.pdf")
+    expect run_command("--deep job").stdout.lines()[..10] == [
+      "Upload limit: cut at 1 MB",
+      "  likely   job/plan.pdf  (1,000,000 bytes)",
+      "           ends in 994,998 zero bytes",
+      "           fuller copy: job/plan.bak  (1,000,009 bytes)",
+      "",
+      "Interrupted transfer: cut at a multiple of 4 KiB",
+      "  likely   job/yew.pdf  (12,288 bytes)",
+      "           ends in 7,288 zero bytes",
+      "           lacks the usual ending, learned from 3 neighbors",
+      "           fuller copy: job/yew.bak  (12,301 bytes, but may be cut too)",
+    ]
+  })
+}

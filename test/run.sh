@@ -78,3 +78,17 @@ grep -q '^ceiling: the report was lost' err
 mv downloads/whole.e57 "$(printf 'downloads/whole\377.e57')"
 "$PROGRAM" downloads > out || test $? = 1
 grep -qF "$(printf 'longer copy: downloads/whole\357\277\275.e57')" out
+
+# With --deep, a download that was given its full length isn't judged until it's closed.
+mkdir stick
+printf '%09001d' 0 > stick/whole.e57
+exec 3> stick/arriving.e57
+printf '%04500d' 0 >&3
+truncate -s 9001 stick/arriving.e57
+code=0
+"$PROGRAM" --deep stick > out 3>&- || code=$?
+exec 3>&-
+test "$code" = 2
+grep -qxF "Not judged, since it's still being written: stick/arriving.e57" out
+"$PROGRAM" --deep stick > out || test $? = 1
+grep -qF 'fuller copy: stick/whole.e57  (9,001 bytes)' out
