@@ -46,14 +46,49 @@ and all together. Then the file's contents test it:
 - **suspect**: there's only its size to go on. Open it to find out.
 - A file that ends as its neighbors do is cleared, and isn't listed.
 
-A file that was cut at a size with no pattern isn't found. A kind with two or more files that all
-have one size is never listed, so several scans that were all cut at one size are missed. A kind
-with just one file, not counting its backups, is judged like any other. So the parts of a split
-archive, such as plans.z01 and plans.z02, may be suspects.
+Without --deep, a file that was cut at a size with no pattern isn't found. A kind with two or more
+files that all have one size is never listed for that size, so several scans that were all cut at
+one size are missed. A kind with just one file, not counting its backups, is judged like any other.
+So the parts of a split archive, such as plans.z01 and plans.z02, may be suspects.
 
 Half a million files take about 11 seconds and 400 MB when the disk's cache is warm. Suspects and
 longer files that share their first 4 KiB cost a small read for each pair, so thousands of those add
 several seconds.
+
+## Looking inside every file
+
+`ceiling --deep FOLDER...` also judges every file of 4 KiB or more by its contents. It lists all
+that the plain survey does, and adds two sections:
+
+    Interrupted transfer: the end is blank
+      likely   jobs/site.e57  (10,500 bytes)
+               ends in 6,000 zero bytes
+               fuller copy: backup/site.e57  (10,500 bytes)
+
+    Cause unknown: no pattern in the size
+      likely   jobs/plan.pdf  (123,457 bytes)
+               lacks the usual ending, learned from 8 neighbors
+               longer copy: backup/plan.pdf  (200,001 bytes)
+
+- A **blank tail** is 4,096 zero bytes or more at a file's end. It makes a suspect, even in a kind
+  that's always one size. The file is likely if it also lacks the usual ending, or has a longer or
+  a fuller copy. A **fuller copy** is at least as long, matches it up to the tail, and has data
+  there.
+- Any other file is a suspect if it lacks the usual ending or has a longer copy, and likely if it
+  shows both signs. The usual ending still clears it, and a kind that's always one size is let off.
+
+It still misses:
+
+- Files under 4 KiB. Nor does it add a copy for a file with less than 4 KiB before its blank tail.
+- Cuts that show neither sign, such as a drawing whose format has no usual ending, and whose whole
+  copy isn't in the folders that you named.
+- Cuts among neighbors that are too damaged to teach an ending. Three quarters of them have to share
+  it, and a cut file whose size raises no suspicion counts as one of them.
+- Blank tails in a kind that seems to be padded, unless there's a fuller copy. That's when three or
+  more of its files have them, and they're over half of its files of 4 KiB or more.
+
+100,000 small files take about 2 seconds and 160 MB, or 6 seconds if they're all from one template.
+Each blank tail is read in full, and files that begin alike are read as far as they agree.
 
 ## What's proved
 
@@ -61,20 +96,30 @@ The proofs are about the files that the walk found. Finding them, with their kin
 disks and samples, is only tested. So is the wording of the report.
 
 - The survey makes no call that changes a file.
-- A kind is never listed if it has two or more files and they all have one size, counting a file and
-  its backups as one. In any other kind, each file with data that ends at a block is looked at, and
-  a kind with one file has no usual size. Comparing names and samples to tell a backup, and listing
-  the only file of a kind at a limit, are only tested.
+- A kind is never listed, except for a blank tail, if it has two or more files and they all have one
+  size, counting a file and its backups as one. In any other kind, each file with data that ends at
+  a block is looked at, and a kind with one file has no usual size. Comparing names and samples to
+  tell a backup, and listing the only file of a kind at a limit, are only tested.
 - A file is only called likely if it was itself found to lack its neighbors' ending, or has a longer
-  copy. An empty file has to be blamed on a full disk as well. A file that's found to have the
-  ending is never listed, and a suspect that lacks it is always called likely, or mentioned as not
-  judged. Choosing the neighbors, learning their ending and matching a file to it are only tested.
+  or fuller copy. An empty file has to be blamed on a full disk as well. A file that's found to have
+  the ending is never listed, and one with a suspicious size that lacks it is always called likely,
+  or mentioned as not judged. Choosing the neighbors, learning their ending and matching a file to
+  it are only tested.
 - Unless the survey is incomplete, each listed file was looked up again after the walk, and had the
   same size and times. That it's looked up below the right folder is only tested.
-- Each copy that's offered for a file is longer than that file and begins with all of its bytes,
-  provided that neither changes while it's read. The comparison turns down no such copy, and none is
-  offered for an empty file. Choosing the pairs to compare, warning that a copy may be cut, and
-  printing each copy under its suspect are only tested.
+- Each longer copy that's offered for a file is longer than that file and begins with all of its
+  bytes. Each fuller copy is at least as long, matches it byte for byte up to its blank tail, for
+  4,096 bytes or more, and has a nonzero byte where that tail lies. Both hold provided that neither
+  file changes while it's read. The comparison turns down no such copy, and none is offered for an
+  empty file. Choosing the pairs to compare, ranking the copies, warning that one may be cut, and
+  printing each under its suspect are only tested.
+- --deep keeps each file that the survey by size listed, with its cause, its ending and its copies.
+  The verdict only changes to likely, and only if the file gains a copy. That the survey by size
+  finds the same with and without --deep is only tested.
+- Each file that --deep adds has 4 KiB or more. Under a blank tail, it's likely exactly when it
+  lacks the usual ending or has a copy. Under an unknown cause, it shows one of those signs, and is
+  likely exactly when it shows both. A tail's length is measured exactly. That the walk measures
+  every tail, that padding is told apart, and that every file with a sign is added are only tested.
 - A file is only blamed on a full disk for a period in which all the files on its own disk are
   empty, going by modification times. The period has at least three files that differ in name or
   time. It has a file at each end, and no gap of more than 72 hours. The file is from that period,
@@ -97,5 +142,6 @@ After each comparison, it's checked that neither file's size, modification time 
 moved since the walk. It's proved that no copy is offered without that check. A rewrite that moves
 none of them, such as one within a tick of the disk's clock, isn't noticed.
 
-The tests also compare the search for copies with a slow, plain version, and fail each of a small
-survey's calls to the disk in turn. The scripts in test/ run the built program on a real disk.
+The tests also compare the searches for copies, and what --deep lists, with slow, plain versions.
+They fail each of a small survey's calls to the disk in turn. The scripts in test/ run the built
+program on a real disk.
