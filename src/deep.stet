@@ -101,6 +101,7 @@ pub fn extend(inventory: Inventory, by_size: Survey) -> Survey {
       and (tails[id] > 0 or varieties[files[id].kind] is not :one_size)
   })
 
+  // The steps here and below carry what's known of each file through to its finding.
   prove every id in unlisted { 0 <= id < files.size and files[id].size >= 4096 }
   prove every id in in_doubt {
     0 <= id < files.size
@@ -116,7 +117,6 @@ pub fn extend(inventory: Inventory, by_size: Survey) -> Survey {
   judged = judge_each(files, in_doubt, healthy, tails, longer, fuller)
   kept = add_tails(by_size.findings, tails, fuller)
 
-  // These steps carry what's known of each finding through to the result.
   prove every finding in judged { may_add(files, finding) }
   prove every finding in judged { adds_only_copies(inventory, by_size.findings, finding) }
   prove every finding in kept { adds_only_copies(inventory, by_size.findings, finding) }
@@ -129,6 +129,7 @@ pub fn extend(inventory: Inventory, by_size: Survey) -> Survey {
     problems: by_size.problems.union(fuller.problems).union(longer.problems),
   }
 
+  // A copy that's listed itself gets a warning wherever it's offered.
   extended.doubtful_copies.add_all(listed)
   extended.doubtful_copies.extend(judged.map(finding => finding.file))
   prove copies.names_every_failure(extended.problems)

@@ -105,6 +105,7 @@ fn begin_alike(suspect: io.File, other: io.File, size: Size) -> Bool {
 
   var at = 0
   while at < size {
+    // The two files agree as far as they've been read.
     invariant every short: List<u8>, long: List<u8> {
       if io.holds(suspect.name, short)
           and io.holds(other.name, long)
