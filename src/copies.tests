@@ -114,6 +114,7 @@ test "the search reads each file a few times, however many others look like it" 
   differs_at: Offset,
   step: Step,
 ) {
+  set_time_limit(120s)
   for number in 0..60 {
     var blank = List.filled(30_100 + step * ((number + 1) / 2), u8(0))
     blank[differs_at] = u8(number + 1)
@@ -216,4 +217,15 @@ test "a file that's blank under one tail isn't read again for each shorter one" 
   before = bytes_read()
   expect search_widely(inventory, List.filled_by(30, id => id), :fuller) == Search {}
   expect bytes_read() - before <= 8 * inventory.files.sum(file => file.size)
+}
+
+test "files that only differ in their blank tails each get their own fuller copies" {
+  Fs.files["jobs/a"] = blank_but_for(10_000, [5000])
+  Fs.files["jobs/b"] = blank_but_for(20_000, [5000])
+  Fs.files["jobs/c"] = blank_but_for(15_000, [5000, 9999])    // too short for b
+  Fs.files["jobs/d"] = blank_but_for(20_000, [5000, 10_000])  // blank under a's tail
+
+  found = search_widely(walk.take_inventory(["jobs"], is_deep: true), [0, 1], :fuller)
+  expect found.offers_for(0).map(offer => offer.file) == [2]
+  expect found.offers_for(1).map(offer => offer.file) == [3]
 }

@@ -1078,3 +1078,13 @@ test "a fuller copy makes an old suspect likely, and is warned of like a longer 
     ]
   })
 }
+
+test "a copy that's listed for its size has a warning under a file that --deep adds"
+    with scenarios {
+  with_tool(() => {
+    write_file("job/site.e57", letters(1, 1_000_000))
+    write_file("job/site.part", letters(1, 5003))
+    expect run_command("--deep job").stdout
+      .contains("longer copy: job/site.e57  (1,000,000 bytes, but may be cut too)")
+  })
+}
