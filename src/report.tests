@@ -131,3 +131,14 @@ test "with --deep, the files that weren't judged are named once each, in the ord
 
     """
 }
+
+test "a copy that's still being written has a warning under a file that --deep adds" {
+  Fs.files["jobs/site.e57"] = List.filled(1 << 20, u8(1))
+  Fs.files["jobs/site.part"] = List.filled(5003, u8(1))
+  inventory = walk.take_inventory(["jobs"], is_deep: true)
+  FileInfo.has_writer_in.answer_next(:yes)
+
+  report = describe(inventory, deep.extend(inventory, survey.run(inventory)), Zone.new_utc())
+  expect report.contains("Not judged, since it's still being written: jobs/site.e57")
+  expect report.contains("longer copy: jobs/site.e57  (1,048,576 bytes, but may be cut too)")
+}
