@@ -1,9 +1,10 @@
 # Notes
 
 ## Open questions
-- **Is a padded file still judged by the two signs?** The ticket says that its tail doesn't count
-  without a fuller copy, so it's taken as "any other file". A padded archive that begins a longer
-  one is then a suspect under "Cause unknown", with no line about its zeros.
+- **With --only, do empty files of other kinds help to show a full disk?** The ticket narrows
+  pileups and multiples to the named kinds, but not full disks, so they do. One empty drawing
+  between two empty photos is listed under "Full disk", as it is without --only. Other kinds' files
+  with data have to count either way, by rule 5.
 
 ## Rules that must always hold
 1. The survey never changes, moves or removes any of my files.
@@ -20,6 +21,8 @@
    data where mine has none.
 9. With --deep, no file is dropped from the report, moved to another cause or lowered from likely to
    suspect.
+10. With --only, no file of another kind is opened, listed or offered as a copy.
+11. Without --only, every kind is surveyed, and the report has none of that option's lines.
 
 ## Other rules
 - A kind is the extension in lower case. .jpeg is .jpg, .tiff is .tif, and the files with no
@@ -92,6 +95,8 @@
 - A kind is padded if three or more of its files have blank tails, and they're over half of its
   files of 4 KiB or more. A file and its backups count as one, and a file that can't be read counts
   as having no tail. In a padded kind, a tail only counts where there's a fuller copy.
+- A padded file whose tail doesn't count is still judged by the two signs. So a padded archive that
+  begins a longer one is a suspect under "Cause unknown", with no line about its zeros.
 - The count of zeros is the first line under a file, and its fuller copies come last. They're the
   three with the most bytes before any blank tail of their own, and are warned of like longer ones.
   Copies that tie, of either sort, come in the order of the walk.
@@ -102,3 +107,19 @@
   copy is now listed itself.
 - The two new sections come last, blank tails first. The summary says "Suspect:" in place of
   "Suspect by size alone:".
+
+## Other rules, with --only
+- Each name in a list is spelled as a kind is, after one leading dot is dropped. If what's left is
+  empty, or has a dot or a slash, the command line is refused. So neither the files with no
+  extension nor a Mac's notes can be named.
+- Every folder is entered, whatever it's called. Pileups and multiples of a block are worked out
+  from the named kinds alone.
+- Full disks are still worked out from the sizes and times of all the files, which takes no opening.
+  So a photo that was written between two empty drawings shows that there was room.
+- A file of another kind that may not be read doesn't make the survey incomplete. One whose size and
+  time can't be looked up still does, and so does a folder that can't be read.
+- A file with several hard links is surveyed under the first of its names that's of a named kind,
+  and only counts for that kind. If it has no such name, it's left out, and counts once.
+- "Surveyed" counts the named kinds' files. "Left out by --only" follows it if there were others.
+  Just before it, "No files of this kind" gives each named kind that has none, once, in the order
+  named. That doesn't change the exit code.
