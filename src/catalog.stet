@@ -48,6 +48,10 @@ pub fn kind_of(name: Str) -> Text {
   if name.starts_with("._") { return "._" }
 
   (_, some(extension)) = name.cut_last('.') else return ""
+  kind_of_extension(extension)
+}
+
+pub fn kind_of_extension(extension: Str) -> Text {
   lower = extension.lower_ascii()
   match lower {
     "jpeg" => "jpg"
