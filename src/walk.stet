@@ -6,11 +6,14 @@ import system
 import ./blanks
 import ./catalog { File }
 import ./samples { Sample }
+import ./selection { Selection }
 
 pub data Inventory {
   roots: List<Path> = [],  // the folders on the command line
   is_deep: Bool = false,   // whether every file is to be judged by its contents
+  only: Selection = Selection.everything(),
   files: List<File> = [],
+  left_out: List<File> = [],  // the files of other kinds, which have no samples
   problems: Set<io.Error> = Set(),
   other_disks: List<Text> = [],  // the mount points that weren't walked
 }
@@ -52,6 +55,8 @@ type Walk {
   // names would look like a pileup.
   seen: Set<(Int, Int)> = Set(),
   mount_points: Map<(Int, Int), Text> = Map(),
+  // Hard-linked files of other kinds, which may yet turn up under a name that's to be surveyed.
+  other_links: Map<(Int, Int), File> = Map(),
   folder_numbers: List<Int> = [],  // the folders above the current entry, from the top down
 }
 
@@ -69,7 +74,11 @@ spec fn has_read_everything() -> Bool {
 }
 
 // Fails if one of `roots` isn't a folder. Anything that can't be read is a problem in the result.
-pub fn take_inventory(roots: [Path], is_deep: Bool = false) -> Inventory {
+pub fn take_inventory(
+  roots: [Path],
+  is_deep: Bool = false,
+  only: Selection = Selection.everything(),
+) -> Inventory {
   claim if succeeds and result.problems.is_empty() { has_read_everything() }
 
   // A new way to read has to be added to `has_read_everything` too.
@@ -82,7 +91,7 @@ pub fn take_inventory(roots: [Path], is_deep: Bool = false) -> Inventory {
     io.File.read_exact,
   ]
 
-  var walk = Walk { inventory: Inventory { roots: copy roots, is_deep } }
+  var walk = Walk { inventory: Inventory { roots: copy roots, is_deep, only } }
   for number, root in roots {
     // This step keeps the proof quick.
     invariant if walk.inventory.problems.is_empty() { has_read_everything() }
@@ -95,6 +104,10 @@ pub fn take_inventory(roots: [Path], is_deep: Bool = false) -> Inventory {
 
   for identity, name in walk.mount_points {
     if not walk.seen.has(identity) { walk.inventory.other_disks.push(name) }
+  }
+
+  for identity, file in walk.other_links {
+    if not walk.seen.has(identity) { walk.inventory.left_out.push(file) }
   }
 
   take walk.inventory
@@ -156,12 +169,15 @@ fn Walk.visit(
     } else if @enter_folder(identity, entry.depth) {
       return :enter
     }
-  } else if details.kind is :file and (details.links == 1 or @seen.add(identity)) {
+  } else if details.kind is :file {
+    kind = catalog.kind_of(system.decode_file_name(entry.name))
+    is_selected = @inventory.only.includes(kind)
+    if is_selected and details.links != 1 and not @seen.add(identity) { return :skip }
     size = Size.of(details.size) else fail tree.top.error(path, :too_large)
 
     // The size of a file that can't be read still counts.
     var sample: Sample? = none, blank_tail: Size = 0
-    if size > 0 {
+    if is_selected and size > 0 {
       {
         file = file_trees.open_entry(entry) else return :skip  // It has just been removed.
         sample = samples.read_sample(file, size)
@@ -173,18 +189,26 @@ fn Walk.visit(
       }
     }
 
-    @inventory.files.push(File {
+    found = File {
       root: tree.number,
       path,
       folder: @folder_numbers[entry.depth - 1],
       disk: tree.disk,
-      kind: catalog.kind_of(system.decode_file_name(entry.name)),
+      kind,
       size,
       modified: details.modified,
       changed: details.changed,
       sample,
       blank_tail,
-    })
+    }
+
+    if is_selected {
+      @inventory.files.push(found)
+    } else if details.links == 1 {
+      @inventory.left_out.push(found)
+    } else if not @other_links.has(identity) {
+      @other_links[identity] = found
+    }
   }
 
   :skip

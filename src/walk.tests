@@ -32,3 +32,42 @@ test "files have the same folder exactly when they're directly in one" {
     }
   }
 }
+
+fn inventory_of(list: Text, is_deep: Bool = false) -> Inventory {
+  take_inventory(["jobs"], is_deep, only: selection.parse([list]) else panic("a wrong list"))
+}
+
+test "a file of another kind is left out unopened, and a folder is entered whatever it's called" {
+  others: List<Text> = ["._plan.dwg", "dwg", "old.dwg/notes.txt", "site.jpg"]
+  for path in others { Fs.files["jobs/{path}"] = List.filled(5003, u8(0)) }
+  Fs.files["jobs/site.zip/plan.DWG"] = List.filled(501, u8(1))
+  for path in others { file_details.chmod(system.any_path("jobs/{path}"), 0) }
+  opened_before = Disk.open.calls.size
+
+  inventory = inventory_of("dwg", is_deep: each(false, true))
+  expect inventory.files.map(file => file.path) == ["site.zip/plan.DWG"]
+  expect inventory.left_out.map(file => file.path) == others
+  expect inventory.problems.is_empty()
+  expect Disk.open.calls.size == opened_before + 4  // the three folders and the drawing
+}
+
+test "a file of another kind is still a problem if its size and time can't be looked up" {
+  Fs.files["jobs/site.jpg"] = [1]
+  Fs.denied = ["jobs/site.jpg"]
+  expect inventory_of("dwg").problems.keys()
+    == [io.Error { path: "jobs/site.jpg", reason: :denied }]
+}
+
+test "a hard-linked file is surveyed if any of its names is selected, and counts once either way" {
+  Fs.files["jobs/a.bak"] = List.filled(501, u8(1))
+  file_details.make_hard_link("jobs/a.bak", "jobs/b.dwg")
+  file_details.make_hard_link("jobs/a.bak", "jobs/c.dwg")
+  file_details.make_hard_link("jobs/a.bak", "jobs/d.old")
+
+  (list, surveyed, left_out) =
+    each(("dwg", "b.dwg", ""), ("old,bak", "a.bak", ""), ("e57", "", "a.bak"))
+
+  inventory = inventory_of(list)
+  expect inventory.files.map(file => file.path).join(" ") == surveyed
+  expect inventory.left_out.map(file => file.path).join(" ") == left_out
+}
