@@ -79,7 +79,7 @@ pub fn extend(inventory: Inventory, by_size: Survey) -> Survey {
   ]
 
   files = inventory.files
-  all_suspects = suspects.find(files)
+  all_suspects = suspects.find(files, inventory.left_out)
   varieties = kinds.varieties(files)
 
   listed = by_size.mentioned()

@@ -35,9 +35,10 @@ pub fn Survey.doubts(self, finding: Finding, offer: Offer) -> Bool {
 }
 
 // What a file's healthy neighbors say of its ending.
-spec fn ending_of(files: [File], id: FileId) -> Outcome? {
+spec fn ending_of(inventory: Inventory, id: FileId) -> Outcome? {
+  files = inventory.files
   file = try files.get(id)
-  Neighbors.new(files, suspects.find(files)).check(file)
+  Neighbors.new(files, suspects.find(files, inventory.left_out)).check(file)
 }
 
 // Whether the file has been looked up again since the walk, and had the same size and times.
@@ -89,13 +90,11 @@ pub fn run(inventory: Inventory) -> Survey {
   }
 
   // That ending is what the neighbors say of the finding's own file.
-  claim every finding in result.findings {
-    finding.ending == ending_of(inventory.files, finding.file)
-  }
+  claim every finding in result.findings { finding.ending == ending_of(inventory, finding.file) }
 
   // A suspect that lacks its ending is never passed over in silence.
-  claim every suspect in suspects.find(inventory.files) {
-    if ending_of(inventory.files, suspect.file) is some(:lacks_ending(_)) {
+  claim every suspect in suspects.find(inventory.files, inventory.left_out) {
+    if ending_of(inventory, suspect.file) is some(:lacks_ending(_)) {
       result.being_written.has(suspect.file)
         or result.changed.has(suspect.file)
         or result.findings.any(
@@ -114,10 +113,11 @@ pub fn run(inventory: Inventory) -> Survey {
     finding.cause.explains(inventory.files[finding.file].size)
   }
 
-  // A full disk is blamed only for a period in which every new file on that disk came out empty.
+  // A full disk is blamed only for a period in which every new file on that disk came out empty,
+  // whether or not its kind was surveyed.
   claim every finding in result.findings {
     if finding.cause is :disk_full(period) {
-      full_disks.can_blame(inventory.files, finding.file, period)
+      full_disks.can_blame(inventory.files + inventory.left_out, finding.file, period)
     }
   }
 
@@ -148,7 +148,7 @@ pub fn run(inventory: Inventory) -> Survey {
   ]
 
   files = inventory.files
-  all_suspects = suspects.find(files)
+  all_suspects = suspects.find(files, inventory.left_out)
   healthy = Neighbors.new(files, all_suspects)
 
   // A whole file may begin a longer one, as a PDF begins its signed version, so its ending wins.
@@ -163,11 +163,11 @@ pub fn run(inventory: Inventory) -> Survey {
   }
 
   prove every suspect in all_suspects {
-    ending_of(files, suspect.file) == healthy.check(files[suspect.file])
+    ending_of(inventory, suspect.file) == healthy.check(files[suspect.file])
   }
 
   prove every suspect in all_suspects {
-    if ending_of(files, suspect.file) is some(:lacks_ending(_)) { in_doubt.has(suspect) }
+    if ending_of(inventory, suspect.file) is some(:lacks_ending(_)) { in_doubt.has(suspect) }
   }
 
   search = copies.search(inventory, in_doubt.map(suspect => suspect.file))
@@ -179,15 +179,17 @@ pub fn run(inventory: Inventory) -> Survey {
   }
 
   prove every suspect in all_suspects {
-    if ending_of(files, suspect.file) is some(:lacks_ending(_)) {
+    if ending_of(inventory, suspect.file) is some(:lacks_ending(_)) {
       judged.any(finding => finding.file == suspect.file and finding.verdict is :likely)
     }
   }
 
-  prove every finding in judged { finding.ending == ending_of(files, finding.file) }
+  prove every finding in judged { finding.ending == ending_of(inventory, finding.file) }
   prove every finding in judged { finding.cause.explains(files[finding.file].size) }
   prove every finding in judged {
-    if finding.cause is :disk_full(period) { full_disks.can_blame(files, finding.file, period) }
+    if finding.cause is :disk_full(period) {
+      full_disks.can_blame(files + inventory.left_out, finding.file, period)
+    }
   }
 
   var survey = Survey {

@@ -18,7 +18,8 @@ spec fn has_each_multiple(files: [File], suspects: [Suspect]) -> Bool {
   }
 }
 
-pub fn find(files: [File]) -> List<Suspect> {
+// The files in `left_out` are never suspected, and only help to show when a disk was full.
+pub fn find(files: [File], left_out: [File] = []) -> List<Suspect> {
   // A kind of file that's always the same size is never suspected.
   claim every suspect in result { not kinds.has_fixed_size(files, files[suspect.file]) }
 
@@ -32,7 +33,7 @@ pub fn find(files: [File]) -> List<Suspect> {
 
   claim every suspect in result {
     if suspect.suspicion.cause is :disk_full(period) {
-      full_disks.can_blame(files, suspect.file, period)
+      full_disks.can_blame(files + left_out, suspect.file, period)
     }
   }
 
@@ -44,7 +45,7 @@ pub fn find(files: [File]) -> List<Suspect> {
   markers = kinds.marker_names(files)
   all_groups = groups.by_kind_and_folder(files, candidates)
   at_ceiling = ceilings.find(files, all_groups)
-  on_full_disk = full_disks.find(files, candidates)
+  on_full_disk = find_on_full_disks(files, candidates, left_out)
   at_block = blocks.find(files, all_groups, profiles)
 
   var suspects = List<Suspect>()
@@ -77,6 +78,19 @@ pub fn find(files: [File]) -> List<Suspect> {
   }
 
   suspects
+}
+
+// A disk is full for every kind or for none. A photo that was left out still shows that there was
+// room, or that there wasn't.
+fn find_on_full_disks(
+  files: [File],
+  candidates: [FileId],
+  left_out: [File],
+) -> Map<FileId, Suspicion> {
+  if left_out.is_empty() { return full_disks.find(files, candidates) }  // This saves a copy.
+
+  others = kinds.without_fixed_size(left_out, kinds.varieties(left_out))
+  full_disks.find(files + left_out, candidates + others.map(id => files.size + id))
 }
 
 // Returns the first strong suspicion, or else the first weak one.

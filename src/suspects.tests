@@ -447,3 +447,50 @@ test "a full disk is blamed for just the periods with only empty files" (writes:
 }
 
 test "no files, no suspects" { expect find([]).is_empty() }
+
+fn blamed_on_disks(files: [File], left_out: [File] = []) -> List<(FileId, Cause)> {
+  find(files, left_out)
+    .filter(suspect => suspect.suspicion.cause is :disk_full(_))
+    .map(suspect => (suspect.file, suspect.suspicion.cause))
+}
+
+test "a file with data ends a period though it's left out, unless it's on another disk" {
+  minute = each(10, 15, 30)
+  expect blamed_on_disks(three_empty_files(), [written(minute, 503, "jpg")]).is_empty()
+  expect blamed_on_disks(three_empty_files(), [written(minute, 503, "jpg", disk: 1)]).size == 3
+}
+
+test "empty files that are left out help to make a period, unless their kind is always empty" {
+  files = [written(0, 501), written(20, 0)]
+  photos = [written(10, 0, "jpg"), written(30, 0, "jpg")]
+  expect blamed_on_disks(files, photos + [written(0, 503, "jpg")]) == [(1, full(10, 30))]
+  expect blamed_on_disks(files, photos).is_empty()
+}
+
+test "a file isn't the last before a full disk if one that's left out came later" {
+  files = [written(8, 8192)] + three_empty_files()
+  expect blamed_on_disks(files)[0] == (0, full(10, 30))
+  expect blamed_on_disks(files, [written(9, 503, "jpg")]) == blamed_on_disks(files)[1..]
+}
+
+data Save { minute: Minute, kind: Number, size: Number, is_on_stick: Bool }
+
+test "leaving kinds out changes nothing about which of the other files a full disk cut" (
+  saves: List<Save>,
+) {
+  all = (
+    three_empty_files() + saves.map(save => {
+      kind = ["pdf", "dwg", "jpg", "lock"][save.kind]
+      size: Size = if kind == "lock" { 0 } else { [0, 0, 501, 4096][save.size] }
+      written(save.minute * 3, size, kind, disk: Int(save.is_on_stick))
+    })
+  )
+
+  named = each(["pdf", "dwg"], ["dwg", "lock"], ["jpg", "jpg"])
+  files = all.filter(file => named.has(file.kind))
+  left_out = all.filter(file => not named.has(file.kind))
+  expect blamed_on_disks(files, left_out).map(((id, cause)) => (files[id], cause))
+    == blamed_on_disks(all)
+      .map(((id, cause)) => (all[id], cause))
+      .filter(((file, _)) => named.has(file.kind))
+}
