@@ -5,6 +5,7 @@ import system
 import zone
 import ./deep
 import ./report
+import ./selection
 import ./survey
 import ./walk
 
@@ -17,9 +18,10 @@ type Folders = List<cli.File> where it.size > 0
 data Options {
   folders: Folders,  // the folders to survey, including any that may hold whole copies
   deep: Bool,        // also judge every file of 4 KiB or more by its contents
+  only: List<Text>,  // survey just these kinds, such as dwg,e57
 }
 
-Options is cli.Cli { folders as "FOLDER" }
+Options is cli.Cli { folders as "FOLDER", only as "--only KINDS" }
 
 const found_some: u8 = 1
 const incomplete: u8 = 2
@@ -52,11 +54,13 @@ fn main() -> u8 {
   }
 
   options = cli.read<Options>("ceiling") catch e { return cli.report(e) }
+  only = selection.parse(options.only)
+    else return cli.report(cli.invalid("ceiling", "--only takes extensions, such as dwg,e57"))
 
   // The report names the zone of each time, so UTC will do on a machine that doesn't know its own.
   local = zone.local(system.time_zone()) catch _ { zone.Zone.new_utc() }
   roots = options.folders.map(folder => folder.path())
-  inventory = walk.take_inventory(roots, is_deep: options.deep) catch e {
+  inventory = walk.take_inventory(roots, is_deep: options.deep, only) catch e {
     return io.report(incomplete, "ceiling: {e}")
   }
 

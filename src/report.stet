@@ -82,7 +82,14 @@ fn summary(inventory: Inventory, survey: Survey) -> Text {
   }
 
   kinds = Set.of(inventory.files.map(file => file.kind))
+  for kind in inventory.only.named {
+    if not kinds.has(kind) { text.add("No files of this kind: {shown(kind)}\n") }
+  }
+
   text.add("Surveyed {counted(inventory.files.size, "file")} of {counted(kinds.size, "kind")}.\n")
+  if not inventory.left_out.is_empty() {
+    text.add("Left out by --only: {counted(inventory.left_out.size, "file")}.\n")
+  }
 
   likely = survey.findings.count(finding => finding.verdict is :likely)
   if survey.findings.is_empty() {
