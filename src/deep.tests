@@ -1,9 +1,12 @@
 import file_details
 import io
 import system { FakeDisk }
+import zone { Zone }
 import ./endings { Outcome }
 import ./findings { Finding, Verdict }
 import ./prefix { Gain }
+import ./report
+import ./selection
 import ./suspicion { Cause }
 
 with Fs, Disk, FileInfo, FileControl = FakeDisk.new()
@@ -154,4 +157,27 @@ test "a file that the search for fuller copies needs is named if it has changed 
   expect found.problems.keys() == [io.Error { path: "jobs/{lost}.e57", reason }]
   expect found.findings.flat_map(finding => finding.copies.map(offer => (finding.file, offer.file)))
     == pairs
+}
+
+fn report_on(inventory: Inventory) -> List<Text> {
+  by_size = survey.run(inventory)
+  found = if inventory.is_deep { extend(inventory, by_size) } else { by_size }
+  report.describe(inventory, found, Zone.new_utc()).lines().map(line => copy line)
+}
+
+// No file here is empty, so there's no full disk for the other kinds to bear on.
+test "--only reports what it would if the other kinds weren't there" (workshop: Workshop) {
+  io.make_folders("jobs")
+  for number, made in workshop { Fs.files[made.path(number)] = made.contents() }
+  is_deep = each(false, true)
+  list = each("tar", "scan,cal")
+  only = selection.parse([list]) else panic("a wrong list")
+  narrowed = report_on(walk.take_inventory(["jobs"], is_deep, only))
+
+  others = Fs.files.keys().filter(path => not list.split(',').any(kind => path.ends_with(kind)))
+  for path in others { io.remove(system.any_path(path)) }
+  expect narrowed.filter(line => not line.starts_with("No files") and not line.starts_with("Left"))
+    == report_on(walk.take_inventory(["jobs"], is_deep))
+  expect narrowed.has("Left out by --only: {others.size.with_noun("file", "files")}.")
+    == not others.is_empty()
 }
