@@ -67,6 +67,9 @@ pub fn extend(inventory: Inventory, by_size: Survey) -> Survey {
   claim result.being_written.size >= by_size.being_written.size
     and result.changed.size >= by_size.changed.size
 
+  // No file that was left out is opened.
+  claim before io.Folder.open(_, path) { inventory.files.any(file => file.path == path) }
+
   // A new way to read has to be added to those claims too.
   claim never uses files except [
     io.Folder.open_to_read,

@@ -53,6 +53,13 @@ fn main() -> u8 {
     }
   }
 
+  // The walk is given the kinds on the command line.
+  claim before walk.take_inventory(_, _, selected) {
+    any cli.read<Options>(_, _, _, _, _) returned given {
+      any selection.parse(lists) returned parsed { lists == given.only and parsed == selected }
+    }
+  }
+
   options = cli.read<Options>("ceiling") catch e { return cli.report(e) }
   only = selection.parse(options.only)
     else return cli.report(cli.invalid("ceiling", "--only takes extensions, such as dwg,e57"))

@@ -9,6 +9,10 @@ pub fn Selection.everything() -> Selection { Selection {} }
 
 // Reads the lists that follow each --only. Returns none if one of their names can't be a kind.
 pub fn parse(lists: [Text]) -> Selection? {
+  // Every kind is selected exactly when there's no --only.
+  claim if lists.is_empty() { result is not none }
+  claim if result is some(only) { only.named.is_empty() == lists.is_empty() }
+
   var named = Set<Text>()
   for list in lists {
     for name in list.split(',') {
@@ -21,4 +25,8 @@ pub fn parse(lists: [Text]) -> Selection? {
   Selection { named }
 }
 
-pub fn Selection.includes(self, kind: Str) -> Bool { @named.is_empty() or @named.has(kind) }
+pub fn Selection.includes(self, kind: Str) -> Bool {
+  claim result == (@named.is_empty() or any name in @named { name == kind })
+
+  @named.is_empty() or @named.has(kind)
+}

@@ -136,6 +136,9 @@ pub fn run(inventory: Inventory) -> Survey {
   claim every io.Folder.is_open_for_writing failed e { result.problems.has(e) }
   claim every file_details.metadata_in failed e { result.problems.has(e) }
 
+  // No file that was left out is opened.
+  claim before io.Folder.open(_, path) { inventory.files.any(file => file.path == path) }
+
   // A new way to read has to be added to those claims too.
   claim never uses files except [
     io.Folder.open_to_read,
@@ -156,6 +159,7 @@ pub fn run(inventory: Inventory) -> Survey {
   in_doubt = all_suspects.filter(suspect => healthy.check(files[suspect.file]) is not :has_ending)
 
   // The steps here and below carry what's known of each suspect through to its finding.
+  prove every suspect in in_doubt { all_suspects.has(suspect) }
   prove every suspect in in_doubt {
     0 <= suspect.file < files.size
       and not 0 < files[suspect.file].size < 4096

@@ -73,6 +73,18 @@ spec fn has_read_everything() -> Bool {
     and Walk.visit never failed
 }
 
+// Whether the files to be surveyed are all of the selected kinds, and none that's left out is.
+spec fn Inventory.is_split_by(self, only: Selection) -> Bool {
+  (every file in @files { only.includes(file.kind) })
+    and every file in @left_out { not only.includes(file.kind) }
+}
+
+spec fn Walk.is_split_by(self, only: Selection) -> Bool {
+  @inventory.only == only
+    and @inventory.is_split_by(only)
+    and every _, file in @other_links { not only.includes(file.kind) }
+}
+
 // Fails if one of `roots` isn't a folder. Anything that can't be read is a problem in the result.
 pub fn take_inventory(
   roots: [Path],
@@ -80,6 +92,13 @@ pub fn take_inventory(
   only: Selection = Selection.everything(),
 ) -> Inventory {
   claim if succeeds and result.problems.is_empty() { has_read_everything() }
+
+  // No file of another kind is opened, or handed on to be surveyed.
+  claim before file_trees.open_entry(entry) {
+    only.includes(catalog.kind_of(system.decode_file_name(entry.name)))
+  }
+
+  claim if succeeds { result.is_split_by(only) }
 
   // A new way to read has to be added to `has_read_everything` too.
   claim never uses files except [
@@ -95,6 +114,7 @@ pub fn take_inventory(
   for number, root in roots {
     // This step keeps the proof quick.
     invariant if walk.inventory.problems.is_empty() { has_read_everything() }
+    invariant walk.is_split_by(only)
 
     walk.add_root(number, root) catch e {
       if e.reason is :missing | :not_folder { fail e }
@@ -107,6 +127,8 @@ pub fn take_inventory(
   }
 
   for identity, file in walk.other_links {
+    invariant walk.is_split_by(only)
+
     if not walk.seen.has(identity) { walk.inventory.left_out.push(file) }
   }
 
@@ -132,6 +154,7 @@ fn Walk.enter_folder(edit self, identity: (Int, Int), depth: Int) -> Bool {
 fn Walk.add_tree(edit self, tree: Tree) {
   claim if succeeds and @inventory.problems.is_empty() { has_read_everything() }
   claim if @inventory.problems.is_empty() { (old @inventory.problems).is_empty() }
+  claim if (old self).is_split_by(old @inventory.only) { @is_split_by(old @inventory.only) }
 
   file_trees.walk_in(tree.top, entry => {
     path = system.decode_file_name(entry.relative_path)
@@ -154,6 +177,9 @@ fn Walk.visit(
   // Whatever else fails is recorded.
   claim if succeeds and @inventory.problems.is_empty() { has_read_everything() }
   claim if @inventory.problems.is_empty() { (old @inventory.problems).is_empty() }
+
+  // Each file goes where its kind belongs.
+  claim if (old self).is_split_by(old @inventory.only) { @is_split_by(old @inventory.only) }
 
   match entry.event {
     :found(_) => {}
