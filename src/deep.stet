@@ -67,8 +67,11 @@ pub fn extend(inventory: Inventory, by_size: Survey) -> Survey {
   claim result.being_written.size >= by_size.being_written.size
     and result.changed.size >= by_size.changed.size
 
-  // No file that was left out is opened.
+  // No file that was left out is opened, even to ask whether it's being written.
   claim before io.Folder.open(_, path) { inventory.files.any(file => file.path == path) }
+  claim before io.Folder.is_open_for_writing(_, path) {
+    inventory.files.any(file => file.path == path)
+  }
 
   // A new way to read has to be added to those claims too.
   claim never uses files except [

@@ -136,8 +136,11 @@ pub fn run(inventory: Inventory) -> Survey {
   claim every io.Folder.is_open_for_writing failed e { result.problems.has(e) }
   claim every file_details.metadata_in failed e { result.problems.has(e) }
 
-  // No file that was left out is opened.
+  // No file that was left out is opened, even to ask whether it's being written.
   claim before io.Folder.open(_, path) { inventory.files.any(file => file.path == path) }
+  claim before io.Folder.is_open_for_writing(_, path) {
+    inventory.files.any(file => file.path == path)
+  }
 
   // A new way to read has to be added to those claims too.
   claim never uses files except [
