@@ -90,6 +90,29 @@ It still misses:
 100,000 small files take about 2 seconds and 160 MB, or 6 seconds if they're all from one template.
 Each blank tail is read in full, and files that begin alike are read as far as they agree.
 
+## Surveying just some kinds
+
+`--only` surveys the kinds that you name, and opens no other file. It may be repeated, and works
+with --deep too. Case doesn't matter, and a name may begin with a dot.
+
+    $ out/ceiling --only dwg,e57 jobs backup
+    Interrupted transfer: cut at a multiple of 4 KiB
+      likely   jobs/flight.dwg  (12,288 bytes)
+               longer copy: backup/flight.dwg  (13,001 bytes)
+
+    No files of this kind: e57
+    Surveyed 6 files of 1 kind.
+    Left out by --only: 12 files.
+    Likely truncated: 1. Suspect by size alone: 0.
+
+- A whole copy such as plan.bak is only found if its kind is named too, as in `--only dwg,bak`.
+- Pileups and multiples of a block are worked out from the named kinds alone. So a limit that cut
+  one drawing and two photos may be missed.
+- Full disks are still worked out from the sizes and times of all the files, since a photo that was
+  saved whole shows that there was room.
+
+5,000 drawings among half a million files take about 2 seconds and 350 MB.
+
 ## What's proved
 
 The proofs are about the files that the walk found. Finding them, with their kinds, sizes, times,
@@ -120,13 +143,18 @@ disks and samples, is only tested. So is the wording of the report.
   lacks the usual ending or has a copy. Under an unknown cause, it shows one of those signs, and is
   likely exactly when it shows both. A tail's length is measured exactly. That the walk measures
   every tail, that padding is told apart, and that every file with a sign is added are only tested.
+- With --only, the walk opens no file of another kind, and hands none on to be surveyed. Only those
+  that it hands on are opened again, listed or offered as copies. Without --only, it leaves no kind
+  out. Reading the names in the list, opening a file again below the right folder, and counting
+  what's left out are only tested. So is that the answers without --only are as they were.
 - A file is only blamed on a full disk for a period in which all the files on its own disk are
-  empty, going by modification times. The period has at least three files that differ in name or
-  time. It has a file at each end, and no gap of more than 72 hours. The file is from that period,
-  or is from the hour before and is empty or ends at a block.
+  empty, going by modification times, and including any that --only left out. The period has at
+  least three files that differ in name or time. It has a file at each end, and no gap of more than
+  72 hours. The file is from that period, or is from the hour before and is empty or ends at a
+  block.
 - The search for full disks misses no such period among the kinds with no fixed size. That it gives
   the period's full length, and finds the last files before it, is tested against a slow, plain
-  version. That they all reach the report is only tested.
+  version. That they all reach the report, with --only or without it, is only tested.
 - A file that's listed under a limit is at it, or at most 1 KiB short. One that's listed under a
   block is a multiple of it. Deciding that a pileup or a multiple is unlikely is only tested.
 - If a read of a surveyed file or folder fails, during the walk or after it, the survey exits with
@@ -143,5 +171,6 @@ moved since the walk. It's proved that no copy is offered without that check. A 
 none of them, such as one within a tick of the disk's clock, isn't noticed.
 
 The tests also compare the searches for copies, and what --deep lists, with slow, plain versions.
-They fail each of a small survey's calls to the disk in turn. The scripts in test/ run the built
-program on a real disk.
+They compare --only with a survey from which the other kinds were removed, and fail each of a small
+survey's calls to the disk in turn. The scripts in test/ run the built program on a real disk, where
+one watches which files --only opens.
