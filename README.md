@@ -115,62 +115,87 @@ with --deep too. Case doesn't matter, and a name may begin with a dot.
 
 ## What's proved
 
-The proofs are about the files that the walk found. Finding them, with their kinds, sizes, times,
-disks and samples, is only tested. So is the wording of the report.
+The proofs are about the files that the survey is given, and know nothing of the rest of the disk.
+These jobs around them are only tested:
+
+- Reading the command line, finding the files with their kinds, sizes and times, sampling their
+  contents, and handing all that to the survey.
+- Looking below the right folder when a file is opened or looked up again.
+- Printing the report, with its counts and with each copy under the right file.
+
+**Your files**
 
 - The survey makes no call that changes a file.
-- A kind is never listed, except for a blank tail, if it has two or more files and they all have one
-  size, counting a file and its backups as one. In any other kind, each file with data that ends at
-  a block is looked at, and a kind with one file has no usual size. Comparing names and samples to
-  tell a backup, and listing the only file of a kind at a limit, are only tested.
-- A file is only called likely if it was itself found to lack its neighbors' ending, or has a longer
-  or fuller copy. An empty file has to be blamed on a full disk as well. A file that's found to have
-  the ending is never listed, and one with a suspicious size that lacks it is always called likely,
-  or mentioned as not judged. Choosing the neighbors, learning their ending and matching a file to
-  it are only tested.
-- Unless the survey is incomplete, each listed file was looked up again after the walk, and had the
-  same size and times. That it's looked up below the right folder is only tested.
-- Each longer copy that's offered for a file is longer than that file and begins with all of its
-  bytes. Each fuller copy is at least as long, matches it byte for byte up to its blank tail, for
-  4,096 bytes or more, and has a nonzero byte where that tail lies. Both hold provided that neither
-  file changes while it's read. The comparison turns down no such copy, and none is offered for an
-  empty file. Choosing the pairs to compare, ranking the copies, warning that one may be cut, and
-  printing each under its suspect are only tested.
-- --deep keeps each file that the survey by size listed, with its cause, its ending and its copies.
-  The verdict only changes to likely, and only if the file gains a copy. That the survey by size
-  finds the same with and without --deep is only tested.
-- Each file that --deep adds has 4 KiB or more. Under a blank tail, it's likely exactly when it
-  lacks the usual ending or has a copy. Under an unknown cause, it shows one of those signs, and is
-  likely exactly when it shows both. A tail's length is measured exactly. That the walk measures
-  every tail, that padding is told apart, and that every file with a sign is added are only tested.
-- With --only, the walk opens no file of another kind, and hands none on to be surveyed. Only those
-  that it hands on are opened again, listed or offered as copies. Without --only, it leaves no kind
-  out. Reading the names in the list, opening a file again below the right folder, and counting
-  what's left out are only tested. So is that the answers without --only are as they were.
-- A file is only blamed on a full disk for a period in which all the files on its own disk are
-  empty, going by modification times, and including any that --only left out. The period has at
-  least three files that differ in name or time. It has a file at each end, and no gap of more than
-  72 hours. The file is from that period, or is from the hour before and is empty or ends at a
-  block.
-- The search for full disks misses no such period among the kinds with no fixed size. That it gives
-  the period's full length, and finds the last files before it, is tested against a slow, plain
-  version. That they all reach the report, with --only or without it, is only tested.
+- With --only, no file of another kind is opened, listed or offered as a copy. Without it, no kind
+  is left out. That the answers without it are as they used to be is only tested.
+
+**Sizes**
+
+- A kind with two or more files that all have one size is never listed, except for a blank tail. A
+  file and its backups count as one. Telling a backup is only tested.
+- In any other kind, each file with data whose size is a multiple of 4 KiB is looked at. A kind with
+  one file has no usual size. That its file is listed if it's at a limit is only tested.
 - A file that's listed under a limit is at it, or at most 1 KiB short. One that's listed under a
   block is a multiple of it. Deciding that a pileup or a multiple is unlikely is only tested.
-- If a read of a surveyed file or folder fails, during the walk or after it, the survey exits with
-  2. A file that's removed during the walk isn't a failure. Each failure after the walk is printed,
-  and so is each one that the walk recorded. That the walk records them all, under the right names,
-  is only tested.
-- A file is only set aside as not judged if the system said that its path was open for writing, or
-  it was looked up again and was gone or had another size or time. The survey then exits with 2.
-  That it's asked about below the right folder, and that the report names and counts those files,
-  are only tested.
 
-After each comparison, it's checked that neither file's size, modification time or change time has
-moved since the walk. It's proved that no copy is offered without that check. A rewrite that moves
-none of them, such as one within a tick of the disk's clock, isn't noticed.
+**Verdicts**
 
-The tests also compare the searches for copies, and what --deep lists, with slow, plain versions.
-They compare --only with a survey from which the other kinds were removed, and fail each of a small
-survey's calls to the disk in turn. The scripts in test/ run the built program on a real disk, where
-one watches which files --only opens.
+- A file is only called likely if it was found to lack the usual ending, or has a longer or fuller
+  copy. An empty file has to be blamed on a full disk as well.
+- A file that's found to have the ending is never listed. One with a suspicious size that's found to
+  lack it is always called likely, or mentioned as not judged.
+- Learning an ending and matching a file to it are only tested, so it isn't proved that a missing
+  ending is noticed. It isn't noticed if a file's first two bytes differ from those that most of its
+  neighbors share.
+
+**Copies**
+
+- A longer copy is longer than your file, and begins with all of its bytes. None is offered for an
+  empty file.
+- A fuller copy is at least as long, matches your file up to its blank tail for 4,096 bytes or more,
+  and has data where that tail lies.
+- Both hold if neither file changes while it's read. Before each offer, it's checked that their
+  sizes and times haven't moved since they were found. A rewrite that moves none of those, such as
+  one within a tick of the disk's clock, isn't noticed.
+- Comparing two files never turns down a true copy. Choosing which to compare is only tested, so it
+  isn't proved that every copy is found. Ranking them, and warning that one may be cut, are only
+  tested too.
+
+**Full disks**
+
+- A full disk is only blamed for a period in which every file on that disk came out empty, going by
+  modification times. That covers the folders that you named, with any files that --only left out.
+  A file that was saved elsewhere on the disk isn't seen.
+- The period has at least three files that differ in name or time, with one at each end, and no gap
+  of more than 72 hours. Each file that's blamed is from the period, or is from the hour before and
+  is empty or ends at a block.
+- The search finds the empty files of every such period, not counting kinds that are always one
+  size. That they reach the report, with the period's full length and the last files before it, is
+  only tested.
+
+**--deep**
+
+- It keeps each file that the survey by size listed, with its cause, its ending and its copies. A
+  verdict only changes to likely, and only if the file gains a copy. That the survey by size finds
+  the same with and without --deep is only tested.
+- Each file that it adds has 4 KiB or more. There are two signs: being found to lack the usual
+  ending, and having a copy. Under a blank tail, a file is likely exactly when it shows either.
+  Under an unknown cause, it shows at least one, and is likely exactly when it shows both.
+- A tail that's measured is measured exactly. That every tail is measured, that padding is told
+  apart, and that every file with a sign is added are only tested.
+
+**Incomplete surveys**
+
+- If a file or folder can't be read, the survey exits with 2. A file that's removed while the
+  folders are being searched doesn't count. Each failure is printed, though for failures during that
+  search, noting every one under the right name is only tested.
+- Unless the survey is incomplete, each listed file was looked up a second time, and had the same
+  size and times.
+- A file is only "Not judged" if Linux said that it was open for writing, or it was gone or had
+  another size or time. The survey then exits with 2. That a file that's open for writing is kept
+  off the list is only tested.
+
+The tests also compare the searches for copies and full disks, and what --deep lists, with slow,
+plain versions. They compare --only with a survey from which the other kinds were removed, and fail
+each of a small survey's calls to the disk in turn. The scripts in test/ run the built program on a
+real disk, where one watches which files --only opens.
