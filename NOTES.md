@@ -1,10 +1,7 @@
 # Notes
 
 ## Open questions
-- **With --only, do empty files of other kinds help to show a full disk?** The ticket narrows
-  pileups and multiples to the named kinds, but not full disks, so they do. One empty drawing
-  between two empty photos is listed under "Full disk", as it is without --only. Other kinds' files
-  with data have to count either way, by rule 5.
+None.
 
 ## Rules that must always hold
 1. The survey never changes, moves or removes any of my files.
@@ -116,6 +113,8 @@
   from the named kinds alone.
 - Full disks are still worked out from the sizes and times of all the files, which takes no opening.
   So a photo that was written between two empty drawings shows that there was room.
+- Empty files of other kinds help to show a full disk. One empty drawing between two empty photos is
+  listed under "Full disk", as it is without --only.
 - A file of another kind that may not be read doesn't make the survey incomplete. One whose size and
   time can't be looked up still does, and so does a folder that can't be read.
 - A file with several hard links is surveyed under the first of its names that's of a named kind,
