@@ -1299,3 +1299,23 @@ test "with --only, a photo still shows whether the disk had room" with scenarios
     }
   })
 }
+
+test "two databases don't hide a scan that was cut at an upload limit" with scenarios {
+  with_tool(() => {
+    write_file("jobs/site.e57", concat(["ASTM-E57", letters(1, (1 << 20) - 8)]))
+    write_file("jobs/quote.pdf", whole_pdf(2, 5001))
+    write_file("jobs/orders.db", noise(3, 12_288))
+    write_file("jobs/stock.db", noise(4, 20_480))
+    expect run_command("jobs") == CommandResult {
+      exit_code: 1,
+      stdout: """
+        Upload limit: cut at 1 MiB
+          suspect  jobs/site.e57  (1,048,576 bytes)
+
+        Surveyed 4 files of 3 kinds.
+        Likely truncated: 0. Suspect by size alone: 1.
+
+        """,
+    }
+  })
+}
