@@ -225,6 +225,24 @@ test "a pile at a limit is found below or above most of its kind, whatever their
   expect suspected(whole + cut).last_items(count) == [at_limit(10_000_000)].repeat(count)
 }
 
+data Paged { kind: Bit, folder: Bit, pages: Pages }
+
+test "the largest files are blamed on a limit that they hit, whatever smaller ones are around" (
+  others: List<Paged>,
+) {
+  limit: Size = each(4_096_000, 10_000_000, 25 * mib)
+  cut = sized("e57", List.filled(each(1, 2), limit))
+
+  // Two files of one size would be a kind's fixed size.
+  whole = if cut.size == 2 { sized("e57", [7001]) } else { [] }
+  smaller = others.flat_map(other => {
+    sized(["db", "rvt"][other.kind], [other.pages * 4096], other.folder)
+  })
+
+  expect suspected(cut + whole + smaller).first_items(cut.size)
+    == [at_limit(limit)].repeat(cut.size)
+}
+
 fn in_steps(step: Size, counts: [Int]) -> List<Size> { counts.map(count => Size(step * count)) }
 
 // Sizes with no pattern, from about 100 kB to 900 kB.
