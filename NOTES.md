@@ -40,7 +40,9 @@ None.
   file count once, going by their size, their first 4 KiB and a few bytes of their middle and end.
   Where most sizes end at a block, a pile at one is a weaker sign, unless it's at a customary limit.
 - At a customary limit, such as 10 MB or 25 MiB, the files may be up to 1 KiB short of it. One file
-  is enough if it's the largest of its group, and is at the limit or one byte under.
+  is enough if it's the largest of its group, and is at the limit or one byte under, however many
+  others end at a block. But where most do, a lone file that's also an unlikely multiple of a block
+  is listed under that block. Two different files at the limit aren't a lone file.
 - A block is a power of two from 4 KiB to 1 MiB. Its multiples are suspects if there are far more of
   them than chance would give, allowing for kinds that are made of pages.
 - A size or a block that about nine in ten of a kind share is its format. So ten drawings cut at

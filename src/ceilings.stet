@@ -49,8 +49,9 @@ type Pile {
 
 // Returns how well the pile speaks for a limit having cut one of its files. `is_among_steps` says
 // that most of the sizes around that file end at a block. Then some of them are bound to be equal,
-// and one has to be the highest.
-fn Pile.strength(self, is_among_steps: Bool) -> Strength? {
+// and one has to be the highest. `fits_transfer` says that the file is among unlikely multiples of
+// a block.
+fn Pile.strength(self, is_among_steps: Bool, fits_transfer: Bool) -> Strength? {
   if @limit < lowest_limit { return none }
   is_customary = customary_limit(@limit) == @limit
   is_at_top = @larger * 2 <= @count
@@ -65,7 +66,12 @@ fn Pile.strength(self, is_among_steps: Bool) -> Strength? {
 
   // One file is enough if it hits the limit exactly. A FAT32 stick stops one byte short of 4 GiB.
   if not is_customary or @largest < @limit - 1 { return none }
-  if is_at_top and not is_among_steps { :strong } else { :weak }
+  if not is_among_steps {
+    return if is_at_top { :strong } else { :weak }
+  }
+
+  // Among steps it has to be the largest, and not just the longest file of an interrupted transfer.
+  if @larger == 0 and not (@count == 1 and fits_transfer) { :strong } else { :weak }
 }
 
 // `sizes` is in rising order.
@@ -96,7 +102,12 @@ fn mostly_ends_at_blocks(sizes: [Size]) -> Bool {
   at_block >= 3 and at_block * 2 > different.size
 }
 
-pub fn find(files: [File], all_groups: [Group]) -> Map<FileId, Suspicion> {
+// `at_block` has the files that are unlikely multiples of a block.
+pub fn find(
+  files: [File],
+  all_groups: [Group],
+  at_block: Map<FileId, Suspicion>,
+) -> Map<FileId, Suspicion> {
   claim every id, suspicion in result {
     suspicion.cause is :upload_limit(_)
       and files.get(id) is some(file)
@@ -115,7 +126,7 @@ pub fn find(files: [File], all_groups: [Group]) -> Map<FileId, Suspicion> {
     by_limit = Map.of(piles(group.sizes), pile => (pile.limit, pile))
     for id in group.members {
       limit = limit_for(files[id].size)
-      strength = by_limit[limit].strength(among_steps.has(id)) else continue
+      strength = by_limit[limit].strength(among_steps.has(id), at_block.has(id)) else continue
       if strength is :strong or not found.has(id) {
         found[id] = Suspicion { cause: :upload_limit(limit), strength }
       }

@@ -44,9 +44,9 @@ pub fn find(files: [File], left_out: [File] = []) -> List<Suspect> {
   profiles = kinds.profiles(files)
   markers = kinds.marker_names(files)
   all_groups = groups.by_kind_and_folder(files, candidates)
-  at_ceiling = ceilings.find(files, all_groups)
-  on_full_disk = find_on_full_disks(files, candidates, left_out)
   at_block = blocks.find(files, all_groups, profiles)
+  at_ceiling = ceilings.find(files, all_groups, at_block)
+  on_full_disk = find_on_full_disks(files, candidates, left_out)
 
   var suspects = List<Suspect>()
   for at, id in candidates {

@@ -243,6 +243,16 @@ test "the largest files are blamed on a limit that they hit, whatever smaller on
     == [at_limit(limit)].repeat(cut.size)
 }
 
+test "among files that are made of pages, one at a limit has to be the largest of a group" {
+  files = sized("db", in_steps(4096, [10, 20] + [256].repeat(each(1, 2)) + [272]))
+  expect suspected(files).is_empty()
+}
+
+test "two files at a limit are blamed on it, though they're unlikely multiples of a block too" {
+  files = sized("dwg", [10 * mib, 10 * mib, 70_001]) + sized("rvt", in_steps(4096, [50, 57]))
+  expect suspected(files) == [at_limit(10 * mib)].repeat(2)
+}
+
 fn in_steps(step: Size, counts: [Int]) -> List<Size> { counts.map(count => Size(step * count)) }
 
 // Sizes with no pattern, from about 100 kB to 900 kB.
