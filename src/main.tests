@@ -1319,3 +1319,55 @@ test "two databases don't hide a scan that was cut at an upload limit" with scen
     }
   })
 }
+
+test "a drawing that begins with a comment is judged by its ending, and a binary one isn't"
+    with scenarios {
+  with_tool(() => {
+    start = each("999\ndxfrw 0.6.3\n", "\u{feff}")
+    for n in 0..12 {
+      write_file("jobs/{n}.dxf", whole_dxf(u64(100 + n), 301 + 116 * n))
+    }
+
+    write_file("jobs/flight.dxf", concat([start, whole_dxf(1, 30_001)])[..12_288])
+    write_file("jobs/landing.dxf", concat([start, whole_dxf(2, 30_001)])[..5001])
+    write_file("jobs/newel.dxf", concat([start, whole_dxf(3, 4587)]))
+    write_file("jobs/winder.dxf", concat(["AutoCAD Binary DXF\r\n", [0x1a, 0], noise(4, 4485)]))
+    expect listed_lines(run_command("jobs")) == ["likely   jobs/flight.dxf  (12,288 bytes)"]
+    expect run_command("--deep jobs") == CommandResult {
+      exit_code: 1,
+      stdout: """
+        Interrupted transfer: cut at a multiple of 4 KiB
+          likely   jobs/flight.dxf  (12,288 bytes)
+                   lacks the usual ending, learned from 15 neighbors
+
+        Cause unknown: no pattern in the size
+          suspect  jobs/landing.dxf  (5,001 bytes)
+                   lacks the usual ending, learned from 15 neighbors
+
+        Surveyed 16 files of 1 kind.
+        Likely truncated: 1. Suspect: 1.
+
+        """,
+    }
+  })
+}
+
+test "a file that's all zeros lacks the usual ending" with scenarios {
+  with_tool(() => {
+    for n in 0..8 { write_file("jobs/{n}.pdf", whole_pdf(u64(n), 301 + 116 * n)) }
+    write_file("jobs/void.pdf", blanked([], 5001))
+    expect run_command("--deep jobs") == CommandResult {
+      exit_code: 1,
+      stdout: """
+        Interrupted transfer: the end is blank
+          likely   jobs/void.pdf  (5,001 bytes)
+                   ends in 5,001 zero bytes
+                   lacks the usual ending, learned from 9 neighbors
+
+        Surveyed 9 files of 1 kind.
+        Likely truncated: 1. Suspect: 0.
+
+        """,
+    }
+  })
+}
