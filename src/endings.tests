@@ -135,3 +135,29 @@ test "half of an ending clears a file, and only none of it accuses one" {
   )
   expect outcome(neighbors, concat(["SC", noise(4, 600), ending])) == expected
 }
+
+type Letter = u8 where it >= 7
+type Beginning = List<Letter> where it.size <= 40
+
+test "a text among texts is judged by how it ends, however it begins" (beginning: Beginning) {
+  (neighbors, file, if_whole) = each(
+    ([1, 2, 3].map(seed => Format.dxf.file(seed)), Format.dxf.file(4), Outcome.has_ending),
+    ([1, 2, 3].map(seed => concat(["512000.", points(seed)])), points(4), Outcome.unclear),
+  )
+
+  start = beginning.map(letter => u8(letter))
+  expect outcome(neighbors, start + file) == if_whole
+  expect outcome(neighbors, concat([start, file[..512], "7"])) == :lacks_ending(3)
+}
+
+test "4 KiB of zeros are no other format, among neighbors of any sort" (rest: Beginning) {
+  neighbors = if each(true, false) {
+    format = each(Format.all)
+    [1, 2, 3].map(seed => format.file(seed))
+  } else {
+    [1, 2, 3].map(seed => points(seed))
+  }
+
+  file = concat([List.filled(4096, u8(0)), rest.map(letter => u8(letter)), "7".repeat(32)])
+  expect outcome(neighbors, file) == :lacks_ending(3)
+}
