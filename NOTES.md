@@ -66,7 +66,8 @@ None.
   their middles. The neighbors in the file's own folder are asked first.
 - If nine in ten neighbors end with a line break and share nothing else, lacking one counts against
   a file, but having one doesn't clear it. It only counts against a binary file, which is one with a
-  byte below 7 in its first 4 KiB, if three quarters of the neighbors are binary too.
+  byte below 7 in its first 4 KiB, if three quarters of the neighbors are binary too, or if those
+  4 KiB are all zeros.
 - A copy may have any name. The three longest are offered, with a warning on one that's listed
   itself, or that lacks the ending of its own neighbors or its suspect's. A copy whose size raises
   no suspicion counts as one of those neighbors.

@@ -46,6 +46,12 @@ and all together. Then the file's contents test it:
 - **suspect**: there's only its size to go on. Open it to find out.
 - A file that ends as its neighbors do is cleared, and isn't listed.
 
+A file whose first two bytes differ from those that most of its neighbors share may pass for another
+format, as a binary DXF does among ordinary ones. Its ending then says nothing, so a cut in it can be
+missed, even with --deep. A file's beginning doesn't excuse it if it's text and so are three quarters
+of its neighbors, or if its first 4 KiB are all zeros. Text has no byte below 7 in its first 4 KiB,
+so UTF-16 usually counts as binary.
+
 Without --deep, a file that was cut at a size with no pattern isn't found. A kind with two or more
 files that all have one size is never listed for that size, so several scans that were all cut at
 one size are missed. A kind with just one file, not counting its backups, is judged like any other.
@@ -145,8 +151,7 @@ These jobs around them are only tested:
 - A file that's found to have the ending is never listed. One with a suspicious size that's found to
   lack it is always called likely, or mentioned as not judged.
 - Learning an ending and matching a file to it are only tested, so it isn't proved that a missing
-  ending is noticed. It isn't noticed if a file's first two bytes differ from those that most of its
-  neighbors share.
+  ending is noticed. It isn't noticed in a file that passes for another format.
 
 **Copies**
 

@@ -11,7 +11,7 @@ pub type Ending {
   // last bytes, since a ZIP's mark is followed by 18 that vary.
   marks: List<Mark>,
   opening: List<u8>?,  // what most of them begin with
-  is_binary: Bool,     // whether most of them are
+  is_text: Bool?,      // none unless most of them are text, or most are binary
   teachers: Int,
 }
 
@@ -45,8 +45,8 @@ pub fn learn(neighbors: [Sample]) -> Ending? {
   if marks.is_empty() and whole_lines * 10 < teachers.size * 9 { return none }
 
   openings = shared_by_most(teachers.map(sample => copy sample.opening), teachers.size)
-  is_binary = shared_by_most(teachers.map(sample => sample.is_text), teachers.size).has(false)
-  Ending { marks, opening: openings.first(), is_binary, teachers: teachers.size }
+  is_text = shared_by_most(teachers.map(sample => sample.is_text), teachers.size).first()
+  Ending { marks, opening: openings.first(), is_text, teachers: teachers.size }
 }
 
 // Returns the items that at least three quarters of the teachers have. The rest may be from another
@@ -73,17 +73,11 @@ fn marks_in(text: [u8]) -> List<Mark> {
 fn ends_line(sample: Sample) -> Bool { sample.tail.ends_with("\n") }
 
 pub fn Ending.check(self, sample: Sample) -> Outcome {
-  // It may be in another format, despite its name.
-  if @opening is some(usual) and sample.opening != usual { return :unclear }
+  if @may_be_another_format(sample) { return :unclear }
 
-  // A cut can fall just after a line, so a line break clears nothing. A binary file among texts
-  // has no lines to end.
+  // A cut can fall just after a line, so a line break clears nothing.
   if @marks.is_empty() {
-    return if ends_line(sample) or not (sample.is_text or @is_binary) {
-      :unclear
-    } else {
-      :lacks_ending(@teachers)
-    }
+    return if ends_line(sample) { :unclear } else { :lacks_ending(@teachers) }
   }
 
   // A few neighbors from one source share more than their format requires, so one mark is enough to
@@ -91,6 +85,16 @@ pub fn Ending.check(self, sample: Sample) -> Outcome {
   found = @count_marks_in(sample.tail)
   if found == 0 { return :lacks_ending(@teachers) }
   if found * 2 >= @marks.size { :has_ending } else { :unclear }
+}
+
+// A file's name doesn't settle its format. But zeros are no format's beginning, and a text may
+// begin with anything, such as a comment or a coordinate.
+fn Ending.may_be_another_format(self, sample: Sample) -> Bool {
+  if sample.is_blank or (sample.is_text and @is_text == true) { return false }
+  if @opening is some(usual) and sample.opening != usual { return true }
+
+  // A binary file among texts has no lines to end.
+  @marks.is_empty() and not sample.is_text and @is_text != false
 }
 
 // What looks like a final line break may be part of a checksum, so the file may end anywhere in it.

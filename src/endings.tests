@@ -11,6 +11,7 @@ fn sample_of(contents: [u8]) -> Sample {
     head_hash: 0,
     opening: copy contents.first_items(2),
     is_text: contents.first_items(4096).all(byte => byte >= 7),
+    is_blank: contents.starts_with(List.filled(4096, u8(0))),
     middle: copy contents[..contents.size / 2].last_items(64),
     tail: copy contents.last_items(32),
   }
@@ -160,4 +161,13 @@ test "4 KiB of zeros are no other format, among neighbors of any sort" (rest: Be
 
   file = concat([List.filled(4096, u8(0)), rest.map(letter => u8(letter)), "7".repeat(32)])
   expect outcome(neighbors, file) == :lacks_ending(3)
+}
+
+test "a text that begins differently is let off unless three quarters of its neighbors are text" {
+  (texts, expected) = each((3, Outcome.lacks_ending(4)), (2, Outcome.unclear))
+  neighbors = [1, 2, 3, 4].map(seed => {
+    concat(["  ", [u8(if seed <= texts { 7 } else { 0 })], Format.dxf.file(seed)])
+  })
+
+  expect outcome(neighbors, concat(["999\n", Format.dxf.file(5)[..512]])) == expected
 }

@@ -1059,8 +1059,11 @@ test "a fuller copy makes an old suspect likely, and is warned of like a longer 
     with scenarios {
   with_tool(() => {
     write_small_pdfs()
-    write_file("job/plan.pdf", blanked(concat(["PS", letters(1, 5000)]), 1_000_000))
-    write_file("job/plan.bak", blanked(concat(["PS", letters(1, 6000)]), 1_000_000) + letters(2, 9))
+    write_file("job/plan.pdf", blanked(concat([[1, 2], letters(1, 5000)]), 1_000_000))
+    write_file(
+      "job/plan.bak",
+      blanked(concat([[1, 2], letters(1, 6000)]), 1_000_000) + letters(2, 9),
+    )
     write_file("job/yew.pdf", blanked(cut_pdf(3, 5000), 12_288))
     write_file("job/yew.bak", cut_pdf(3, 12_301))
     expect run_command("job").stdout.contains("  suspect  job/plan.pdf")

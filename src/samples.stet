@@ -14,6 +14,7 @@ pub data Sample {
   head_hash: u64,
   opening: List<u8>,
   is_text: Bool,     // going by its head
+  is_blank: Bool,    // whether it begins with a whole head of zeros
   middle: List<u8>,  // what the file would end with if it were cut in half
   tail: List<u8>,
 }
@@ -26,6 +27,7 @@ pub fn read_sample(file: io.File, size: Size) -> Sample {
     head_hash: xxh.xxh64(head),
     opening: copy head.first_items(opening_size),
     is_text: head.all(byte => byte >= lowest_in_text),
+    is_blank: head.size == head_size and head.all(byte => byte == 0),
     middle: read_before(file, size / 2, middle_size),
     tail: read_tail(file, size),
   }

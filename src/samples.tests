@@ -31,6 +31,14 @@ test "a file is text unless it has a byte below 7 in its first 4 KiB" {
   expect sample_of(contents).is_text == (at >= 4096 or contents[at] == 7)
 }
 
+test "a file begins blank unless it has a nonzero byte in its first 4 KiB" {
+  var contents = List.filled(9000, u8(0))
+  at = each(0, 4095, 4096, 8999)
+  contents[at] = 1
+  expect sample_of(contents).is_blank == (at >= 4096)
+  expect not sample_of(List.filled(4095, u8(0))).is_blank
+}
+
 test "a file that has shrunk gives no sample" {
   Fs.files["plan"] = counting(9000)
   expect read_sample(io.open("plan"), 9001) fails io.Error { reason: :changed, .. }

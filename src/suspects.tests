@@ -15,6 +15,7 @@ fn sized(kind: Str, sizes: [Size], folder: Int = 0) -> List<File> {
       head_hash: 0,
       opening: [],
       is_text: false,
+      is_blank: false,
       middle: [],
       tail: copy path.bytes,
     }
