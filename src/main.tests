@@ -1374,3 +1374,48 @@ test "a file that's all zeros lacks the usual ending" with scenarios {
     }
   })
 }
+
+fn write_whole_dwgs(count: Int) {
+  for n in 0..count {
+    write_at(0, "jobs/whole{n}.dwg", concat(["AC1032", [0, 0], noise(u64(n), 293 + 116 * n)]))
+  }
+}
+
+test "an empty drawing is a suspect beside three whole ones, and an empty text isn't"
+    with scenarios {
+  with_tool(() => {
+    write_whole_dwgs(2)
+    write_at(0, "jobs/plan.dwg", "")
+    expect run_command("jobs")
+      == CommandResult { stdout: "Surveyed 3 files of 1 kind.\nNone looks truncated.\n" }
+
+    write_whole_dwgs(3)
+    write_at(0, "jobs/todo.txt", "")
+    for n in 0..3 {
+      write_file("jobs/{n}.txt", concat([letters(u64(n), 100 + 14 * n), "\n"]))
+    }
+
+    expect run_command("jobs") == CommandResult {
+      exit_code: 1,
+      stdout: """
+        Interrupted transfer: nothing arrived
+          suspect  jobs/plan.dwg  (0 bytes)
+
+        Surveyed 8 files of 2 kinds.
+        Likely truncated: 0. Suspect by size alone: 1.
+
+        """,
+    }
+  })
+}
+
+test "the empty drawings on a stick that filled within one tick are suspects" with scenarios {
+  with_tool(() => {
+    write_whole_dwgs(6)
+    write_at(10, "jobs/cut.dwg", concat(["AC1032", [0, 0], noise(9, 28_664)]))
+    for n in 0..10 { write_at(10, "jobs/{n}.dwg", "") }
+    lines = List.filled_by(10, n => "  suspect  jobs/{n}.dwg  (0 bytes)\n").join("")
+    expect run_command(each("jobs", "--deep jobs")).stdout
+      .starts_with("Interrupted transfer: nothing arrived\n{lines}\n")
+  })
+}
