@@ -58,8 +58,11 @@ None.
 - A kind's usual size is always a weaker sign. At least half of the kind's files with data have that
   size, and more than nine in ten if shorter ones that end at a block are left out. Files of that
   size teach an ending if no others do, but it's never held against one of them.
-- Any other empty file is a suspect if its kind has a usual ending, unless that name is empty in
-  three folders or more below the same folder on the command line.
+- Any other empty file is a suspect if its kind has a usual ending, or if three or more files of its
+  kind have data and at least three quarters of those are binary. There each backup counts, and a
+  file that can't be read isn't binary. It only gets a line about the ending if its kind has one.
+- Such a file is excused if its name is empty in three folders or more below the same folder on the
+  command line.
 - A file is listed under one cause. If several fit as well, a limit comes first and then a full
   disk.
 - An ending is what three quarters of the neighbors share in their last 32 bytes, and seldom have in

@@ -46,6 +46,11 @@ and all together. Then the file's contents test it:
 - **suspect**: there's only its size to go on. Open it to find out.
 - A file that ends as its neighbors do is cleared, and isn't listed.
 
+An empty file is a suspect if its kind has a usual ending, or if three or more files of its kind have
+data and three quarters of those are binary. A name that's empty in three folders is excused. A disk
+that fills within one tick of its clock, which is 2 seconds on a FAT stick, isn't named as the cause.
+Its empty files are judged like any others, under "Interrupted transfer: nothing arrived".
+
 A file whose first two bytes differ from those that most of its neighbors share may pass for another
 format, as a binary DXF does among ordinary ones. Its ending then says nothing, so a cut in it can be
 missed, even with --deep. A file's beginning doesn't excuse it if it's text and so are three quarters

@@ -151,6 +151,20 @@ pub fn marker_names(files: [File]) -> Set<(Int, Text)> {
   Set.of(counts.filter((_, count) => count >= 3).keys())
 }
 
+// Returns the kinds with three or more files that have data, three quarters of which are binary. An
+// empty text is still a text, but an empty drawing is no drawing.
+pub fn mostly_binary(files: [File]) -> Set<Text> {
+  var with_data = Map<Text, Int>(), binary = Map<Text, Int>()
+  for file in files {
+    if file.size > 0 { with_data.increment(file.kind) }
+    if file.sample?.is_text == false { binary.increment(file.kind) }
+  }
+
+  Set.of(
+    binary.filter((kind, count) => with_data[kind] >= 3 and count * 4 >= with_data[kind] * 3).keys()
+  )
+}
+
 // Returns the kinds whose files mostly end in blank tails, as an archive's padding does. A file and
 // its backups count as one.
 pub fn padded(files: [File]) -> Set<Text> {

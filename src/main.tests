@@ -505,9 +505,11 @@ test "each disk has a timeline of its own, whichever named folders are on it" wi
       "suspect  mail/b.dwg  (0 bytes)",
     ]
 
-    // Room in any folder of that disk does.
+    // Room in any folder of that disk does. It's the third drawing with data, too.
     write_at(15, "mail/whole.dwg", noise(3, 3001))
-    expect run_command(folders).exit_code == 0
+    result = run_command(folders)
+    expect result.stdout.starts_with("Interrupted transfer: nothing arrived\n")
+    expect listed_lines(result).size == 4 and not result.stdout.contains("Full disk")
   })
 }
 

@@ -43,6 +43,7 @@ pub fn find(files: [File], left_out: [File] = []) -> List<Suspect> {
   candidates = kinds.without_fixed_size(files, varieties)
   profiles = kinds.profiles(files)
   markers = kinds.marker_names(files)
+  binary_kinds = kinds.mostly_binary(files)
   all_groups = groups.by_kind_and_folder(files, candidates)
   at_block = blocks.find(files, all_groups, profiles)
   at_ceiling = ceilings.find(files, all_groups, at_block)
@@ -69,6 +70,7 @@ pub fn find(files: [File], left_out: [File] = []) -> List<Suspect> {
     hint = if is_marker { none } else { blocks.hint(file.size) }
     options = [at_ceiling.get(id), on_full_disk.get(id), at_block.get(id), hint]
     var suspicion = choose(options) else continue
+    if file.size == 0 and binary_kinds.has(file.kind) { suspicion.strength = :strong }
 
     // One cut file mustn't make suspects of all the whole ones of a kind with a fixed size.
     has_usual_size =

@@ -185,8 +185,9 @@ test "copies of one file aren't a pileup, but are suspected with one" {
 }
 
 test "a kind's usual size stays normal when one of its files is cut" {
-  tiles = sized("raw", List.filled(each(2, 30), Size(mib)) + [each(0, 65_536)])
-  expect suspected(tiles).is_empty()
+  (count, cut) = (each(2, 30), Size(each(0, 65_536)))
+  tiles = sized("raw", List.filled(count, Size(mib)) + [cut])
+  expect suspected(tiles) == [(cut, Cause.never_started)].repeat(Int(count == 30 and cut == 0))
   expect suspected(sized("raw", List.filled(30, Size(mib)) + [70_001])).is_empty()
 }
 
