@@ -1421,3 +1421,45 @@ test "the empty drawings on a stick that filled within one tick are suspects" wi
       .starts_with("Interrupted transfer: nothing arrived\n{lines}\n")
   })
 }
+
+fn utf16(text: [u8]) -> List<u8> { text.map(byte => concat([[byte, 0]])).join("") }
+
+fn whole_file(kind: Str, seed: u64, size: Int) -> List<u8> {
+  match kind {
+    "gif" => concat(["GIF89a", noise(seed, size - 8), [0, 0x3b]])
+    "xml" => utf16(concat(["<Staircase>", letters(seed, size / 2 - 23), "</Staircase>"]))
+    else => {
+      treads = noise(seed, size / 10).map(byte => "\"t{byte}\":{Int(byte) * 37}").join(",")
+      concat([`{"flight":{"treads":{`, treads, "}}}"])
+    }
+  }
+}
+
+test "GIFs, UTF-16 XML and one-line JSON teach their endings" with scenarios {
+  with_tool(() => {
+    kind = each("gif", "xml", "json")
+    for n in 0..12 {
+      write_file("jobs/{n}.{kind}", whole_file(kind, u64(100 + n), 302 + 116 * n))
+    }
+
+    write_file("jobs/hall.{kind}", whole_file(kind, 1, 40_000)[..28_672])
+    write_file("jobs/rail.{kind}", whole_file(kind, 2, 40_000)[..20_001])
+    expect listed_lines(run_command("jobs")) == ["likely   jobs/hall.{kind}  (28,672 bytes)"]
+    expect run_command("--deep jobs") == CommandResult {
+      exit_code: 1,
+      stdout: """
+        Interrupted transfer: cut at a multiple of 4 KiB
+          likely   jobs/hall.{kind}  (28,672 bytes)
+                   lacks the usual ending, learned from 13 neighbors
+
+        Cause unknown: no pattern in the size
+          suspect  jobs/rail.{kind}  (20,001 bytes)
+                   lacks the usual ending, learned from 13 neighbors
+
+        Surveyed 14 files of 1 kind.
+        Likely truncated: 1. Suspect: 1.
+
+        """,
+    }
+  })
+}
