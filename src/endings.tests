@@ -171,3 +171,76 @@ test "a text that begins differently is let off unless three quarters of its nei
 
   expect outcome(neighbors, concat(["999\n", Format.dxf.file(5)[..512]])) == expected
 }
+
+fn letters(seed: Int, size: Int) -> List<u8> { noise(seed, size).map(byte => 'a' + byte % 26) }
+
+// There are few bytes to choose from, so that zeros and repeats are common.
+type Choice = Int where 0 <= it <= 4
+type Choices = List<Choice> where 2 <= it.size <= 8
+
+test "any two to eight bytes make an ending, unless they're all zeros" (choices: Choices) {
+  ending = choices.map(choice => u8([0, 0, 1, 0x7d, 0xff][choice]))
+  (checksum, line_break) = each((0, ""), (0, "\n"), (4, ""))
+  files = List.filled_by(7, seed => {
+    concat([letters(seed, 600), ending, letters(seed + 9, checksum), line_break])
+  })
+
+  if ending.all(byte => byte == 0) {
+    expect learned(files[1..])?.check_empty_file() is none | some(:unclear)
+    return
+  }
+
+  expect outcome(files[1..], files[0]) == :has_ending
+  expect outcome(files[1..], files[0][..512]) == :lacks_ending(6)
+  expect outcome(files[1..], files[0][..512] + List.filled(99, u8(0))) == :lacks_ending(6)
+}
+
+type Encoding = utf8 | utf16_le | utf16_be
+
+fn Encoding.encode(self, text: Str) -> List<u8> {
+  var encoded = List<u8>()
+  for byte in text.bytes {
+    if self is :utf16_be { encoded.push(0) }
+    encoded.push(byte)
+    if self is :utf16_le { encoded.push(0) }
+  }
+
+  encoded
+}
+
+// Each character of the ending is common in its middle.
+fn staircase(seed: Int) -> Text {
+  treads = noise(seed, 40).map(byte => "<Scar tie=\"{byte}\"/>").join("")
+  "<Staircase>{treads}</Staircase>{["", "\n", "\r\n"][seed % 3]}"
+}
+
+test "an ending is learned in any encoding, whichever line breaks follow it" {
+  encoding = each(Encoding.all)
+  neighbors = List.filled_by(6, seed => encoding.encode(staircase(seed)))
+  file = encoding.encode(staircase(each(6..9)))
+  expect outcome(neighbors, file) == :has_ending
+  for size in 500..540 { expect outcome(neighbors, file[..size]) == :lacks_ending(6) }
+}
+
+test "so is a final line break, which clears nothing" {
+  encoding = each(Encoding.all)
+  line_break = each("\n", "\r\n")
+  tables = List.filled_by(7, seed => {
+    noise(seed, 50).map(byte => "{byte}.25,{Int(byte) * 7},mm{line_break}").join("")
+  })
+
+  neighbors = tables[1..].map(text => encoding.encode(text))
+  file = encoding.encode(tables[0])
+  expect outcome(neighbors, file) == :unclear
+  expect outcome(neighbors, file[..file.size - 8]) == :lacks_ending(6)
+}
+
+test "three braces are an ending, even if two are common in the middle" {
+  files = List.filled_by(7, seed => {
+    treads = noise(seed, 40).map(byte => concat(["\"t{byte}\":", `{"a":{"b":`, "{byte}", "}}"]))
+    concat(["\{", treads.join(","), "}"])
+  })
+
+  expect outcome(files[1..], files[0]) == :has_ending
+  expect outcome(files[1..], files[0][..files[0].size - 1]) == :lacks_ending(6)
+}
