@@ -95,6 +95,8 @@ It still misses:
   copy isn't in the folders that you named.
 - Cuts among neighbors that are too damaged to teach an ending. Three quarters of them have to share
   it, and a cut file whose size raises no suspicion counts as one of them.
+- A cut just after a row, in a table or a log whose rows are hundreds of bytes long and all end alike.
+  That can pass for the usual ending.
 - Blank tails in a kind that seems to be padded, unless there's a fuller copy. That's when three or
   more of its files have them, and they're over half of its files of 4 KiB or more.
 

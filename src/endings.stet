@@ -3,8 +3,29 @@ import ./samples { Sample }
 
 const fewest_teachers = 3
 
-// Two neighboring bytes, and how many bytes come after them.
-data Mark { first: u8, second: u8, distance: Int }
+// Four bytes are two characters of UTF-16.
+const longest_mark = 4
+
+// A byte that's repeated this often is padding, and not a few closing brackets.
+const shortest_padding = 9
+
+// A few neighboring bytes, and how many bytes come after them.
+data Mark { room: [u8; longest_mark], size: u8, distance: u8 }
+
+// Returns the mark that `text` has from `start` to `end`.
+fn Mark.new(text: [u8], start: Int, end: Int) -> Mark {
+  var room = [u8(0); longest_mark]
+  for at in start..end { room[at - start] = text[at] }
+  Mark { room, size: u8(end - start), distance: u8(text.size - end) }
+}
+
+fn Mark.bytes(self) -> [u8] { @room[..@size] }
+
+fn Mark.is_in(self, text: [u8]) -> Bool {
+  @distance <= text.size
+    and text[..text.size - @distance].ends_with(@bytes())
+    and not is_padding(@bytes(), text)
+}
 
 pub type Ending {
   // What most of the files end with, such as the pairs in a PDF's "%%EOF". They needn't be the very
@@ -29,17 +50,11 @@ pub fn learn(neighbors: [Sample]) -> Ending? {
   teachers = neighbors.filter(sample => seen.add((sample.size, sample.middle, sample.tail)))
   if teachers.size < fewest_teachers { return none }
 
-  // Programs differ in the line breaks that they put last, so those are skipped. What's also common
-  // in the middle of these files, such as the end of a table's row, would be found at the end of a
-  // cut one too.
-  marks = shared_by_most(
-    teachers.flat_map(sample => marks_in(sample.tail.trim_end())),
-    teachers.size,
-  )
-    .filter(mark => {
-      in_middle = teachers.count(sample => sample.middle.contains([mark.first, mark.second]))
-      in_middle * 4 <= teachers.size
-    })
+  // A cut file is likelier to have a faint mark by chance. So beside plain ones, only those at the
+  // very end count.
+  plain = usual_marks(teachers, text => plain_marks_in(text))
+  reach = if plain.is_empty() { samples.tail_size } else { 0 }
+  marks = plain + usual_marks(teachers, text => faint_marks_in(text, reach))
 
   whole_lines = teachers.count(sample => ends_line(sample))
   if marks.is_empty() and whole_lines * 10 < teachers.size * 9 { return none }
@@ -57,20 +72,62 @@ fn shared_by_most<T: Key + Copy>(items: [T], teachers: Int) -> List<T> {
   counts.filter((_, count) => count * 4 >= teachers * 3).keys()
 }
 
-// Zeros and repeated bytes are padding, which a cut file may well end with.
-fn marks_in(text: [u8]) -> List<Mark> {
+// Programs differ in the line breaks that they put last, so those are skipped. What's also common
+// in the middle of these files, such as the end of a table's row, would be found at the end of a
+// cut one too.
+fn usual_marks(teachers: [Sample], marks_in: fn([u8]) -> List<Mark>) -> List<Mark> {
+  all = teachers.flat_map(sample => marks_in(trim_tail(sample.tail)))
+  shared_by_most(all, teachers.size).filter(mark => {
+    teachers.count(sample => sample.middle.contains(mark.bytes())) * 4 <= teachers.size
+  })
+}
+
+fn is_plain(first: u8, second: u8) -> Bool { first != second and first != 0 and second != 0 }
+
+// Returns each pair of different bytes, neither of which is zero.
+fn plain_marks_in(text: [u8]) -> List<Mark> {
   var marks = List<Mark>()
   for at in 1..text.size {
-    (first, second) = (text[at - 1], text[at])
-    if first != second and first != 0 and second != 0 {
-      marks.push(Mark { first, second, distance: text.size - 1 - at })
+    if is_plain(text[at - 1], text[at]) { marks.push(Mark.new(text, at - 1, at + 1)) }
+  }
+
+  marks
+}
+
+// Returns each run of two to four bytes that has no such pair, isn't padding and has at most
+// `reach` bytes after it. A GIF ends with one, and so do UTF-16 text and "}}}".
+fn faint_marks_in(text: [u8], reach: Int) -> List<Mark> {
+  var marks = List<Mark>()
+  for end in max(text.size - reach, 2)..=text.size {
+    for start in reverse max(end - longest_mark, 0)..end - 1 {
+      if is_plain(text[start], text[start + 1]) { break }
+      if not is_padding(text[start..end], text) { marks.push(Mark.new(text, start, end)) }
     }
   }
 
   marks
 }
 
-fn ends_line(sample: Sample) -> Bool { sample.tail.ends_with("\n") }
+// Whether this part of `text` is just zeros, or another byte that fills a long stretch of it. A cut
+// file may well end with those.
+fn is_padding(run: [u8], text: [u8]) -> Bool {
+  run.all(byte => byte == run[0]) and (run[0] == 0 or text.contains([run[0]; shortest_padding]))
+}
+
+// Drops the final line breaks and spaces, which in UTF-16 have a zero before or after each.
+fn trim_tail(tail: [u8]) -> [u8] {
+  var end = tail.size
+  loop {
+    end -= match tail[..end] {
+      [.., 0, _, 0, last] if last.is_space() => 2
+      [.., 0, last, 0] if last.is_space() => 2
+      [.., last] if last.is_space() => 1
+      else => return tail[..end]
+    }
+  }
+}
+
+fn ends_line(sample: Sample) -> Bool { sample.tail is [.., '\n'] | [.., 0, '\n', 0] }
 
 pub fn Ending.check(self, sample: Sample) -> Outcome {
   if @may_be_another_format(sample) { return :unclear }
@@ -100,8 +157,8 @@ fn Ending.may_be_another_format(self, sample: Sample) -> Bool {
 // What looks like a final line break may be part of a checksum, so the file may end anywhere in it.
 fn Ending.count_marks_in(self, tail: [u8]) -> Int {
   var most = 0
-  for end in tail.trim_end().size..=tail.size {
-    most = max(most, marks_in(tail[..end]).count(mark => @marks.has(mark)))
+  for end in trim_tail(tail).size..=tail.size {
+    most = max(most, @marks.count(mark => mark.is_in(tail[..end])))
   }
 
   most

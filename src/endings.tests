@@ -244,3 +244,16 @@ test "three braces are an ending, even if two are common in the middle" {
   expect outcome(files[1..], files[0]) == :has_ending
   expect outcome(files[1..], files[0][..files[0].size - 1]) == :lacks_ending(6)
 }
+
+test "a whole file isn't accused for lacking what its neighbors happen to share before its braces" {
+  neighbors = [1, 2, 3].map(seed => concat(["\{\"", letters(seed, 600), `":"mm"}}}`]))
+  expect outcome(neighbors, concat(["\{\"", letters(4, 600), `":12345}}}`])) == :unclear
+}
+
+test "a byte that's repeated nine times is padding, which neither teaches nor clears" {
+  mark = each("", "END")
+  (count, expected) = each((8, Outcome.has_ending), (9, Outcome.lacks_ending(3)))
+  neighbors = [1, 2, 3].map(seed => concat([letters(seed, 600), mark, List.filled(8, u8(0xff))]))
+  expect outcome(neighbors, letters(4, 512) + List.filled(count, u8(0xff))) == expected
+  expect learned([1, 2, 3].map(seed => letters(seed, 600) + List.filled(9, u8(0xff)))) is none
+}

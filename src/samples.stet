@@ -5,7 +5,7 @@ import xxh
 pub const head_size = 4096
 const opening_size = 2
 const middle_size = 64
-const tail_size = 32
+pub const tail_size = 32
 const lowest_in_text = 7  // a bell
 
 // Each part is shorter if the file doesn't have that many bytes.
