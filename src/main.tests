@@ -1463,3 +1463,34 @@ test "GIFs, UTF-16 XML and one-line JSON teach their endings" with scenarios {
     }
   })
 }
+
+test "five disk images of one size and one name aren't flagged for that size" with scenarios {
+  with_tool(() => {
+    for n in 1..=5 {
+      write_file("jobs/{n}/cutter.img", blanked(noise(0, 4096) + noise(u64(n), 9000), 1 << 20))
+    }
+
+    expect run_command(each("jobs", "--deep jobs"))
+      == CommandResult { stdout: "Surveyed 5 files of 1 kind.\nNone looks truncated.\n" }
+  })
+}
+
+test "two files of one name show a fixed size if they differ in one byte" with scenarios {
+  with_tool(() => {
+    write_pdfs_at_a_limit()
+    var settings = letters(1, 5000)
+    write_file("job/saw.cal", settings)
+    settings[4500] ^= 1
+    write_file("stick/saw.cal", settings)
+    expect run_command("job stick") == CommandResult {
+      exit_code: 1,
+      stdout: """
+        {pdfs_at_a_limit}
+
+        Surveyed 8 files of 2 kinds.
+        Likely truncated: 3. Suspect by size alone: 0.
+
+        """,
+    }
+  })
+}
