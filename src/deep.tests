@@ -1,6 +1,7 @@
 import file_details
 import io
 import system { FakeDisk }
+import xxh
 import zone { Zone }
 import ./endings { Outcome }
 import ./findings { Finding, Verdict }
@@ -80,8 +81,9 @@ fn Model.copies(self, id: Int, gain: Gain) -> List<(Gain, Int)> {
 // The files of this one's kind, without their backups.
 fn Model.kin(self, id: Int) -> List<Int> {
   @ids().filter(other => {
-    @files[other].kind == @files[id].kind
-      and not @files[..other].any(earlier => earlier.is_backup_of(@files[other]))
+    @files[other].kind == @files[id].kind and not @ids()[..other].any(earlier => {
+      @files[earlier].name() == @files[other].name() and @contents[earlier] == @contents[other]
+    })
   })
 }
 
@@ -180,4 +182,71 @@ test "--only reports what it would if the other kinds weren't there" (workshop: 
     == report_on(walk.take_inventory(["jobs"], is_deep))
   expect narrowed.has("Left out by --only: {others.size.with_noun("file", "files")}.")
     == not others.is_empty()
+}
+
+// Each image is the same but for one byte, if that. Most of these places are in no sample.
+data Image { place: Choice, is_full: Bool }
+type Images = List<Image> where it.size <= 8
+type Shape = at_block | in_pile | at_limit | begins_another | blank_tail | padded_among_others
+
+fn Image.contents(self, shape: Shape) -> List<u8> {
+  size = match shape {
+    :at_block => 20_480
+    :at_limit => 999_999
+    else => 20_001
+  }
+
+  var contents = List.filled(size, u8(1))
+  if shape is :blank_tail | :padded_among_others and not @is_full {
+    contents = contents[..15_001] + List.filled(5000, u8(0))
+  }
+
+  if @place > 0 { contents[[4095, 4096, 4097, 12_000, 15_000][@place - 1]] = 2 }
+  contents
+}
+
+// Surveys the images beside whatever it takes to bring them under suspicion, and numbers those that
+// are listed.
+fn listed_images(
+  images: [Image],
+  shape: Shape,
+  is_deep: Bool,
+  name: fn(Image) -> Text,
+) -> List<Int> {
+  io.remove_tree("jobs")
+  Fs.files["jobs/notes"] = [1]
+  for n, image in images {
+    Fs.files["jobs/{n}/{name(image)}"] = image.contents(shape)
+    if shape is :begins_another | :at_block {
+      Fs.files["jobs/{n}/whole.bak"] = image.contents(shape) + List.filled(2 * n + 1, u8(3))
+    }
+  }
+
+  if shape is :in_pile {
+    for n, size in [20_001, 20_001, 20_001, 501] {
+      Fs.files["jobs/{n}.pdf"] = List.filled(size, u8(n))
+    }
+  } else if shape is :padded_among_others {
+    Fs.files["jobs/small.img"] = [1]
+  }
+
+  inventory = walk.take_inventory(["jobs"], is_deep)
+  by_size = survey.run(inventory)
+  found = if is_deep { extend(inventory, by_size) } else { by_size }
+  expect found.problems.is_empty()
+  found.findings
+    .filter(finding => inventory.files[finding.file].kind == "img")
+    .filter_map(finding => inventory.files[finding.file].path.cut('/').0.to_int())
+}
+
+test "one name for them all changes nothing about which different files are listed" (
+  images: Images,
+) {
+  (shape, is_deep) = (each(Shape.all), each(false, true))
+
+  // Here two images have the same name exactly when they have the same bytes.
+  named_apart =
+    listed_images(images, shape, is_deep, image => { "{xxh.xxh64(image.contents(shape))}.img" })
+
+  expect listed_images(images, shape, is_deep, _ => "cutter.img") == named_apart
 }
