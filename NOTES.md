@@ -5,8 +5,8 @@ None.
 
 ## Rules that must always hold
 1. The survey never changes, moves or removes any of my files.
-2. A kind of file that is always the same size is never flagged for that size. It takes two files,
-   of which one isn't the other's backup, to show that.
+2. A kind of file that is always the same size is never flagged for that size, whatever its files
+   are called. It takes two files, of which one isn't the other's backup, to show that.
 3. Size alone makes a file only a suspect. It's called likely truncated only if it lacks its
    neighbors' usual ending, or a longer or fuller copy was found. An empty file has to come from a
    full disk as well.
@@ -26,8 +26,8 @@ None.
   extension are one kind, so a format among them that's always one size, such as mouse cursors, may
   be listed as suspects. The notes that a Mac leaves, whose names begin with `._`, are a kind too.
 - A kind with just one file is judged by the ordinary rules, and has no usual size. Here a file and
-  its backups count as one. A backup has the same name, and is a copy by the test that ceilings use
-  or, if it's empty, has the same modification time.
+  its backups count as one. A backup has the same name and all the same bytes or, if it's empty, the
+  same name and modification time. A file that can't be read or changes meanwhile isn't a backup.
 - In any other kind, each backup counts toward the usual size. So a scan at a limit and its backup
   are suspects, until an empty scan joins them and makes theirs the usual size.
 - Only regular files count, once each however many hard links or named folders lead to them.
@@ -83,7 +83,7 @@ None.
   writing. Linux only tells the file's owner or root, on a local disk.
 - A file that's removed during the walk is left out. One that's removed or changed after it isn't
   judged. It's mentioned if it would have been listed, and is named as unreadable if the search for
-  copies needs it.
+  copies or backups needs it.
 - The report's last line counts the files that are mentioned as not judged, if there are any. It
   follows the count of what couldn't be read, and one file may be in both.
 - Times are shown to the minute, in the user's zone, or in UTC if that's unknown. Control characters

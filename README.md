@@ -60,11 +60,13 @@ so UTF-16 usually counts as binary.
 Without --deep, a file that was cut at a size with no pattern isn't found. A kind with two or more
 files that all have one size is never listed for that size, so several scans that were all cut at
 one size are missed. A kind with just one file, not counting its backups, is judged like any other.
-So the parts of a split archive, such as plans.z01 and plans.z02, may be suspects.
+So the parts of a split archive, such as plans.z01 and plans.z02, may be suspects. A backup has the
+same name and all the same bytes.
 
 Half a million files take about 11 seconds and 400 MB when the disk's cache is warm. Suspects and
 longer files that share their first 4 KiB cost a small read for each pair, so thousands of those add
-several seconds.
+several seconds. Backups are only read in full where the answer may matter, as when a kind's only
+file has a suspicious size.
 
 ## Looking inside every file
 

@@ -18,6 +18,8 @@ pub data File {
   changed: system.FileTime = system.FileTime.from_seconds(0),
   sample: Sample? = none,  // none if the file is empty or couldn't be read
   blank_tail: Size = 0,  // how many zeros it ends with, if they're a blank tail. Only --deep looks.
+  // Tells it from different files with the same name and content key, if they've been compared.
+  version: Int = 0,
 } where (size > 0 or sample is none) and blank_tail <= size
 
 // How many bytes come before any blank tail.
@@ -38,6 +40,7 @@ pub fn File.content_key(self) -> (Size, u64) {
 pub fn File.is_backup_of(self, other: File) -> Bool {
   @name() == other.name()
     and @content_key() == other.content_key()
+    and @version == other.version
     and (@size > 0 or @modified == other.modified)
 }
 

@@ -28,7 +28,7 @@ fn list_customary_limits() -> List<Size> {
 }
 
 // Returns the customary limit that a size is at, or just under.
-fn customary_limit(size: Size) -> Size? {
+pub fn customary_limit(size: Size) -> Size? {
   claim if result is some(found) { size <= found <= size + 1024 and size >= 4096 }
 
   limit = try customary_limits.get(customary_limits.partition_point(each => each < size))

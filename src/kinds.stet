@@ -8,6 +8,7 @@ pub const smallest_block = 4096
 spec fn are_two_files(a: File, b: File) -> Bool {
   a.name() != b.name()
     or a.content_key() != b.content_key()
+    or a.version != b.version
     or (a.size == 0 and a.modified != b.modified)
 }
 
@@ -168,19 +169,42 @@ pub fn mostly_binary(files: [File]) -> Set<Text> {
 // Returns the kinds whose files mostly end in blank tails, as an archive's padding does. A file and
 // its backups count as one.
 pub fn padded(files: [File]) -> Set<Text> {
-  large = count_without_backups(files, file => file.size >= smallest_block)
-  blank = count_without_backups(files, file => file.blank_tail > 0)
-  Set.of(blank.filter((kind, count) => count >= 3 and count * 2 > large[kind]).keys())
+  Set.of(count_tails(files).filter((_, tails) => is_padded(tails.blank, tails.other)).keys())
 }
 
-// Counts each kind's files that pass the test, which no empty file may.
-fn count_without_backups(files: [File], passes: fn(File) -> Bool) -> Map<Text, Int> {
-  var seen = Set<(Text, (Size, u64))>(), counts = Map<Text, Int>()
+// Returns the kinds for which that depends on whether the files that pass for backups really are.
+pub fn may_be_padded(files: [File]) -> Set<Text> {
+  unsure = count_tails(files).filter((_, tails) => {
+    is_padded(tails.blank + tails.blank_backups, tails.other)
+      != is_padded(tails.blank, tails.other + tails.other_backups)
+  })
+
+  Set.of(unsure.keys())
+}
+
+fn is_padded(blank: Int, other: Int) -> Bool { blank >= 3 and blank > other }
+
+// How many of a kind's files of 4 KiB or more have blank tails, and how many don't.
+type Tails { blank: Int = 0, blank_backups: Int = 0, other: Int = 0, other_backups: Int = 0 }
+
+// Leaves out the kinds with no blank tails.
+fn count_tails(files: [File]) -> Map<Text, Tails> {
+  var by_kind = Map<Text, Tails>(), seen = Set<(Text, (Size, u64), Int, Size)>()
   for file in files {
-    if passes(file) and seen.add((copy file.name(), file.content_key())) {
-      counts.increment(file.kind)
+    if file.blank_tail > 0 { by_kind[file.kind] = Tails {} }
+  }
+
+  for file in files {
+    if file.size < smallest_block { continue }
+    edit tails = by_kind.get(file.kind) else continue
+    is_new = seen.add((copy file.name(), file.content_key(), file.version, file.blank_tail))
+    match (file.blank_tail > 0, is_new) {
+      (true, true) => tails.blank += 1
+      (true, false) => tails.blank_backups += 1
+      (false, true) => tails.other += 1
+      (false, false) => tails.other_backups += 1
     }
   }
 
-  counts
+  by_kind
 }

@@ -1,7 +1,8 @@
 // Works out which files begin with which, when nearly any file may be a suspect. Files from one
 // template all begin alike, and there are too many pairs of them to try. So, as in a quicksort,
 // each is compared with one pivot, and only those that part from it in the same way meet again.
-// This only proposes copies. Each is compared in full before it's offered.
+// This only proposes copies. Each is compared in full before it's offered. Files that are the same
+// throughout are found in the same way.
 import io
 import ./catalog { FileId }
 import ./copies { names_every_failure }
@@ -59,16 +60,57 @@ pub fn find(inventory: Inventory, suspects: Set<FileId>, lengths: [Size]) -> Loo
     beginnings = members
       .filter(member => suspects.has(member.file) and member.shared == lengths[member.file])
       .map(member => member.file)
-    for (shared, next), alike in members
-        .filter(member => not member.next.is_empty())
-        .group_by(member => (member.shared, copy member.next)) {
-      groups.push(Group { ids: alike.map(member => member.file), shared: shared + next.size })
-    }
-
+    groups += regroup(members)
     found.families.push(Family { suspects: beginnings.reversed(), members })
   }
 
   found
+}
+
+pub data Versions {
+  by_file: Map<FileId, Int>,  // the same for two files only if all their bytes are
+  problems: Set<io.Error>,
+}
+
+// Each list in `alike` has files with one content key. A file that can't be read or has changed is
+// a version of its own.
+pub fn find_versions(inventory: Inventory, alike: [List<FileId>]) -> Versions {
+  claim names_every_failure(result.problems)
+
+  files = inventory.files
+  sizes = files.map(file => file.size)
+  var by_file = Map.of(alike.flat_map(ids => copy ids), id => (id, id))
+  var found = Lookalikes {}, groups = alike.map(ids => Group { ids, shared: 0 })
+  while groups.pop() is some(group) {
+    invariant names_every_failure(found.problems)
+
+    if group.ids.size < 2 or files[group.ids[0]].sample is none { continue }
+    pivot = group.ids[group.ids.size / 2]
+    round = Round { pivot, shared: group.shared, shortest: sizes[pivot], longest: sizes[pivot] }
+    members = found.compare_each(inventory, group.ids, round, sizes) else {
+      groups.push(Group { ids: group.ids.filter(id => id != pivot), shared: group.shared })
+      continue
+    }
+
+    for member in members {
+      if member.shared == sizes[pivot] { by_file[member.file] = pivot }
+    }
+
+    groups += regroup(members)
+  }
+
+  Versions { by_file, problems: found.problems }
+}
+
+// Groups the members that part from the pivot in the same way.
+fn regroup(members: [Member]) -> List<Group> {
+  members
+    .filter(member => not member.next.is_empty())
+    .group_by(member => (member.shared, copy member.next))
+    .map(((shared, next), alike) => Group {
+      ids: alike.map(member => member.file),
+      shared: shared + next.size,
+    })
 }
 
 // What it takes to compare one group. `shortest` and `longest` are the lengths of its suspects.

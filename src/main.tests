@@ -1494,3 +1494,36 @@ test "two files of one name show a fixed size if they differ in one byte" with s
     }
   })
 }
+
+test "a file that can't be compared is named, and doesn't pass for a backup" with scenarios {
+  with_tool(() => {
+    for n in 1..=3 {
+      var image = blanked([1], 1_000_000)
+      image[5000 + n] = 1
+      write_file("jobs/{n}/cutter.img", image)
+    }
+
+    complete = run_command("jobs")
+    expect complete.exit_code == 0
+
+    var calls_before = 0
+    loop {
+      main_host().edit_disk(disk => { disk.failing_calls = [calls_before] })
+      result = run_command("jobs")
+      if not main_host().edit_disk(disk => disk.failing_calls.is_empty()) { break }
+      calls_before += 1
+      if result == complete { continue }
+      expect result.exit_code == 2
+      expect result.stdout.ends_with("The survey is incomplete: 1 couldn't be read.\n")
+      if result.stdout.contains("Surveyed 3 files") { expect listed_lines(result).is_empty() }
+    }
+
+    main_host().edit_disk(disk => disk.failing_calls.clear())  // The last one was never reached.
+    main_host().run_function(() => {
+      for n in 1..=3 { file_details.chmod("jobs/{n}/cutter.img", 0) }
+    })
+
+    expect run_command("jobs").stdout.lines()[1..]
+      == ["None looks truncated.", "The survey is incomplete: 3 couldn't be read."]
+  })
+}

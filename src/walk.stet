@@ -3,6 +3,7 @@ import file_details
 import file_trees
 import io
 import system
+import ./backups
 import ./blanks
 import ./catalog { File }
 import ./samples { Sample }
@@ -63,6 +64,7 @@ type Walk {
 // Whether none of the walk's calls to the disk has failed.
 spec fn has_read_everything() -> Bool {
   io.Folder.open_to_read never failed
+    and io.Folder.open never failed
     and file_details.metadata_of never failed
     and file_trees.walk_in never failed
     and file_trees.metadata_of never failed
@@ -98,11 +100,14 @@ pub fn take_inventory(
     only.includes(catalog.kind_of(system.decode_file_name(entry.name)))
   }
 
+  claim before backups.find_versions(inventory) { inventory.is_split_by(only) }
+  claim never uses io.Folder.open except [backups.find_versions]
   claim if succeeds { result.is_split_by(only) }
 
   // A new way to read has to be added to `has_read_everything` too.
   claim never uses files except [
     io.Folder.open_to_read,
+    io.Folder.open,
     file_details.metadata_of,
     file_trees.walk_in,
     file_trees.metadata_of,
@@ -132,6 +137,9 @@ pub fn take_inventory(
     if not walk.seen.has(identity) { walk.inventory.left_out.push(file) }
   }
 
+  versions = backups.find_versions(walk.inventory)
+  for id, version in versions.by_file { walk.inventory.files[id].version = version }
+  walk.inventory.problems.add_all(versions.problems)
   take walk.inventory
 }
 

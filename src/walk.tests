@@ -71,3 +71,26 @@ test "a hard-linked file is surveyed if any of its names is selected, and counts
   expect inventory.files.map(file => file.path).join(" ") == surveyed
   expect inventory.left_out.map(file => file.path).join(" ") == left_out
 }
+
+type Place = Int where 0 <= it <= 3
+type Changes = List<Place> where it.size <= 3
+type Images = List<Changes> where it.size <= 8
+
+test "files at a block pass for backups exactly when they have one name and the same bytes" (
+  images: Images,
+) {
+  io.make_folders("jobs")
+  contents = images.map(changes => {
+    var bytes = List.filled(20_480, u8(1))
+    for place in changes { bytes[[4096, 4100, 4128, 20_447][place]] += 1 }
+    bytes
+  })
+
+  for n, bytes in contents { Fs.files["jobs/{n}/cutter.img"] = bytes }
+  files = take_inventory(["jobs"]).files
+  for a, file in files {
+    for b, other in files {
+      expect file.is_backup_of(other) == (contents[a] == contents[b])
+    }
+  }
+}

@@ -1,0 +1,50 @@
+// Tells a file's backups from different files that have the same name, size and sample. That takes
+// reading them in full, and a named folder is often all backups, so it's only done where it
+// matters.
+import io
+import ./catalog { File, FileId }
+import ./ceilings
+import ./copies { names_every_failure }
+import ./kinds { smallest_block }
+import ./lookalikes { Versions }
+import ./walk { Inventory }
+
+pub fn find_versions(inventory: Inventory) -> Versions {
+  claim names_every_failure(result.problems)
+
+  // No file that was left out is opened.
+  claim before io.Folder.open(_, path) { inventory.files.any(file => file.path == path) }
+
+  files = inventory.files
+  unsure = may_have_fixed_size(files).union(kinds.may_be_padded(files))
+  alike = List
+    .filled_by(files.size, id => id)
+    .filter(id => unsure.has(files[id].kind) and files[id].size >= smallest_block)
+    .group_by(id => (copy files[id].name(), files[id].content_key()))
+  lookalikes.find_versions(inventory, alike.values())
+}
+
+// Returns the kinds that seem to be one file and its backups, if there's anything that the survey
+// could list that file for. This mustn't depend on --deep, or it could change the survey by size.
+fn may_have_fixed_size(files: [File]) -> Set<Text> {
+  varieties = kinds.varieties(files)
+  var by_kind = Map<Text, Int>(), by_size = Map<Size, Int>(), by_head = Map<u64, Int>()
+  for file in files {
+    if varieties[file.kind] is :one_file { by_kind.increment(file.kind) }
+    by_size.increment(file.size)
+    if file.sample is some(sample) { by_head.increment(sample.head_hash) }
+  }
+
+  var found = Set<Text>()
+  for file in files {
+    count = by_kind.get(file.kind) else continue
+    may_be_cut = file.size % smallest_block == 0
+      or ceilings.customary_limit(file.size) is not none
+      or by_size[file.size] > count
+    may_show_sign = file.sample is some(sample)
+      and (by_head[sample.head_hash] > count or sample.tail.all(byte => byte == 0))
+    if count > 1 and (may_be_cut or may_show_sign) { found.add(file.kind) }
+  }
+
+  found
+}
