@@ -10,7 +10,7 @@ const longest_mark = 4
 const shortest_padding = 9
 
 // A few neighboring bytes, and how many bytes come after them.
-data Mark { room: [u8; longest_mark], size: u8, distance: u8 }
+data Mark { room: [u8; longest_mark], size: u8, distance: u8 } where 2 <= size <= longest_mark
 
 // Returns the mark that `text` has from `start` to `end`.
 fn Mark.new(text: [u8], start: Int, end: Int) -> Mark {
@@ -117,14 +117,16 @@ fn is_padding(run: [u8], text: [u8]) -> Bool {
 // Drops the final line breaks and spaces, which in UTF-16 have a zero before or after each.
 fn trim_tail(tail: [u8]) -> [u8] {
   var end = tail.size
-  loop {
+  while end > 0 {
     end -= match tail[..end] {
       [.., 0, _, 0, last] if last.is_space() => 2
       [.., 0, last, 0] if last.is_space() => 2
       [.., last] if last.is_space() => 1
-      else => return tail[..end]
+      else => break
     }
   }
+
+  tail[..end]
 }
 
 fn ends_line(sample: Sample) -> Bool { sample.tail is [.., '\n'] | [.., 0, '\n', 0] }

@@ -65,7 +65,8 @@ type Walk {
 spec fn has_read_everything() -> Bool {
   io.Folder.open_to_read never failed
     and io.Folder.open never failed
-    and file_details.metadata_of never failed
+    and file_details.metadata_of<io.Folder> never failed
+    and file_details.metadata_of<io.File> never failed
     and file_trees.walk_in never failed
     and file_trees.metadata_of never failed
     and file_trees.open_entry never failed
