@@ -66,8 +66,8 @@ None.
 - A file is listed under one cause. If several fit as well, a limit comes first and then a full
   disk.
 - An ending is what three quarters of the neighbors share in their last 32 bytes, and seldom have in
-  their middles. The neighbors in the file's own folder are asked first. Final line breaks and spaces
-  are skipped, in UTF-16 too.
+  their middles. The neighbors in the file's own folder are asked first. Final line breaks and
+  spaces are skipped, in UTF-16 too.
 - Zeros alone are no ending, and nor is another byte that's repeated nine times or more. If the
   neighbors share two different nonzero bytes side by side, zeros and repeats only add to that
   ending at the very end of the file.

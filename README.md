@@ -46,16 +46,16 @@ and all together. Then the file's contents test it:
 - **suspect**: there's only its size to go on. Open it to find out.
 - A file that ends as its neighbors do is cleared, and isn't listed.
 
-An empty file is a suspect if its kind has a usual ending, or if three or more files of its kind have
-data and three quarters of those are binary. A name that's empty in three folders is excused. A disk
-that fills within one tick of its clock, which is 2 seconds on a FAT stick, isn't named as the cause.
-Its empty files are judged like any others, under "Interrupted transfer: nothing arrived".
+An empty file is a suspect if its kind has a usual ending, or if three or more files of its kind
+have data and three quarters of those are binary. A name that's empty in three folders is excused. A
+disk that fills within one tick of its clock, which is 2 seconds on a FAT stick, isn't named as the
+cause. Its empty files are judged like any others, under "Interrupted transfer: nothing arrived".
 
 A file whose first two bytes differ from those that most of its neighbors share may pass for another
-format, as a binary DXF does among ordinary ones. Its ending then says nothing, so a cut in it can be
-missed, even with --deep. A file's beginning doesn't excuse it if it's text and so are three quarters
-of its neighbors, or if its first 4 KiB are all zeros. Text has no byte below 7 in its first 4 KiB,
-so UTF-16 usually counts as binary.
+format, as a binary DXF does among ordinary ones. Its ending then says nothing, so a cut in it can
+be missed, even with --deep. A file's beginning doesn't excuse it if it's text and so are three
+quarters of its neighbors, or if its first 4 KiB are all zeros. Text has no byte below 7 in its
+first 4 KiB, so UTF-16 usually counts as binary.
 
 Without --deep, a file that was cut at a size with no pattern isn't found. A kind with two or more
 files that all have one size is never listed for that size, so several scans that were all cut at
@@ -97,8 +97,8 @@ It still misses:
   copy isn't in the folders that you named.
 - Cuts among neighbors that are too damaged to teach an ending. Three quarters of them have to share
   it, and a cut file whose size raises no suspicion counts as one of them.
-- A cut just after a row, in a table or a log whose rows are hundreds of bytes long and all end alike.
-  That can pass for the usual ending.
+- A cut just after a row, in a table or a log whose rows are hundreds of bytes long and all end
+  alike. That can pass for the usual ending.
 - Blank tails in a kind that seems to be padded, unless there's a fuller copy. That's when three or
   more of its files have them, and they're over half of its files of 4 KiB or more.
 
@@ -157,6 +157,7 @@ These jobs around them are only tested:
 
 - A file is only called likely if it was found to lack the usual ending, or has a longer or fuller
   copy. An empty file has to be blamed on a full disk as well.
+- Which empty files are suspects is only tested.
 - A file that's found to have the ending is never listed. One with a suspicious size that's found to
   lack it is always called likely, or mentioned as not judged.
 - Learning an ending and matching a file to it are only tested, so it isn't proved that a missing
@@ -210,6 +211,7 @@ These jobs around them are only tested:
   off the list is only tested.
 
 The tests also compare the searches for copies and full disks, and what --deep lists, with slow,
-plain versions. They compare --only with a survey from which the other kinds were removed, and fail
-each of a small survey's calls to the disk in turn. The scripts in test/ run the built program on a
-real disk, where one watches which files --only opens.
+plain versions. They compare --only with a survey from which the other kinds were removed, and files
+that share a name with the same files named apart. They fail each of a small survey's calls to the
+disk in turn. The scripts in test/ run the built program on a real disk, where one watches which
+files --only opens.
