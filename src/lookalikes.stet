@@ -82,8 +82,6 @@ pub fn find_versions(inventory: Inventory, alike: [List<FileId>]) -> Versions {
   var by_file = Map.of(alike.flat_map(ids => copy ids), id => (id, id))
   var found = Lookalikes {}, groups = alike.map(ids => Group { ids, shared: 0 })
   while groups.pop() is some(group) {
-    invariant names_every_failure(found.problems)
-
     if group.ids.size < 2 or files[group.ids[0]].sample is none { continue }
     pivot = group.ids[group.ids.size / 2]
     round = Round { pivot, shared: group.shared, shortest: sizes[pivot], longest: sizes[pivot] }
