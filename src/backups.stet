@@ -38,9 +38,13 @@ fn may_have_fixed_size(files: [File]) -> Set<Text> {
   var found = Set<Text>()
   for file in files {
     count = by_kind.get(file.kind) else continue
+
+    // It's at a block or a limit, or could be in a pileup with other kinds.
     may_be_cut = file.size % smallest_block == 0
       or ceilings.customary_limit(file.size) is not none
       or by_size[file.size] > count
+
+    // It may have a longer copy or a blank tail.
     may_show_sign = file.sample is some(sample)
       and (by_head[sample.head_hash] > count or sample.tail.all(byte => byte == 0))
     if count > 1 and (may_be_cut or may_show_sign) { found.add(file.kind) }
