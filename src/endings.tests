@@ -101,7 +101,7 @@ test "a table that stops inside a row is accused, but a whole row doesn't clear 
   expect learned(neighbors)?.check_empty_file() == :unclear
 }
 
-test "lines of text say nothing about a binary file, however it begins and ends" (
+test "lines of text say nothing about a binary file, unless its first 4 KiB are zeros" (
   before: List<u8>,
   after: List<u8>,
 ) {
@@ -110,7 +110,11 @@ test "lines of text say nothing about a binary file, however it begins and ends"
   // Some binary formats end with a line break too, as a time zone's does.
   binary = [4, 5, 6, 7, 8].first_items(each(0..=5)).map(seed => concat([header, [0], points(seed)]))
   neighbors = [1, 2, 3].map(seed => concat([header, points(seed)])) + binary
-  expect outcome(neighbors, concat([header, before.first_items(4000), [0], after])) == :unclear
+  file = concat([header, before.first_items(4000), [0], after])
+  is_blank = file.starts_with(List.filled(4096, u8(0)))
+  has_line_break = file.ends_with("\n") or file.ends_with([0, '\n', 0])
+  expect outcome(neighbors, file)
+    == if is_blank and not has_line_break { Outcome.lacks_ending(neighbors.size) } else { :unclear }
 }
 
 test "it takes nine neighbors in ten to make a line break the usual ending" {
