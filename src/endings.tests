@@ -1,9 +1,4 @@
-import random
-
-fn noise(seed: Int, size: Int) -> List<u8> {
-  var rng = random.new(u64(seed))
-  List.filled_by(size, _ => u8(rng.below(256)))
-}
+import ./fixtures { Encoding, letters, noise }
 
 fn sample_of(contents: [u8]) -> Sample {
   Sample {
@@ -176,8 +171,6 @@ test "a text that begins differently is let off unless three quarters of its nei
   expect outcome(neighbors, concat(["999\n", Format.dxf.file(5)[..512]])) == expected
 }
 
-fn letters(seed: Int, size: Int) -> List<u8> { noise(seed, size).map(byte => 'a' + byte % 26) }
-
 // There are few bytes to choose from, so that zeros and repeats are common.
 type Choice = Int where 0 <= it <= 4
 type Choices = List<Choice> where 2 <= it.size <= 8
@@ -197,19 +190,6 @@ test "any two to eight bytes make an ending, unless they're all zeros" (choices:
   expect outcome(files[1..], files[0]) == :has_ending
   expect outcome(files[1..], files[0][..512]) == :lacks_ending(6)
   expect outcome(files[1..], files[0][..512] + List.filled(99, u8(0))) == :lacks_ending(6)
-}
-
-type Encoding = utf8 | utf16_le | utf16_be
-
-fn Encoding.encode(self, text: Str) -> List<u8> {
-  var encoded = List<u8>()
-  for byte in text.bytes {
-    if self is :utf16_be { encoded.push(0) }
-    encoded.push(byte)
-    if self is :utf16_le { encoded.push(0) }
-  }
-
-  encoded
 }
 
 // Each character of the ending is common in its middle.

@@ -1,16 +1,10 @@
 // These tests run the real main on a simulated machine.
 import file_details
-import random
 import system
 import server/scenarios { CommandResult, main_host, run_command, write_file }
+import ./fixtures { Encoding, blanked, letters, noise }
 
 fn with_tool(scene: fn()) { scenarios.run(main, autostart: false, scene) }
-
-// Returns bytes with no pattern. With the same seed, a shorter result begins a longer one.
-fn noise(seed: u64, size: Int) -> List<u8> {
-  var rng = random.new(seed)
-  List.filled_by(size, _ => u8(rng.below(256)))
-}
 
 test "files at a ceiling are listed, with names that can't forge a line" with scenarios {
   with_tool(() => {
@@ -62,13 +56,13 @@ test "a full disk's period is given in the user's time zone" with scenarios {
   })
 }
 
-fn photo(seed: u64, size: Int, ending: [u8] = [0xff, 0xd9]) -> List<u8> {
+fn photo(seed: Int, size: Int, ending: [u8] = [0xff, 0xd9]) -> List<u8> {
   concat([[0xff, 0xd8], noise(seed, size - 2 - ending.size), ending])
 }
 
 fn write_photos(folder: Str, ending: [u8] = [0xff, 0xd9]) {
   for n in 1..=3 {
-    write_file("{folder}/whole{n}.jpg", photo(u64(n), 3000 + n, ending))
+    write_file("{folder}/whole{n}.jpg", photo(n, 3000 + n, ending))
   }
 }
 
@@ -113,7 +107,7 @@ fn listed_lines(result: CommandResult) -> List<Text> {
 
 test "a file is compared with its own folder first" with scenarios {
   with_tool(() => {
-    for n in 10..30 { write_file("jobs/camera/{n}.jpg", photo(u64(n), 1000 + n)) }
+    for n in 10..30 { write_file("jobs/camera/{n}.jpg", photo(n, 1000 + n)) }
     write_photos("jobs/phone", ending: "SEFT")
     write_file("jobs/phone/by chance.jpg", photo(4, 4096, ending: "SEFT"))
     expect run_command("jobs").exit_code == 0
@@ -177,7 +171,7 @@ test "so does an unfinished download, whose name hides its kind" with scenarios 
 
 test "the whole files of a kind with a usual size expose the cut one" with scenarios {
   with_tool(() => {
-    for n in 1..=5 { write_file("jobs/{n}.raw", photo(u64(n), 16_384)) }
+    for n in 1..=5 { write_file("jobs/{n}.raw", photo(n, 16_384)) }
     write_file("jobs/cut.raw", photo(6, 16_384)[..8192])
     expect listed_lines(run_command("jobs")) == ["likely   jobs/cut.raw  (8,192 bytes)"]
   })
@@ -186,7 +180,7 @@ test "the whole files of a kind with a usual size expose the cut one" with scena
 test "one empty file doesn't get a whole file of a fixed size listed" with scenarios {
   with_tool(() => {
     for n in 1..=5 {
-      write_file("jobs/{n}.cal", photo(u64(n), 8192, ending: "DEFAULT"))
+      write_file("jobs/{n}.cal", photo(n, 8192, ending: "DEFAULT"))
     }
 
     write_file("jobs/tuned.cal", photo(6, 8192, ending: "wide"))
@@ -225,7 +219,7 @@ test "only a copy that matches every byte is offered, whatever its name" with sc
 
 test "each copy is printed under its own suspect, and both are named alike" with scenarios {
   with_tool(() => {
-    for (name, seed) in [("ash", u64(1)), ("elm", u64(2))] {
+    for (name, seed) in [("ash", 1), ("elm", 2)] {
       write_file("jobs/{name}.dwg", noise(seed, 4096))
       write_file("backup/{name}.dwg", noise(seed, 9001))
     }
@@ -251,7 +245,7 @@ test "a whole file isn't listed for being the beginning of its next version" wit
 
 test "a kind that's always one size isn't listed, even if it begins a longer file" with scenarios {
   with_tool(() => {
-    for n in 1..=4 { write_file("jobs/{n}.header", noise(u64(n), 8192)) }
+    for n in 1..=4 { write_file("jobs/{n}.header", noise(n, 8192)) }
     write_file("jobs/1.scan", noise(1, 30_001))
     expect run_command("jobs").exit_code == 0
   })
@@ -414,7 +408,7 @@ test "it has the same warning with a suspect among them" with scenarios {
 test "the notes that a Mac leaves on a memory stick aren't cut photos" with scenarios {
   with_tool(() => {
     write_photos("stick")
-    for n in 1..=3 { write_file("stick/._whole{n}.jpg", noise(u64(n), 4096)) }
+    for n in 1..=3 { write_file("stick/._whole{n}.jpg", noise(n, 4096)) }
     expect listed_lines(run_command("stick")).is_empty()
   })
 }
@@ -651,16 +645,13 @@ test "a wrong command line is refused" with scenarios {
   })
 }
 
-// Returns letters with no pattern. With the same seed, a shorter result begins a longer one.
-fn letters(seed: u64, size: Int) -> List<u8> { noise(seed, size).map(byte => 'a' + byte % 26) }
+fn cut_pdf(seed: Int, size: Int) -> List<u8> { concat(["%PDF-1.7\n", letters(seed, size - 9)]) }
 
-fn cut_pdf(seed: u64, size: Int) -> List<u8> { concat(["%PDF-1.7\n", letters(seed, size - 9)]) }
-
-fn whole_pdf(seed: u64, size: Int) -> List<u8> { concat([cut_pdf(seed, size - 7), "\n%%EOF\n"]) }
+fn whole_pdf(seed: Int, size: Int) -> List<u8> { concat([cut_pdf(seed, size - 7), "\n%%EOF\n"]) }
 
 test "--deep lists a file of 4 KiB or more that lacks the usual ending" with scenarios {
   with_tool(() => {
-    for n in 1..=6 { write_file("job/{n}.pdf", whole_pdf(u64(n), 5000 + n)) }
+    for n in 1..=6 { write_file("job/{n}.pdf", whole_pdf(n, 5000 + n)) }
     write_file("job/mailed.pdf", cut_pdf(7, 4097))
     write_file("job/note.pdf", cut_pdf(8, 4095))
     expect run_command("job").exit_code == 0
@@ -681,19 +672,17 @@ test "--deep lists a file of 4 KiB or more that lacks the usual ending" with sce
 
 test "--deep doesn't hold an ending against a kind that's always one size" with scenarios {
   with_tool(() => {
-    for n in 1..=3 { write_file("job/{n}.pdf", whole_pdf(u64(n), 5003)) }
+    for n in 1..=3 { write_file("job/{n}.pdf", whole_pdf(n, 5003)) }
     write_file("job/4.pdf", cut_pdf(4, 5003))
     expect run_command("--deep job").exit_code == 0
   })
 }
 
 fn write_small_pdfs(count: Int = 3) {
-  for n in 0..count {
-    write_file("job/{n}.pdf", whole_pdf(u64(100 + n), 150 + 21 * n))
-  }
+  for n in 0..count { write_file("job/{n}.pdf", whole_pdf(100 + n, 150 + 21 * n)) }
 }
 
-fn drawing(seed: u64, size: Int) -> List<u8> { concat(["AC1032", letters(seed, size - 6)]) }
+fn drawing(seed: Int, size: Int) -> List<u8> { concat(["AC1032", letters(seed, size - 6)]) }
 
 test "with --deep, one sign of a cut makes a suspect, and both make it likely" with scenarios {
   with_tool(() => {
@@ -756,10 +745,6 @@ test "an old line only gains a warning if --deep lists its copy" with scenarios 
       "           longer copy: job/plan.bak  (6,001 bytes, but may be cut too)",
     ]
   })
-}
-
-fn blanked(start: [u8], size: Int) -> List<u8> {
-  concat([start, List.filled(size - start.size, u8(0))])
 }
 
 test "a blank tail makes a suspect, and another sign makes it likely" with scenarios {
@@ -894,8 +879,8 @@ test "a fuller copy takes 4,096 bytes before the tail, and 4,096 in it" with sce
       ("elm", 4096, 8400),
       ("oak", 4095, 8500),
     ] {
-      write_file("job/{name}.dwg", blanked(drawing(u64(n), arrived), size))
-      write_file("backup/{name}.dwg", drawing(u64(n), size))
+      write_file("job/{name}.dwg", blanked(drawing(n, arrived), size))
+      write_file("backup/{name}.dwg", drawing(n, size))
     }
 
     write_file("job/x.e57", blanked([], 4200))
@@ -987,16 +972,12 @@ test "padding takes three blank files and over half of the large ones, without t
   with_tool(() => {
     (blank, whole, is_padded) = each((2, 0, false), (3, 2, true), (3, 3, false), (4, 3, true))
     for n in 0..blank {
-      write_file("job/blank{n}.tar", blanked(letters(u64(n), 300), 4500 + n))
+      write_file("job/blank{n}.tar", blanked(letters(n, 300), 4500 + n))
     }
 
-    for n in 0..whole {
-      write_file("job/whole{n}.tar", letters(u64(10 + n), 4600 + n))
-    }
+    for n in 0..whole { write_file("job/whole{n}.tar", letters(10 + n, 4600 + n)) }
 
-    for n in 0..5 {
-      write_file("job/small{n}.tar", letters(u64(20 + n), 4095 - n))
-    }
+    for n in 0..5 { write_file("job/small{n}.tar", letters(20 + n, 4095 - n)) }
 
     backup = each("blank", "whole")
     if backup == "blank" {
@@ -1094,13 +1075,13 @@ test "a copy that's listed for its size has a warning under a file that --deep a
   })
 }
 
-fn cut_dxf(seed: u64, size: Int) -> List<u8> { concat(["0\nSECTION\n", letters(seed, size - 10)]) }
+fn cut_dxf(seed: Int, size: Int) -> List<u8> { concat(["0\nSECTION\n", letters(seed, size - 10)]) }
 
-fn whole_dxf(seed: u64, size: Int) -> List<u8> { concat([cut_dxf(seed, size - 7), "\n0\nEOF\n"]) }
+fn whole_dxf(seed: Int, size: Int) -> List<u8> { concat([cut_dxf(seed, size - 7), "\n0\nEOF\n"]) }
 
 fn write_whole_dxfs() {
   for n, name in ["ash", "elm", "oak", "yew"] {
-    write_file("jobs/{name}.dxf", whole_dxf(u64(100 + n), 300 + 111 * n))
+    write_file("jobs/{name}.dxf", whole_dxf(100 + n, 300 + 111 * n))
   }
 }
 
@@ -1115,9 +1096,7 @@ test "--only leaves out the suspects of other kinds" with scenarios {
     write_whole_dxfs()
     write_file("jobs/flight.dxf", cut_dxf(1, 12_288))
     write_file("backup/flight.dxf", whole_dxf(1, 13_001))
-    for n, size in [5000, 5000, 5000, 213] {
-      write_file("jobs/cache/t{n}.log", letters(u64(n), size))
-    }
+    for n, size in [5000, 5000, 5000, 213] { write_file("jobs/cache/t{n}.log", letters(n, size)) }
 
     expect run_command("jobs backup").stdout.contains("jobs/cache/t1.log")
     expect run_command(each("--only dxf jobs backup", "jobs backup --only=dxf")) == CommandResult {
@@ -1182,7 +1161,7 @@ test "a copy is only offered if its kind is named too" with scenarios {
 
 test "other kinds don't help to make a pileup" with scenarios {
   with_tool(() => {
-    for n, name in ["a.xyz", "b.xyz", "d.pts"] { write_file("jobs/{name}", letters(u64(n), 5000)) }
+    for n, name in ["a.xyz", "b.xyz", "d.pts"] { write_file("jobs/{name}", letters(n, 5000)) }
     write_file("jobs/c.xyz", letters(3, 152))
     write_file("jobs/e.pts", letters(4, 263))
     expect listed_lines(run_command("jobs")).size == 3
@@ -1195,8 +1174,8 @@ test "other kinds don't help to make a pileup" with scenarios {
 test "nor do they help to show a block" with scenarios {
   with_tool(() => {
     for n, name in ["a.xyz", "b.pts", "c.las", "d.ply"] {
-      write_file("jobs/stick/{name}", letters(u64(n), 4096 * (2 * n + 1)))
-      write_file("jobs/{name}", letters(u64(10 + n), 301 + 2 * n))
+      write_file("jobs/stick/{name}", letters(n, 4096 * (2 * n + 1)))
+      write_file("jobs/{name}", letters(10 + n, 301 + 2 * n))
     }
 
     expect listed_lines(run_command("jobs")).has("suspect  jobs/stick/a.xyz  (4,096 bytes)")
@@ -1330,7 +1309,7 @@ test "a drawing that begins with a comment is judged by its ending, and a binary
   with_tool(() => {
     start = each("999\ndxfrw 0.6.3\n", "\u{feff}")
     for n in 0..12 {
-      write_file("jobs/{n}.dxf", whole_dxf(u64(100 + n), 301 + 116 * n))
+      write_file("jobs/{n}.dxf", whole_dxf(100 + n, 301 + 116 * n))
     }
 
     write_file("jobs/flight.dxf", concat([start, whole_dxf(1, 30_001)])[..12_288])
@@ -1359,7 +1338,7 @@ test "a drawing that begins with a comment is judged by its ending, and a binary
 
 test "a file that's all zeros lacks the usual ending" with scenarios {
   with_tool(() => {
-    for n in 0..8 { write_file("jobs/{n}.pdf", whole_pdf(u64(n), 301 + 116 * n)) }
+    for n in 0..8 { write_file("jobs/{n}.pdf", whole_pdf(n, 301 + 116 * n)) }
     write_file("jobs/void.pdf", blanked([], 5001))
     expect run_command("--deep jobs") == CommandResult {
       exit_code: 1,
@@ -1379,7 +1358,7 @@ test "a file that's all zeros lacks the usual ending" with scenarios {
 
 fn write_whole_dwgs(count: Int) {
   for n in 0..count {
-    write_at(0, "jobs/whole{n}.dwg", concat(["AC1032", [0, 0], noise(u64(n), 293 + 116 * n)]))
+    write_at(0, "jobs/whole{n}.dwg", concat(["AC1032", [0, 0], noise(n, 293 + 116 * n)]))
   }
 }
 
@@ -1394,7 +1373,7 @@ test "an empty drawing is a suspect beside three whole ones, and an empty text i
     write_whole_dwgs(3)
     write_at(0, "jobs/todo.txt", "")
     for n in 0..3 {
-      write_file("jobs/{n}.txt", concat([letters(u64(n), 100 + 14 * n), "\n"]))
+      write_file("jobs/{n}.txt", concat([letters(n, 100 + 14 * n), "\n"]))
     }
 
     expect run_command("jobs") == CommandResult {
@@ -1422,12 +1401,14 @@ test "the empty drawings on a stick that filled within one tick are suspects" wi
   })
 }
 
-fn utf16(text: [u8]) -> List<u8> { text.map(byte => concat([[byte, 0]])).join("") }
-
-fn whole_file(kind: Str, seed: u64, size: Int) -> List<u8> {
+fn whole_file(kind: Str, seed: Int, size: Int) -> List<u8> {
   match kind {
     "gif" => concat(["GIF89a", noise(seed, size - 8), [0, 0x3b]])
-    "xml" => utf16(concat(["<Staircase>", letters(seed, size / 2 - 23), "</Staircase>"]))
+    "xml" => Encoding.utf16_le.encode(concat([
+      "<Staircase>",
+      letters(seed, size / 2 - 23),
+      "</Staircase>",
+    ]))
     else => {
       treads = noise(seed, size / 10).map(byte => "\"t{byte}\":{Int(byte) * 37}").join(",")
       concat([`{"flight":{"treads":{`, treads, "}}}"])
@@ -1439,7 +1420,7 @@ test "GIFs, UTF-16 XML and one-line JSON teach their endings" with scenarios {
   with_tool(() => {
     kind = each("gif", "xml", "json")
     for n in 0..12 {
-      write_file("jobs/{n}.{kind}", whole_file(kind, u64(100 + n), 302 + 116 * n))
+      write_file("jobs/{n}.{kind}", whole_file(kind, 100 + n, 302 + 116 * n))
     }
 
     write_file("jobs/hall.{kind}", whole_file(kind, 1, 40_000)[..28_672])
@@ -1467,7 +1448,7 @@ test "GIFs, UTF-16 XML and one-line JSON teach their endings" with scenarios {
 test "five disk images of one size and one name aren't flagged for that size" with scenarios {
   with_tool(() => {
     for n in 1..=5 {
-      write_file("jobs/{n}/cutter.img", blanked(noise(0, 4096) + noise(u64(n), 9000), 1 << 20))
+      write_file("jobs/{n}/cutter.img", blanked(noise(0, 4096) + noise(n, 9000), 1 << 20))
     }
 
     expect run_command(each("jobs", "--deep jobs"))

@@ -1,6 +1,7 @@
 import file_details
 import system { FakeDisk }
 import ./deep
+import ./fixtures { cut_scan, whole_scan }
 import ./survey
 import ./walk
 
@@ -32,11 +33,9 @@ test "likely files come first, an open file is set aside, and no name can forge 
 }
 
 test "a download that ends during the survey isn't called truncated" {
-  for n in 1..=4 {
-    Fs.files["jobs/{n}.scan"] = concat(["SC", List.filled(9000 + n, u8(n)), "END"])
-  }
+  for n in 1..=4 { Fs.files["jobs/{n}.scan"] = whole_scan(n, 9005 + n) }
 
-  Fs.files["jobs/new\n.scan"] = concat(["SC", List.filled(4094, u8(9))])
+  Fs.files["jobs/new\n.scan"] = cut_scan(9, 4096)
   inventory = walk.take_inventory(["jobs"])
 
   match each("finished", "renamed") {
@@ -57,13 +56,9 @@ type Fate = untouched | open | grown | removed
 type Fates = List<Fate> where it.size <= 8
 
 test "each file that wasn't judged is named, and they're counted on the last line" (fates: Fates) {
-  for n in 1..=3 {
-    Fs.files["jobs/whole{n}.scan"] = concat(["SC", List.filled(500 + n, u8(n)), "END"])
-  }
+  for n in 1..=3 { Fs.files["jobs/whole{n}.scan"] = whole_scan(n, 505 + n) }
 
-  for n, _ in fates {
-    Fs.files["jobs/{n}.scan"] = concat(["SC", List.filled(4094, u8(n))])
-  }
+  for n, _ in fates { Fs.files["jobs/{n}.scan"] = cut_scan(n, 4096) }
 
   Fs.files["jobs/notes"] = [1]
   is_locked = each(false, true)
@@ -103,14 +98,10 @@ test "each file that wasn't judged is named, and they're counted on the last lin
 }
 
 test "with --deep, the files that weren't judged are named once each, in the order of the walk" {
-  for n in 1..=6 {
-    Fs.files["jobs/whole{n}.scan"] = concat(["SC", List.filled(500 + n, u8(n)), "END"])
-  }
+  for n in 1..=6 { Fs.files["jobs/whole{n}.scan"] = whole_scan(n, 505 + n) }
 
   cut = [("a", 5003), ("b", 4096), ("c", 5009)]
-  for (name, size) in cut {
-    Fs.files["jobs/{name}.scan"] = concat(["SC", name.repeat(size - 2)])
-  }
+  for (name, size) in cut { Fs.files["jobs/{name}.scan"] = cut_scan(name[0], size) }
 
   inventory = walk.take_inventory(["jobs"], is_deep: true)
 

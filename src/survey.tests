@@ -1,5 +1,6 @@
 import file_details
 import system { FakeDisk }
+import ./fixtures { cut_scan, whole_scan }
 
 with Fs, Disk, FileInfo, FileControl = FakeDisk.new()
 
@@ -51,17 +52,13 @@ test "cut files never get the whole ones of a fixed size listed, however those e
 type Length = Int where 4097 <= it <= 12_300
 
 fn expect_doubts_about_copy(length: Length) {
-  for n in 1..=3 {
-    Fs.files["jobs/oak/{n}.scan"] = concat(["SC", List.filled(500 + n, u8(n)), "END"])
-  }
+  for n in 1..=3 { Fs.files["jobs/oak/{n}.scan"] = whole_scan(n, 505 + n) }
 
   // These hide that ending from the rest of the kind.
-  for n in 4..=6 {
-    Fs.files["jobs/elm/{n}.scan"] = concat(["SC", List.filled(500 + n, u8(n))])
-  }
+  for n in 4..=6 { Fs.files["jobs/elm/{n}.scan"] = cut_scan(n, 502 + n) }
 
   is_whole = each(true, false)
-  longer = concat(["SC", List.filled(length, u8(9)), if is_whole { "END" } else { "" }])
+  longer = if is_whole { whole_scan(9, length + 5) } else { cut_scan(9, length + 2) }
   Fs.files["jobs/oak/cut.scan"] = copy longer[..4096]
   Fs.files[each("jobs/oak/b.scan", "jobs/b.scan", "jobs/oak/b.scan.part", "jobs/ATT0001")] = longer
 
@@ -87,24 +84,22 @@ test "a copy is doubted if it lacks its own neighbors' ending, whichever files a
   layout: Layout,
 ) {
   folder = if layout is :neighbors_elsewhere { "elm" } else { "oak" }
-  for n in 1..=count {
-    Fs.files["jobs/{folder}/{n}.scan"] = concat(["SC", List.filled(500 + n, u8(n)), "END"])
-  }
+  for n in 1..=count { Fs.files["jobs/{folder}/{n}.scan"] = whole_scan(n, 505 + n) }
 
   if layout is :other_format_elsewhere {
     for n in 100..130 {
-      Fs.files["jobs/elm/{n}.scan"] = concat(["SC", List.filled(500 + n, u8(n)), "STOP"])
+      Fs.files["jobs/elm/{n}.scan"] = whole_scan(n, 506 + n, ending: "STOP")
     }
   }
 
   is_whole = each(true, false)
-  longer = concat(["SC", List.filled(5000, u8(99)), if is_whole { "END" } else { "" }])
+  longer = if is_whole { whole_scan(99, 5005) } else { cut_scan(99, 5002) }
   Fs.files["jobs/oak/site.scan"] = copy longer
   Fs.files["jobs/site.part"] = copy longer[..4096]
 
   // This suspect has nothing to do with the copy.
   other = each("jobs/oak/other.scan", "jobs/yew/other.scan", "jobs/oak/other.dwg")
-  Fs.files[other] = concat(["SC", List.filled(4094, u8(98))])
+  Fs.files[other] = cut_scan(98, 4096)
 
   survey = run(walk.take_inventory(["jobs"]))
   [offer] = survey.findings.flat_map(finding => copy finding.copies) else panic("no single copy")
