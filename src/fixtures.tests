@@ -36,3 +36,24 @@ pub fn cut_scan(filler: Int, size: Int) -> List<u8> {
 pub fn whole_scan(filler: Int, size: Int, ending: Str = "END") -> List<u8> {
   concat([cut_scan(filler, size - ending.size), ending])
 }
+
+pub fn photo(seed: Int, size: Int, ending: [u8] = [0xff, 0xd9]) -> List<u8> {
+  concat([[0xff, 0xd8], noise(seed, size - 2 - ending.size), ending])
+}
+
+pub fn cut_pdf(seed: Int, size: Int) -> List<u8> { concat(["%PDF-1.7\n", letters(seed, size - 9)]) }
+
+pub fn whole_pdf(seed: Int, size: Int) -> List<u8> {
+  concat([cut_pdf(seed, size - 7), "\n%%EOF\n"])
+}
+
+pub fn cut_dxf(seed: Int, size: Int) -> List<u8> {
+  concat(["0\nSECTION\n", letters(seed, size - 10)])
+}
+
+pub fn whole_dxf(seed: Int, size: Int) -> List<u8> {
+  concat([cut_dxf(seed, size - 7), "\n0\nEOF\n"])
+}
+
+// A drawing has no usual ending, so a cut one looks like a whole one.
+pub fn drawing(seed: Int, size: Int) -> List<u8> { concat(["AC1032", letters(seed, size - 6)]) }

@@ -2,7 +2,9 @@
 import file_details
 import system
 import server/scenarios { CommandResult, main_host, run_command, write_file }
-import ./fixtures { Encoding, blanked, letters, noise }
+import ./fixtures {
+  Encoding, blanked, cut_dxf, cut_pdf, drawing, letters, noise, photo, whole_dxf, whole_pdf,
+}
 
 fn with_tool(scene: fn()) { scenarios.run(main, autostart: false, scene) }
 
@@ -54,10 +56,6 @@ test "a full disk's period is given in the user's time zone" with scenarios {
       "  suspect  jobs/a.dwg  (0 bytes)",
     ]
   })
-}
-
-fn photo(seed: Int, size: Int, ending: [u8] = [0xff, 0xd9]) -> List<u8> {
-  concat([[0xff, 0xd8], noise(seed, size - 2 - ending.size), ending])
 }
 
 fn write_photos(folder: Str, ending: [u8] = [0xff, 0xd9]) {
@@ -251,17 +249,9 @@ test "a kind that's always one size isn't listed, even if it begins a longer fil
   })
 }
 
-fn padded(start: Str, size: Int) -> Text { "{start}-".pad_end(size, 'x') }
-
-fn write_whole_pdfs() {
-  for (name, size) in [("quote", 150), ("order", 171), ("invoice", 193)] {
-    write_file("job/{name}.pdf", padded("%PDF{name}", size - 7) + "\n%%EOF\n")
-  }
-}
-
 fn write_pdfs_at_a_limit() {
-  write_whole_pdfs()
-  for name in ["ash", "elm", "oak"] { write_file("job/{name}.pdf", padded("%PDF{name}", 5000)) }
+  write_small_pdfs()
+  for n, name in ["ash", "elm", "oak"] { write_file("job/{name}.pdf", cut_pdf(n, 5000)) }
 }
 
 const pdfs_at_a_limit = """
@@ -278,7 +268,7 @@ test "the only scan is suspected with the other files at its limit, and so is it
     with scenarios {
   with_tool(() => {
     write_pdfs_at_a_limit()
-    write_file("job/site.e57", padded("E57site", 5000))
+    write_file("job/site.e57", letters(9, 5000))
     expect run_command("job") == CommandResult {
       exit_code: 1,
       stdout: """
@@ -291,7 +281,7 @@ test "the only scan is suspected with the other files at its limit, and so is it
         """,
     }
 
-    write_file("stick/site.e57", padded("E57site", 5000))
+    write_file("stick/site.e57", letters(9, 5000))
     expect run_command("job stick") == CommandResult {
       exit_code: 1,
       stdout: """
@@ -309,8 +299,8 @@ test "the only scan is suspected with the other files at its limit, and so is it
 
 test "the only scan is likely truncated if it has a longer copy" with scenarios {
   with_tool(() => {
-    write_file("job/site.e57", padded("E57site", 4096))
-    write_file("stick/site.bak", padded("E57site", 4321))
+    write_file("job/site.e57", letters(9, 4096))
+    write_file("stick/site.bak", letters(9, 4321))
     expect run_command("job stick") == CommandResult {
       exit_code: 1,
       stdout: """
@@ -328,8 +318,8 @@ test "the only scan is likely truncated if it has a longer copy" with scenarios 
 
 test "the only scan isn't listed just for ending at a block" with scenarios {
   with_tool(() => {
-    write_whole_pdfs()
-    write_file("job/site.e57", padded("E57site", 4096))
+    write_small_pdfs()
+    write_file("job/site.e57", letters(9, 4096))
     expect run_command("job")
       == CommandResult { stdout: "Surveyed 4 files of 2 kinds.\nNone looks truncated.\n" }
   })
@@ -337,14 +327,10 @@ test "the only scan isn't listed just for ending at a block" with scenarios {
 
 test "two files show a fixed size if they differ in name or in contents" with scenarios {
   with_tool(() => {
-    (folders, first, path, second) = each(
-      ("job stick", "spring", "stick/saw.cal", "autumn"),
-      ("job", "blank", "job/router.cal", "blank"),
-    )
-
+    (folders, path, seed) = each(("job stick", "stick/saw.cal", 8), ("job", "job/router.cal", 7))
     write_pdfs_at_a_limit()
-    write_file("job/saw.cal", padded(first, 5000))
-    write_file(path, padded(second, 5000))
+    write_file("job/saw.cal", letters(7, 5000))
+    write_file(path, letters(seed, 5000))
     expect run_command(folders) == CommandResult {
       exit_code: 1,
       stdout: """
@@ -359,10 +345,10 @@ test "two files show a fixed size if they differ in name or in contents" with sc
 }
 
 fn write_cut_plan_and_its_copy() {
-  write_whole_pdfs()
-  write_file("job/plan.part", padded("%PDFplan", 4096))
+  write_small_pdfs()
+  write_file("job/plan.part", cut_pdf(1, 4096))
   write_file("job/note.part", "note")
-  write_file("job/plan.pdf", padded("%PDFplan", 4321))
+  write_file("job/plan.pdf", cut_pdf(1, 4321))
 }
 
 test "a copy that lacks its own neighbors' ending has a warning, with no suspect among them"
@@ -387,7 +373,7 @@ test "a copy that lacks its own neighbors' ending has a warning, with no suspect
 test "it has the same warning with a suspect among them" with scenarios {
   with_tool(() => {
     write_cut_plan_and_its_copy()
-    write_file("job/yew.pdf", padded("%PDFyew", 12_288))
+    write_file("job/yew.pdf", cut_pdf(2, 12_288))
     expect run_command("job") == CommandResult {
       exit_code: 1,
       stdout: """
@@ -645,10 +631,6 @@ test "a wrong command line is refused" with scenarios {
   })
 }
 
-fn cut_pdf(seed: Int, size: Int) -> List<u8> { concat(["%PDF-1.7\n", letters(seed, size - 9)]) }
-
-fn whole_pdf(seed: Int, size: Int) -> List<u8> { concat([cut_pdf(seed, size - 7), "\n%%EOF\n"]) }
-
 test "--deep lists a file of 4 KiB or more that lacks the usual ending" with scenarios {
   with_tool(() => {
     for n in 1..=6 { write_file("job/{n}.pdf", whole_pdf(n, 5000 + n)) }
@@ -681,8 +663,6 @@ test "--deep doesn't hold an ending against a kind that's always one size" with 
 fn write_small_pdfs(count: Int = 3) {
   for n in 0..count { write_file("job/{n}.pdf", whole_pdf(100 + n, 150 + 21 * n)) }
 }
-
-fn drawing(seed: Int, size: Int) -> List<u8> { concat(["AC1032", letters(seed, size - 6)]) }
 
 test "with --deep, one sign of a cut makes a suspect, and both make it likely" with scenarios {
   with_tool(() => {
@@ -1074,10 +1054,6 @@ test "a copy that's listed for its size has a warning under a file that --deep a
       .contains("longer copy: job/site.e57  (1,000,000 bytes, but may be cut too)")
   })
 }
-
-fn cut_dxf(seed: Int, size: Int) -> List<u8> { concat(["0\nSECTION\n", letters(seed, size - 10)]) }
-
-fn whole_dxf(seed: Int, size: Int) -> List<u8> { concat([cut_dxf(seed, size - 7), "\n0\nEOF\n"]) }
 
 fn write_whole_dxfs() {
   for n, name in ["ash", "elm", "oak", "yew"] {
