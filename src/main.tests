@@ -8,6 +8,67 @@ import ./fixtures {
 
 fn with_tool(scene: fn()) { scenarios.run(main, autostart: false, scene) }
 
+// Runs the command once for each of its calls to the disk, with just that call failing. Returns the
+// results that differ from a complete survey's, each of which has to say that it's incomplete.
+fn fail_each_call(command: Str) -> List<CommandResult> {
+  complete = run_command(command)
+  var results = List<CommandResult>(), calls_before = 0
+  loop {
+    main_host().edit_disk(disk => { disk.failing_calls = [calls_before] })
+    result = run_command(command)
+    if not main_host().edit_disk(disk => disk.failing_calls.is_empty()) { break }
+    calls_before += 1
+
+    // A few calls don't read any of the user's files, such as the one for the time zone.
+    if result == complete { continue }
+    expect result.exit_code == 2
+    expect result.stdout.ends_with("The survey is incomplete: 1 couldn't be read.\n")
+    results.push(result)
+  }
+
+  main_host().edit_disk(disk => disk.failing_calls.clear())  // The last one was never reached.
+  results
+}
+
+fn listed_lines(result: CommandResult) -> List<Text> {
+  result.stdout.lines().filter(line => line.ends_with(" bytes)")).map(line => copy line.trim())
+}
+
+fn write_at(minute: Int, path: Path, contents: [u8]) {
+  write_file(path.display(), contents)
+  time = system.FileTime.from_seconds(1_790_000_000 + minute * 60)
+  main_host().run_function(() => file_details.set_times(path, time, time))
+}
+
+fn mount(folder: Str) {
+  main_host().edit_disk(disk => {
+    disk.folders[folder] = true
+    disk.mount(folder)
+  })
+}
+
+fn write_photos(folder: Str, ending: [u8] = [0xff, 0xd9]) {
+  for n in 1..=3 {
+    write_file("{folder}/whole{n}.jpg", photo(n, 3000 + n, ending))
+  }
+}
+
+fn write_small_pdfs(count: Int = 3) {
+  for n in 0..count { write_file("job/{n}.pdf", whole_pdf(100 + n, 150 + 21 * n)) }
+}
+
+fn write_whole_dxfs() {
+  for n, name in ["ash", "elm", "oak", "yew"] {
+    write_file("jobs/{name}.dxf", whole_dxf(100 + n, 300 + 111 * n))
+  }
+}
+
+fn write_whole_dwgs(count: Int) {
+  for n in 0..count {
+    write_at(0, "jobs/whole{n}.dwg", concat(["AC1032", [0, 0], noise(n, 293 + 116 * n)]))
+  }
+}
+
 test "files at a ceiling are listed, with names that can't forge a line" with scenarios {
   with_tool(() => {
     write_file("mail/small.dwg", noise(1, 3001))
@@ -39,12 +100,6 @@ test "an attachment that was saved three times isn't a pileup" with scenarios {
   })
 }
 
-fn write_at(minute: Int, path: Path, contents: [u8]) {
-  write_file(path.display(), contents)
-  time = system.FileTime.from_seconds(1_790_000_000 + minute * 60)
-  main_host().run_function(() => file_details.set_times(path, time, time))
-}
-
 test "a full disk's period is given in the user's time zone" with scenarios {
   scenarios.run(main, autostart: false, settings: ["TZ=CET-1"], () => {
     write_at(0, "jobs/before.dwg", noise(1, 3001))
@@ -56,12 +111,6 @@ test "a full disk's period is given in the user's time zone" with scenarios {
       "  suspect  jobs/a.dwg  (0 bytes)",
     ]
   })
-}
-
-fn write_photos(folder: Str, ending: [u8] = [0xff, 0xd9]) {
-  for n in 1..=3 {
-    write_file("{folder}/whole{n}.jpg", photo(n, 3000 + n, ending))
-  }
 }
 
 test "an ending confirms or clears a suspicion" with scenarios {
@@ -97,10 +146,6 @@ test "an ending confirms or clears a suspicion" with scenarios {
         """,
     }
   })
-}
-
-fn listed_lines(result: CommandResult) -> List<Text> {
-  result.stdout.lines().filter(line => line.ends_with(" bytes)")).map(line => copy line.trim())
 }
 
 test "a file is compared with its own folder first" with scenarios {
@@ -457,13 +502,6 @@ test "a file is counted once, however many names lead to it" with scenarios {
   })
 }
 
-fn mount(folder: Str) {
-  main_host().edit_disk(disk => {
-    disk.folders[folder] = true
-    disk.mount(folder)
-  })
-}
-
 test "each disk has a timeline of its own, whichever named folders are on it" with scenarios {
   with_tool(() => {
     mount("stick")
@@ -577,20 +615,7 @@ test "whichever call to the disk fails, it's named and the survey is incomplete"
     complete = run_command("jobs backup")
     expect complete.exit_code == 1 and complete.stdout.contains("longer copy: backup/plan.dwg")
 
-    var messages = Set<Text>(), calls_before = 0
-    loop {
-      main_host().edit_disk(disk => { disk.failing_calls = [calls_before] })
-      result = run_command("jobs backup")
-      if not main_host().edit_disk(disk => disk.failing_calls.is_empty()) { break }
-      calls_before += 1
-
-      // A few calls don't read any of the user's files, such as the one for the time zone.
-      if result == complete { continue }
-      expect result.exit_code == 2
-      expect result.stdout.ends_with("The survey is incomplete: 1 couldn't be read.\n")
-      messages.add(result.stderr)
-    }
-
+    messages = Set.of(fail_each_call("jobs backup").map(result => result.stderr))
     names = ["jobs", "jobs/oak", "jobs/oak/plan.dwg", "backup", "backup/plan.dwg"]
     expect messages.keys()
       == names.map(name => "ceiling: \"{name}\": the system reported an error\n")
@@ -658,10 +683,6 @@ test "--deep doesn't hold an ending against a kind that's always one size" with 
     write_file("job/4.pdf", cut_pdf(4, 5003))
     expect run_command("--deep job").exit_code == 0
   })
-}
-
-fn write_small_pdfs(count: Int = 3) {
-  for n in 0..count { write_file("job/{n}.pdf", whole_pdf(100 + n, 150 + 21 * n)) }
 }
 
 test "with --deep, one sign of a cut makes a suspect, and both make it likely" with scenarios {
@@ -998,22 +1019,12 @@ test "with --deep too, a call that fails is named, and no file that it spares is
     expect complete.exit_code == 1 and complete.stdout.contains("fuller copy: jobs/plan.bak")
     expect complete.stdout.contains("longer copy: jobs/plan.bak")
 
-    var messages = Set<Text>(), calls_before = 0
-    loop {
-      main_host().edit_disk(disk => { disk.failing_calls = [calls_before] })
-      result = run_command("--deep jobs")
-      if not main_host().edit_disk(disk => disk.failing_calls.is_empty()) { break }
-      calls_before += 1
-      if result == complete { continue }
-      expect result.exit_code == 2
-      expect result.stdout.ends_with("The survey is incomplete: 1 couldn't be read.\n")
-      if not result.stdout.contains("Surveyed 3 files") { continue }
-      expect result.stdout.starts_with("Upload limit: cut at 1 MB\n")
-      messages.add(result.stderr)
-    }
+    results =
+      fail_each_call("--deep jobs").filter(result => result.stdout.contains("Surveyed 3 files"))
+    expect results.all(result => result.stdout.starts_with("Upload limit: cut at 1 MB\n"))
 
     names = ["jobs", "jobs/plan.bak", "jobs/plan.dwg", "jobs/plan.part"]
-    expect messages
+    expect Set.of(results.map(result => result.stderr))
       == Set.of(names.map(name => "ceiling: \"{name}\": the system reported an error\n"))
   })
 }
@@ -1053,12 +1064,6 @@ test "a copy that's listed for its size has a warning under a file that --deep a
     expect run_command("--deep job").stdout
       .contains("longer copy: job/site.e57  (1,000,000 bytes, but may be cut too)")
   })
-}
-
-fn write_whole_dxfs() {
-  for n, name in ["ash", "elm", "oak", "yew"] {
-    write_file("jobs/{name}.dxf", whole_dxf(100 + n, 300 + 111 * n))
-  }
 }
 
 const cut_flight = """
@@ -1332,12 +1337,6 @@ test "a file that's all zeros lacks the usual ending" with scenarios {
   })
 }
 
-fn write_whole_dwgs(count: Int) {
-  for n in 0..count {
-    write_at(0, "jobs/whole{n}.dwg", concat(["AC1032", [0, 0], noise(n, 293 + 116 * n)]))
-  }
-}
-
 test "an empty drawing is a suspect beside three whole ones, and an empty text isn't"
     with scenarios {
   with_tool(() => {
@@ -1460,22 +1459,11 @@ test "a file that can't be compared is named, and doesn't pass for a backup" wit
       write_file("jobs/{n}/cutter.img", image)
     }
 
-    complete = run_command("jobs")
-    expect complete.exit_code == 0
-
-    var calls_before = 0
-    loop {
-      main_host().edit_disk(disk => { disk.failing_calls = [calls_before] })
-      result = run_command("jobs")
-      if not main_host().edit_disk(disk => disk.failing_calls.is_empty()) { break }
-      calls_before += 1
-      if result == complete { continue }
-      expect result.exit_code == 2
-      expect result.stdout.ends_with("The survey is incomplete: 1 couldn't be read.\n")
+    expect run_command("jobs").exit_code == 0
+    for result in fail_each_call("jobs") {
       if result.stdout.contains("Surveyed 3 files") { expect listed_lines(result).is_empty() }
     }
 
-    main_host().edit_disk(disk => disk.failing_calls.clear())  // The last one was never reached.
     main_host().run_function(() => {
       for n in 1..=3 { file_details.chmod("jobs/{n}/cutter.img", 0) }
     })
