@@ -48,7 +48,7 @@ test "a file that has changed since the walk is named, and nothing is offered" {
   expect found.problems.keys() == [io.Error { path: changed, reason: :changed }]
 }
 
-test "so is one that was rewritten at the same size, even with an earlier time" {
+test "a file that was rewritten at the same size is named, even with an earlier time" {
   Fs.files["jobs/a"] = contents([true])
   Fs.files["jobs/b"] = contents([true, true, true])
   inventory = walk.take_inventory(["jobs"])
@@ -63,7 +63,7 @@ test "so is one that was rewritten at the same size, even with an earlier time" 
   expect found.problems.keys() == [io.Error { path: "jobs/{changed.path}", reason: :changed }]
 }
 
-test "so is one that was rewritten in place, and then given its time back" {
+test "a file that was rewritten in place is named, though it was given its time back" {
   Fs.files["jobs/a"] = contents([true])
   Fs.files["jobs/b"] = contents([true, true, true])
   inventory = walk.take_inventory(["jobs"])

@@ -239,9 +239,7 @@ fn listed_images(
     .filter_map(finding => inventory.files[finding.file].path.cut('/').0.to_int())
 }
 
-test "one name for them all changes nothing about which different files are listed" (
-  images: Images,
-) {
+test "giving different files one name changes nothing about which are listed" (images: Images) {
   (shape, is_deep) = (each(Shape.all), each(false, true))
 
   // Here two images have the same name exactly when they have the same bytes.

@@ -206,7 +206,7 @@ test "an ending is learned in any encoding, whichever line breaks follow it" {
   for size in 500..540 { expect outcome(neighbors, file[..size]) == :lacks_ending(6) }
 }
 
-test "so is a final line break, which clears nothing" {
+test "a final line break is learned in any encoding, and clears nothing" {
   encoding = each(Encoding.all)
   line_break = each("\n", "\r\n")
   tables = List.filled_by(7, seed => {

@@ -202,7 +202,8 @@ test "a copy that lacks the usual ending comes with a warning, though it isn't l
   })
 }
 
-test "so does an unfinished download, whose name hides its kind" with scenarios {
+test "an unfinished download is offered with a warning, though its name hides its kind"
+    with scenarios {
   with_tool(() => {
     write_photos("jobs")
     write_file("jobs/cut.jpg", photo(4, 12_001)[..4096])
@@ -415,7 +416,8 @@ test "a copy that lacks its own neighbors' ending has a warning, with no suspect
   })
 }
 
-test "it has the same warning with a suspect among them" with scenarios {
+test "a copy that lacks its own neighbors' ending has a warning, with a suspect among them"
+    with scenarios {
   with_tool(() => {
     write_cut_plan_and_its_copy()
     write_file("job/yew.pdf", cut_pdf(2, 12_288))
@@ -568,7 +570,8 @@ test "a folder that can't be read is named, and the rest is surveyed" with scena
   })
 }
 
-test "so is each folder on the command line that can't be read" with scenarios {
+test "each folder on the command line that can't be read is named, and the rest is surveyed"
+    with scenarios {
   with_tool(() => {
     whole = noise(1, 9001)
     write_file("mail/plan.dwg", "plan")
@@ -728,7 +731,8 @@ test "--deep finds no longer copy for a small file, or for a kind with one size"
   })
 }
 
-test "an old line only gains a warning if --deep lists its copy" with scenarios {
+test "a copy that the survey by size offered only gains a warning if --deep lists it"
+    with scenarios {
   with_tool(() => {
     write_small_pdfs(6)
     write_file("job/plan.part", cut_pdf(1, 4096))
@@ -908,7 +912,7 @@ test "a fuller copy takes 4,096 bytes before the tail, and 4,096 in it" with sce
   })
 }
 
-test "the old sections come first, and their files gain what --deep finds" with scenarios {
+test "files that are listed for their sizes come first, and gain what --deep finds" with scenarios {
   with_tool(() => {
     write_small_pdfs()
     write_file("job/plan.pdf", blanked(cut_pdf(1, 5000), 12_288))
@@ -1009,7 +1013,7 @@ test "a padded file gets no line for its zeros, whatever else it's listed for" w
   })
 }
 
-test "with --deep too, a call that fails is named, and no file that it spares is dropped"
+test "with --deep, a call that fails is named, and no file that it spares is dropped"
     with scenarios {
   with_tool(() => {
     write_file("jobs/plan.dwg", blanked(letters(1, 4200), 1_000_000))
@@ -1029,7 +1033,7 @@ test "with --deep too, a call that fails is named, and no file that it spares is
   })
 }
 
-test "a fuller copy makes an old suspect likely, and is warned of like a longer one"
+test "a fuller copy makes a suspect by size likely, and is warned of like a longer one"
     with scenarios {
   with_tool(() => {
     write_small_pdfs()
@@ -1109,7 +1113,7 @@ test "--only spells kinds as the survey does, and doesn't go by folders' names" 
   })
 }
 
-test "a copy is only offered if its kind is named too" with scenarios {
+test "with --only, a copy is only offered if its kind is named too" with scenarios {
   with_tool(() => {
     write_whole_dxfs()
     write_file("jobs/flight.dxf", cut_dxf(1, 12_288))
@@ -1140,7 +1144,7 @@ test "a copy is only offered if its kind is named too" with scenarios {
   })
 }
 
-test "other kinds don't help to make a pileup" with scenarios {
+test "kinds that --only leaves out don't help to make a pileup" with scenarios {
   with_tool(() => {
     for n, name in ["a.xyz", "b.xyz", "d.pts"] { write_file("jobs/{name}", letters(n, 5000)) }
     write_file("jobs/c.xyz", letters(3, 152))
@@ -1152,7 +1156,7 @@ test "other kinds don't help to make a pileup" with scenarios {
   })
 }
 
-test "nor do they help to show a block" with scenarios {
+test "kinds that --only leaves out don't help to show a block" with scenarios {
   with_tool(() => {
     for n, name in ["a.xyz", "b.pts", "c.las", "d.ply"] {
       write_file("jobs/stick/{name}", letters(n, 4096 * (2 * n + 1)))

@@ -74,7 +74,9 @@ test "a copy is doubted if it's listed or lacks its suspect's ending, wherever i
   expect_doubts_about_copy(length)
 }
 
-test "that goes for a whole copy that ends at a block too" { expect_doubts_about_copy(8187) }
+test "a whole copy that ends at a block is only doubted if it's listed" {
+  expect_doubts_about_copy(8187)
+}
 
 type WholeFiles = Int where 3 <= it <= 6
 type Layout = all_together | neighbors_elsewhere | other_format_elsewhere

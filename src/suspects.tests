@@ -284,7 +284,7 @@ test "the highest block that a stick's files stopped at isn't an upload limit" {
   expect suspected(files) == cut.map(size => (size, Cause.interrupted(65_536)))
 }
 
-test "nor is it if it happens to be a customary one, and no block is over 1 MiB" {
+test "a transfer that stopped at a customary limit isn't blamed on it, and no block is over 1 MiB" {
   cut = in_steps(2 * mib, [3, 7, 9, 10])
   expect suspected(sized("jpg", ordinary(40)) + sized("jpg", cut, folder: 1))
     == cut.map(size => (size, Cause.interrupted(mib)))
@@ -315,7 +315,7 @@ test "a format that's made of pages isn't suspected for that" {
   expect suspected(sized("db", pages)).is_empty()
 }
 
-test "nor is one that shares its extension with another format" {
+test "a format that's made of pages isn't suspected if it shares its extension with another" {
   pages = in_steps(512, List.filled_by(200, at => at + 5))
   expect suspected(sized("doc", pages + ordinary(100))).is_empty()
 }
