@@ -1,7 +1,7 @@
 // Which files --deep lists though their sizes show no pattern, and where its sections go.
 import server/scenarios { CommandResult, run_command, write_file }
 import ../fixtures { blanked, cut_pdf, drawing, letters, whole_pdf }
-import ../main { with_tool, write_small_pdfs }
+import ../main { with_tool, write_at, write_small_pdfs }
 
 test "--deep lists a file of 4 KiB or more that lacks the usual ending" with scenarios {
   with_tool(() => {
@@ -107,6 +107,36 @@ test "files that are listed for their sizes come first, and gain what --deep fin
         Surveyed 9 files of 3 kinds.
         Likely truncated: 2. Suspect: 2.
         Cleared: 1 with a suspicious size but the usual ending.
+
+        """,
+    }
+  })
+}
+
+test "blank tails come after a full disk, and before an unknown cause" with scenarios {
+  with_tool(() => {
+    write_at(0, "jobs/ash.e57", letters(1, 5003))
+    write_at(0, "jobs/ash.bak", letters(1, 6001))
+    write_at(1, "jobs/elm.e57", blanked(letters(2, 4200), 8900))
+    for n in 1..=3 { write_at(10 * n, "jobs/yew{n}.e57", "") }
+    expect run_command("--deep jobs") == CommandResult {
+      exit_code: 1,
+      stdout: """
+        Full disk: every new file came out empty from 2026-09-21 14:23 UTC to 2026-09-21 14:43 UTC
+          suspect  jobs/yew1.e57  (0 bytes)
+          suspect  jobs/yew2.e57  (0 bytes)
+          suspect  jobs/yew3.e57  (0 bytes)
+
+        Interrupted transfer: the end is blank
+          suspect  jobs/elm.e57  (8,900 bytes)
+                   ends in 4,700 zero bytes
+
+        Cause unknown: no pattern in the size
+          suspect  jobs/ash.e57  (5,003 bytes)
+                   longer copy: jobs/ash.bak  (6,001 bytes)
+
+        Surveyed 6 files of 2 kinds.
+        Likely truncated: 0. Suspect: 5.
 
         """,
     }

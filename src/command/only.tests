@@ -192,3 +192,62 @@ test "--only works with --deep" with scenarios {
     }
   })
 }
+
+test "with --deep, files that were left out bear on which are suspects, and no suspect is a neighbor"
+    with scenarios {
+  with_tool(() => {
+    for n in 0..6 {
+      write_at(0, "jobs/whole{n}.dxf", whole_dxf(100 + n, 300 + 111 * n))
+    }
+
+    write_at(0, "jobs/mailed.dxf", cut_dxf(1, 5003))
+    write_at(5, "jobs/last.dxf", cut_dxf(2, 12_288))
+
+    // This name passes for one that's meant to be empty, unless the photos show a full disk.
+    for (folder, minute) in [("ash", 0), ("elm", 0), ("oak", 20)] {
+      write_at(minute, "jobs/{folder}/new.dxf", "")
+    }
+
+    write_at(0, "jobs/before.jpg", noise(1, 3001))
+    for minute in [10, 30] { write_at(minute, "jobs/{minute}.jpg", "") }
+    expect run_command("--deep --only dxf jobs") == CommandResult {
+      exit_code: 1,
+      stdout: """
+        Full disk: every new file came out empty from 2026-09-21 14:23 UTC to 2026-09-21 14:43 UTC
+          likely   jobs/last.dxf  (12,288 bytes)
+                   lacks the usual ending, learned from 7 neighbors
+          likely   jobs/oak/new.dxf  (0 bytes)
+                   lacks the usual ending, learned from 7 neighbors
+
+        Cause unknown: no pattern in the size
+          suspect  jobs/mailed.dxf  (5,003 bytes)
+                   lacks the usual ending, learned from 7 neighbors
+
+        Surveyed 11 files of 1 kind.
+        Left out by --only: 3 files.
+        Likely truncated: 2. Suspect: 1.
+
+        """,
+    }
+
+    // The last drawing is still no neighbor, since it ends at a block.
+    write_at(25, "jobs/whole.jpg", noise(2, 3001))
+    expect run_command("--deep --only dxf jobs") == CommandResult {
+      exit_code: 1,
+      stdout: """
+        Interrupted transfer: cut at a multiple of 4 KiB
+          likely   jobs/last.dxf  (12,288 bytes)
+                   lacks the usual ending, learned from 7 neighbors
+
+        Cause unknown: no pattern in the size
+          suspect  jobs/mailed.dxf  (5,003 bytes)
+                   lacks the usual ending, learned from 7 neighbors
+
+        Surveyed 11 files of 1 kind.
+        Left out by --only: 4 files.
+        Likely truncated: 1. Suspect: 1.
+
+        """,
+    }
+  })
+}
