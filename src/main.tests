@@ -84,6 +84,15 @@ test "a wrong command line is refused" with scenarios {
   })
 }
 
+test "a file among the folders is refused, and there's no report on the others" with scenarios {
+  with_tool(() => {
+    write_file("jobs/site.dwg", "AC1032 site\n")
+    write_file("plan.dwg", "AC1032 plan\n")
+    expect run_command("jobs plan.dwg")
+      == CommandResult { exit_code: 2, stderr: "ceiling: \"plan.dwg\": it isn't a folder\n" }
+  })
+}
+
 test "--only refuses a name that can't be a kind" with scenarios {
   with_tool(() => {
     write_whole_dxfs()

@@ -235,6 +235,37 @@ test "padding takes three blank files and over half of the large ones, without t
   })
 }
 
+test "three blank files of one name are padded if they differ in a byte, and not if they're backups"
+    with scenarios {
+  with_tool(() => {
+    write_file("jobs/small.img", letters(1, 101))
+    write_file("jobs/small.e57", letters(2, 103))
+    for n, folder in ["ash", "elm", "oak"] {
+      var image = blanked(letters(3, 4500), 13_001)
+      image[4200] = u8(n + 1)
+      write_file("jobs/{folder}/cutter.img", image)
+      write_file("jobs/{folder}/site.e57", blanked(letters(4, 4600), 9003))
+    }
+
+    expect run_command("--deep jobs") == CommandResult {
+      exit_code: 1,
+      stdout: """
+        Interrupted transfer: the end is blank
+          suspect  jobs/ash/site.e57  (9,003 bytes)
+                   ends in 4,403 zero bytes
+          suspect  jobs/elm/site.e57  (9,003 bytes)
+                   ends in 4,403 zero bytes
+          suspect  jobs/oak/site.e57  (9,003 bytes)
+                   ends in 4,403 zero bytes
+
+        Surveyed 8 files of 2 kinds.
+        Likely truncated: 0. Suspect: 3.
+
+        """,
+    }
+  })
+}
+
 test "a padded file gets no line for its zeros, whatever else it's listed for" with scenarios {
   with_tool(() => {
     write_file("job/a.tar", blanked(letters(1, 4200), 8700))

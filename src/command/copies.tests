@@ -38,6 +38,32 @@ test "only a copy that matches every byte is offered, whatever its name" with sc
   })
 }
 
+test "the three longest copies are offered, and those that tie come in the order of the walk"
+    with scenarios {
+  with_tool(() => {
+    start = letters(1, 4096)
+    write_file("jobs/plan.dwg", start)
+    for n, (name, size) in [("a.bak", 5001), ("c.bak", 6001), ("b.bak", 6001), ("d.old", 7001)] {
+      write_file("backup/{name}", start + letters(2 + n, size - 4096))
+    }
+
+    expect run_command("jobs backup") == CommandResult {
+      exit_code: 1,
+      stdout: """
+        Interrupted transfer: cut at a multiple of 4 KiB
+          likely   jobs/plan.dwg  (4,096 bytes)
+                   longer copy: backup/d.old  (7,001 bytes)
+                   longer copy: backup/b.bak  (6,001 bytes)
+                   longer copy: backup/c.bak  (6,001 bytes)
+
+        Surveyed 5 files of 3 kinds.
+        Likely truncated: 1. Suspect by size alone: 0.
+
+        """,
+    }
+  })
+}
+
 test "each copy is printed under its own suspect, and both are named alike" with scenarios {
   with_tool(() => {
     for (name, seed) in [("ash", 1), ("elm", 2)] {

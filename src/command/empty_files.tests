@@ -1,6 +1,6 @@
 // Which empty files are listed, and when a full disk is blamed for them.
 import server/scenarios { CommandResult, run_command, write_file }
-import ../fixtures { letters, noise }
+import ../fixtures { drawing, letters, noise }
 import ../main {
   listed_lines, mount, with_tool, with_tool_in_zone, write_at, write_photos, write_whole_dwgs,
 }
@@ -26,6 +26,33 @@ test "an empty drawing is a suspect beside three whole ones, and an empty text i
           suspect  jobs/plan.dwg  (0 bytes)
 
         Surveyed 8 files of 2 kinds.
+        Likely truncated: 0. Suspect by size alone: 1.
+
+        """,
+    }
+  })
+}
+
+test "an empty file is a suspect if three of its kind's four are binary, but not two of three"
+    with scenarios {
+  with_tool(() => {
+    write_whole_dwgs(3)
+    write_at(0, "jobs/text.dwg", drawing(3, 657))
+    write_at(0, "jobs/plan.dwg", "")
+
+    for n in 0..2 {
+      write_at(0, "jobs/{n}.ply", concat(["ply\n", [0], letters(n, 200 + 50 * n)]))
+    }
+
+    write_at(0, "jobs/text.ply", concat(["ply\n", letters(2, 333)]))
+    write_at(0, "jobs/site.ply", "")
+    expect run_command("jobs") == CommandResult {
+      exit_code: 1,
+      stdout: """
+        Interrupted transfer: nothing arrived
+          suspect  jobs/plan.dwg  (0 bytes)
+
+        Surveyed 9 files of 2 kinds.
         Likely truncated: 0. Suspect by size alone: 1.
 
         """,

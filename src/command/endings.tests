@@ -18,6 +18,11 @@ fn whole_file(kind: Str, seed: Int, size: Int) -> List<u8> {
   }
 }
 
+fn cutting_list(seed: Int, rows: Int) -> List<u8> {
+  text = noise(seed, rows).map(byte => "{Int(byte) * 391},{Int(byte) * 37},mm\r\n").join("")
+  Encoding.utf16_le.encode(text)
+}
+
 test "an ending confirms or clears a suspicion" with scenarios {
   with_tool(() => {
     write_photos("jobs/oak")
@@ -158,6 +163,75 @@ test "GIFs, UTF-16 XML and one-line JSON teach their endings" with scenarios {
 
         Surveyed 14 files of 1 kind.
         Likely truncated: 1. Suspect: 1.
+
+        """,
+    }
+  })
+}
+
+test "beside two different bytes, a repeat only adds to an ending at the very end" with scenarios {
+  with_tool(() => {
+    for n in 0..4 {
+      write_file("jobs/{n}.cut", concat(["CUT ", letters(n, 300 + 116 * n), "]]END"]))
+    }
+
+    // It has the brackets just where its neighbors do.
+    write_file("jobs/flight.cut", concat(["CUT ", letters(4, 12_279), "]]abc"]))
+    expect run_command("jobs") == CommandResult {
+      exit_code: 1,
+      stdout: """
+        Interrupted transfer: cut at a multiple of 4 KiB
+          likely   jobs/flight.cut  (12,288 bytes)
+                   lacks the usual ending, learned from 4 neighbors
+
+        Surveyed 5 files of 1 kind.
+        Likely truncated: 1. Suspect by size alone: 0.
+
+        """,
+    }
+  })
+}
+
+test "a byte that's repeated eight times is an ending, and nine times is padding" with scenarios {
+  with_tool(() => {
+    for (kind, repeats, cut_size) in [("prn", 8, 5001), ("plt", 9, 5603)] {
+      for n in 0..3 {
+        body = letters(10 * repeats + n, 300 + 116 * n)
+        write_file("jobs/{n}.{kind}", concat(["IN;", body, "{n}", "~".repeat(repeats)]))
+      }
+
+      write_file("jobs/flight.{kind}", concat(["IN;", letters(repeats, cut_size - 3)]))
+    }
+
+    expect run_command("--deep jobs") == CommandResult {
+      exit_code: 1,
+      stdout: """
+        Cause unknown: no pattern in the size
+          suspect  jobs/flight.prn  (5,001 bytes)
+                   lacks the usual ending, learned from 4 neighbors
+
+        Surveyed 8 files of 2 kinds.
+        Likely truncated: 0. Suspect: 1.
+
+        """,
+    }
+  })
+}
+
+test "a table in UTF-16 that stops inside a row lacks its neighbors' final line break"
+    with scenarios {
+  with_tool(() => {
+    for n in 0..9 { write_file("jobs/list{n}.csv", cutting_list(n, 12 + 3 * n)) }
+    write_file("jobs/cuts.csv", cutting_list(9, 400)[..5002])
+    expect run_command("--deep jobs") == CommandResult {
+      exit_code: 1,
+      stdout: """
+        Cause unknown: no pattern in the size
+          suspect  jobs/cuts.csv  (5,002 bytes)
+                   lacks the usual ending, learned from 10 neighbors
+
+        Surveyed 10 files of 1 kind.
+        Likely truncated: 0. Suspect: 1.
 
         """,
     }

@@ -1,7 +1,7 @@
 // Which files a survey counts, and under which kinds.
 import file_details
 import server/scenarios { CommandResult, main_host, run_command, write_file }
-import ../fixtures { noise }
+import ../fixtures { cut_pdf, letters, noise, whole_pdf }
 import ../main { listed_lines, mount, with_tool }
 
 test "a file is counted once, however many names lead to it" with scenarios {
@@ -19,6 +19,34 @@ test "a file is counted once, however many names lead to it" with scenarios {
     folders = each("jobs", "jobs jobs", "jobs jobs/oak", "jobs/oak jobs")
     expect run_command(folders)
       == CommandResult { stdout: "Surveyed 3 files of 2 kinds.\nNone looks truncated.\n" }
+  })
+}
+
+test "a folder that's named beside its parent is surveyed once, with a Mac's notes as one kind"
+    with scenarios {
+  with_tool(() => {
+    for n in 0..3 { write_file("jobs/{n}.pdf", whole_pdf(100 + n, 150 + 21 * n)) }
+    write_file("jobs/mail/oak.pdf", whole_pdf(2, 5000))
+    for n, name in ["ash", "elm"] {
+      write_file("jobs/mail/{name}.pdf", cut_pdf(n, 5000))
+      write_file("jobs/mail/._{name}.pdf", letters(10 + n, 4096))
+    }
+
+    expect run_command("jobs jobs/mail") == CommandResult {
+      exit_code: 1,
+      stdout: """
+        Upload limit: cut at 5,000 bytes
+          likely   jobs/mail/ash.pdf  (5,000 bytes)
+                   lacks the usual ending, learned from 3 neighbors
+          likely   jobs/mail/elm.pdf  (5,000 bytes)
+                   lacks the usual ending, learned from 3 neighbors
+
+        Surveyed 8 files of 2 kinds.
+        Likely truncated: 2. Suspect by size alone: 0.
+        Cleared: 1 with a suspicious size but the usual ending.
+
+        """,
+    }
   })
 }
 
