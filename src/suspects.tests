@@ -40,6 +40,42 @@ fn suspected(files: [File], strength: Strength = :strong) -> List<(Size, Cause)>
 
 fn at_limit(size: Size) -> (Size, Cause) { (size, :upload_limit(size)) }
 
+fn in_steps(step: Size, counts: [Int]) -> List<Size> { counts.map(count => Size(step * count)) }
+
+// Sizes with no pattern, from about 100 kB to 900 kB.
+fn ordinary(count: Int) -> List<Size> {
+  var rng = random.new(7)
+  List.filled_by(count, _ => Size(100_000 + rng.below(800_000)))
+}
+
+fn written(minute: Int, size: Size, kind: Str = "pdf", disk: Int = 0) -> File {
+  File {
+    path: "{minute}.{kind}",
+    disk,
+    kind,
+    size,
+    modified: system.FileTime.from_seconds(minute * 60),
+  }
+}
+
+fn full(from: Int, to: Int) -> Cause {
+  :disk_full(Period { from: written(from, 0).modified, to: written(to, 0).modified })
+}
+
+fn three_empty_files() -> List<File> {
+  [written(30, 0), written(0, 501), written(10, 0), written(90, 502), written(20, 0)]
+}
+
+fn blamed_on_disks(files: [File], left_out: [File] = []) -> List<(FileId, Cause)> {
+  find(files, left_out)
+    .filter(suspect => suspect.suspicion.cause is :disk_full(_))
+    .map(suspect => (suspect.file, suspect.suspicion.cause))
+}
+
+test "no files, no suspects" { expect find([]).is_empty() }
+
+// Upload limits
+
 test "three files at the top of a group are a ceiling, at any size" {
   files = sized("dwg", [20_001, 55_003, 70_007, 70_007, 70_007])
   expect suspected(files) == [at_limit(70_007)].repeat(3)
@@ -56,6 +92,16 @@ test "a ceiling shows in one folder, or across folders and kinds" {
   expect suspected(mail) == [at_limit(70_007)].repeat(3)
 }
 
+test "a ceiling shows in one kind, within a folder or across folders, below longer files" {
+  longer: List<Size> = [80_001, 90_001, 99_001]
+  upload =
+    sized("dwg", [20_001, 70_007, 70_007, 70_007], folder: 1) + sized("pdf", longer, folder: 1)
+  expect suspected(upload + sized("dwg", longer)) == [at_limit(70_007)].repeat(3)
+
+  mail = [1, 2, 3].flat_map(folder => sized("dwg", [20_001 + folder, 70_007], folder))
+  expect suspected(mail + sized("pdf", longer)) == [at_limit(70_007)].repeat(3)
+}
+
 test "one longer file doesn't hide a ceiling, but a pile in the middle is only a weak sign" {
   files = sized("dwg", [20_001, 70_007, 70_007, 70_007, 80_001, 90_001])
   expect suspected(files[..5]).size == 3
@@ -69,11 +115,6 @@ test "a weak sign in one folder doesn't hide a ceiling across folders" {
   expect suspected(files) == [at_limit(70_007)].repeat(6)
 }
 
-test "a pile at or just under a customary limit counts wherever it is" {
-  files = sized("pdf", [9_999_781, 9_999_790, 10_000_000, 12_000_001, 13_000_001, 14_000_001])
-  expect suspected(files).map(((_, cause)) => cause) == [Cause.upload_limit(10_000_000)].repeat(3)
-}
-
 test "a folder in which every file was cut is a ceiling too" {
   size: Size = each(8192, 70_007)
   files = sized("gz", [size, size, size], folder: 1) + sized("gz", ordinary(10))
@@ -85,11 +126,25 @@ test "a pile at a round size counts among longer files" {
   expect suspected(sized("gz", ordinary(40) + [size, size, size])) == [at_limit(size)].repeat(3)
 }
 
-test "a lone file has to hit a customary limit exactly" {
-  expect suspected(sized("e57", [7_000_001, 25 * mib])) == [at_limit(25 * mib)]
-  expect suspected(sized("e57", [7_000_001, 4096 * mib - 1]))
-    == [(4096 * mib - 1, :upload_limit(4096 * mib))]
-  expect find(sized("e57", [7_000_001, 25 * mib - 2])).is_empty()
+test "a ceiling may be as low as 4 KiB, and only has to outnumber the close sizes by one" {
+  expect suspected(sized("txt", [100, 4096, 4096, 4096])) == [at_limit(4096)].repeat(3)
+  expect suspected(sized("xml", [50_003, 50_004, 50_007, 50_007, 50_007])).size == 3
+}
+
+test "equal sizes aren't a pileup among small files, or in a crowd of close sizes" {
+  expect find(sized("txt", [100, 4095, 4095, 4095])).is_empty()
+  expect find(sized("xml", [50_001, 50_003, 50_004, 50_007, 50_007, 50_007])).is_empty()
+}
+
+test "copies of one file aren't a pileup, but are suspected with one" {
+  files = sized("dwg", [20_001, 70_007, 70_007, 70_007])
+  expect find(files[..2] + files[1..2].repeat(4)).is_empty()
+  expect suspected(files + files[1..2]).size == 4
+}
+
+test "a pile at or just under a customary limit counts wherever it is" {
+  files = sized("pdf", [9_999_781, 9_999_790, 10_000_000, 12_000_001, 13_000_001, 14_000_001])
+  expect suspected(files).map(((_, cause)) => cause) == [Cause.upload_limit(10_000_000)].repeat(3)
 }
 
 test "a pile may be 1 KiB short of a customary limit, and no more" {
@@ -99,25 +154,133 @@ test "a pile may be 1 KiB short of a customary limit, and no more" {
   expect find(sized("pdf", [limit - 1025, limit - 500, limit - 2])).is_empty()
 }
 
-test "a ceiling may be as low as 4 KiB, and only has to outnumber the close sizes by one" {
-  expect suspected(sized("txt", [100, 4096, 4096, 4096])) == [at_limit(4096)].repeat(3)
-  expect suspected(sized("xml", [50_003, 50_004, 50_007, 50_007, 50_007])).size == 3
+test "a lone file has to hit a customary limit exactly" {
+  expect suspected(sized("e57", [7_000_001, 25 * mib])) == [at_limit(25 * mib)]
+  expect suspected(sized("e57", [7_000_001, 4096 * mib - 1]))
+    == [(4096 * mib - 1, :upload_limit(4096 * mib))]
+  expect find(sized("e57", [7_000_001, 25 * mib - 2])).is_empty()
 }
 
-test "a ceiling shows in one kind, within a folder or across folders, below longer files" {
-  longer: List<Size> = [80_001, 90_001, 99_001]
-  upload =
-    sized("dwg", [20_001, 70_007, 70_007, 70_007], folder: 1) + sized("pdf", longer, folder: 1)
-  expect suspected(upload + sized("dwg", longer)) == [at_limit(70_007)].repeat(3)
-
-  mail = [1, 2, 3].flat_map(folder => sized("dwg", [20_001 + folder, 70_007], folder))
-  expect suspected(mail + sized("pdf", longer)) == [at_limit(70_007)].repeat(3)
+test "a limit that cut most of a kind is still a limit" {
+  scans = sized("e57", List.filled(9, Size(25 * mib)) + [7_000_001])
+  expect suspected(scans) == [at_limit(25 * mib)].repeat(9)
 }
 
-test "equal sizes aren't a pileup among small files, or in a crowd of close sizes" {
-  expect find(sized("txt", [100, 4095, 4095, 4095])).is_empty()
-  expect find(sized("xml", [50_001, 50_003, 50_004, 50_007, 50_007, 50_007])).is_empty()
+// Upload limits among files that end at blocks
+
+test "a limit shows in a kind whose whole files all end at a block" {
+  models = sized("rvt", in_steps(4096, List.filled_by(30, at => 50 + 7 * at)))
+  cut = sized("rvt", List.filled(3, Size(10 * mib)), folder: 1)
+  expect suspected(models + cut) == [at_limit(10 * mib)].repeat(3)
 }
+
+type Pages = Int where 1 <= it <= 900
+type PileSize = Int where 3 <= it <= 9
+
+test "a pile at a limit is found below or above most of its kind, whatever their sizes" (
+  pages: List<Pages>,
+  count: PileSize,
+) {
+  page_size: Size = each(1, 512, 1024, 4096, 10_240, 65_536)
+  whole = sized("rvt", in_steps(page_size, pages + List.filled_by(count + 1, at => at + 1)))
+  cut = sized("rvt", List.filled(count, Size(10_000_000)), folder: 1)
+  expect suspected(whole + cut).last_items(count) == [at_limit(10_000_000)].repeat(count)
+}
+
+data Paged { kind: Bit, folder: Bit, pages: Pages }
+
+test "the largest files are blamed on a limit that they hit, whatever smaller ones are around" (
+  others: List<Paged>,
+) {
+  limit: Size = each(4_096_000, 10_000_000, 25 * mib)
+  cut = sized("e57", List.filled(each(1, 2), limit))
+
+  // Two files of one size would be a kind's fixed size.
+  whole = if cut.size == 2 { sized("e57", [7001]) } else { [] }
+  smaller = others.flat_map(other => {
+    sized(["db", "rvt"][other.kind], [other.pages * 4096], other.folder)
+  })
+
+  expect suspected(cut + whole + smaller).first_items(cut.size)
+    == [at_limit(limit)].repeat(cut.size)
+}
+
+test "among files that are made of pages, one at a limit has to be the largest of a group" {
+  files = sized("db", in_steps(4096, [10, 20] + [256].repeat(each(1, 2)) + [272]))
+  expect suspected(files).is_empty()
+}
+
+test "two files at a limit are blamed on it, though they're unlikely multiples of a block too" {
+  files = sized("dwg", [10 * mib, 10 * mib, 70_001]) + sized("rvt", in_steps(4096, [50, 57]))
+  expect suspected(files) == [at_limit(10 * mib)].repeat(2)
+}
+
+test "the highest block that a stick's files stopped at isn't an upload limit" {
+  cut = in_steps(65_536, [2, 3, 3, 5, 7, 7, 7])
+  files = sized("jpg", ordinary(40)) + sized("jpg", cut, folder: 1)
+  expect suspected(files) == cut.map(size => (size, Cause.interrupted(65_536)))
+}
+
+test "a transfer that stopped at a customary limit isn't blamed on it, and no block is over 1 MiB" {
+  cut = in_steps(2 * mib, [3, 7, 9, 10])
+  expect suspected(sized("jpg", ordinary(40)) + sized("jpg", cut, folder: 1))
+    == cut.map(size => (size, Cause.interrupted(mib)))
+}
+
+// Multiples of a block
+
+test "multiples of a block are named for the block that they all share" {
+  block: Size = each(4096, 32_768, 65_536)
+  cut = in_steps(block, [3, 6, 7, 12, 13])
+  files = sized("jpg", ordinary(40) + cut)
+  expect suspected(files) == cut.map(size => (size, Cause.interrupted(block)))
+}
+
+test "a stick's folder shows a pattern across kinds" {
+  stick = sized("jpg", [3 * 4096], folder: 1)
+    + sized("pdf", [5 * 4096], folder: 1)
+    + sized("dwg", [9 * 4096], folder: 1)
+  home = sized("jpg", ordinary(900)) + sized("pdf", ordinary(900)) + sized("dwg", ordinary(900))
+  expect suspected(stick + home).map(((size, _)) => size) == in_steps(4096, [3, 5, 9])
+}
+
+test "as many multiples as chance would give are only a weak sign" {
+  files = sized("jpg", ordinary(20_000))
+  expect suspected(files).is_empty()
+  expect suspected(files, :weak).size == files.count(file => file.size % 4096 == 0)
+  expect suspected(files, :weak).size > 0
+}
+
+test "a format that's made of pages isn't suspected for that" {
+  pages = in_steps(each(512, 1024, 4096, 10_240), List.filled_by(90, at => at + 5))
+  expect suspected(sized("db", pages)).is_empty()
+}
+
+test "a format that's made of pages isn't suspected if it shares its extension with another" {
+  pages = in_steps(512, List.filled_by(200, at => at + 5))
+  expect suspected(sized("doc", pages + ordinary(100))).is_empty()
+}
+
+test "a format with small pages can still be cut at large blocks" {
+  whole = sized("e57", in_steps(1024, List.filled_by(30, at => 9001 + at * 7)))
+  cut = sized("e57", in_steps(mib, [3, 6, 7]))
+  expect suspected(whole + cut) == cut.map(file => (file.size, Cause.interrupted(mib)))
+}
+
+test "a stick's pattern doesn't take in a kind that's made of pages" {
+  cut = in_steps(4096, [3, 6, 7, 12, 13])
+  stick = sized("jpg", ordinary(40) + cut) + sized("db", in_steps(4096, [21, 22, 23, 24]))
+  expect suspected(stick).map(((size, _)) => size) == cut
+}
+
+test "one file that was cut at a small block doesn't pass for its format's pages" {
+  home = sized("png", ordinary(4) + [7 * 4096]) + sized("dwg", ordinary(4))
+  stick = sized("png", [5 * 65_536], folder: 1) + sized("dwg", [3 * 65_536], folder: 1)
+  expect suspected(home + stick).last_items(2).map(((_, cause)) => cause)
+    == [Cause.interrupted(65_536)].repeat(2)
+}
+
+// Fixed and usual sizes
 
 test "a kind that's always one size isn't suspected, even beside files cut at that size" {
   size: Size = each(25 * mib, 70_007)
@@ -178,12 +341,6 @@ test "a Mac's notes aren't suspected, and bring no other file under suspicion" (
     == find(files).map(suspect => suspect.file)
 }
 
-test "copies of one file aren't a pileup, but are suspected with one" {
-  files = sized("dwg", [20_001, 70_007, 70_007, 70_007])
-  expect find(files[..2] + files[1..2].repeat(4)).is_empty()
-  expect suspected(files + files[1..2]).size == 4
-}
-
 test "a kind's usual size stays normal when one of its files is cut" {
   (count, cut) = (each(2, 30), Size(each(0, 65_536)))
   tiles = sized("raw", List.filled(count, Size(mib)) + [cut])
@@ -203,146 +360,40 @@ test "a size stays usual until most of the kind is shorter and ends at a block" 
   expect suspected(files)[..3] == [at_limit(70_007)].repeat(3)
 }
 
-test "a limit that cut most of a kind is still a limit" {
-  scans = sized("e57", List.filled(9, Size(25 * mib)) + [7_000_001])
-  expect suspected(scans) == [at_limit(25 * mib)].repeat(9)
-}
+// Names that are meant to be empty
 
-test "a limit shows in a kind whose whole files all end at a block" {
-  models = sized("rvt", in_steps(4096, List.filled_by(30, at => 50 + 7 * at)))
-  cut = sized("rvt", List.filled(3, Size(10 * mib)), folder: 1)
-  expect suspected(models + cut) == [at_limit(10 * mib)].repeat(3)
-}
-
-type Pages = Int where 1 <= it <= 900
-type PileSize = Int where 3 <= it <= 9
-
-test "a pile at a limit is found below or above most of its kind, whatever their sizes" (
-  pages: List<Pages>,
-  count: PileSize,
-) {
-  page_size: Size = each(1, 512, 1024, 4096, 10_240, 65_536)
-  whole = sized("rvt", in_steps(page_size, pages + List.filled_by(count + 1, at => at + 1)))
-  cut = sized("rvt", List.filled(count, Size(10_000_000)), folder: 1)
-  expect suspected(whole + cut).last_items(count) == [at_limit(10_000_000)].repeat(count)
-}
-
-data Paged { kind: Bit, folder: Bit, pages: Pages }
-
-test "the largest files are blamed on a limit that they hit, whatever smaller ones are around" (
-  others: List<Paged>,
-) {
-  limit: Size = each(4_096_000, 10_000_000, 25 * mib)
-  cut = sized("e57", List.filled(each(1, 2), limit))
-
-  // Two files of one size would be a kind's fixed size.
-  whole = if cut.size == 2 { sized("e57", [7001]) } else { [] }
-  smaller = others.flat_map(other => {
-    sized(["db", "rvt"][other.kind], [other.pages * 4096], other.folder)
+test "a name is only meant to be empty if it's empty in three folders" {
+  files = [0, 1, 2].map(folder => {
+    File { ..written(folder * 10_000, 0), path: "{folder}/plan.pdf", folder }
   })
 
-  expect suspected(cut + whole + smaller).first_items(cut.size)
-    == [at_limit(limit)].repeat(cut.size)
+  expect find(files + [written(5, 501)]).is_empty()
+  expect find(files[..2] + [File { ..files[2], size: 501 }]).size == 2
 }
 
-test "among files that are made of pages, one at a limit has to be the largest of a group" {
-  files = sized("db", in_steps(4096, [10, 20] + [256].repeat(each(1, 2)) + [272]))
-  expect suspected(files).is_empty()
-}
+type Number = Int where 0 <= it <= 3
+data Entry { name: Number, size: Number }
 
-test "two files at a limit are blamed on it, though they're unlikely multiples of a block too" {
-  files = sized("dwg", [10 * mib, 10 * mib, 70_001]) + sized("rvt", in_steps(4096, [50, 57]))
-  expect suspected(files) == [at_limit(10 * mib)].repeat(2)
-}
-
-fn in_steps(step: Size, counts: [Int]) -> List<Size> { counts.map(count => Size(step * count)) }
-
-// Sizes with no pattern, from about 100 kB to 900 kB.
-fn ordinary(count: Int) -> List<Size> {
-  var rng = random.new(7)
-  List.filled_by(count, _ => Size(100_000 + rng.below(800_000)))
-}
-
-test "multiples of a block are named for the block that they all share" {
-  block: Size = each(4096, 32_768, 65_536)
-  cut = in_steps(block, [3, 6, 7, 12, 13])
-  files = sized("jpg", ordinary(40) + cut)
-  expect suspected(files) == cut.map(size => (size, Cause.interrupted(block)))
-}
-
-test "a stick's folder shows a pattern across kinds" {
-  stick = sized("jpg", [3 * 4096], folder: 1)
-    + sized("pdf", [5 * 4096], folder: 1)
-    + sized("dwg", [9 * 4096], folder: 1)
-  home = sized("jpg", ordinary(900)) + sized("pdf", ordinary(900)) + sized("dwg", ordinary(900))
-  expect suspected(stick + home).map(((size, _)) => size) == in_steps(4096, [3, 5, 9])
-}
-
-test "the highest block that a stick's files stopped at isn't an upload limit" {
-  cut = in_steps(65_536, [2, 3, 3, 5, 7, 7, 7])
-  files = sized("jpg", ordinary(40)) + sized("jpg", cut, folder: 1)
-  expect suspected(files) == cut.map(size => (size, Cause.interrupted(65_536)))
-}
-
-test "a transfer that stopped at a customary limit isn't blamed on it, and no block is over 1 MiB" {
-  cut = in_steps(2 * mib, [3, 7, 9, 10])
-  expect suspected(sized("jpg", ordinary(40)) + sized("jpg", cut, folder: 1))
-    == cut.map(size => (size, Cause.interrupted(mib)))
-}
-
-test "a stick's pattern doesn't take in a kind that's made of pages" {
-  cut = in_steps(4096, [3, 6, 7, 12, 13])
-  stick = sized("jpg", ordinary(40) + cut) + sized("db", in_steps(4096, [21, 22, 23, 24]))
-  expect suspected(stick).map(((size, _)) => size) == cut
-}
-
-test "one file that was cut at a small block doesn't pass for its format's pages" {
-  home = sized("png", ordinary(4) + [7 * 4096]) + sized("dwg", ordinary(4))
-  stick = sized("png", [5 * 65_536], folder: 1) + sized("dwg", [3 * 65_536], folder: 1)
-  expect suspected(home + stick).last_items(2).map(((_, cause)) => cause)
-    == [Cause.interrupted(65_536)].repeat(2)
-}
-
-test "as many multiples as chance would give are only a weak sign" {
-  files = sized("jpg", ordinary(20_000))
-  expect suspected(files).is_empty()
-  expect suspected(files, :weak).size == files.count(file => file.size % 4096 == 0)
-  expect suspected(files, :weak).size > 0
-}
-
-test "a format that's made of pages isn't suspected for that" {
-  pages = in_steps(each(512, 1024, 4096, 10_240), List.filled_by(90, at => at + 5))
-  expect suspected(sized("db", pages)).is_empty()
-}
-
-test "a format that's made of pages isn't suspected if it shares its extension with another" {
-  pages = in_steps(512, List.filled_by(200, at => at + 5))
-  expect suspected(sized("doc", pages + ordinary(100))).is_empty()
-}
-
-test "a format with small pages can still be cut at large blocks" {
-  whole = sized("e57", in_steps(1024, List.filled_by(30, at => 9001 + at * 7)))
-  cut = sized("e57", in_steps(mib, [3, 6, 7]))
-  expect suspected(whole + cut) == cut.map(file => (file.size, Cause.interrupted(mib)))
-}
-
-fn written(minute: Int, size: Size, kind: Str = "pdf", disk: Int = 0) -> File {
-  File {
-    path: "{minute}.{kind}",
-    disk,
-    kind,
-    size,
-    modified: system.FileTime.from_seconds(minute * 60),
+test "a survey with its backups suspects each file that it would without them" (
+  entries: List<Entry>,
+  backups: Number,
+) {
+  var files = List<File>()
+  for folder, entry in entries {
+    file = written(folder * 10_000, entry.size * 2048)
+    files.push(File { ..file, path: "{folder}/{entry.name}.pdf", folder })
   }
+
+  var all = copy files
+  for root in 1..=backups {
+    all += files.map(file => File { ..file, root, folder: file.folder + root * files.size })
+  }
+
+  suspected_in_all = Set.of(find(all).map(suspect => suspect.file))
+  expect find(files).all(suspect => suspected_in_all.has(suspect.file))
 }
 
-fn full(from: Int, to: Int) -> Cause {
-  :disk_full(Period { from: written(from, 0).modified, to: written(to, 0).modified })
-}
-
-fn three_empty_files() -> List<File> {
-  [written(30, 0), written(0, 501), written(10, 0), written(90, 502), written(20, 0)]
-}
+// Full disks
 
 test "three empty files in a row are a full disk" {
   expect suspected(three_empty_files()) == [(Size(0), full(10, 30))].repeat(3)
@@ -375,6 +426,13 @@ test "a period goes on through gaps of 72 hours, and no longer" {
   expect suspected(files).is_empty()
 }
 
+test "the file that filled the disk is blamed on it too" {
+  last_tick = [written(9, 8192), written(9, 0), written(9, 503)]
+  expect suspected(last_tick + three_empty_files())[..2]
+    == [(8192, full(10, 30)), (0, full(10, 30))]
+  expect suspected(last_tick + three_empty_files()).size == 5
+}
+
 test "the last file is only blamed if it was written in the hour before, on the same disk" {
   empty = [100, 110, 120].map(minute => written(minute, 0))
   blamed = [(Size(0), full(100, 120))].repeat(3)
@@ -390,46 +448,8 @@ test "the last file is only blamed if it was written in the hour before, on the 
   expect suspected(others + empty).filter(((_, cause)) => cause is :disk_full(_)) == blamed
 }
 
-test "the file that filled the disk is blamed on it too" {
-  last_tick = [written(9, 8192), written(9, 0), written(9, 503)]
-  expect suspected(last_tick + three_empty_files())[..2]
-    == [(8192, full(10, 30)), (0, full(10, 30))]
-  expect suspected(last_tick + three_empty_files()).size == 5
-}
-
 test "a limit comes before a full disk, if both fit" {
   expect suspected([written(9, 25 * mib)] + three_empty_files())[0] == at_limit(25 * mib)
-}
-
-test "a name is only meant to be empty if it's empty in three folders" {
-  files = [0, 1, 2].map(folder => {
-    File { ..written(folder * 10_000, 0), path: "{folder}/plan.pdf", folder }
-  })
-
-  expect find(files + [written(5, 501)]).is_empty()
-  expect find(files[..2] + [File { ..files[2], size: 501 }]).size == 2
-}
-
-type Number = Int where 0 <= it <= 3
-data Entry { name: Number, size: Number }
-
-test "a survey with its backups suspects each file that it would without them" (
-  entries: List<Entry>,
-  backups: Number,
-) {
-  var files = List<File>()
-  for folder, entry in entries {
-    file = written(folder * 10_000, entry.size * 2048)
-    files.push(File { ..file, path: "{folder}/{entry.name}.pdf", folder })
-  }
-
-  var all = copy files
-  for root in 1..=backups {
-    all += files.map(file => File { ..file, root, folder: file.folder + root * files.size })
-  }
-
-  suspected_in_all = Set.of(find(all).map(suspect => suspect.file))
-  expect find(files).all(suspect => suspected_in_all.has(suspect.file))
 }
 
 test "the earliest and latest times that a disk can store are just times" {
@@ -476,13 +496,7 @@ test "a full disk is blamed for just the periods with only empty files" (writes:
   }
 }
 
-test "no files, no suspects" { expect find([]).is_empty() }
-
-fn blamed_on_disks(files: [File], left_out: [File] = []) -> List<(FileId, Cause)> {
-  find(files, left_out)
-    .filter(suspect => suspect.suspicion.cause is :disk_full(_))
-    .map(suspect => (suspect.file, suspect.suspicion.cause))
-}
+// Full disks, when --only has left files out
 
 test "a file with data ends a period though it's left out, unless it's on another disk" {
   minute = each(10, 15, 30)
