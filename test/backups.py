@@ -1,19 +1,6 @@
 #!/usr/bin/env python3
 """Surveys 5,000 different disk images of one name and size, and two scans that have backups."""
-import os
-import subprocess
-
-MIB = 1 << 20
-
-
-def write_sparse(path, size, parts):
-    os.makedirs(os.path.dirname(path), exist_ok=True)
-    with open(path, "wb") as file:
-        for at, part in parts:
-            file.seek(at)
-            file.write(part)
-        file.truncate(size)
-
+from support import DEPTHS, MIB, survey, write_sparse
 
 # Each differs from the others in one byte, which is in no sample.
 for n in range(5000):
@@ -25,15 +12,13 @@ for folder in "jobs", "backup":
     write_sparse(f"{folder}/site.e57", 25 * MIB, [(0, b"ASTM-E57"), (25 * MIB - 3, b"cut")])
     write_sparse(f"{folder}/street.las", huge, [(0, b"LASF"), (huge - 3, b"end")])
 
-for flags, label in ([], "Suspect by size alone"), (["--deep"], "Suspect"):
-    command = [os.environ["PROGRAM"], *flags, "jobs", "backup"]
-    result = subprocess.run(command, capture_output=True, text=True, timeout=120)
-    assert (result.returncode, result.stderr) == (1, ""), result
-    assert result.stdout == f"""\
+for flags, label in DEPTHS:
+    report = survey(*flags, "jobs", "backup")
+    assert report == f"""\
 Upload limit: cut at 25 MiB
   suspect  jobs/site.e57  (26,214,400 bytes)
   suspect  backup/site.e57  (26,214,400 bytes)
 
 Surveyed 5,004 files of 3 kinds.
 Likely truncated: 0. {label}: 2.
-""", result.stdout[:2000]
+""", report[:2000]

@@ -4,17 +4,11 @@ import ctypes
 import os
 import random
 import struct
-import subprocess
+
+from support import DEPTHS, survey, write
 
 IN_OPEN, IN_ISDIR = 0x20, 0x40000000
 rng = random.Random(1)
-
-
-def write(path, contents, minute=0):
-    os.makedirs(os.path.dirname(path), exist_ok=True)
-    with open(path, "wb") as file:
-        file.write(contents)
-    os.utime(path, (1_790_000_000 + minute * 60,) * 2)
 
 
 def opened_files(events):
@@ -28,12 +22,12 @@ def opened_files(events):
 
 
 for n in range(100_000):
-    write(f"jobs/{n % 300}/{n}.jpg", b"x" * (n % 3))
+    write(f"jobs/{n % 300}/{n}.jpg", b"x" * (n % 3), minute=0)
 
 plan = rng.randbytes(9001)
-write("jobs/stick/cut.dwg", plan[:4096])
+write("jobs/stick/cut.dwg", plan[:4096], minute=0)
 for name in ["plan.dwg", "plan.bak", "._plan.dwg"]:
-    write(f"jobs/stick/{name}", plan)
+    write(f"jobs/stick/{name}", plan, minute=0)
 
 # The photo shows that the disk had room between these.
 for n in 1, 2, 3:
@@ -44,11 +38,9 @@ libc = ctypes.CDLL(None)
 watcher = libc.inotify_init1(os.O_NONBLOCK)
 assert libc.inotify_add_watch(watcher, b"jobs/stick", IN_OPEN) >= 0
 
-for flags, label in ([], "Suspect by size alone"), (["--deep"], "Suspect"):
-    command = [os.environ["PROGRAM"], *flags, "--only", "dwg", "jobs"]
-    result = subprocess.run(command, capture_output=True, text=True, timeout=120)
-    assert (result.returncode, result.stderr) == (1, ""), result
-    assert result.stdout == f"""\
+for flags, label in DEPTHS:
+    report = survey(*flags, "--only", "dwg", "jobs")
+    assert report == f"""\
 Interrupted transfer: cut at a multiple of 4 KiB
   likely   jobs/stick/cut.dwg  (4,096 bytes)
            longer copy: jobs/stick/plan.dwg  (9,001 bytes)
@@ -56,7 +48,7 @@ Interrupted transfer: cut at a multiple of 4 KiB
 Surveyed 5 files of 1 kind.
 Left out by --only: 100,003 files.
 Likely truncated: 1. {label}: 0.
-""", result.stdout[:2000]
+""", report[:2000]
 
     opened = opened_files(os.read(watcher, 1 << 16))
     assert opened == {"cut.dwg", "plan.dwg"}, opened

@@ -2,15 +2,17 @@
 """Surveys a workshop's folders, with real PNGs and ZIPs, and checks that nothing was changed."""
 import hashlib
 import io
+import itertools
 import os
 import random
 import struct
-import subprocess
 import zipfile
 import zlib
 
+from support import MIB, survey, write
+
 rng = random.Random(1)
-MIB = 1 << 20
+minutes = itertools.count(10, 10)
 
 
 def png(rows):
@@ -30,16 +32,8 @@ def archive(size):
     return out.getvalue()
 
 
-clock = 1_790_000_000
-
-
-def write(path, contents):
-    global clock
-    clock += 600
-    os.makedirs(os.path.dirname(path), exist_ok=True)
-    with open(path, "wb") as file:
-        file.write(contents)
-    os.utime(path, (clock, clock))
+def write_next(path, contents):
+    write(path, contents, minute=next(minutes))
 
 
 def snapshot():
@@ -52,31 +46,28 @@ def snapshot():
 
 
 for n in range(4):
-    write(f"jobs/oak/site{n}.png", png(100 + 37 * n))
-    write(f"jobs/oak/set{n}.zip", archive(90_001 + 7919 * n))
-    write(f"jobs/oak/plan{n}.dwg", rng.randbytes(50_001 + 7919 * n))
-    write(f"jobs/scanner/lens{n}.cal", rng.randbytes(MIB))
+    write_next(f"jobs/oak/site{n}.png", png(100 + 37 * n))
+    write_next(f"jobs/oak/set{n}.zip", archive(90_001 + 7919 * n))
+    write_next(f"jobs/oak/plan{n}.dwg", rng.randbytes(50_001 + 7919 * n))
+    write_next(f"jobs/scanner/lens{n}.cal", rng.randbytes(MIB))
 
 drawings = archive(3 * MIB)
-write("backup/drawings.zip", drawings)
-write("jobs/uploads/ash.zip", drawings[: 2 * MIB])
-write("jobs/uploads/elm.zip", archive(4 * MIB)[: 2 * MIB])
-write("jobs/uploads/landing.dwg", rng.randbytes(2 * MIB))
+write_next("backup/drawings.zip", drawings)
+write_next("jobs/uploads/ash.zip", drawings[: 2 * MIB])
+write_next("jobs/uploads/elm.zip", archive(4 * MIB)[: 2 * MIB])
+write_next("jobs/uploads/landing.dwg", rng.randbytes(2 * MIB))
 
-write("jobs/stick/hall.png", png(900)[: 5 * 65536])
-write("jobs/stick/newel.dwg", rng.randbytes(3 * 65536))
+write_next("jobs/stick/hall.png", png(900)[: 5 * 65536])
+write_next("jobs/stick/newel.dwg", rng.randbytes(3 * 65536))
 
-write("jobs/yew/last.png", png(900)[: 7 * 4096])
+write_next("jobs/yew/last.png", png(900)[: 7 * 4096])
 for name in ["a.png", "b.zip", "c.dwg", "plan.lock", "site.lock"]:
-    write(f"jobs/yew/{name}", b"")
+    write_next(f"jobs/yew/{name}", b"")
 
 before = snapshot()
-result = subprocess.run(
-    [os.environ["PROGRAM"], "jobs", "backup"], capture_output=True, text=True, env={"TZ": "UTC"}
-)
+report = survey("jobs", "backup")
 assert snapshot() == before, "the survey changed something"
-assert (result.returncode, result.stderr) == (1, ""), result
-assert result.stdout == """\
+assert report == """\
 Upload limit: cut at 2 MiB
   likely   jobs/uploads/ash.zip  (2,097,152 bytes)
            lacks the usual ending, learned from 5 neighbors
@@ -101,4 +92,4 @@ Full disk: every new file came out empty from 2026-09-21 18:13 UTC to 2026-09-21
 
 Surveyed 28 files of 5 kinds.
 Likely truncated: 6. Suspect by size alone: 3.
-""", result.stdout
+""", report
