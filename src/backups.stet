@@ -4,7 +4,7 @@
 import io
 import ./catalog { File, FileId }
 import ./ceilings
-import ./copies { names_every_failure }
+import ./failures { names_every_failure }
 import ./kinds { smallest_block }
 import ./lookalikes { Versions }
 import ./walk { Inventory }

@@ -26,6 +26,8 @@ pub fn measure_tail(file: io.File, size: Size) -> Size {
   }
 
   claim every io.File.read_exact failed e { fails e }
+  claim every samples.read_part failed e { fails e }
+  claim if fails { samples.read_part failed _ }
 
   length = size - end_of_data(file, size)
   if length >= shortest_tail { length } else { 0 }
@@ -41,6 +43,8 @@ pub fn end_of_data(file: io.File, limit: Size) -> Size {
   }
 
   claim every io.File.read_exact failed e { fails e }
+  claim every samples.read_part failed e { fails e }
+  claim if fails { samples.read_part failed _ }
 
   var end = limit
   while end > 0 {

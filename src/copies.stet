@@ -3,10 +3,11 @@ import file_details
 import io
 import ./catalog { File, FileId }
 import ./digests { Digest, Digester }
+import ./failures { check_unchanged, names_every_failure }
 import ./lookalikes
 import ./prefix { Gain, VerifiedCopy }
 import ./samples
-import ./walk { Inventory, check_unchanged }
+import ./walk { Inventory }
 
 // Blank disk images, for one, are all copies of each other, and comparing each pair would take
 // days.
@@ -51,22 +52,6 @@ spec fn Search.adds_only_copies(self, earlier: Search, inventory: Inventory, gai
         or (earlier.offers.get(suspect) is some(had) and had.has(offer))
     }
   }
-}
-
-// Whether `problems` has every failure of a call to the disk, and every file that was found to have
-// changed.
-pub spec fn names_every_failure(problems: Set<io.Error>) -> Bool {
-  (every io.Folder.open_to_read failed e { problems.has(e) })
-    and (every io.Folder.open failed e { problems.has(e) })
-    and (every io.File.size failed e { problems.has(e) })
-    and (every file_details.metadata_of<io.File> failed e { problems.has(e) })
-    and (every io.File.read_exact failed e { problems.has(e) })
-    and (every samples.read_tail failed e { problems.has(e) })
-    and (every lookalikes.compare_with_pivot failed e { problems.has(e) })
-    and (every Digester.matches failed e { problems.has(e) })
-    and (every digests.lengthen failed e { problems.has(e) })
-    and (every prefix.compare failed e { problems.has(e) })
-    and (every check_unchanged failed e { problems.has(e) })
 }
 
 // Whether the file has been seen to have the size and the times that the walk found.
@@ -304,8 +289,8 @@ fn compare_unchanged(
     }
   }
 
-  // It hides no failure.
-  claim if succeeds { names_every_failure(Set()) }
+  // It hides no failure, and has none of its own.
+  claim succeeds == names_every_failure(Set())
   claim every problem: io.Error {
     if fails problem { names_every_failure(Set.of([problem])) }
   }

@@ -4,6 +4,7 @@ import io
 import ./blanks
 import ./catalog { File, FileId }
 import ./copies { Search }
+import ./failures { names_every_failure }
 import ./findings { Finding }
 import ./kinds { smallest_block }
 import ./neighbors { Neighbors }
@@ -61,7 +62,7 @@ pub fn extend(inventory: Inventory, by_size: Survey) -> Survey {
 
   // Whatever couldn't be read is named, and no file that wasn't judged is forgotten.
   claim every problem in by_size.problems { result.problems.has(problem) }
-  claim copies.names_every_failure(result.problems)
+  claim names_every_failure(result.problems)
   claim every io.Folder.is_open_for_writing failed e { result.problems.has(e) }
   claim every file_details.metadata_in failed e { result.problems.has(e) }
   claim result.being_written.size >= by_size.being_written.size
@@ -138,7 +139,7 @@ pub fn extend(inventory: Inventory, by_size: Survey) -> Survey {
   // A copy that's listed itself gets a warning wherever it's offered.
   extended.doubtful_copies.add_all(listed)
   extended.doubtful_copies.extend(judged.map(finding => finding.file))
-  prove copies.names_every_failure(extended.problems)
+  prove names_every_failure(extended.problems)
   extended.add_findings(inventory, judged)
   extended.being_written.sort()
   extended.changed.sort()

@@ -1,6 +1,7 @@
 // Hashes of the beginnings of files. They can rule a copy out, and only a comparison rules one in.
 import io
 import xxh
+import ./samples
 
 const page_size = 4096
 const first_size = 1 << 18
@@ -18,6 +19,8 @@ pub fn Digester.new() -> Digester { Digester { hashes: [0] } }
 // Whether the file, which has to be as long as the digest, may begin with the digest's bytes.
 pub fn Digester.matches(edit self, file: io.File, known: Digest) -> Bool {
   claim every io.File.read_exact failed e { fails e }
+  claim every samples.read_part failed e { fails e }
+  claim if fails { samples.read_part failed _ }
 
   @digest(file, known.size) == known
 }
@@ -26,6 +29,8 @@ pub fn Digester.matches(edit self, file: io.File, known: Digest) -> Bool {
 // isn't read to its end unless others match it that far.
 pub fn lengthen(known: Digest?, file: io.File, file_size: Size) -> Digest {
   claim every io.File.read_exact failed e { fails e }
+  claim every samples.read_part failed e { fails e }
+  claim if fails { samples.read_part failed _ }
 
   var digester = Digester.new()
   wanted = if known is some(digest) { 2 * digest.size } else { first_size }
@@ -40,6 +45,5 @@ fn Digester.digest(edit self, file: io.File, size: Size) -> Digest {
 
 // Returns the hash of all the pages before `page`, and then `count` more bytes.
 fn Digester.hash_from(self, file: io.File, page: Int, count: Int) -> u64 {
-  bytes = file.read_exact(page * page_size, count) else fail file.error(:changed)
-  xxh.xxh64(bytes, seed: @hashes[page])
+  xxh.xxh64(samples.read_part(file, page * page_size, count), seed: @hashes[page])
 }

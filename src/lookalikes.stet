@@ -5,7 +5,7 @@
 // throughout are found in the same way.
 import io
 import ./catalog { FileId }
-import ./copies { names_every_failure }
+import ./failures { check_unchanged, names_every_failure }
 import ./samples { head_size }
 import ./walk { Inventory }
 
@@ -112,7 +112,7 @@ fn regroup(members: [Member]) -> List<Group> {
 }
 
 // What it takes to compare one group. `shortest` and `longest` are the lengths of its suspects.
-pub type Round { pivot: FileId, shared: Int, shortest: Size, longest: Size }
+type Round { pivot: FileId, shared: Int, shortest: Size, longest: Size }
 
 // Leaves out a file that can't be read or has changed, and returns none if that's the pivot.
 fn Lookalikes.compare_each(
@@ -143,7 +143,7 @@ fn Lookalikes.compare_each(
     members.push(member)
   }
 
-  walk.check_unchanged(pivot, inventory.files[round.pivot]) catch e {
+  check_unchanged(pivot, inventory.files[round.pivot]) catch e {
     @problems.add(e)
     return none
   }
@@ -151,16 +151,16 @@ fn Lookalikes.compare_each(
   members
 }
 
-pub fn compare_with_pivot(
+fn compare_with_pivot(
   inventory: Inventory,
   id: FileId,
   pivot: io.File,
   round: Round,
   lengths: [Size],
 ) -> Member {
-  // It hides no failure.
+  // It hides no failure, and has none of its own.
   claim every samples.read_part failed e { fails e }
-  claim if succeeds { names_every_failure(Set()) }
+  claim succeeds == names_every_failure(Set())
   claim every problem: io.Error {
     if fails problem { names_every_failure(Set.of([problem])) }
   }
@@ -174,7 +174,7 @@ pub fn compare_with_pivot(
   // More bytes split the group further, but those past a suspect's end could lose it a copy.
   count = if shared == end { 0 } else { (round.shortest - shared).clamp(1, most_parting_bytes) }
   next = samples.read_part(opened, shared, count)
-  walk.check_unchanged(opened, inventory.files[id])
+  check_unchanged(opened, inventory.files[id])
   Member { file: id, shared, next }
 }
 

@@ -1,6 +1,7 @@
 // The only place where a VerifiedCopy is made, so one can't be offered without a full comparison.
 import io
 import ./blanks
+import ./samples
 
 const chunk_size = 1 << 18
 
@@ -58,9 +59,11 @@ pub fn compare(suspect: io.File, other: io.File, gain: Gain) -> VerifiedCopy? {
       and offered.is_true_to_disk()
   }
 
-  // It hides no failure.
+  // It hides no failure, and has none of its own.
   claim every io.File.size failed e { fails e }
   claim every io.File.read_exact failed e { fails e }
+  claim every samples.read_part failed e { fails e }
+  claim if fails { io.File.size failed _ or samples.read_part failed _ }
 
   (size, other_size) = (suspect.size(), other.size())
   is_match = match gain {
@@ -84,6 +87,8 @@ fn fills_blank_tail(suspect: io.File, other: io.File, size: Size) -> Bool {
   }
 
   claim every io.File.read_exact failed e { fails e }
+  claim every samples.read_part failed e { fails e }
+  claim if fails { samples.read_part failed _ }
 
   tail_start = size - blanks.measure_tail(suspect, size)
   blanks.least_to_match <= tail_start < size
@@ -102,6 +107,8 @@ fn begin_alike(suspect: io.File, other: io.File, size: Size) -> Bool {
   }
 
   claim every io.File.read_exact failed e { fails e }
+  claim every samples.read_part failed e { fails e }
+  claim if fails { samples.read_part failed _ }
 
   var at = 0
   while at < size {
@@ -115,9 +122,7 @@ fn begin_alike(suspect: io.File, other: io.File, size: Size) -> Bool {
     }
 
     count = min(chunk_size, size - at)
-    ours = suspect.read_exact(at, count) else fail suspect.error(:changed)
-    theirs = other.read_exact(at, count) else fail other.error(:changed)
-    if ours != theirs { return false }
+    if samples.read_part(suspect, at, count) != samples.read_part(other, at, count) { return false }
     at += count
   }
 

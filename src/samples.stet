@@ -34,7 +34,12 @@ pub fn read_sample(file: io.File, size: Size) -> Sample {
 }
 
 // Returns the tail that the file would have if it were cut at `end`.
-pub fn read_tail(file: io.File, end: Size) -> List<u8> { read_before(file, end, tail_size) }
+pub fn read_tail(file: io.File, end: Size) -> List<u8> {
+  claim every read_part failed e { fails e }
+  claim if fails { read_part failed _ }
+
+  read_before(file, end, tail_size)
+}
 
 fn read_before(file: io.File, end: Int, most: Int) -> List<u8> {
   size = min(end, most)

@@ -4,6 +4,7 @@ import io
 import ./catalog { File, FileId }
 import ./copies { Offer }
 import ./endings { Outcome }
+import ./failures { names_every_failure }
 import ./findings { Finding }
 import ./full_disks
 import ./kinds
@@ -132,7 +133,7 @@ pub fn run(inventory: Inventory) -> Survey {
 
   // Whatever couldn't be read is named, whether during the walk or since.
   claim every problem in inventory.problems { result.problems.has(problem) }
-  claim copies.names_every_failure(result.problems)
+  claim names_every_failure(result.problems)
   claim every io.Folder.is_open_for_writing failed e { result.problems.has(e) }
   claim every file_details.metadata_in failed e { result.problems.has(e) }
 

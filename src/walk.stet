@@ -43,10 +43,6 @@ pub fn Inventory.has_changed(self, file: File) -> Bool {
   file.has_changed(file_details.metadata_in(top, file.path) else return true)
 }
 
-pub fn check_unchanged(opened: io.File, surveyed: File) {
-  if surveyed.has_changed(file_details.metadata_of(opened)) { fail opened.error(:changed) }
-}
-
 // One of the folders on the command line.
 type Tree { number: Int, top: io.Folder, disk: Int }
 
