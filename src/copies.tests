@@ -1,6 +1,9 @@
+// Most of these tests hold for both searches.
 import file_details
 import system { FakeDisk, FileTime }
 import tasks
+import ./pair_search
+import ./wide_search
 
 with Fs, Disk, FileInfo, FileControl = FakeDisk.new()
 
@@ -13,10 +16,20 @@ fn contents(letters: [Bool]) -> List<u8> {
 // Runs the test once for each of the two searches.
 fn search_each_way(inventory: Inventory, suspects: [FileId]) -> Search {
   if each(false, true) {
-    search_widely(inventory, suspects, :longer)
+    wide_search.find_copies(inventory, suspects, :longer)
   } else {
-    search(inventory, suspects)
+    pair_search.find_copies(inventory, suspects)
   }
+}
+
+fn bytes_read() -> Int {
+  Disk.read_at.calls.sum(call => if call.result is :ok(count) { count } else { 0 })
+}
+
+fn blank_but_for(size: Int, ones: [Int]) -> List<u8> {
+  var bytes = List.filled(size, u8(0))
+  for at in ones { bytes[at] = 1 }
+  bytes
 }
 
 test "the search finds what comparing every pair would" (words: List<List<Bool>>) {
@@ -52,7 +65,7 @@ test "a file that was rewritten at the same size is named, even with an earlier 
   Fs.files["jobs/a"] = contents([true])
   Fs.files["jobs/b"] = contents([true, true, true])
   inventory = walk.take_inventory(["jobs"])
-  expect search(inventory, [0]).offers.has(0)
+  expect pair_search.find_copies(inventory, [0]).offers.has(0)
 
   changed = inventory.files[each(0, 1)]
   time = FileTime.from_nanos((changed.modified.to_nanos() else panic("too late")) + each(-1, 1))
@@ -103,10 +116,6 @@ test "a copy that has shrunk below its suspect is named" {
     == Search { problems: Set.of([io.Error { path: "jobs/b", reason: :changed }]) }
 }
 
-fn bytes_read() -> Int {
-  Disk.read_at.calls.sum(call => if call.result is :ok(count) { count } else { 0 })
-}
-
 type Offset = Int where 4096 <= it <= 30_000
 type Step = Int where 0 <= it <= 4096
 
@@ -146,12 +155,6 @@ test "a large file's copy is still found after near misses, wherever those diffe
   expect found.offers[0].map(offer => offer.file) == [1]
 }
 
-fn blank_but_for(size: Int, ones: [Int]) -> List<u8> {
-  var bytes = List.filled(size, u8(0))
-  for at in ones { bytes[at] = 1 }
-  bytes
-}
-
 test "a copy is found after a longer digest of it was made for another suspect" {
   Fs.files["jobs/a.img"] = blank_but_for(266_240, [5000])
   Fs.files["jobs/b.img"] = blank_but_for(270_336, [6000])
@@ -178,7 +181,8 @@ test "the two searches agree, whichever files are suspects" (entries: List<Entry
 
   inventory = walk.take_inventory(["jobs"])
   suspects = List.filled_by(entries.size, id => id).filter(id => entries[id].is_suspect)
-  expect search_widely(inventory, suspects, :longer) == search(inventory, suspects)
+  expect wide_search.find_copies(inventory, suspects, :longer)
+    == pair_search.find_copies(inventory, suspects)
 }
 
 test "a wide search doesn't try each pair of the files from one template" {
@@ -195,7 +199,8 @@ test "a wide search doesn't try each pair of the files from one template" {
 
   inventory = walk.take_inventory(["jobs"])
   before = Disk.read_at.calls.size
-  expect search_widely(inventory, List.filled_by(200, id => id), :longer).problems.is_empty()
+  expect wide_search.find_copies(inventory, List.filled_by(200, id => id), :longer).problems
+    .is_empty()
   expect Disk.read_at.calls.size - before <= 30 * 200
 }
 
@@ -203,7 +208,7 @@ test "a wide search doesn't read a file that only its backups look like" {
   for name in ["a", "b", "c"] { Fs.files["jobs/{name}"] = contents([true]) }
   inventory = walk.take_inventory(["jobs"])
   before = bytes_read()
-  expect search_widely(inventory, [0, 1, 2], :longer) == Search {}
+  expect wide_search.find_copies(inventory, [0, 1, 2], :longer) == Search {}
   expect bytes_read() == before
 }
 
@@ -215,7 +220,7 @@ test "a file that's blank under one tail isn't read again for each shorter one" 
 
   inventory = walk.take_inventory(["jobs"], is_deep: true)
   before = bytes_read()
-  expect search_widely(inventory, List.filled_by(30, id => id), :fuller) == Search {}
+  expect wide_search.find_copies(inventory, List.filled_by(30, id => id), :fuller) == Search {}
   expect bytes_read() - before <= 8 * inventory.files.sum(file => file.size)
 }
 
@@ -225,7 +230,7 @@ test "files that only differ in their blank tails each get their own fuller copi
   Fs.files["jobs/c"] = blank_but_for(15_000, [5000, 9999])    // too short for b
   Fs.files["jobs/d"] = blank_but_for(20_000, [5000, 10_000])  // blank under a's tail
 
-  found = search_widely(walk.take_inventory(["jobs"], is_deep: true), [0, 1], :fuller)
+  found = wide_search.find_copies(walk.take_inventory(["jobs"], is_deep: true), [0, 1], :fuller)
   expect found.offers_for(0).map(offer => offer.file) == [2]
   expect found.offers_for(1).map(offer => offer.file) == [3]
 }

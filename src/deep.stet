@@ -11,6 +11,7 @@ import ./neighbors { Neighbors }
 import ./survey { Survey }
 import ./suspects
 import ./walk { Inventory }
+import ./wide_search
 
 spec fn may_add(files: [File], finding: Finding) -> Bool {
   files.get(finding.file) is some(file)
@@ -96,7 +97,7 @@ pub fn extend(inventory: Inventory, by_size: Survey) -> Survey {
 
   examined = by_size.findings.map(finding => finding.file) + unlisted
   blank = examined.filter(id => files[id].blank_tail > 0 and has_enough_to_match(files[id]))
-  fuller = copies.search_widely(inventory, blank, :fuller)
+  fuller = wide_search.find_copies(inventory, blank, :fuller)
   tails = tails_that_count(files, fuller)
 
   // A whole file may begin a longer one, so the usual ending clears it here too. A tail isn't a
@@ -119,7 +120,7 @@ pub fn extend(inventory: Inventory, by_size: Survey) -> Survey {
   // The survey by size has already looked for its own suspects' longer copies.
   searched = Set.of(all_suspects.map(suspect => suspect.file))
   sought = in_doubt.filter(id => has_enough_to_match(files[id]) and not searched.has(id))
-  longer = copies.search_widely(inventory, sought, :longer)
+  longer = wide_search.find_copies(inventory, sought, :longer)
 
   judged = judge_each(files, in_doubt, healthy, tails, longer, fuller)
   kept = add_tails(by_size.findings, tails, fuller)

@@ -9,6 +9,7 @@ import ./findings { Finding }
 import ./full_disks
 import ./kinds
 import ./neighbors { Neighbors }
+import ./pair_search
 import ./suspects { Suspect }
 import ./walk { Inventory }
 
@@ -178,7 +179,7 @@ pub fn run(inventory: Inventory) -> Survey {
     if ending_of(inventory, suspect.file) is some(:lacks_ending(_)) { in_doubt.has(suspect) }
   }
 
-  search = copies.search(inventory, in_doubt.map(suspect => suspect.file))
+  search = pair_search.find_copies(inventory, in_doubt.map(suspect => suspect.file))
   judged = judge_each(files, in_doubt, healthy, search)
   prove every finding in judged {
     all_suspects.any(
