@@ -20,7 +20,7 @@ pub fn find_versions(inventory: Inventory) -> Versions {
   alike = List
     .filled_by(files.size, id => id)
     .filter(id => unsure.has(files[id].kind) and files[id].size >= smallest_block)
-    .group_by(id => (copy files[id].name(), files[id].content_key()))
+    .group_by(id => files[id].backup_key())
   lookalikes.find_versions(inventory, alike.values())
 }
 

@@ -18,9 +18,10 @@ pub data File {
   changed: system.FileTime = system.FileTime.from_seconds(0),
   sample: Sample? = none,  // none if the file is empty or couldn't be read
   blank_tail: Size = 0,  // how many zeros it ends with, if they're a blank tail. Only --deep looks.
-  // Tells it from different files with the same name and content key, if they've been compared.
-  version: Int = 0,
-} where (size > 0 or sample is none) and blank_tail <= size
+  // One of the files that have all its bytes, and the same one for each of them. It's none unless
+  // backups.find_versions had reason to compare the file with others of its name.
+  version: FileId? = none,
+} where (size > 0 or (sample is none and version is none)) and blank_tail <= size
 
 // How many bytes come before any blank tail.
 pub fn File.data_size(self) -> Size { @size - @blank_tail }
@@ -36,13 +37,25 @@ pub fn File.content_key(self) -> (Size, u64) {
   (@size, if @sample is some(sample) { sample.fingerprint() } else { 0 })
 }
 
-// An empty file has no contents to go by, so its time has to match.
-pub fn File.is_backup_of(self, other: File) -> Bool {
-  @name() == other.name()
-    and @content_key() == other.content_key()
-    and @version == other.version
-    and (@size > 0 or @modified == other.modified)
+// What a file has in common with its backups. It mustn't have anything that only --deep finds out,
+// or --deep could change the survey by size.
+pub data BackupKey {
+  name: Str,
+  contents: (Size, u64),
+  version: FileId?,
+  modified: system.FileTime?,  // only for an empty file, which has no contents to go by
 }
+
+pub fn File.backup_key(self) -> BackupKey {
+  BackupKey {
+    name: @name(),
+    contents: @content_key(),
+    version: @version,
+    modified: if @size == 0 { @modified } else { none },
+  }
+}
+
+pub fn File.is_backup_of(self, other: File) -> Bool { @backup_key() == other.backup_key() }
 
 // Returns the kind of a file with this name, which is its extension in lower case, or "" if it has
 // none.

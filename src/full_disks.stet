@@ -110,19 +110,20 @@ fn follows_within(earlier: File, later: File, most: Duration) -> Bool {
 // Whether the run has three files, counting a file and its backups as one.
 fn has_three_originals(files: [File], timeline: [FileId], start: Int, end: Int) -> Bool {
   proved require is_timeline(files, timeline) and 0 <= start <= end <= timeline.size
+  proved require every at in start..end { files[timeline[at]].size == 0 }
   claim result == holds_three(files, timeline, start, end)
 
   var second = start  // It stays there until a second original is found.
   for at in start..end {
     invariant start <= second <= at
-      and (second == start or not is_backup(files[timeline[second]], files[timeline[start]]))
+      and (second == start or not files[timeline[second]].is_backup_of(files[timeline[start]]))
     invariant every earlier in start..at {
-      is_backup(files[timeline[earlier]], files[timeline[start]])
-        or is_backup(files[timeline[earlier]], files[timeline[second]])
+      files[timeline[earlier]].is_backup_of(files[timeline[start]])
+        or files[timeline[earlier]].is_backup_of(files[timeline[second]])
     }
 
     file = files[timeline[at]]
-    if is_backup(file, files[timeline[start]]) or is_backup(file, files[timeline[second]]) {
+    if file.is_backup_of(files[timeline[start]]) or file.is_backup_of(files[timeline[second]]) {
       continue
     }
 
@@ -131,10 +132,6 @@ fn has_three_originals(files: [File], timeline: [FileId], start: Int, end: Int) 
   }
 
   false
-}
-
-fn is_backup(file: File, other: File) -> Bool {
-  file.modified == other.modified and file.name() == other.name()
 }
 
 // Blames the run from `start` to `end` on a full disk, along with the files of the tick before it

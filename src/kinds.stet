@@ -1,5 +1,5 @@
 // What sizes are normal for each kind of file.
-import ./catalog { File, FileId }
+import ./catalog { BackupKey, File, FileId }
 
 // The least that a disk or a transfer writes at a time.
 pub const smallest_block = 4096
@@ -189,7 +189,7 @@ type Tails { blank: Int = 0, blank_backups: Int = 0, other: Int = 0, other_backu
 
 // Leaves out the kinds with no blank tails.
 fn count_tails(files: [File]) -> Map<Text, Tails> {
-  var by_kind = Map<Text, Tails>(), seen = Set<(Text, (Size, u64), Int, Size)>()
+  var by_kind = Map<Text, Tails>(), seen = Set<(BackupKey, Size)>()
   for file in files {
     if file.blank_tail > 0 { by_kind[file.kind] = Tails {} }
   }
@@ -197,7 +197,9 @@ fn count_tails(files: [File]) -> Map<Text, Tails> {
   for file in files {
     if file.size < smallest_block { continue }
     edit tails = by_kind.get(file.kind) else continue
-    is_new = seen.add((copy file.name(), file.content_key(), file.version, file.blank_tail))
+
+    // Files whose tails differ aren't backups, whether or not they've been compared.
+    is_new = seen.add((file.backup_key(), file.blank_tail))
     match (file.blank_tail > 0, is_new) {
       (true, true) => tails.blank += 1
       (true, false) => tails.blank_backups += 1

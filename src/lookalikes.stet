@@ -68,7 +68,7 @@ pub fn find(inventory: Inventory, suspects: Set<FileId>, lengths: [Size]) -> Loo
 }
 
 pub data Versions {
-  by_file: Map<FileId, Int>,  // the same for two files only if all their bytes are
+  by_file: Map<FileId, FileId>,  // the same for two files only if all their bytes are
   problems: Set<io.Error>,
 }
 
