@@ -6,9 +6,15 @@ import ./catalog { File, FileId }
 import ./ceilings
 import ./failures { names_every_failure }
 import ./kinds { smallest_block }
-import ./lookalikes { Versions }
+import ./pivots { Sorter }
 import ./walk { Inventory }
 
+pub data Versions {
+  by_file: Map<FileId, FileId>,  // the same for two files only if all their bytes are
+  problems: Set<io.Error>,
+}
+
+// A file that can't be read or has changed is a version of its own.
 pub fn find_versions(inventory: Inventory) -> Versions {
   claim names_every_failure(result.problems)
 
@@ -16,12 +22,29 @@ pub fn find_versions(inventory: Inventory) -> Versions {
   claim before io.Folder.open(_, path) { inventory.files.any(file => file.path == path) }
 
   files = inventory.files
+  sizes = files.map(file => file.size)
+  alike = worth_comparing(files)
+  var by_file = Map.of(alike.flat_map(ids => copy ids), id => (id, id))
+  var sorter = Sorter.new(alike, shared: 0)
+  while sorter.next_group() is some(group) {
+    if group.ids.size < 2 or files[group.ids[0]].sample is none { continue }
+    size = sizes[group.ids[0]]
+    members = sorter.split(inventory, group, sizes, shortest: size, longest: size) else continue
+    same = members.filter(member => member.shared == size)
+    for member in same { by_file[member.file] = same[0].file }
+  }
+
+  Versions { by_file, problems: sorter.problems }
+}
+
+// Groups the files that pass for backups, where it may matter to the report whether they are.
+fn worth_comparing(files: [File]) -> List<List<FileId>> {
   unsure = may_have_fixed_size(files).union(kinds.may_be_padded(files))
-  alike = List
+  List
     .filled_by(files.size, id => id)
     .filter(id => unsure.has(files[id].kind) and files[id].size >= smallest_block)
     .group_by(id => files[id].backup_key())
-  lookalikes.find_versions(inventory, alike.values())
+    .values()
 }
 
 // Returns the kinds that seem to be one file and its backups, if there's anything that the survey
