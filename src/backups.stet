@@ -2,6 +2,8 @@
 // reading them in full, and a named folder is often all backups, so it's only done where it
 // matters.
 import io
+import ./blanks
+import ./blocks
 import ./catalog { File, FileId }
 import ./ceilings
 import ./failures { names_every_failure }
@@ -48,7 +50,8 @@ fn worth_comparing(files: [File]) -> List<List<FileId>> {
 }
 
 // Returns the kinds that seem to be one file and its backups, if there's anything that the survey
-// could list that file for. This mustn't depend on --deep, or it could change the survey by size.
+// could list that file for. It has to allow for every reason to list a file, or one of a fixed size
+// could be listed. It mustn't depend on --deep, or it could change the survey by size.
 fn may_have_fixed_size(files: [File]) -> Set<Text> {
   varieties = kinds.varieties(files)
   var by_kind = Map<Text, Int>(), by_size = Map<Size, Int>(), by_head = Map<u64, Int>()
@@ -61,16 +64,15 @@ fn may_have_fixed_size(files: [File]) -> Set<Text> {
   var found = Set<Text>()
   for file in files {
     count = by_kind.get(file.kind) else continue
+    if count == 1 { continue }
 
-    // It's at a block or a limit, or could be in a pileup with other kinds.
-    may_be_cut = file.size % smallest_block == 0
-      or ceilings.customary_limit(file.size) is not none
-      or by_size[file.size] > count
-
-    // It may have a longer copy or a blank tail.
-    may_show_sign = file.sample is some(sample)
-      and (by_head[sample.head_hash] > count or sample.tail.all(byte => byte == 0))
-    if count > 1 and (may_be_cut or may_show_sign) { found.add(file.kind) }
+    // A file with a copy shares its head. None lacks an ending, since there's no other to teach
+    // one.
+    may_be_listed = blocks.ends_at_block(file.size)
+      or ceilings.may_be_at_limit(file.size, is_size_shared: by_size[file.size] > count)
+      or (file.sample is some(sample)
+        and (blanks.may_have_tail(sample) or by_head[sample.head_hash] > count))
+    if may_be_listed { found.add(file.kind) }
   }
 
   found

@@ -1,6 +1,6 @@
 // Finds the zeros that a file ends with if it was given its full length, and its data never came.
 import io
-import ./samples
+import ./samples { Sample }
 
 const shortest_tail = 4096
 const largest_read = 1 << 16
@@ -15,6 +15,9 @@ pub const least_to_match = 4096
 pub spec fn size_without_zeros(contents: [u8]) -> Int {
   if contents.find_last_where(byte => byte != 0) is some(last) { last + 1 } else { 0 }
 }
+
+// No other file has a blank tail, which backups.may_have_fixed_size relies on.
+pub fn may_have_tail(sample: Sample) -> Bool { sample.tail.all(byte => byte == 0) }
 
 // Returns the length of the file's blank tail, or 0 if it has none.
 pub fn measure_tail(file: io.File, size: Size) -> Size {

@@ -88,9 +88,13 @@ pub fn find(
   found
 }
 
+// No other file is blamed on a transfer or a full disk, which backups.may_have_fixed_size relies
+// on.
+pub fn ends_at_block(size: Size) -> Bool { size % smallest_block == 0 }
+
 // Any file that ends at a block is worth a look, whatever its neighbors' sizes.
 pub fn hint(size: Size) -> Suspicion? {
-  if size % smallest_block != 0 { return none }
+  if not ends_at_block(size) { return none }
   Suspicion {
     cause: if size == 0 { :never_started } else { :interrupted(smallest_block) },
     strength: :weak,

@@ -28,7 +28,7 @@ fn list_customary_limits() -> List<Size> {
 }
 
 // Returns the customary limit that a size is at, or just under.
-pub fn customary_limit(size: Size) -> Size? {
+fn customary_limit(size: Size) -> Size? {
   claim if result is some(found) { size <= found <= size + 1024 and size >= 4096 }
 
   limit = try customary_limits.get(customary_limits.partition_point(each => each < size))
@@ -37,6 +37,12 @@ pub fn customary_limit(size: Size) -> Size? {
 
 // Returns the limit that would explain a file of this size.
 fn limit_for(size: Size) -> Size { customary_limit(size) else size }
+
+// No other file is blamed on a limit, which backups.may_have_fixed_size relies on. `is_size_shared`
+// says that a different file has the same size, so that there could be a pileup.
+pub fn may_be_at_limit(size: Size, is_size_shared: Bool) -> Bool {
+  is_size_shared or customary_limit(size) is not none
+}
 
 // The files of one group that one limit would explain.
 type Pile {

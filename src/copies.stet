@@ -1,5 +1,6 @@
 // The copies that a search offers, and the comparison that each has to pass. Any surveyed file may
-// be one, whatever its name. pair_search and wide_search choose which files to compare.
+// be one, whatever its name. pair_search and wide_search choose which files to compare. They only
+// try files whose samples have the same head, which backups.may_have_fixed_size relies on.
 import file_details
 import io
 import ./catalog { File, FileId }

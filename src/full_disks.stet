@@ -2,8 +2,8 @@
 part proofs/full_disks
 
 import system { FileTime }
+import ./blocks
 import ./catalog { File, FileId }
-import ./kinds { smallest_block }
 import ./suspicion { Period, Suspicion }
 
 // A disk may stay full over a weekend. Empty files that are further apart say nothing about the
@@ -165,7 +165,7 @@ fn blame(
 // The file that was being written when the disk filled stops at the end of a block.
 fn was_cut_before(file: File, first: File) -> Bool {
   file.disk == first.disk
-    and file.size % smallest_block == 0
+    and blocks.ends_at_block(file.size)
     and follows_within(file, first, longest_lead)
 }
 

@@ -4,6 +4,8 @@ import system
 // Both ends are included.
 pub data Period { from: system.FileTime, to: system.FileTime }
 
+// Backups are only told from different files where that could decide whether one is listed. So a
+// new cause, or a new reason to blame one, has to be allowed for in backups.may_have_fixed_size.
 pub type Cause =
   | upload_limit(Size)
   | interrupted(block: Size)
