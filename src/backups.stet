@@ -7,8 +7,9 @@ import ./blocks
 import ./catalog { File, FileId }
 import ./ceilings
 import ./failures { names_every_failure }
-import ./kinds { smallest_block }
+import ./kinds
 import ./pivots { Sorter }
+import ./thresholds { smallest_block }
 import ./walk { Inventory }
 
 pub data Versions {

@@ -1,15 +1,12 @@
 // Finds the zeros that a file ends with if it was given its full length, and its data never came.
 import io
 import ./samples { Sample }
+import ./thresholds { shortest_tail }
 
-const shortest_tail = 4096
 const largest_read = 1 << 16
 
 // Comparing with these is several times quicker than testing each byte.
 const zeros: List<u8> = List.filled(largest_read, u8(0))
-
-// How many bytes a file needs before its tail to have a copy. Unrelated files may share a header.
-pub const least_to_match = 4096
 
 // How many bytes come before the whole run of zeros at the end.
 pub spec fn size_without_zeros(contents: [u8]) -> Int {

@@ -1,8 +1,9 @@
 // Finds sizes that are unlikely multiples of a block, as they are when a transfer is interrupted.
 import ./catalog { File, FileId }
 import ./groups { Group }
-import ./kinds { Profile, smallest_block }
+import ./kinds { Profile }
 import ./suspicion { Suspicion }
+import ./thresholds { smallest_block }
 
 const blocks: List<Size> = List.filled_by(9, doublings => Size(smallest_block << doublings))
 

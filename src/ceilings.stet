@@ -1,11 +1,9 @@
 // Finds the sizes at which files pile up, as they do when an upload limit cuts them.
 import ./catalog { File, FileId }
 import ./groups { Group }
-import ./kinds { smallest_block }
 import ./suspicion { Strength, Suspicion }
+import ./thresholds { lowest_limit, smallest_block }
 
-// Smaller files have the same size by chance too often, and no limit is that low.
-const lowest_limit = 4096
 const smallest_pile = 3
 
 // A form's limit may include the request's headers, which leaves each file a little short of it.

@@ -1,15 +1,15 @@
 // What --deep adds to a survey: it judges files by their contents, whatever their sizes suggest.
 import file_details
 import io
-import ./blanks
 import ./catalog { File, FileId }
 import ./copies { Search }
 import ./failures { names_every_failure }
 import ./findings { Finding }
-import ./kinds { smallest_block }
+import ./kinds
 import ./neighbors { Neighbors }
 import ./survey { Survey }
 import ./suspects
+import ./thresholds { least_to_match, smallest_block }
 import ./walk { Inventory }
 import ./wide_search
 
@@ -196,7 +196,7 @@ fn add_tails(by_size: [Finding], tails: [Size], fuller: Search) -> List<Finding>
   by_size.map(finding => finding.with_tail(tails[finding.file], fuller.offers_for(finding.file)))
 }
 
-fn has_enough_to_match(file: File) -> Bool { file.data_size() >= blanks.least_to_match }
+fn has_enough_to_match(file: File) -> Bool { file.data_size() >= least_to_match }
 
 // Returns the length of each file's blank tail, or 0 if it has none or that passes for padding.
 fn tails_that_count(files: [File], fuller: Search) -> List<Size> {

@@ -3,7 +3,7 @@ import io
 import xxh
 import ./samples
 
-const page_size = 4096
+const page_size = 4096  // Any size would do, so this needn't agree with those in thresholds.
 const first_size = 1 << 18
 
 // Stands for a file's first `size` bytes.

@@ -1,8 +1,6 @@
 // What sizes are normal for each kind of file.
 import ./catalog { BackupKey, File, FileId }
-
-// The least that a disk or a transfer writes at a time.
-pub const smallest_block = 4096
+import ./thresholds { smallest_block }
 
 // Whether these are two files, and not one file and its backup.
 spec fn are_two_files(a: File, b: File) -> Bool {

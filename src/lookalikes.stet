@@ -4,7 +4,7 @@ import io
 import ./catalog { FileId }
 import ./failures { names_every_failure }
 import ./pivots { Group, Member, Sorter }
-import ./samples { head_size }
+import ./thresholds { head_size }
 import ./walk { Inventory }
 
 // Each suspect is a beginning of one pivot, and so of each member that shares as much with that.

@@ -7,14 +7,15 @@ import ./digests { Digest, Digester }
 import ./failures { names_every_failure }
 import ./prefix
 import ./samples
+import ./thresholds { head_size }
 import ./walk { Inventory }
 
 // Each suspect that isn't empty has to fill a sample's head, so that its copies' hashes match its
 // own.
 pub fn find_copies(inventory: Inventory, suspects: [FileId]) -> Search {
-  require suspects.all(id => not 0 < inventory.files[id].size < samples.head_size)
+  require suspects.all(id => not 0 < inventory.files[id].size < head_size)
   proved require every id in suspects {
-    0 <= id < inventory.files.size and not 0 < inventory.files[id].size < samples.head_size
+    0 <= id < inventory.files.size and not 0 < inventory.files[id].size < head_size
   }
 
   claim names_every_failure(result.problems)

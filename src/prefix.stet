@@ -2,6 +2,7 @@
 import io
 import ./blanks
 import ./samples
+import ./thresholds { least_to_match }
 
 const chunk_size = 1 << 18
 
@@ -91,7 +92,7 @@ fn fills_blank_tail(suspect: io.File, other: io.File, size: Size) -> Bool {
   claim if fails { samples.read_part failed _ }
 
   tail_start = size - blanks.measure_tail(suspect, size)
-  blanks.least_to_match <= tail_start < size
+  least_to_match <= tail_start < size
     and begin_alike(suspect, other, tail_start)
     and blanks.end_of_data(other, size) > tail_start
 }

@@ -1,8 +1,8 @@
 // A few bytes of a file, which stand in for its contents.
 import io
 import xxh
+import ./thresholds { head_size }
 
-pub const head_size = 4096
 const opening_size = 2
 const middle_size = 64
 pub const tail_size = 32

@@ -6,12 +6,12 @@ import ./copies { Search }
 import ./failures { names_every_failure }
 import ./lookalikes
 import ./prefix { Gain }
-import ./samples
+import ./thresholds { head_size }
 import ./walk { Inventory }
 
 pub fn find_copies(inventory: Inventory, suspects: [FileId], gain: Gain) -> Search {
   proved require every id in suspects {
-    0 <= id < inventory.files.size and inventory.files[id].data_size() >= samples.head_size
+    0 <= id < inventory.files.size and inventory.files[id].data_size() >= head_size
   }
 
   claim names_every_failure(result.problems)
