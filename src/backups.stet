@@ -8,6 +8,7 @@ import ./catalog { File, FileId }
 import ./ceilings
 import ./failures { names_every_failure }
 import ./kinds
+import ./padding
 import ./pivots { Sorter }
 import ./thresholds { smallest_block }
 import ./walk { Inventory }
@@ -42,7 +43,7 @@ pub fn find_versions(inventory: Inventory) -> Versions {
 
 // Groups the files that pass for backups, where it may matter to the report whether they are.
 fn worth_comparing(files: [File]) -> List<List<FileId>> {
-  unsure = may_have_fixed_size(files).union(kinds.may_be_padded(files))
+  unsure = may_have_fixed_size(files).union(padding.unsure_kinds(files))
   List
     .filled_by(files.size, id => id)
     .filter(id => unsure.has(files[id].kind) and files[id].size >= smallest_block)

@@ -7,6 +7,7 @@ import ./failures { names_every_failure }
 import ./findings { Finding }
 import ./kinds
 import ./neighbors { Neighbors }
+import ./padding
 import ./survey { Survey }
 import ./suspects
 import ./thresholds { least_to_match, smallest_block }
@@ -203,7 +204,7 @@ fn tails_that_count(files: [File], fuller: Search) -> List<Size> {
   claim result.size == files.size
   claim every id, tail in result { tail == 0 or tail == files[id].blank_tail }
 
-  padded = kinds.padded(files)
+  padded = padding.padded_kinds(files)
   List.filled_by(files.size, id => {
     is_padding = padded.has(files[id].kind) and not fuller.offers.has(id)
     if is_padding { 0 } else { files[id].blank_tail }
