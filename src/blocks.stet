@@ -93,11 +93,8 @@ pub fn find(
 // on.
 pub fn ends_at_block(size: Size) -> Bool { size % smallest_block == 0 }
 
-// Any file that ends at a block is worth a look, whatever its neighbors' sizes.
+// Any file with data that ends at a block is worth a look, whatever its neighbors' sizes.
 pub fn hint(size: Size) -> Suspicion? {
-  if not ends_at_block(size) { return none }
-  Suspicion {
-    cause: if size == 0 { :never_started } else { :interrupted(smallest_block) },
-    strength: :weak,
-  }
+  if size == 0 or not ends_at_block(size) { return none }
+  Suspicion { cause: :interrupted(smallest_block), strength: :weak }
 }

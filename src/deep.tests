@@ -4,11 +4,11 @@ import system { FakeDisk }
 import xxh
 import zone { Zone }
 import ./endings { Outcome }
-import ./findings { Finding, Verdict }
+import ./findings { Finding }
 import ./prefix { Gain }
 import ./report
 import ./selection
-import ./suspicion { Cause }
+import ./suspicion { Cause, Verdict }
 
 with Fs, Disk, FileInfo, FileControl = FakeDisk.new()
 

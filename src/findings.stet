@@ -1,11 +1,10 @@
 // Weighs the evidence against a suspect.
 import ./catalog { FileId }
 import ./copies { Offer }
+import ./empty_files
 import ./endings { Outcome }
 import ./suspects { Suspect }
-import ./suspicion { Cause, Strength, Suspicion }
-
-pub type Verdict = likely | suspect
+import ./suspicion { Cause, Strength, Suspicion, Verdict }
 
 // A file that the report lists.
 pub type Finding {
@@ -26,13 +25,12 @@ pub type Finding {
   claim @ending is not :has_ending
 
 table verdict_for(ending: Outcome, has_copy: Bool, cause: Cause, strength: Strength) -> Verdict? {
-  :has_ending      | _     | _             | _       => none
-  :lacks_ending(_) | _     | _             | _       => :likely
-  _                | true  | _             | _       => :likely
-  :is_empty(_)     | false | :disk_full(_) | _       => :likely
-  :is_empty(_)     | false | _             | _       => :suspect
-  :unclear         | false | _             | :strong => :suspect
-  :unclear         | false | _             | :weak   => none
+  :has_ending      | _     | _ | _       => none
+  :lacks_ending(_) | _     | _ | _       => :likely
+  _                | true  | _ | _       => :likely
+  :is_empty(_)     | false | _ | _       => empty_files.verdict_without_ending(cause)
+  :unclear         | false | _ | :strong => :suspect
+  :unclear         | false | _ | :weak   => none
 }
 
 // Returns none if the file isn't to be listed.

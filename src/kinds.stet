@@ -1,4 +1,4 @@
-// What sizes are normal for each kind of file.
+// What sizes are normal for each kind of file: one fixed size, a usual size or a number of pages.
 import ./catalog { File, FileId }
 import ./thresholds { smallest_block }
 
@@ -137,29 +137,4 @@ pub fn Profile.chance_of_multiple(self, block: Size) -> F64 {
   }
 
   page_size / F64(block)
-}
-
-// Returns the names that are empty in three folders or more. Such a file is meant to be empty, as
-// __init__.py is. Each root has its own, since the others may be its backups.
-pub fn marker_names(files: [File]) -> Set<(Int, Text)> {
-  var counts = Map<(Int, Text), Int>()
-  for file in files {
-    if file.size == 0 { counts.increment((file.root, copy file.name())) }
-  }
-
-  Set.of(counts.filter((_, count) => count >= 3).keys())
-}
-
-// Returns the kinds with three or more files that have data, three quarters of which are binary. An
-// empty text is still a text, but an empty drawing is no drawing.
-pub fn mostly_binary(files: [File]) -> Set<Text> {
-  var with_data = Map<Text, Int>(), binary = Map<Text, Int>()
-  for file in files {
-    if file.size > 0 { with_data.increment(file.kind) }
-    if file.sample?.is_text == false { binary.increment(file.kind) }
-  }
-
-  Set.of(
-    binary.filter((kind, count) => with_data[kind] >= 3 and count * 4 >= with_data[kind] * 3).keys()
-  )
 }

@@ -1,7 +1,9 @@
-// Decides, from sizes and times, which files are under suspicion and why.
+// Decides which files are under suspicion, and why. It goes by sizes and times, and only uses the
+// samples to tell copies and backups from different files, and binary kinds from text.
 import ./blocks
 import ./catalog { File, FileId }
 import ./ceilings
+import ./empty_files { EmptyFiles }
 import ./full_disks
 import ./groups
 import ./kinds
@@ -42,8 +44,7 @@ pub fn find(files: [File], left_out: [File] = []) -> List<Suspect> {
   varieties = kinds.varieties(files)
   candidates = kinds.without_fixed_size(files, varieties)
   profiles = kinds.profiles(files)
-  markers = kinds.marker_names(files)
-  binary_kinds = kinds.mostly_binary(files)
+  empty = EmptyFiles.new(files)
   all_groups = groups.by_kind_and_folder(files, candidates)
   at_block = blocks.find(files, all_groups, profiles)
   at_ceiling = ceilings.find(files, all_groups, at_block)
@@ -66,11 +67,9 @@ pub fn find(files: [File], left_out: [File] = []) -> List<Suspect> {
     }
 
     file = files[id]
-    is_marker = file.size == 0 and markers.has((file.root, copy file.name()))
-    hint = if is_marker { none } else { blocks.hint(file.size) }
+    hint = if file.size == 0 { empty.suspect(file) } else { blocks.hint(file.size) }
     options = [at_ceiling.get(id), on_full_disk.get(id), at_block.get(id), hint]
     var suspicion = choose(options) else continue
-    if file.size == 0 and binary_kinds.has(file.kind) { suspicion.strength = :strong }
 
     // One cut file mustn't make suspects of all the whole ones of a kind with a fixed size.
     has_usual_size =

@@ -1,4 +1,4 @@
-// What a file's size or its contents suggest has happened to it.
+// What a file's size or its contents suggest has happened to it, and how surely.
 import system
 
 // Both ends are included.
@@ -31,3 +31,5 @@ pub type Strength =
   | strong  // The file is listed unless its contents clear it.
 
 pub data Suspicion { cause: Cause, strength: Strength }
+
+pub type Verdict = likely | suspect
