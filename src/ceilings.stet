@@ -51,31 +51,55 @@ type Pile {
   nearby: Int,  // how many are close to it, on either side
 }
 
-// Returns how well the pile speaks for a limit having cut one of its files. `is_among_steps` says
-// that most of the sizes around that file end at a block. Then some of them are bound to be equal,
-// and one has to be the highest. `fits_transfer` says that the file is among unlikely multiples of
-// a block.
-fn Pile.strength(self, is_among_steps: Bool, fits_transfer: Bool) -> Strength? {
+// Where a pile is in its group.
+type Place =
+  | top       // No file is larger.
+  | near_top  // At most half as many are larger as are in the pile.
+  | lower
+
+fn Pile.place(self) -> Place {
+  if @larger == 0 { :top } else if @larger * 2 <= @count { :near_top } else { :lower }
+}
+
+type Roundness = customary | round | odd
+
+fn roundness(limit: Size) -> Roundness {
+  if customary_limit(limit) == limit { return :customary }
+  if limit % smallest_block == 0 or limit % 1000 == 0 { :round } else { :odd }
+}
+
+// What the sizes around a file are like. Where they go in steps of a block, some of them are bound
+// to be equal, and one has to be the highest.
+type Surroundings =
+  | rough     // The file doesn't end at a block, or most of those around it don't.
+  | steps     // It ends at a block, and so do most of those around it.
+  | transfer  // The same, and it's among unlikely multiples of a block.
+
+// Returns how well the pile speaks for a limit having cut one of its files.
+fn Pile.strength(self, around: Surroundings) -> Strength? {
   if @limit < lowest_limit { return none }
-  is_customary = customary_limit(@limit) == @limit
-  is_at_top = @larger * 2 <= @count
   if @count >= smallest_pile and @count > @nearby {
-    is_round = @limit % smallest_block == 0 or @limit % 1000 == 0
-    return if is_customary or ((is_round or is_at_top) and not is_among_steps) {
-      :strong
-    } else {
-      :weak
-    }
+    return strength_of_pileup(roundness(@limit), @place(), around)
   }
 
   // One file is enough if it hits the limit exactly. A FAT32 stick stops one byte short of 4 GiB.
-  if not is_customary or @largest < @limit - 1 { return none }
-  if not is_among_steps {
-    return if is_at_top { :strong } else { :weak }
-  }
+  is_hit = roundness(@limit) is :customary and @largest >= @limit - 1
+  if is_hit { strength_of_hit(@count, @place(), around) } else { none }
+}
 
-  // Among steps it has to be the largest, and not just the longest file of an interrupted transfer.
-  if @larger == 0 and not (@count == 1 and fits_transfer) { :strong } else { :weak }
+table strength_of_pileup(limit: Roundness, place: Place, around: Surroundings) -> Strength {
+  :customary | _                 | _      => :strong
+  :round     | _                 | :rough => :strong
+  :odd       | :top or :near_top | :rough => :strong
+  _          | _                 | _      => :weak
+}
+
+// A lone file at the top of an interrupted transfer is just the one that got furthest.
+table strength_of_hit(count: Int, place: Place, around: Surroundings) -> Strength {
+  1 | :top      | :transfer => :weak
+  _ | :top      | _         => :strong
+  _ | :near_top | :rough    => :strong
+  _ | _         | _         => :weak
 }
 
 // `sizes` is in rising order.
@@ -106,6 +130,24 @@ fn mostly_ends_at_blocks(sizes: [Size]) -> Bool {
   at_block >= 3 and at_block * 2 > different.size
 }
 
+// Returns each file's surroundings. It's among steps if it is in any of its groups.
+fn find_surroundings(
+  files: [File],
+  all_groups: [Group],
+  at_block: Map<FileId, Suspicion>,
+) -> List<Surroundings> {
+  var found = List.filled(files.size, Surroundings.rough)
+  for group in all_groups {
+    if not mostly_ends_at_blocks(group.sizes) { continue }
+    for id in group.members {
+      if files[id].size % smallest_block != 0 { continue }
+      found[id] = if at_block.has(id) { :transfer } else { :steps }
+    }
+  }
+
+  found
+}
+
 // `at_block` has the files that are unlikely multiples of a block.
 pub fn find(
   files: [File],
@@ -118,19 +160,13 @@ pub fn find(
       and suspicion.cause.explains(file.size)
   }
 
-  var among_steps = Set<FileId>()
-  for group in all_groups {
-    if mostly_ends_at_blocks(group.sizes) {
-      among_steps.extend(group.members.filter(id => files[id].size % smallest_block == 0))
-    }
-  }
-
+  surroundings = find_surroundings(files, all_groups, at_block)
   var found = Map<FileId, Suspicion>()
   for group in all_groups {
     by_limit = Map.of(piles(group.sizes), pile => (pile.limit, pile))
     for id in group.members {
       limit = limit_for(files[id].size)
-      strength = by_limit[limit].strength(among_steps.has(id), at_block.has(id)) else continue
+      strength = by_limit[limit].strength(surroundings[id]) else continue
       if strength is :strong or not found.has(id) {
         found[id] = Suspicion { cause: :upload_limit(limit), strength }
       }
