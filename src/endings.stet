@@ -27,12 +27,23 @@ fn Mark.is_in(self, text: [u8]) -> Bool {
     and not is_padding(@bytes(), text)
 }
 
-pub type Ending {
+// The two sorts of ending.
+type Finish =
   // What most of the files end with, such as the pairs in a PDF's "%%EOF". They needn't be the very
   // last bytes, since a ZIP's mark is followed by 18 that vary.
-  marks: List<Mark>,
+  | marks(Marks)
+  // They share nothing but a final line break.
+  | line_break
+
+type Marks = List<Mark> where it.size > 0
+
+// What three quarters of the files are.
+type Makeup = text | binary | mixed
+
+pub type Ending {
+  finish: Finish,
   opening: List<u8>?,  // what most of them begin with
-  is_text: Bool?,      // none unless most of them are text, or most are binary
+  makeup: Makeup,
   teachers: Int,
 }
 
@@ -42,26 +53,33 @@ pub type Outcome =
   | is_empty(neighbors: Int)  // and so lacks an ending that its neighbors have
   | unclear
 
-// Returns none if there are too few different files, or they don't end alike. An Ending with no
-// marks is a final line break.
+// Returns none if there are too few different files, or they don't end alike.
 pub fn learn(neighbors: [Sample]) -> Ending? {
   // Revisions that were cut at one place may differ only in their heads, and count as one.
   var seen = Set<(Size, List<u8>, List<u8>)>()
   teachers = neighbors.filter(sample => seen.add((sample.size, sample.middle, sample.tail)))
   if teachers.size < fewest_teachers { return none }
 
+  finish = try usual_finish(teachers)
+  openings = shared_by_most(teachers.map(sample => copy sample.opening), teachers.size)
+  Ending { finish, opening: openings.first(), makeup: makeup_of(teachers), teachers: teachers.size }
+}
+
+fn usual_finish(teachers: [Sample]) -> Finish? {
   // A cut file is likelier to have a faint mark by chance. So beside plain ones, only those at the
   // very end count.
   plain = usual_marks(teachers, text => plain_marks_in(text))
   reach = if plain.is_empty() { samples.tail_size } else { 0 }
   marks = plain + usual_marks(teachers, text => faint_marks_in(text, reach))
+  if not marks.is_empty() { return :marks(marks) }
 
   whole_lines = teachers.count(sample => ends_line(sample))
-  if marks.is_empty() and whole_lines * 10 < teachers.size * 9 { return none }
+  if whole_lines * 10 >= teachers.size * 9 { :line_break } else { none }
+}
 
-  openings = shared_by_most(teachers.map(sample => copy sample.opening), teachers.size)
-  is_text = shared_by_most(teachers.map(sample => sample.is_text), teachers.size).first()
-  Ending { marks, opening: openings.first(), is_text, teachers: teachers.size }
+fn makeup_of(teachers: [Sample]) -> Makeup {
+  each_one = teachers.map(sample => if sample.is_text { Makeup.text } else { :binary })
+  shared_by_most(each_one, teachers.size).first() else :mixed
 }
 
 // Returns the items that at least three quarters of the teachers have. The rest may be from another
@@ -132,41 +150,48 @@ fn trim_tail(tail: [u8]) -> [u8] {
 fn ends_line(sample: Sample) -> Bool { sample.tail is [.., '\n'] | [.., 0, '\n', 0] }
 
 pub fn Ending.check(self, sample: Sample) -> Outcome {
-  if @may_be_another_format(sample) { return :unclear }
-
-  // A cut can fall just after a line, so a line break clears nothing.
-  if @marks.is_empty() {
-    return if ends_line(sample) { :unclear } else { :lacks_ending(@teachers) }
+  if @begins_as_another_format(sample) { return :unclear }
+  match @finish {
+    :marks(marks) => @check_marks(marks, sample.tail)
+    :line_break => @check_line_break(sample)
   }
+}
 
-  // A few neighbors from one source share more than their format requires, so one mark is enough to
-  // leave it open.
-  found = @count_marks_in(sample.tail)
-  if found == 0 { return :lacks_ending(@teachers) }
-  if found * 2 >= @marks.size { :has_ending } else { :unclear }
+pub fn Ending.check_empty_file(self) -> Outcome {
+  match @finish {
+    :marks(_) => :is_empty(@teachers)
+    :line_break => :unclear  // A text with no lines is still a whole text.
+  }
 }
 
 // A file's name doesn't settle its format. But zeros are no format's beginning, and a text may
 // begin with anything, such as a comment or a coordinate.
-fn Ending.may_be_another_format(self, sample: Sample) -> Bool {
-  if sample.is_blank or (sample.is_text and @is_text == true) { return false }
-  if @opening is some(usual) and sample.opening != usual { return true }
+fn Ending.begins_as_another_format(self, sample: Sample) -> Bool {
+  if sample.is_blank or (sample.is_text and @makeup is :text) { return false }
+  @opening is some(usual) and sample.opening != usual
+}
 
-  // A binary file among texts has no lines to end.
-  @marks.is_empty() and not sample.is_text and @is_text != false
+// A few neighbors from one source share more than their format requires, so one mark is enough to
+// leave it open.
+fn Ending.check_marks(self, marks: [Mark], tail: [u8]) -> Outcome {
+  found = count_marks_in(tail, marks)
+  if found == 0 { return :lacks_ending(@teachers) }
+  if found * 2 >= marks.size { :has_ending } else { :unclear }
 }
 
 // What looks like a final line break may be part of a checksum, so the file may end anywhere in it.
-fn Ending.count_marks_in(self, tail: [u8]) -> Int {
+fn count_marks_in(tail: [u8], marks: [Mark]) -> Int {
   var most = 0
   for end in trim_tail(tail).size..=tail.size {
-    most = max(most, @marks.count(mark => mark.is_in(tail[..end])))
+    most = max(most, marks.count(mark => mark.is_in(tail[..end])))
   }
 
   most
 }
 
-// A text with no lines is still a whole text.
-pub fn Ending.check_empty_file(self) -> Outcome {
-  if @marks.is_empty() { :unclear } else { :is_empty(@teachers) }
+// A cut can fall just after a line, so a line break clears nothing. And a binary file has no lines
+// to end, unless its neighbors are binary too, or its beginning is blank and so says nothing.
+fn Ending.check_line_break(self, sample: Sample) -> Outcome {
+  needs_line_break = sample.is_text or sample.is_blank or @makeup is :binary
+  if needs_line_break and not ends_line(sample) { :lacks_ending(@teachers) } else { :unclear }
 }
