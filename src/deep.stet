@@ -130,19 +130,17 @@ pub fn extend(inventory: Inventory, by_size: Survey) -> Survey {
   prove every finding in judged { adds_only_copies(inventory, by_size.findings, finding) }
   prove every finding in kept { adds_only_copies(inventory, by_size.findings, finding) }
 
+  all_judged = kept + judged
   spec earlier_findings = kept
   var extended = Survey {
     ..by_size,
     findings: kept,
-    doubtful_if_added: survey.find_doubtful_copies(files, all_suspects, kept + judged, healthy),
     problems: by_size.problems.union(fuller.problems).union(longer.problems),
   }
 
-  // A copy that's listed itself gets a warning wherever it's offered.
-  extended.doubtful_copies.add_all(listed)
-  extended.doubtful_copies.extend(judged.map(finding => finding.file))
   prove names_every_failure(extended.problems)
   extended.add_findings(inventory, judged)
+  extended.warnings.decide(files, all_judged, extended.mentioned(), all_suspects, healthy)
   extended.being_written.sort()
   extended.changed.sort()
   prove every finding in extended.findings { earlier_findings.has(finding) or judged.has(finding) }

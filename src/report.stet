@@ -55,7 +55,7 @@ fn entry(finding: Finding, inventory: Inventory, survey: Survey) -> Text {
 
   for offer in finding.copies {
     found = offer.verified
-    warning = if survey.doubts(finding, offer) { ", but may be cut too" } else { "" }
+    warning = if survey.warnings.has(finding, offer) { ", but may be cut too" } else { "" }
     text.add(
       "{indent}{found.gain.name} copy: {shown(found.name)}  ({bytes(found.size)}{warning})\n"
     )

@@ -133,3 +133,20 @@ test "a copy that's still being written has a warning under a file that --deep a
   expect report.contains("Not judged, since it's still being written: jobs/site.e57")
   expect report.contains("longer copy: jobs/site.e57  (1,048,576 bytes, but may be cut too)")
 }
+
+test "a copy that lacks the ending of a file that's set aside has a warning under one that --deep adds" {
+  for n in 1..=3 { Fs.files["jobs/whole{n}.scan"] = whole_scan(n, 505 + n) }
+  Fs.files["jobs/site.scan"] = cut_scan(9, 4096)
+  Fs.files["jobs/site.part"] = cut_scan(9, 4501)
+  Fs.files["jobs/site.bak"] = cut_scan(9, 5003)
+  inventory = walk.take_inventory(["jobs"], is_deep: true)
+  FileInfo.has_writer_in.answer_next(:yes)
+
+  report = describe(inventory, deep.extend(inventory, survey.run(inventory)), Zone.new_utc())
+  expect report.lines()[1..5] == [
+    "  suspect  jobs/site.part  (4,501 bytes)",
+    "           longer copy: jobs/site.bak  (5,003 bytes, but may be cut too)",
+    "",
+    "Not judged, since it's still being written: jobs/site.scan",
+  ]
+}

@@ -2,7 +2,7 @@
 import file_details
 import io
 import ./catalog { File, FileId }
-import ./copies { Offer }
+import ./copies
 import ./endings { Outcome }
 import ./failures { names_every_failure }
 import ./findings { Finding }
@@ -12,15 +12,15 @@ import ./neighbors { Neighbors }
 import ./pair_search
 import ./suspects { Suspect }
 import ./walk { Inventory }
+import ./warnings { Warnings }
 
 pub data Survey {
   findings: List<Finding> = [],
-  being_written: List<FileId> = [],        // these would have been listed too
-  changed: List<FileId> = [],              // and so would these, as the walk found them
-  cleared: Int,                            // how many would have been listed but for their endings
-  doubtful_copies: Set<FileId>,            // copies that may have been cut too
-  doubtful_if_added: Set<FileId> = Set(),  // those that are only doubted in a line that --deep adds
-  problems: Set<io.Error>,                 // all that couldn't be read, during the walk or since
+  being_written: List<FileId> = [],  // these would have been listed too
+  changed: List<FileId> = [],        // and so would these, as the walk found them
+  cleared: Int,                      // how many would have been listed but for their endings
+  warnings: Warnings = Warnings.new(),
+  problems: Set<io.Error>,  // all that couldn't be read, during the walk or since
 }
 
 pub fn Survey.unjudged_count(self) -> Int { @being_written.size + @changed.size }
@@ -28,12 +28,6 @@ pub fn Survey.unjudged_count(self) -> Int { @being_written.size + @changed.size 
 // The files that are listed, or would have been if they could be judged.
 pub fn Survey.mentioned(self) -> Set<FileId> {
   Set.of(@findings.map(finding => finding.file) + @being_written + @changed)
-}
-
-// Whether this offer comes with a warning.
-pub fn Survey.doubts(self, finding: Finding, offer: Offer) -> Bool {
-  is_added = finding.cause is :blank_end | :unknown or offer.verified.gain is :fuller
-  @doubtful_copies.has(offer.file) or (is_added and @doubtful_if_added.has(offer.file))
 }
 
 // What a file's healthy neighbors say of its ending.
@@ -203,11 +197,11 @@ pub fn run(inventory: Inventory) -> Survey {
 
   var survey = Survey {
     cleared: whole.count(suspect => suspect.suspicion.strength is :strong),
-    doubtful_copies: find_doubtful_copies(files, all_suspects, judged, healthy),
     problems: inventory.problems.union(search.problems),
   }
 
   survey.add_findings(inventory, judged)
+  survey.warnings.decide(files, judged, survey.mentioned(), all_suspects, healthy)
   prove every finding in survey.findings { judged.has(finding) }
   survey
 }
@@ -286,35 +280,4 @@ pub fn Survey.add_findings(edit self, inventory: Inventory, judged: [Finding]) {
       @findings.push(finding)
     }
   }
-}
-
-pub fn find_doubtful_copies(
-  files: [File],
-  all_suspects: [Suspect],
-  judged: [Finding],
-  take healthy: Neighbors,
-) -> Set<FileId> {
-  proved require every finding in judged {
-    0 <= finding.file < files.size and healthy.can_check(files[finding.file])
-  }
-
-  offered = judged.flat_map(finding => finding.copies.map(offer => offer.file))
-  healthy.study(files, all_suspects, around: offered)
-
-  listed = Set.of(judged.map(finding => finding.file))
-  var doubtful = Set<FileId>()
-  for finding in judged {
-    for offer in finding.copies {
-      // A copy is in its suspect's format, whatever it's called and wherever it's kept.
-      longer = files[offer.file]
-      restored = File { ..files[finding.file], size: longer.size, sample: longer.sample }
-      if listed.has(offer.file)
-          or healthy.check(longer) is :lacks_ending(_)
-          or healthy.check(restored) is :lacks_ending(_) {
-        doubtful.add(offer.file)
-      }
-    }
-  }
-
-  doubtful
 }
