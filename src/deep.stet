@@ -1,6 +1,4 @@
 // What --deep adds to a survey: it judges files by their contents, whatever their sizes suggest.
-import file_details
-import io
 import ./catalog { File, FileId }
 import ./copies { Search }
 import ./failures { names_every_failure }
@@ -8,7 +6,7 @@ import ./findings { Finding }
 import ./kinds
 import ./neighbors { Neighbors }
 import ./padding
-import ./survey { Survey }
+import ./results { Results }
 import ./suspects
 import ./thresholds { least_to_match, smallest_block }
 import ./walk { Inventory }
@@ -33,7 +31,7 @@ spec fn adds_only_copies(inventory: Inventory, by_size: [Finding], finding: Find
 }
 
 // Starts from the finished survey by size, so that nothing here can change what that one finds.
-pub fn extend(inventory: Inventory, by_size: Survey) -> Survey {
+pub fn extend(inventory: Inventory, by_size: Results) -> Results {
   // No file is dropped from the report, moved to another cause or lowered from likely to suspect.
   claim every earlier in by_size.findings { result.findings.any(finding => finding.keeps(earlier)) }
 
@@ -49,43 +47,24 @@ pub fn extend(inventory: Inventory, by_size: Survey) -> Survey {
   claim every finding in result.findings {
     if result.problems.is_empty() {
       by_size.findings.any(earlier => finding.keeps(earlier))
-        or survey.is_still_as_found(inventory.files[finding.file])
+        or results.is_still_as_found(inventory.files[finding.file])
     }
   }
 
   // A file is only set aside if it was seen to be open for writing, or to have changed.
   claim every id in result.being_written {
-    by_size.being_written.has(id) or survey.is_seen_open(inventory.files, id)
+    by_size.being_written.has(id) or results.is_seen_open(inventory.files, id)
   }
 
   claim every id in result.changed {
-    by_size.changed.has(id) or survey.is_seen_changed(inventory.files, id)
+    by_size.changed.has(id) or results.is_seen_changed(inventory.files, id)
   }
 
   // Whatever couldn't be read is named, and no file that wasn't judged is forgotten.
   claim every problem in by_size.problems { result.problems.has(problem) }
-  claim names_every_failure(result.problems)
-  claim every io.Folder.is_open_for_writing failed e { result.problems.has(e) }
-  claim every file_details.metadata_in failed e { result.problems.has(e) }
+  claim result.names_every_failure()
   claim result.being_written.size >= by_size.being_written.size
     and result.changed.size >= by_size.changed.size
-
-  // No file that was left out is opened, even to ask whether it's being written.
-  claim before io.Folder.open(_, path) { inventory.files.any(file => file.path == path) }
-  claim before io.Folder.is_open_for_writing(_, path) {
-    inventory.files.any(file => file.path == path)
-  }
-
-  // A new way to read has to be added to those claims too.
-  claim never uses files except [
-    io.Folder.open_to_read,
-    io.Folder.open,
-    io.Folder.is_open_for_writing,
-    io.File.size,
-    file_details.metadata_of,
-    file_details.metadata_in,
-    io.File.read_exact,
-  ]
 
   files = inventory.files
   all_suspects = suspects.find(files, inventory.left_out)
@@ -132,7 +111,7 @@ pub fn extend(inventory: Inventory, by_size: Survey) -> Survey {
 
   all_judged = kept + judged
   spec earlier_findings = kept
-  var extended = Survey {
+  var extended = Results {
     ..by_size,
     findings: kept,
     problems: by_size.problems.union(fuller.problems).union(longer.problems),

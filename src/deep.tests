@@ -8,6 +8,7 @@ import ./findings { Finding }
 import ./prefix { Gain }
 import ./report
 import ./selection
+import ./survey
 import ./suspicion { Cause, Verdict }
 
 with Fs, Disk, FileInfo, FileControl = FakeDisk.new()
@@ -132,7 +133,7 @@ test "--deep lists what a plain reading of its rules would" (workshop: Workshop)
   healthy.study(plain.files, all_suspects, around: model.ids())
 
   inventory = walk.take_inventory(["jobs"], is_deep: true)
-  found = extend(inventory, survey.run(inventory))
+  found = survey.run(inventory)
   expect found.problems.is_empty() and found.unjudged_count() == 0
   for id, file in plain.files {
     expected = model.line(id, before.get(id), healthy.check(file))
@@ -155,16 +156,14 @@ test "a file that the search for fuller copies needs is named if it has changed 
     else => Fs.files["jobs/{lost}.e57"] = List.filled(10_501, u8(2))
   }
 
-  found = extend(inventory, survey.run(inventory))
+  found = survey.run(inventory)
   expect found.problems.keys() == [io.Error { path: "jobs/{lost}.e57", reason }]
   expect found.findings.flat_map(finding => finding.copies.map(offer => (finding.file, offer.file)))
     == pairs
 }
 
 fn report_on(inventory: Inventory) -> List<Text> {
-  by_size = survey.run(inventory)
-  found = if inventory.is_deep { extend(inventory, by_size) } else { by_size }
-  report.describe(inventory, found, Zone.new_utc()).lines().map(line => copy line)
+  report.describe(inventory, survey.run(inventory), Zone.new_utc()).lines().map(line => copy line)
 }
 
 // No file here is empty, so there's no full disk for the other kinds to bear on.
@@ -231,8 +230,7 @@ fn listed_images(
   }
 
   inventory = walk.take_inventory(["jobs"], is_deep)
-  by_size = survey.run(inventory)
-  found = if is_deep { extend(inventory, by_size) } else { by_size }
+  found = survey.run(inventory)
   expect found.problems.is_empty()
   found.findings
     .filter(finding => inventory.files[finding.file].kind == "img")

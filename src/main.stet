@@ -3,8 +3,8 @@ import cli
 import io
 import system
 import zone
-import ./deep
 import ./report
+import ./results { Results }
 import ./selection
 import ./survey
 import ./walk
@@ -32,25 +32,14 @@ fn main() -> u8 {
     or (any cli.report returned code { code == result })
     or ((any conclude returned code { code == result })
       and (any walk.take_inventory returned walked { walked.problems.is_empty() })
-      and (any survey.run returned outcome { outcome.problems.is_empty() })
-      and (every deep.extend returned outcome { outcome.problems.is_empty() }))
+      and (any survey.run returned outcome { outcome.problems.is_empty() }))
 
   // A survey that left a file unjudged doesn't pass for complete either.
-  claim every survey.run returned outcome {
-    result == 2 or (outcome.being_written.is_empty() and outcome.changed.is_empty())
-  }
+  claim every survey.run returned outcome { result == 2 or outcome.is_complete() }
 
-  claim every deep.extend returned outcome {
-    result == 2 or (outcome.being_written.is_empty() and outcome.changed.is_empty())
-  }
-
-  // What it prints is the survey by size, or else what --deep made of that very survey.
+  // What it prints is what the survey found.
   claim after survey.run returned outcome {
-    any conclude(_, concluded) returned _ {
-      concluded == outcome or any deep.extend(_, by_size) returned extended {
-        by_size == outcome and concluded == extended
-      }
-    }
+    any conclude(_, concluded) returned _ { concluded == outcome }
   }
 
   // The walk is given the kinds on the command line.
@@ -71,12 +60,11 @@ fn main() -> u8 {
     return io.report(incomplete, "ceiling: {e}")
   }
 
-  by_size = survey.run(inventory)
-  conclude(inventory, if options.deep { deep.extend(inventory, by_size) } else { by_size }, local)
+  conclude(inventory, survey.run(inventory), local)
 }
 
 // Prints the problems and the report, and returns the exit code.
-fn conclude(inventory: walk.Inventory, found: survey.Survey, local: zone.Zone) -> u8 {
+fn conclude(inventory: walk.Inventory, found: Results, local: zone.Zone) -> u8 {
   claim every problem in found.problems { io.print_error(report.describe_problem(problem)) called }
   claim result
     == if found.problems.is_empty()

@@ -3,26 +3,26 @@ import io
 import printf
 import zone { Zone }
 import ./findings { Finding }
-import ./survey { Survey }
+import ./results { Results }
 import ./suspicion { Cause }
 import ./walk { Inventory }
 
 const time_pattern = "%Y-%m-%d %H:%M %Z"
 const indent = "           "
 
-pub fn describe(inventory: Inventory, survey: Survey, local: Zone) -> Text {
-  in_order = survey.findings.sorted_by(finding => {
+pub fn describe(inventory: Inventory, found: Results, local: Zone) -> Text {
+  in_order = found.findings.sorted_by(finding => {
     (position(finding.cause), Int(finding.verdict), finding.file)
   })
 
   var text = ""
   for cause, section in in_order.group_by(finding => finding.cause) {
     text.add("{heading(cause, local)}\n")
-    for finding in section { text.add(entry(finding, inventory, survey)) }
+    for finding in section { text.add(entry(finding, inventory, found)) }
     text.add("\n")
   }
 
-  text + summary(inventory, survey)
+  text + summary(inventory, found)
 }
 
 // An Error's own text cuts a long path short, which would leave out the file's name.
@@ -41,7 +41,7 @@ fn position(cause: Cause) -> (Int, Int) {
   }
 }
 
-fn entry(finding: Finding, inventory: Inventory, survey: Survey) -> Text {
+fn entry(finding: Finding, inventory: Inventory, found: Results) -> Text {
   file = inventory.files[finding.file]
   name = shown(inventory.name_of(file))
   var text = "  {finding.verdict.name.pad_end(7)}  {name}  ({bytes(file.size)})\n"
@@ -54,29 +54,29 @@ fn entry(finding: Finding, inventory: Inventory, survey: Survey) -> Text {
   }
 
   for offer in finding.copies {
-    found = offer.verified
-    warning = if survey.warnings.has(finding, offer) { ", but may be cut too" } else { "" }
+    verified = offer.verified
+    warning = if found.warnings.has(finding, offer) { ", but may be cut too" } else { "" }
     text.add(
-      "{indent}{found.gain.name} copy: {shown(found.name)}  ({bytes(found.size)}{warning})\n"
+      "{indent}{verified.gain.name} copy: {shown(verified.name)}  ({bytes(verified.size)}{warning})\n"
     )
   }
 
   text
 }
 
-fn summary(inventory: Inventory, survey: Survey) -> Text {
+fn summary(inventory: Inventory, found: Results) -> Text {
   var text = ""
   for name in inventory.other_disks {
     text.add("Not entered, since it's another disk: {shown(name)}\n")
   }
 
-  for id in survey.being_written {
+  for id in found.being_written {
     text.add(
       "Not judged, since it's still being written: {shown(inventory.name_of(inventory.files[id]))}\n"
     )
   }
 
-  for id in survey.changed {
+  for id in found.changed {
     name = shown(inventory.name_of(inventory.files[id]))
     text.add("Not judged, since it changed during the survey: {name}\n")
   }
@@ -91,26 +91,26 @@ fn summary(inventory: Inventory, survey: Survey) -> Text {
     text.add("Left out by --only: {counted(inventory.left_out.size, "file")}.\n")
   }
 
-  likely = survey.findings.count(finding => finding.verdict is :likely)
-  if survey.findings.is_empty() {
+  likely = found.findings.count(finding => finding.verdict is :likely)
+  if found.findings.is_empty() {
     text.add("None looks truncated.\n")
   } else {
     label = if inventory.is_deep { "Suspect" } else { "Suspect by size alone" }
-    others = (survey.findings.size - likely).with_commas()
+    others = (found.findings.size - likely).with_commas()
     text.add("Likely truncated: {likely.with_commas()}. {label}: {others}.\n")
   }
 
-  if survey.cleared > 0 {
+  if found.cleared > 0 {
     text.add(
-      "Cleared: {survey.cleared.with_commas()} with a suspicious size but the usual ending.\n"
+      "Cleared: {found.cleared.with_commas()} with a suspicious size but the usual ending.\n"
     )
   }
 
-  if not survey.problems.is_empty() {
-    text.add("The survey is incomplete: {survey.problems.size.with_commas()} couldn't be read.\n")
+  if not found.problems.is_empty() {
+    text.add("The survey is incomplete: {found.problems.size.with_commas()} couldn't be read.\n")
   }
 
-  unjudged = survey.unjudged_count()
+  unjudged = found.unjudged_count()
   if unjudged > 0 {
     text.add("The survey is incomplete: {unjudged.with_commas()} couldn't be judged.\n")
   }

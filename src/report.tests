@@ -1,6 +1,5 @@
 import file_details
 import system { FakeDisk }
-import ./deep
 import ./fixtures { cut_scan, whole_scan }
 import ./survey
 import ./walk
@@ -112,7 +111,7 @@ test "with --deep, the files that weren't judged are named once each, in the ord
   }
 
   reason = if is_open { "it's still being written" } else { "it changed during the survey" }
-  expect describe(inventory, deep.extend(inventory, survey.run(inventory)), Zone.new_utc()) == """
+  expect describe(inventory, survey.run(inventory), Zone.new_utc()) == """
     Not judged, since {reason}: jobs/a.scan
     Not judged, since {reason}: jobs/b.scan
     Not judged, since {reason}: jobs/c.scan
@@ -129,7 +128,7 @@ test "a copy that's still being written has a warning under a file that --deep a
   inventory = walk.take_inventory(["jobs"], is_deep: true)
   FileInfo.has_writer_in.answer_next(:yes)
 
-  report = describe(inventory, deep.extend(inventory, survey.run(inventory)), Zone.new_utc())
+  report = describe(inventory, survey.run(inventory), Zone.new_utc())
   expect report.contains("Not judged, since it's still being written: jobs/site.e57")
   expect report.contains("longer copy: jobs/site.e57  (1,048,576 bytes, but may be cut too)")
 }
@@ -142,7 +141,7 @@ test "a copy that lacks the ending of a file that's set aside has a warning unde
   inventory = walk.take_inventory(["jobs"], is_deep: true)
   FileInfo.has_writer_in.answer_next(:yes)
 
-  report = describe(inventory, deep.extend(inventory, survey.run(inventory)), Zone.new_utc())
+  report = describe(inventory, survey.run(inventory), Zone.new_utc())
   expect report.lines()[1..5] == [
     "  suspect  jobs/site.part  (4,501 bytes)",
     "           longer copy: jobs/site.bak  (5,003 bytes, but may be cut too)",

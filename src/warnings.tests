@@ -1,11 +1,12 @@
 import system { FakeDisk }
 import ./fixtures { cut_scan, whole_scan }
-import ./survey { Survey }
+import ./results { Results }
+import ./survey
 import ./walk
 
 with Fs, Disk, FileInfo, FileControl = FakeDisk.new()
 
-fn only_offer(found: Survey) -> (Finding, Offer) {
+fn only_offer(found: Results) -> (Finding, Offer) {
   offers = found.findings.flat_map(finding => finding.copies.map(offer => (finding, offer)))
   [only] = offers else panic("no single copy")
   only
