@@ -3,12 +3,13 @@
 import ./catalog { File, FileId }
 import ./copies
 import ./endings { Outcome }
+import ./failures { names_every_failure }
 import ./findings { Finding }
 import ./full_disks
 import ./kinds
 import ./neighbors { Neighbors }
 import ./pair_search
-import ./results { Results }
+import ./results { Judged, Results }
 import ./suspects { Suspect }
 import ./walk { Inventory }
 
@@ -84,58 +85,67 @@ pub fn run(inventory: Inventory) -> Results {
   files = inventory.files
   all_suspects = suspects.find(files, inventory.left_out)
   healthy = Neighbors.new(files, all_suspects)
-
-  // A whole file may begin a longer one, as a PDF begins its signed version, so its ending wins.
   whole = all_suspects.filter(suspect => healthy.check(files[suspect.file]) is :has_ending)
-  in_doubt = all_suspects.filter(suspect => healthy.check(files[suspect.file]) is not :has_ending)
+  cleared = whole.count(suspect => suspect.suspicion.strength is :strong)
+  judged = judge_suspects(inventory, all_suspects, healthy)
 
-  // The steps here and below carry what's known of each suspect through to its finding.
-  prove every suspect in in_doubt { all_suspects.has(suspect) }
-  prove every suspect in in_doubt {
-    0 <= suspect.file < files.size
-      and not 0 < files[suspect.file].size < 4096
-      and healthy.can_check(files[suspect.file])
-  }
-
+  // These steps carry what's known of each suspect through to its finding.
   prove every suspect in all_suspects {
     ending_of(inventory, suspect.file) == healthy.check(files[suspect.file])
   }
 
   prove every suspect in all_suspects {
-    if ending_of(inventory, suspect.file) is some(:lacks_ending(_)) { in_doubt.has(suspect) }
-  }
-
-  search = pair_search.find_copies(inventory, in_doubt.map(suspect => suspect.file))
-  judged = judge_each(files, in_doubt, healthy, search)
-  prove every finding in judged {
-    all_suspects.any(
-      suspect => suspect.file == finding.file and suspect.suspicion.cause == finding.cause
-    )
-  }
-
-  prove every suspect in all_suspects {
     if ending_of(inventory, suspect.file) is some(:lacks_ending(_)) {
-      judged.any(finding => finding.file == suspect.file and finding.verdict is :likely)
+      judged.findings.any(finding => finding.file == suspect.file and finding.verdict is :likely)
     }
   }
 
-  prove every finding in judged { finding.ending == ending_of(inventory, finding.file) }
-  prove every finding in judged { finding.cause.explains(files[finding.file].size) }
-  prove every finding in judged {
+  prove every finding in judged.findings { finding.ending == ending_of(inventory, finding.file) }
+  prove every finding in judged.findings { finding.cause.explains(files[finding.file].size) }
+  prove every finding in judged.findings {
     if finding.cause is :disk_full(period) {
       full_disks.can_blame(files + inventory.left_out, finding.file, period)
     }
   }
 
-  var found = Results {
-    cleared: whole.count(suspect => suspect.suspicion.strength is :strong),
-    problems: inventory.problems.union(search.problems),
+  var found = Results { suspects: copy all_suspects, cleared, problems: inventory.problems }
+  found.add(inventory, judged, healthy)
+  prove every finding in found.findings { judged.findings.has(finding) }
+  found
+}
+
+// Tests each suspect against its neighbors' ending, and looks for its longer copies.
+fn judge_suspects(inventory: Inventory, all_suspects: [Suspect], healthy: Neighbors) -> Judged {
+  proved require every suspect in all_suspects {
+    0 <= suspect.file < inventory.files.size
+      and not 0 < inventory.files[suspect.file].size < 4096
+      and healthy.can_check(inventory.files[suspect.file])
   }
 
-  found.add_findings(inventory, judged)
-  found.warnings.decide(files, judged, found.mentioned(), all_suspects, healthy)
-  prove every finding in found.findings { judged.has(finding) }
-  found
+  claim names_every_failure(result.problems)
+  claim every finding in result.findings {
+    all_suspects.any(
+      suspect => suspect.file == finding.file and suspect.suspicion.cause == finding.cause
+    ) and finding.ending == healthy.check(inventory.files[finding.file])
+  }
+
+  claim every finding in result.findings {
+    every offer in finding.copies { offer.is_copy_of(inventory, finding.file, :longer) }
+  }
+
+  claim every suspect in all_suspects {
+    if healthy.check(inventory.files[suspect.file]) is :lacks_ending(_) {
+      result.findings.any(finding => finding.file == suspect.file and finding.verdict is :likely)
+    }
+  }
+
+  // A whole file may begin a longer one, as a PDF begins its signed version, so its ending wins.
+  files = inventory.files
+  in_doubt = all_suspects.filter(suspect => healthy.check(files[suspect.file]) is not :has_ending)
+  prove every suspect in in_doubt { all_suspects.has(suspect) }
+
+  search = pair_search.find_copies(inventory, in_doubt.map(suspect => suspect.file))
+  Judged { findings: judge_each(files, in_doubt, healthy, search), problems: search.problems }
 }
 
 fn judge_each(
@@ -163,7 +173,7 @@ fn judge_each(
   }
 
   in_doubt.filter_map(suspect => {
-    offers = search.offers.get(suspect.file) else []
+    offers = search.offers_for(suspect.file)
     findings.judge(suspect, healthy.check(files[suspect.file]), offers)
   })
 }

@@ -1,4 +1,5 @@
-// What --deep adds to a survey: it judges files by their contents, whatever their sizes suggest.
+// The second stage of a survey, with --deep. It judges files by their contents, whatever their
+// sizes suggest.
 import ./catalog { File, FileId }
 import ./copies { Search }
 import ./failures { names_every_failure }
@@ -6,8 +7,8 @@ import ./findings { Finding }
 import ./kinds
 import ./neighbors { Neighbors }
 import ./padding
-import ./results { Results }
-import ./suspects
+import ./results { Judged, Results }
+import ./suspects { Suspect }
 import ./thresholds { least_to_match, smallest_block }
 import ./walk { Inventory }
 import ./wide_search
@@ -67,62 +68,31 @@ pub fn extend(inventory: Inventory, by_size: Results) -> Results {
     and result.changed.size >= by_size.changed.size
 
   files = inventory.files
-  all_suspects = suspects.find(files, inventory.left_out)
-  varieties = kinds.varieties(files)
-
-  listed = by_size.mentioned()
-  unlisted = List
-    .filled_by(files.size, id => id)
-    .filter(id => files[id].size >= smallest_block and not listed.has(id))
-
+  unlisted = find_unlisted(files, by_size)
   examined = by_size.findings.map(finding => finding.file) + unlisted
-  blank = examined.filter(id => files[id].blank_tail > 0 and has_enough_to_match(files[id]))
-  fuller = wide_search.find_copies(inventory, blank, :fuller)
-  tails = tails_that_count(files, fuller)
+  tails = find_tails(inventory, examined)
 
-  // A whole file may begin a longer one, so the usual ending clears it here too. A tail isn't a
-  // size, so it counts even in a kind that's always one size.
-  var healthy = Neighbors.new(files, all_suspects)
-  healthy.study(files, all_suspects, around: examined)
-  in_doubt = unlisted.filter(id => {
-    healthy.check(files[id]) is not :has_ending
-      and (tails[id] > 0 or varieties[files[id].kind] is not :one_size)
-  })
+  var healthy = Neighbors.new(files, by_size.suspects)
+  healthy.study(files, by_size.suspects, around: examined)
+  judged = judge_unlisted(inventory, unlisted, by_size.suspects, healthy, tails)
+  kept = add_tails(by_size.findings, tails)
 
-  // The steps here and below carry what's known of each file through to its finding.
-  prove every id in unlisted { 0 <= id < files.size and files[id].size >= 4096 }
-  prove every id in in_doubt {
-    0 <= id < files.size
-      and files[id].size >= 4096
-      and (tails[id] > 0 or not kinds.has_fixed_size(files, files[id]))
-  }
-
-  // The survey by size has already looked for its own suspects' longer copies.
-  searched = Set.of(all_suspects.map(suspect => suspect.file))
-  sought = in_doubt.filter(id => has_enough_to_match(files[id]) and not searched.has(id))
-  longer = wide_search.find_copies(inventory, sought, :longer)
-
-  judged = judge_each(files, in_doubt, healthy, tails, longer, fuller)
-  kept = add_tails(by_size.findings, tails, fuller)
-
-  prove every finding in judged { may_add(files, finding) }
-  prove every finding in judged { adds_only_copies(inventory, by_size.findings, finding) }
+  // These steps carry what's known of each finding through to the results.
+  prove every finding in judged.findings { adds_only_copies(inventory, by_size.findings, finding) }
   prove every finding in kept { adds_only_copies(inventory, by_size.findings, finding) }
 
-  all_judged = kept + judged
   spec earlier_findings = kept
   var extended = Results {
     ..by_size,
     findings: kept,
-    problems: by_size.problems.union(fuller.problems).union(longer.problems),
+    problems: by_size.problems.union(tails.fuller.problems),
   }
 
-  prove names_every_failure(extended.problems)
-  extended.add_findings(inventory, judged)
-  extended.warnings.decide(files, all_judged, extended.mentioned(), all_suspects, healthy)
-  extended.being_written.sort()
-  extended.changed.sort()
-  prove every finding in extended.findings { earlier_findings.has(finding) or judged.has(finding) }
+  extended.add(inventory, judged, healthy)
+  prove every finding in extended.findings {
+    earlier_findings.has(finding) or judged.findings.has(finding)
+  }
+
   prove every finding in extended.findings {
     adds_only_copies(inventory, by_size.findings, finding)
   }
@@ -130,32 +100,122 @@ pub fn extend(inventory: Inventory, by_size: Results) -> Results {
   extended
 }
 
+// Returns the files that are large enough to judge, and that the survey by size didn't mention.
+fn find_unlisted(files: [File], by_size: Results) -> List<FileId> {
+  claim every id in result { 0 <= id < files.size and files[id].size >= 4096 }
+
+  listed = by_size.mentioned()
+  List
+    .filled_by(files.size, id => id)
+    .filter(id => files[id].size >= smallest_block and not listed.has(id))
+}
+
+fn has_enough_to_match(file: File) -> Bool { file.data_size() >= least_to_match }
+
+data Tails {
+  lengths: List<Size>,  // by file, and 0 if it has no blank tail or that passes for padding
+  fuller: Search,       // the copies that have data where those tails lie
+}
+
+spec fn Tails.are_measured(self, files: [File]) -> Bool {
+  @lengths.size == files.size
+    and every id, length in @lengths { length == 0 or length == files[id].blank_tail }
+}
+
+// Looks for the fuller copies of the files in `examined`, and decides which tails count.
+fn find_tails(inventory: Inventory, examined: [FileId]) -> Tails {
+  claim result.are_measured(inventory.files)
+  claim result.fuller.offers_only_copies(inventory, :fuller)
+  claim names_every_failure(result.fuller.problems)
+
+  files = inventory.files
+  blank = examined.filter(id => files[id].blank_tail > 0 and has_enough_to_match(files[id]))
+  fuller = wide_search.find_copies(inventory, blank, :fuller)
+  padded = padding.padded_kinds(files)
+  lengths = List.filled_by(files.size, id => {
+    is_padding = padded.has(files[id].kind) and not fuller.offers.has(id)
+    if is_padding { 0 } else { files[id].blank_tail }
+  })
+
+  Tails { lengths, fuller }
+}
+
+// Tests each file against its neighbors' ending, and looks for its longer copies.
+fn judge_unlisted(
+  inventory: Inventory,
+  unlisted: [FileId],
+  all_suspects: [Suspect],
+  healthy: Neighbors,
+  tails: Tails,
+) -> Judged {
+  proved require every id in unlisted {
+    0 <= id < inventory.files.size
+      and inventory.files[id].size >= 4096
+      and healthy.can_check(inventory.files[id])
+  }
+
+  proved require tails.are_measured(inventory.files)
+  claim names_every_failure(result.problems)
+  claim every finding in result.findings {
+    unlisted.has(finding.file) and may_add(inventory.files, finding)
+  }
+
+  claim every finding in result.findings {
+    every offer in finding.copies {
+      offer.is_copy_of(inventory, finding.file, :longer)
+        or tails.fuller.has_offer(finding.file, offer)
+    }
+  }
+
+  // A whole file may begin a longer one, so the usual ending clears it here too. A tail isn't a
+  // size, so it counts even in a kind that's always one size.
+  files = inventory.files
+  varieties = kinds.varieties(files)
+  in_doubt = unlisted.filter(id => {
+    healthy.check(files[id]) is not :has_ending
+      and (tails.lengths[id] > 0 or varieties[files[id].kind] is not :one_size)
+  })
+
+  prove every id in in_doubt {
+    unlisted.has(id) and (tails.lengths[id] > 0 or not kinds.has_fixed_size(files, files[id]))
+  }
+
+  // The survey by size has already looked for its own suspects' longer copies.
+  searched = Set.of(all_suspects.map(suspect => suspect.file))
+  sought = in_doubt.filter(id => has_enough_to_match(files[id]) and not searched.has(id))
+  longer = wide_search.find_copies(inventory, sought, :longer)
+  Judged {
+    findings: judge_each(files, in_doubt, healthy, tails, longer),
+    problems: longer.problems,
+  }
+}
+
 fn judge_each(
   files: [File],
   in_doubt: [FileId],
   healthy: Neighbors,
-  tails: [Size],
+  tails: Tails,
   longer: Search,
-  fuller: Search,
 ) -> List<Finding> {
   proved require every id in in_doubt { 0 <= id < files.size and healthy.can_check(files[id]) }
   claim every finding in result {
     in_doubt.has(finding.file)
       and finding.is_judged_by_contents()
       and finding.ending == healthy.check(files[finding.file])
-      and finding.blank_tail == tails[finding.file]
+      and finding.blank_tail == tails.lengths[finding.file]
   }
 
   claim every finding in result {
     every offer in finding.copies {
-      longer.has_offer(finding.file, offer) or fuller.has_offer(finding.file, offer)
+      longer.has_offer(finding.file, offer) or tails.fuller.has_offer(finding.file, offer)
     }
   }
 
   var judged = List<Finding>()
   for id in in_doubt {
-    offers = longer.offers_for(id) + fuller.offers_for(id)
-    if findings.judge_contents(id, healthy.check(files[id]), tails[id], offers) is some(finding) {
+    ending = healthy.check(files[id])
+    offers = longer.offers_for(id) + tails.fuller.offers_for(id)
+    if findings.judge_contents(id, ending, tails.lengths[id], offers) is some(finding) {
       judged.push(finding)
     }
   }
@@ -163,27 +223,15 @@ fn judge_each(
   judged
 }
 
-fn add_tails(by_size: [Finding], tails: [Size], fuller: Search) -> List<Finding> {
+fn add_tails(by_size: [Finding], tails: Tails) -> List<Finding> {
   claim result.size == by_size.size and every at, kept in result { kept.keeps(by_size[at]) }
   claim every at, kept in result {
     every offer in kept.copies {
-      by_size[at].copies.has(offer) or fuller.has_offer(kept.file, offer)
+      by_size[at].copies.has(offer) or tails.fuller.has_offer(kept.file, offer)
     }
   }
 
-  by_size.map(finding => finding.with_tail(tails[finding.file], fuller.offers_for(finding.file)))
-}
-
-fn has_enough_to_match(file: File) -> Bool { file.data_size() >= least_to_match }
-
-// Returns the length of each file's blank tail, or 0 if it has none or that passes for padding.
-fn tails_that_count(files: [File], fuller: Search) -> List<Size> {
-  claim result.size == files.size
-  claim every id, tail in result { tail == 0 or tail == files[id].blank_tail }
-
-  padded = padding.padded_kinds(files)
-  List.filled_by(files.size, id => {
-    is_padding = padded.has(files[id].kind) and not fuller.offers.has(id)
-    if is_padding { 0 } else { files[id].blank_tail }
+  by_size.map(finding => {
+    finding.with_tail(tails.lengths[finding.file], tails.fuller.offers_for(finding.file))
   })
 }

@@ -4,17 +4,23 @@ import io
 import ./catalog { File, FileId }
 import ./failures
 import ./findings { Finding }
+import ./neighbors { Neighbors }
+import ./suspects { Suspect }
 import ./walk { Inventory }
 import ./warnings { Warnings }
 
 pub data Results {
+  suspects: List<Suspect>,  // all that sizes and times put under suspicion, whether listed or not
+  cleared: Int,             // how many would have been listed but for their endings
   findings: List<Finding> = [],
   being_written: List<FileId> = [],  // these would have been listed too
   changed: List<FileId> = [],        // and so would these, as the walk found them
-  cleared: Int,                      // how many would have been listed but for their endings
   warnings: Warnings = Warnings.new(),
   problems: Set<io.Error>,  // all that couldn't be read, during the walk or since
 }
+
+// The files that one stage of a survey would list, and what it couldn't read.
+pub data Judged { findings: List<Finding>, problems: Set<io.Error> }
 
 pub fn Results.unjudged_count(self) -> Int { @being_written.size + @changed.size }
 
@@ -23,9 +29,21 @@ pub fn Results.mentioned(self) -> Set<FileId> {
   Set.of(@findings.map(finding => finding.file) + @being_written + @changed)
 }
 
+// Ends a stage of the survey.
+pub fn Results.add(edit self, inventory: Inventory, judged: Judged, take healthy: Neighbors) {
+  proved require every finding in @findings + judged.findings {
+    0 <= finding.file < inventory.files.size and healthy.can_check(inventory.files[finding.file])
+  }
+
+  all = @findings + judged.findings
+  @problems.add_all(judged.problems)
+  @list_or_set_aside(inventory, judged.findings)
+  @warnings.decide(inventory.files, all, @mentioned(), @suspects, healthy)
+}
+
 // Sets aside the files that are open for writing, since a download that's still running looks just
 // like one that was interrupted. So does one that was running when the walk passed it.
-pub fn Results.add_findings(edit self, inventory: Inventory, judged: [Finding]) {
+fn Results.list_or_set_aside(edit self, inventory: Inventory, judged: [Finding]) {
   claim every finding in @findings { (old @findings).has(finding) or judged.has(finding) }
   claim every finding in old @findings { @findings.has(finding) }
   claim every finding in judged {
@@ -67,6 +85,10 @@ pub fn Results.add_findings(edit self, inventory: Inventory, judged: [Finding]) 
       @findings.push(finding)
     }
   }
+
+  // They're named in the order of the walk, whichever stage set them aside.
+  @being_written.sort()
+  @changed.sort()
 }
 
 // Whether the file has been looked up again since the walk, and had the same size and times.
