@@ -23,7 +23,7 @@ pub fn find_versions(inventory: Inventory) -> Versions {
   claim names_every_failure(result.problems)
 
   // No file that was left out is opened.
-  claim before io.Folder.open(_, path) { inventory.files.any(file => file.path == path) }
+  claim before io.Folder.open(_, path) { inventory.surveys(path) }
 
   files = inventory.files
   sizes = files.map(file => file.size)

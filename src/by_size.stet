@@ -100,7 +100,6 @@ pub fn run(inventory: Inventory) -> Results {
     }
   }
 
-  prove every finding in judged.findings { finding.ending == ending_of(inventory, finding.file) }
   prove every finding in judged.findings { finding.cause.explains(files[finding.file].size) }
   prove every finding in judged.findings {
     if finding.cause is :disk_full(period) {
@@ -143,6 +142,9 @@ fn judge_suspects(inventory: Inventory, all_suspects: [Suspect], healthy: Neighb
   files = inventory.files
   in_doubt = all_suspects.filter(suspect => healthy.check(files[suspect.file]) is not :has_ending)
   prove every suspect in in_doubt { all_suspects.has(suspect) }
+  prove every suspect in all_suspects {
+    if healthy.check(files[suspect.file]) is :lacks_ending(_) { in_doubt.has(suspect) }
+  }
 
   search = pair_search.find_copies(inventory, in_doubt.map(suspect => suspect.file))
   Judged { findings: judge_each(files, in_doubt, healthy, search), problems: search.problems }

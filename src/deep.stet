@@ -69,13 +69,12 @@ pub fn extend(inventory: Inventory, by_size: Results) -> Results {
 
   files = inventory.files
   unlisted = find_unlisted(files, by_size)
-  examined = by_size.findings.map(finding => finding.file) + unlisted
-  tails = find_tails(inventory, examined)
+  tails = find_tails(inventory, by_size.findings.map(finding => finding.file) + unlisted)
+  kept = add_tails(by_size.findings, tails)
 
   var healthy = Neighbors.new(files, by_size.suspects)
-  healthy.study(files, by_size.suspects, around: examined)
+  healthy.study(files, by_size.suspects, around: kept.map(finding => finding.file) + unlisted)
   judged = judge_unlisted(inventory, unlisted, by_size.suspects, healthy, tails)
-  kept = add_tails(by_size.findings, tails)
 
   // These steps carry what's known of each finding through to the results.
   prove every finding in judged.findings { adds_only_copies(inventory, by_size.findings, finding) }

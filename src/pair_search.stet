@@ -21,6 +21,9 @@ pub fn find_copies(inventory: Inventory, suspects: [FileId]) -> Search {
   claim names_every_failure(result.problems)
   claim result.offers_only_copies(inventory, :longer)
 
+  // This saves survey.run's proof from reading the whole search.
+  claim before io.Folder.open(_, path) { inventory.surveys(path) }
+
   // No comparison goes without the check for changes.
   claim never uses prefix.compare except [copies.compare_unchanged]
 

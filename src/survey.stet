@@ -22,10 +22,8 @@ pub fn run(inventory: Inventory) -> Results {
   claim every deep.extend returned found { found.is_complete() or not result.is_complete() }
 
   // No file that was left out is opened, even to ask whether it's being written.
-  claim before io.Folder.open(_, path) { inventory.files.any(file => file.path == path) }
-  claim before io.Folder.is_open_for_writing(_, path) {
-    inventory.files.any(file => file.path == path)
-  }
+  claim before io.Folder.open(_, path) { inventory.surveys(path) }
+  claim before io.Folder.is_open_for_writing(_, path) { inventory.surveys(path) }
 
   // A new way to read has to be added to those claims, and to `Results.names_every_failure`.
   claim never uses files except [

@@ -25,6 +25,9 @@ pub fn Inventory.name_of(self, file: File) -> Text {
   if root == "." { copy file.path } else { "{root.trim_suffix("/")}/{file.path}" }
 }
 
+// Whether it's the path of a file that's surveyed, and so may be opened.
+pub spec fn Inventory.surveys(self, path: Str) -> Bool { @files.any(file => file.path == path) }
+
 // Follows no link below the root, even one that has been swapped in since the walk.
 pub fn Inventory.open(self, file: File) -> io.File {
   claim if succeeds { result.name == @name_of(file) }

@@ -1,6 +1,7 @@
 // Searches for longer or fuller copies by sorting files into families that begin alike. It reads
 // each file instead of trying each pair, which is quicker when most files are suspects, as they are
 // with --deep. Its longer copies are the same as pair_search's.
+import io
 import ./catalog { FileId }
 import ./copies { Search }
 import ./failures { names_every_failure }
@@ -16,6 +17,9 @@ pub fn find_copies(inventory: Inventory, suspects: [FileId], gain: Gain) -> Sear
 
   claim names_every_failure(result.problems)
   claim result.offers_only_copies(inventory, gain)
+
+  // This saves survey.run's proof from reading the whole search.
+  claim before io.Folder.open(_, path) { inventory.surveys(path) }
 
   // No comparison goes without the check for changes.
   claim never uses prefix.compare except [copies.compare_unchanged]
