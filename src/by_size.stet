@@ -107,7 +107,7 @@ pub fn run(inventory: Inventory) -> Results {
     }
   }
 
-  var found = Results { suspects: copy all_suspects, cleared, problems: inventory.problems }
+  var found = Results { suspects: all_suspects, cleared, problems: inventory.problems }
   found.add(inventory, judged, healthy)
   prove every finding in found.findings { judged.findings.has(finding) }
   found

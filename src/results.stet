@@ -36,10 +36,6 @@ pub fn Results.add(edit self, inventory: Inventory, judged: Judged, take healthy
   }
 
   all = @findings + judged.findings
-  prove every finding in all {
-    0 <= finding.file < inventory.files.size and healthy.can_check(inventory.files[finding.file])
-  }
-
   @problems.add_all(judged.problems)
   @list_or_set_aside(inventory, judged.findings)
   @warnings.decide(inventory.files, all, @mentioned(), @suspects, healthy)

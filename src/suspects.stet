@@ -60,6 +60,11 @@ pub fn find(files: [File], left_out: [File] = []) -> List<Suspect> {
       if kinds.is_alone(files, files[suspect.file]) { not suspect.has_usual_size }
     }
 
+    // This step keeps the proof quick.
+    invariant every suspect in suspects {
+      suspect.suspicion.cause.explains(files[suspect.file].size)
+    }
+
     invariant every done in candidates[..at] {
       if files[done].size > 0 and files[done].size % 4096 == 0 {
         suspects.any(suspect => suspect.file == done)
