@@ -64,7 +64,7 @@ the survey is incomplete.
 
 With `--deep`, the survey also judges every file of 4 KiB or more by its contents, whatever its size
 suggests. It lists all that the plain survey does, and adds two sections. These commands go on from
-the example above, and damage two drawings in ways that their sizes don't show.
+the example above. They replace its two cut files with two drawings whose sizes look ordinary.
 
 ```sh
 seq 3000 6000 > backup/hall.dwg
