@@ -68,8 +68,8 @@ fn may_have_fixed_size(files: [File]) -> Set<Text> {
     count = by_kind.get(file.kind) else continue
     if count == 1 { continue }
 
-    // A file with a copy shares its head. None lacks an ending, since there's no other to teach
-    // one.
+    // A file can only have a copy if another shares its head. It can't lack an ending, since its
+    // kind has no other file to teach one.
     may_be_listed = blocks.ends_at_block(file.size)
       or ceilings.may_be_at_limit(file.size, is_size_shared: by_size[file.size] > count)
       or (file.sample is some(sample)
